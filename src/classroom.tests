@@ -1,0 +1,30 @@
+// Helpers for tests that run the real server on a simulated network, disk and clock.
+import server/scenarios { TestClient, anonymous, as_user }
+import ./main
+
+pub fn with_server(scene: fn()) {
+  scenarios.run(
+    main.main,
+    settings: ["TEACHER_NAME=teacher", "TEACHER_PASSWORD=teacher password"],
+    scene,
+  )
+}
+
+pub fn sign_up(name: Str) -> TestClient {
+  as_user(name).with_login(anonymous().post("/join", "name={name}&password={name}+password", :form))
+}
+
+pub fn log_in(name: Str) -> TestClient {
+  as_user(name)
+    .with_login(anonymous().post("/login", "name={name}&password={name}+password", :form))
+}
+
+// Each share is 10 g of cobalt and 25 g of copper.
+pub const spring: Str = `{"name": "Spring", "scale": {"step": 0.1, "minimum": 0.5}, "supply": {"seats": 4, "jars": {"cobalt": 40, "copper": 100}, "plentiful": ["frit", "kaolin", "silica"]}}`
+
+// Returns the teacher.
+pub fn start_spring() -> TestClient {
+  teacher = log_in("teacher")
+  expect teacher.post("/terms", spring).status() == 201
+  teacher
+}

@@ -1,0 +1,26 @@
+// What the teacher has for a term, and each student's share of it.
+import json { Json }
+import ./scale { Grams, Weight }
+
+pub type Name = Text
+  where 1 <= it.size <= 80, it == it.trim(), "must be 1 to 80 bytes, with no space at either end"
+
+pub type SeatCount = Int where 1 <= it <= 1_000
+pub type Jars = Map<Name, Weight> where it.size <= 100
+pub type Plentiful = List<Name> where it.size <= 100
+
+// What's in `jars` is rationed, and what's `plentiful` isn't. There's none of anything else.
+pub data Supply { seats: SeatCount, jars: Jars, plentiful: Plentiful }
+  where plentiful.all(name => not jars.has(name)), "nothing can be both plentiful and in a jar"
+
+pub Supply is Json
+
+pub fn Supply.jar(self, ingredient: Str) -> Grams { @jars.get(ingredient) else 0 }
+
+// One student's share of a jar.
+pub fn Supply.share(self, ingredient: Str) -> Grams {
+  // The jar covers every seat's share, and wouldn't if they were a milligram larger.
+  claim 0 <= result.units * @seats <= @jar(ingredient).units < (result.units + 1) * @seats
+
+  @jar(ingredient).div(@seats, :down)
+}
