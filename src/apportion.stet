@@ -63,7 +63,7 @@ spec fn left_at(steps: Int, parts: [Nat], at: Int) -> Int {
   left - share_of(left, parts, at - 1)
 }
 
-spec fn share_at(steps: Int, parts: [Nat], at: Int) -> Int {
+pub spec fn share_at(steps: Int, parts: [Nat], at: Int) -> Int {
   share_of(left_at(steps, parts, at), parts, at)
 }
 
@@ -86,4 +86,34 @@ proof fn both_sides_grow(small: Int, large: Int, part: Int, pool: Int) {
   require 0 <= small <= large, 0 <= part <= pool
   claim nearest(small, part, pool) <= nearest(large, part, pool)
   claim 0 <= small - nearest(small, part, pool) <= large - nearest(large, part, pool)
+}
+
+// If the smallest part comes first, and needs `least` steps before rounding, no part gets fewer.
+pub proof fn rounding_keeps_the_minimum(steps: Int, parts: [Nat], least: Int, at: Int) {
+  require steps >= 0, least >= 0, 0 <= at < parts.size
+  require every part in parts { part.value() > 0 }
+  require every i in 1..parts.size { parts[i - 1].value() <= parts[i].value() }
+  require steps * parts[0].value() >= least * parts.sum(part => part.value())
+  claim share_at(steps, parts, at) >= least
+  claim left_at(steps, parts, at) * parts[at].value() >= least * pool_from(parts, at)
+
+  if at > 0 {
+    rounding_keeps_the_minimum(steps, parts, least, at - 1)
+    enough_is_left(
+      left_at(steps, parts, at - 1),
+      parts[at - 1].value(),
+      parts[at].value(),
+      pool_from(parts, at),
+      least,
+    )
+  }
+}
+
+proof fn enough_is_left(steps: Int, part: Int, next: Int, rest: Int, least: Int) {
+  require 0 < part <= next <= rest, least >= 0, steps * part >= least * (part + rest)
+  claim (steps - nearest(steps, part, part + rest)) * next >= least * rest
+
+  prove (steps - nearest(steps, part, part + rest)) * part >= least * rest by {
+    cases nearest(steps, part, part + rest) <= least
+  }
 }

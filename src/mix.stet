@@ -10,7 +10,10 @@ pub Material is Json
 
 // The smallest parts come first, which is the order that `apportion.split` rounds best.
 pub data Mix { materials: List<Material>, parts: List<Nat> }
-  where materials.size == parts.size, parts.size > 0, parts.all(part => not part.is_zero())
+  where materials.size == parts.size,
+    parts.size > 0,
+    parts.all(part => not part.is_zero()),
+    every at in 1..parts.size { parts[at - 1].compare(parts[at]) <= 0 }
 
 pub fn Mix.only(take material: Material) -> Mix {
   Mix { materials: [material], parts: [Nat.from_u64(1)] }
@@ -47,8 +50,8 @@ pub fn line_blend(first: Mix, last: Mix, tiles: Size) -> List<Mix> {
   require tiles >= 2
 
   List.filled_by(tiles, at => blend([
-    Portion { mix: first, parts: tiles - 1 - at },
-    Portion { mix: last, parts: at },
+    Portion { mix: copy first, parts: tiles - 1 - at },
+    Portion { mix: copy last, parts: at },
   ]))
 }
 

@@ -12,3 +12,16 @@ pub data Scale { step: Weight, minimum: Weight }
   where minimum.units % step.units == 0, "the minimum must be a whole number of steps"
 
 pub Scale is Json
+
+// A weight, counted in a scale's steps. The most is the largest Weight on the finest scale.
+pub type Steps = Int where 0 <= it <= 1_000_000_000
+
+// Returns none for a weight that falls between two steps.
+pub fn Scale.steps_in(self, weight: Weight) -> Steps? {
+  claim (result is none) == (weight.units % @step.units != 0)
+  claim if result is some(steps) { steps * @step.units == weight.units }
+
+  if weight.units % @step.units == 0 { Steps(weight.units / @step.units) } else { none }
+}
+
+pub fn Scale.minimum_steps(self) -> Steps { @minimum.units / @step.units }

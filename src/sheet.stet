@@ -1,0 +1,58 @@
+// Weighing sheets: how much of each material goes into one cup.
+import big { Nat }
+import json { Json }
+import ./apportion
+import ./mix { Material, Mix }
+import ./scale { Grams, Scale, Steps }
+
+pub data Line is Json { material: Material, grams: Grams }
+
+// The sheet for a cup that weighs `steps`. It can only be followed if nothing is `too_little`.
+pub fn weigh(mix: Mix, steps: Steps, scale: Scale) -> List<Line> {
+  claim result.size == mix.materials.size
+  claim every at, line in result { line.material == mix.materials[at] }
+  claim result.sum(line => line.grams.units) == steps * scale.step.units
+  claim every line in result { line.grams >= 0 and line.grams.units % scale.step.units == 0 }
+  claim if is_weighable(mix, steps, scale) {
+    every line in result { line.grams >= scale.minimum }
+  }
+
+  shares = apportion.split(steps, mix.parts)
+  prove if is_weighable(mix, steps, scale) {
+    every at in 0..shares.size { shares[at] >= scale.minimum_steps() }
+  } by {
+    prove every at in 0..shares.size { shares[at] >= scale.minimum_steps() } by {
+      apportion.rounding_keeps_the_minimum(steps, mix.parts, scale.minimum_steps(), at)
+    }
+  }
+
+  var lines = List<Line>()
+  for at, share in shares {
+    invariant lines.sum(line => line.grams.units) == shares[..at].sum() * scale.step.units
+
+    lines.push(Line { material: mix.materials[at], grams: scale.step * share })
+  }
+
+  lines
+}
+
+// Every material's exact weight is at least the scale's minimum.
+pub spec fn is_weighable(mix: Mix, steps: Int, scale: Scale) -> Bool {
+  every part in mix.parts {
+    steps * part.value()
+      >= scale.minimum.units / scale.step.units * mix.parts.sum(each => each.value())
+  }
+}
+
+// This goes by exact weights. By rounded ones, a trace of colorant could be doubled to fit.
+pub fn too_little(mix: Mix, steps: Steps, scale: Scale) -> List<Material> {
+  claim result.is_empty() == is_weighable(mix, steps, scale)
+
+  least = mix.total().mul(Nat.from_u64(u64(scale.minimum_steps())))
+  var found = List<Material>()
+  for at, part in mix.parts {
+    if part.mul(Nat.from_u64(u64(steps))).compare(least) < 0 { found.push(mix.materials[at]) }
+  }
+
+  found
+}

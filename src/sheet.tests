@@ -1,0 +1,23 @@
+import ./mixes { mix_of }
+
+const tenths = Scale { step: 0.1, minimum: 0.5 }
+
+test "thirds add up to the batch" {
+  thirds = mix_of([("frit", 1), ("kaolin", 1), ("silica", 1)])
+  expect weigh(thirds, 1_000, tenths).map(line => line.grams) == [33.3, 33.4, 33.3]
+  expect weigh(thirds, 50, Scale { step: 2, minimum: 2 }).map(line => line.grams) == [34, 34, 32]
+}
+
+test "the colorant is rounded to the nearest step, and the bulk takes up the difference" {
+  expect weigh(mix_of([("frit", 100), ("cobalt", 2)]), 2_500, tenths) == [
+    Line { material: :ingredient("cobalt"), grams: 4.9 },
+    Line { material: :ingredient("frit"), grams: 245.1 },
+  ]
+}
+
+test "an ingredient isn't rounded up to the minimum" {
+  blue = mix_of([("frit", 99), ("cobalt", 1)])
+  expect too_little(blue, 500, tenths) == []
+  expect too_little(blue, 499, tenths) == [:ingredient("cobalt")]
+  expect too_little(blue, 5, tenths) == [:ingredient("cobalt"), :ingredient("frit")]
+}
