@@ -28,3 +28,9 @@ pub fn start_spring() -> TestClient {
   expect teacher.post("/terms", spring).status() == 201
   teacher
 }
+
+pub fn enrolled(teacher: TestClient, name: Str) -> TestClient {
+  student = sign_up(name)
+  expect teacher.put("/students/{name}", "").status() == 200
+  student
+}

@@ -11,11 +11,13 @@ import server/members
 import server/saved_state
 import ./accounts
 import ./state { database, teacher_role }
+import ./students
 import ./terms
 
 fn add_routes(edit router: http.Router<Text>) {
   accounts.add_routes(edit router)
   terms.add_routes(edit router)
+  students.add_routes(edit router)
   router.health("/healthz", () => true)
 }
 

@@ -2,7 +2,7 @@
 import server/access_test { Customer }
 import server/request_search
 import server/scenarios
-import ./classroom { log_in, sign_up, start_spring, with_server }
+import ./classroom { enrolled, log_in, start_spring, with_server }
 
 with scenarios
 
@@ -14,7 +14,13 @@ fn with_term(scene: fn()) {
 }
 
 fn set_up_student(name: Str) -> Customer {
-  Customer { people: [sign_up(name)], staff: [log_in("teacher")], staff_only: ["POST /terms"] }
+  teacher = log_in("teacher")
+  student = enrolled(teacher, name)
+  Customer {
+    people: [student],
+    staff: [teacher],
+    staff_only: ["POST /terms", "PUT /term", "/students/*"],
+  }
 }
 
 test "each route keeps students apart" {

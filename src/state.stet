@@ -1,6 +1,8 @@
 // The stored data, and the rules that every change to it follows.
+import error
 import server/saved_state { Tx }
 import server/store
+import ./amounts { Amounts }
 import ./scale { Scale }
 import ./supply { Name, Supply }
 
@@ -8,10 +10,31 @@ pub const teacher_role = 1
 
 pub data Term { name: Name, scale: Scale, supply: Supply }
 
-pub type State { pub terms: store.Table<Text, Term> = store.Table() }
+// A student's place in one term. `used` is what they've been charged, less their credits. It counts
+// plentiful ingredients too, since the teacher may start to ration one.
+pub data Seat { name: Text, is_enrolled: Bool = true, used: Amounts = Amounts() }
+
+pub type State {
+  pub terms: store.Table<Text, Term> = store.Table(),
+  pub seats: store.Table<(Text, Text), Seat> = store.Table(),  // by term and student
+}
+
 pub State is store.Tables
 
 pub const database = saved_state.Database<State>.new()
+
+// The term that was started last, with its id.
+pub fn State.current_term(self) -> (Text, Term) {
+  @terms.all().reversed().limit(1).to_list().first()
+    else fail error.conflict("The teacher hasn't started a term.", code: "no_term")
+}
+
+// Whether the term's supply covers all of its students, and what they've used.
+pub fn State.is_covered(self, term_id: Str) -> Bool {
+  term = @terms.get(term_id) else return false
+  @seats.count_under(term_id) <= term.supply.seats
+    and @seats.all().under(term_id).values().all(seat => term.supply.is_within_share(seat.used))
+}
 
 pub State is saved_state.Stored {
   keeps_members = true
@@ -19,10 +42,32 @@ pub State is saved_state.Stored {
   // Routes refuse what would break these, so they're for the day that a route has a bug.
   fn rules(before: State, after: State, edit tx: Tx) {
     // A new table won't compile until it's listed here.
-    State { terms } = after
+    State { terms, seats } = after
     is_teacher = tx.role >= teacher_role
 
     teacher_sets_terms = terms.all_changes(before.terms, (_, _, _) => is_teacher)
     tx.guard_rule("only the teacher sets up a term", teacher_sets_terms)
+
+    teacher_enrolls = seats.all_changes(
+      before.seats,
+      (_, was, now) => is_teacher or was?.is_enrolled == now?.is_enrolled,
+    )
+    tx.guard_rule("only the teacher enrolls students", teacher_enrolls)
+
+    own_share =
+      seats.all_changes(before.seats, ((_, student), _, _) => is_teacher or student == tx.user_id)
+    tx.guard_rule("a student spends only their own share", own_share)
+
+    terms_cover = terms.all_changes(
+      before.terms,
+      (id, was, now) => was?.supply == now?.supply or after.is_covered(id),
+    )
+    seats_fit = seats.all_changes(before.seats, ((term_id, _), _, now) => {
+      seat = now else return true
+      term = terms.get(term_id) else return false
+      term.supply.is_within_share(seat.used) and seats.count_under(term_id) <= term.supply.seats
+    })
+
+    tx.guard_rule("the supply covers every seat", terms_cover and seats_fit)
   }
 }

@@ -1,5 +1,6 @@
 // These tests break each rule in `State.rules` on purpose. The routes never do, so nothing else
 // would notice if a rule were weakened or removed.
+import ./scale { Grams }
 
 // A term in which two seats share 10 g of cobalt.
 fn spring() -> Term {
@@ -13,6 +14,7 @@ fn spring() -> Term {
 fn classroom() -> State {
   var state = State {}
   state.terms.insert("spring", spring())
+  state.seats.insert(("spring", "ann"), Seat { name: "ann" })
   state
 }
 
@@ -30,4 +32,30 @@ test "only the teacher sets up a term" {
   expect broken_by("teacher", state => state.terms.insert("summer", spring())) is none
   expect broken_by("ann", state => state.terms.insert("summer", spring()))
     == "only the teacher sets up a term"
+}
+
+fn seat(edit state: State, names: [Str]) {
+  for name in names { state.seats.insert(("spring", name), Seat { name }) }
+}
+
+// Ann takes cobalt from the jar, and is charged for it.
+fn spend(edit state: State, grams: Grams) {
+  _ = state.seats.update(("spring", "ann"), ann => ann.used.add("cobalt", grams))
+}
+
+test "only the teacher enrolls students" {
+  expect broken_by("teacher", state => seat(edit state, ["bo"])) is none
+  expect broken_by("bo", state => seat(edit state, ["bo"])) == "only the teacher enrolls students"
+}
+
+test "a student spends only their own share" {
+  expect broken_by("ann", state => spend(edit state, 5)) is none
+  expect broken_by("bo", state => spend(edit state, 5)) == "a student spends only their own share"
+}
+
+test "the supply covers every seat" {
+  rule = "the supply covers every seat"
+  expect broken_by("ann", state => spend(edit state, 5.001)) == rule
+  expect broken_by("teacher", state => seat(edit state, ["bo", "cy"])) == rule
+  expect broken_by("teacher", state => state.terms.remove("spring")) == rule
 }

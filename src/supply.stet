@@ -1,5 +1,6 @@
 // What the teacher has for a term, and each student's share of it.
 import json { Json }
+import ./amounts { Amounts }
 import ./scale { Grams, Weight }
 
 pub type Name = Text
@@ -23,4 +24,8 @@ pub fn Supply.share(self, ingredient: Str) -> Grams {
   claim 0 <= result.units * @seats <= @jar(ingredient).units < (result.units + 1) * @seats
 
   @jar(ingredient).div(@seats, :down)
+}
+
+pub fn Supply.is_within_share(self, used: Amounts) -> Bool {
+  @jars.all((name, _) => used.of(name) <= @share(name))
 }

@@ -1,0 +1,29 @@
+// Who may do what. Routes that are only for the teacher take `Staff`, and the rest ask here.
+import error
+import server/http { SignedIn }
+import server/saved_state { Tx }
+import ./state { Seat, State, teacher_role }
+
+// The teacher, or a student who is enrolled in the current term. An account alone opens nothing.
+pub check Viewer { id: Text, is_teacher: Bool }
+
+pub fn viewer_for(state: State, caller: SignedIn<Text>) -> Viewer {
+  admit(state, caller.id, caller.role)
+}
+
+pub fn writer_for(state: State, tx: Tx) -> Viewer { admit(state, tx.user_id, tx.role) }
+
+fn admit(state: State, id: Str, role: Int) -> Viewer {
+  viewer = Viewer { id, is_teacher: role >= teacher_role }
+  if not viewer.is_teacher { _ = viewer.seat(state) }
+  viewer
+}
+
+// The viewer's own seat in the current term. Even the teacher needs one to have an allowance.
+pub fn Viewer.seat(self, state: State) -> Seat {
+  if state.seats.get((state.current_term().0, @id)) is some(seat) and seat.is_enrolled {
+    return seat
+  }
+
+  fail error.forbidden("Ask the teacher to enroll you in this term.", code: "not_enrolled")
+}

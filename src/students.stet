@@ -1,0 +1,73 @@
+// The routes for the current term's students and their allowances.
+import error
+import json { Json }
+import server/http { Request, Response, SignedIn, Staff }
+import server/verbs { Verbs }
+import ./access
+import ./pages { Page, Wanted }
+import ./scale { Grams }
+import ./state { database, Seat }
+import ./supply { Supply }
+
+pub fn add_routes(edit router: http.Router<Text>) {
+  router.read("GET /allowance", show_allowance)
+  router.read("GET /students", list)
+  router.write("PUT /students/:name", enroll)
+  router.write("DELETE /students/:name", withdraw)
+}
+
+data Allowance { share: Grams, used: Grams, left: Grams }
+data StudentView is Json { name: Text, is_enrolled: Bool, allowance: Map<Text, Allowance> }
+
+fn view(seat: Seat, supply: Supply) -> StudentView {
+  allowance = Map.of(supply.jars.keys(), name => {
+    (share, used) = (supply.share(name), seat.used.of(name))
+    (Text(name), Allowance { share, used, left: share - used })
+  })
+
+  StudentView { name: seat.name, is_enrolled: seat.is_enrolled, allowance }
+}
+
+fn show_allowance(caller: SignedIn<Text>, request: Request) -> StudentView {
+  database.read(request, state => {
+    view(access.viewer_for(state, caller).seat(state), state.current_term().1.supply)
+  })
+}
+
+fn list(_: Staff<Text>, request: Request, wanted: Wanted) -> Page<StudentView> {
+  database.read(request, state => {
+    (term_id, term) = state.current_term()
+    seats = state.seats.all().under(term_id)
+    pages.of(seats.page(wanted.from, wanted.limit, (_, seat) => view(seat, term.supply)))
+  })
+}
+
+fn enroll(teacher: Staff<Text>, request: Request, name: Str) -> Response {
+  database.write(request, teacher, (state, tx) => {
+    (term_id, term) = state.current_term()
+    member = error.found(tx.members.by_name(name))
+    var seat = state.seats.get((term_id, member.id)) else Seat { name: member.name }
+    seat.is_enrolled = true
+    state.seats.put((term_id, member.id), seat)
+    if state.seats.count_under(term_id) > term.supply.seats {
+      fail error.conflict("Every seat in this term is taken.", code: "no_seat")
+    }
+
+    http.json_of(200, view(seat, term.supply))
+  })
+}
+
+// A share that's partly spent can't go to someone else, so that seat stays taken.
+fn withdraw(teacher: Staff<Text>, request: Request, name: Str) -> Response {
+  database.write(request, teacher, (state, tx) => {
+    key = (state.current_term().0, error.found(tx.members.by_name(name)).id)
+    seat = error.found(state.seats.get(key))
+    if seat.used.is_empty() {
+      state.seats.remove(key)
+    } else {
+      state.seats.put(key, Seat { ..seat, is_enrolled: false })
+    }
+
+    http.empty(204)
+  })
+}

@@ -1,0 +1,46 @@
+import server/scenarios
+import ./classroom { enrolled, sign_up, spring, start_spring, with_server }
+
+with scenarios
+
+test "a student has an allowance only while they're enrolled" {
+  with_server(() => {
+    (teacher, ann) = (start_spring(), sign_up("ann"))
+    expect ann.get("/allowance").text_at("error") == "not_enrolled"
+    expect ann.put("/students/ann", "").status() == 403
+    expect teacher.put("/students/nobody", "").status() == 404
+
+    expect teacher.put("/students/ann", "").status() == 200
+    expect ann.get("/allowance").json_at("allowance.cobalt")
+      == `{"share":10.000,"used":0.000,"left":10.000}`
+    expect teacher.get("/students").text_at("items.0.name") == "ann"
+
+    expect teacher.delete("/students/ann").status() == 204
+    expect ann.get("/allowance").status() == 403 and ann.get("/term").status() == 403
+  })
+}
+
+test "a term has no more students than seats" {
+  with_server(() => {
+    teacher = start_spring()
+    for name in ["ann", "bo", "cy", "di"] { _ = enrolled(teacher, name) }
+    _ = sign_up("ed")
+    expect teacher.put("/students/ann", "").status() == 200
+    expect teacher.put("/students/ed", "").text_at("error") == "no_seat"
+    expect teacher.put("/term", spring.replace(`"seats": 4`, `"seats": 3`)).status() == 409
+
+    expect teacher.put("/term", spring.replace(`"seats": 4`, `"seats": 5`)).status() == 200
+    expect teacher.put("/students/ed", "").json_at("allowance.cobalt.share") == "8.000"
+  })
+}
+
+test "a new term starts with nobody enrolled" {
+  with_server(() => {
+    teacher = start_spring()
+    ann = enrolled(teacher, "ann")
+    expect teacher.post("/terms", spring.replace("Spring", "Fall")).status() == 201
+    expect teacher.get("/term").text_at("name") == "Fall"
+    expect teacher.get("/students").int_at("items.size") == 0
+    expect ann.get("/allowance").status() == 403
+  })
+}
