@@ -27,3 +27,6 @@ pub fn Viewer.seat(self, state: State) -> Seat {
 
   fail error.forbidden("Ask the teacher to enroll you in this term.", code: "not_enrolled")
 }
+
+// Whether the viewer may see or remove what belongs to `owner`.
+pub fn Viewer.acts_for(self, owner: Str) -> Bool { @is_teacher or owner == @id }

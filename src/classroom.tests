@@ -1,6 +1,8 @@
 // Helpers for tests that run the real server on a simulated network, disk and clock.
-import server/scenarios { TestClient, anonymous, as_user }
+import json
+import server/scenarios { Reply, TestClient, anonymous, as_user }
 import ./main
+import ./scale { Grams }
 
 pub fn with_server(scene: fn()) {
   scenarios.run(
@@ -33,4 +35,20 @@ pub fn enrolled(teacher: TestClient, name: Str) -> TestClient {
   student = sign_up(name)
   expect teacher.put("/students/{name}", "").status() == 200
   student
+}
+
+fn line(kind: Str, name: Str, parts: Grams) -> Text {
+  json.object().object("of", json.object().put(kind, name)).put("parts", parts).finish()
+}
+
+pub fn raw(name: Str, parts: Grams) -> Text { line("ingredient", name, parts) }
+pub fn inner(id: Str, parts: Grams) -> Text { line("recipe", id, parts) }
+
+pub fn post_recipe(author: TestClient, lines: [Text]) -> Reply {
+  author.post("/recipes", `{"name": "Glaze", "lines": [` + lines.join(",") + "]}")
+}
+
+// Returns the new recipe's id.
+pub fn recipe(author: TestClient, lines: [Text]) -> Text {
+  post_recipe(author, lines).text_at("id")
 }

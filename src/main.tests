@@ -2,7 +2,7 @@
 import server/access_test { Customer }
 import server/request_search
 import server/scenarios
-import ./classroom { enrolled, log_in, start_spring, with_server }
+import ./classroom { enrolled, inner, log_in, raw, recipe, start_spring, with_server }
 
 with scenarios
 
@@ -16,6 +16,8 @@ fn with_term(scene: fn()) {
 fn set_up_student(name: Str) -> Customer {
   teacher = log_in("teacher")
   student = enrolled(teacher, name)
+  base = recipe(student, [raw("frit", 3), raw("silica", 1)])
+  _ = recipe(student, [inner(base, 98), raw("cobalt", 2)])
   Customer {
     people: [student],
     staff: [teacher],
@@ -25,7 +27,11 @@ fn set_up_student(name: Str) -> Customer {
 
 test "each route keeps students apart" {
   set_time_limit(5m)
-  access_test.run(with_term, set_up_student)
+  access_test.run(with_term, set_up_student, [
+    :shared("GET /term"),
+    :shared("GET /recipes/*"),
+    :shared("POST /recipes"),
+  ])
 }
 
 test "no sequence of requests breaks a rule" (seed: request_search.Seed) {

@@ -1,8 +1,10 @@
 // The stored data, and the rules that every change to it follows.
 import error
+import json { Json }
 import server/saved_state { Tx }
 import server/store
 import ./amounts { Amounts }
+import ./mix { Mix }
 import ./scale { Scale }
 import ./supply { Name, Supply }
 
@@ -14,9 +16,27 @@ pub data Term { name: Name, scale: Scale, supply: Supply }
 // plentiful ingredients too, since the teacher may start to ration one.
 pub data Seat { name: Text, is_enrolled: Bool = true, used: Amounts = Amounts() }
 
+pub type Parts = Decimal(3)
+pub type LineParts = Parts where 0.001 <= it <= 10_000
+pub type Source = ingredient(Text) | recipe(Text)
+pub data RecipeLine is Json { of: Source, parts: LineParts }
+
+// A recipe never changes, and can only include those that came before it. So none includes itself,
+// and `mix`, which is its lines expanded, is never out of date.
+pub data Recipe { name: Name, author: Text, lines: List<RecipeLine>, mix: Mix }
+
+pub data RecipeIndexes { author: store.Index<Text> }
+
+pub RecipeIndexes is store.Indexes<Text, Recipe> {
+  fn add_keys(edit self, _id: Text, recipe: Recipe) { @author.add(recipe.author) }
+}
+
+const max_recipes_each = 1_000
+
 pub type State {
   pub terms: store.Table<Text, Term> = store.Table(),
   pub seats: store.Table<(Text, Text), Seat> = store.Table(),  // by term and student
+  pub recipes: store.Table<Text, Recipe, store.InMemory, RecipeIndexes> = store.Table(),
 }
 
 pub State is store.Tables
@@ -27,6 +47,10 @@ pub const database = saved_state.Database<State>.new()
 pub fn State.current_term(self) -> (Text, Term) {
   @terms.all().reversed().limit(1).to_list().first()
     else fail error.conflict("The teacher hasn't started a term.", code: "no_term")
+}
+
+pub fn State.recipe(self, id: Str) -> Recipe {
+  @recipes.get(id) else fail error.new(422, "There's no such recipe.", code: "unknown_recipe")
 }
 
 // Whether the term's supply covers all of its students, and what they've used.
@@ -42,7 +66,7 @@ pub State is saved_state.Stored {
   // Routes refuse what would break these, so they're for the day that a route has a bug.
   fn rules(before: State, after: State, edit tx: Tx) {
     // A new table won't compile until it's listed here.
-    State { terms, seats } = after
+    State { terms, seats, recipes } = after
     is_teacher = tx.role >= teacher_role
 
     teacher_sets_terms = terms.all_changes(before.terms, (_, _, _) => is_teacher)
@@ -69,5 +93,16 @@ pub State is saved_state.Stored {
     })
 
     tx.guard_rule("the supply covers every seat", terms_cover and seats_fit)
+
+    recipes_are_fixed =
+      recipes.all_changes(before.recipes, (_, was, now) => was is none or now is none)
+    tx.guard_rule("a recipe never changes", recipes_are_fixed)
+
+    few_recipes = recipes.count_by(it => it.author, tx.user_id) <= max_recipes_each
+    tx.guard_rule(
+      "recipes are within the quota",
+      few_recipes,
+      message: "You have too many recipes.",
+    )
   }
 }

@@ -15,6 +15,7 @@ fn classroom() -> State {
   var state = State {}
   state.terms.insert("spring", spring())
   state.seats.insert(("spring", "ann"), Seat { name: "ann" })
+  add_recipe(edit state, 0, "silica")
   state
 }
 
@@ -58,4 +59,24 @@ test "the supply covers every seat" {
   expect broken_by("ann", state => spend(edit state, 5.001)) == rule
   expect broken_by("teacher", state => seat(edit state, ["bo", "cy"])) == rule
   expect broken_by("teacher", state => state.terms.remove("spring")) == rule
+}
+
+fn add_recipe(edit state: State, number: Int, ingredient: Str) {
+  state.recipes.put("{number}", Recipe {
+    name: "Glaze",
+    author: "ann",
+    lines: [],
+    mix: Mix.only(:ingredient(ingredient)),
+  })
+}
+
+test "a recipe never changes" {
+  expect broken_by("ann", state => add_recipe(edit state, 0, "cobalt")) == "a recipe never changes"
+}
+
+test "recipes are within the quota" {
+  expect broken_by("ann", state => for i in 1..1_000 { add_recipe(edit state, i, "silica") })
+    is none
+  expect broken_by("ann", state => for i in 1..1_001 { add_recipe(edit state, i, "silica") })
+    == "You have too many recipes."
 }

@@ -16,6 +16,10 @@ pub data Supply { seats: SeatCount, jars: Jars, plentiful: Plentiful }
 
 pub Supply is Json
 
+pub fn Supply.stocks(self, ingredient: Str) -> Bool {
+  @jars.has(ingredient) or @plentiful.has(ingredient)
+}
+
 pub fn Supply.jar(self, ingredient: Str) -> Grams { @jars.get(ingredient) else 0 }
 
 // One student's share of a jar.

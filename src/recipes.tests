@@ -1,0 +1,58 @@
+import server/scenarios
+import ./classroom { enrolled, inner, post_recipe, raw, recipe, spring, start_spring, with_server }
+
+with scenarios
+
+test "a recipe can include a classmate's, and outlasts it" {
+  with_server(() => {
+    teacher = start_spring()
+    (ann, bo) = (enrolled(teacher, "ann"), enrolled(teacher, "bo"))
+    base = recipe(ann, [raw("frit", 3), raw("silica", 1)])
+    blue = recipe(bo, [inner(base, 98), raw("cobalt", 2)])
+
+    expect bo.delete("/recipes/{base}").status() == 403
+    expect ann.delete("/recipes/{base}").status() == 204
+    shown = ann.get("/recipes/{blue}")
+    expect shown.json_at("expanded.0") == `{"material":{"ingredient":"cobalt"},"percent":2.0000}`
+    expect shown.json_at("expanded.1.percent") == "24.5000"
+    expect shown.json_at("expanded.2.percent") == "73.5000"
+    expect ann.get("/recipes").int_at("items.size") == 1
+    expect teacher.delete("/recipes/{blue}").status() == 204
+  })
+}
+
+test "a recipe with a bad line is refused" {
+  with_server(() => {
+    ann = enrolled(start_spring(), "ann")
+    misspelled = post_recipe(ann, [raw("frit", 9), raw("cobolt", 1)])
+    expect misspelled.text_at("error") == "unknown_ingredient"
+      and misspelled.text_at("field") == "lines[1]"
+    expect post_recipe(ann, [inner("nothing", 1)]).text_at("error") == "unknown_recipe"
+    expect post_recipe(ann, [raw("frit", 0)]).status() == 400
+    expect post_recipe(ann, []).status() == 400
+  })
+}
+
+test "recipes nest deeply, but not without end" {
+  with_server(() => {
+    ann = enrolled(start_spring(), "ann")
+    var id = recipe(ann, [raw("cobalt", 1)])
+    for _ in 0..44 { id = recipe(ann, [inner(id, 0.001), raw("frit", 10_000)]) }
+
+    expect post_recipe(ann, [inner(id, 0.001), raw("frit", 10_000)]).text_at("error")
+      == "too_complex"
+  })
+}
+
+test "a recipe comes to at most 50 materials" {
+  with_server(() => {
+    teacher = start_spring()
+    names = List.filled_by(50, at => "clay {at}")
+    expect teacher.put("/term", spring.replace(`["frit", "kaolin", "silica"]`, json.encode(names)))
+        .status()
+      == 200
+    full = recipe(teacher, names.map(name => raw(name, 1)))
+    expect post_recipe(teacher, [inner(full, 1), raw("cobalt", 1)]).text_at("error")
+      == "too_complex"
+  })
+}
