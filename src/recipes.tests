@@ -27,6 +27,7 @@ test "a recipe with a bad line is refused" {
     misspelled = post_recipe(ann, [raw("frit", 9), raw("cobolt", 1)])
     expect misspelled.text_at("error") == "unknown_ingredient"
       and misspelled.text_at("field") == "lines[1]"
+    expect post_recipe(ann, [raw("", 1)]).text_at("error") == "unknown_ingredient"
     expect post_recipe(ann, [inner("nothing", 1)]).text_at("error") == "unknown_recipe"
     expect post_recipe(ann, [raw("frit", 0)]).status() == 400
     expect post_recipe(ann, []).status() == 400

@@ -17,7 +17,11 @@ pub data Supply { seats: SeatCount, jars: Jars, plentiful: Plentiful }
 pub Supply is Json
 
 pub fn Supply.stocks(self, ingredient: Str) -> Bool {
-  @jars.has(ingredient) or @plentiful.has(ingredient)
+  @jars.has(ingredient) or @is_plentiful(ingredient)
+}
+
+pub fn Supply.is_plentiful(self, ingredient: Str) -> Bool {
+  @plentiful.any(name => Str(name) == ingredient)
 }
 
 pub fn Supply.jar(self, ingredient: Str) -> Grams { @jars.get(ingredient) else 0 }
