@@ -13,8 +13,11 @@ pub data Scale { step: Weight, minimum: Weight }
 
 pub Scale is Json
 
-// A weight, counted in a scale's steps. The most is the largest Weight on the finest scale.
-pub type Steps = Int where 0 <= it <= 1_000_000_000
+// The largest Weight, on the finest scale.
+pub const max_steps = 1_000_000_000
+
+// A weight, counted in a scale's steps.
+pub type Steps = Int where 0 <= it <= max_steps
 
 // Returns none for a weight that falls between two steps.
 pub fn Scale.steps_in(self, weight: Weight) -> Steps? {
