@@ -2,7 +2,7 @@
 import error
 import server/http { SignedIn }
 import server/saved_state { Tx }
-import ./state { Seat, State, teacher_role }
+import ./state { Order, Seat, State, teacher_role }
 
 // The teacher, or a student who is enrolled in the current term. An account alone opens nothing.
 pub check Viewer { id: Text, is_teacher: Bool }
@@ -30,3 +30,15 @@ pub fn Viewer.seat(self, state: State) -> Seat {
 
 // Whether the viewer may see or remove what belongs to `owner`.
 pub fn Viewer.acts_for(self, owner: Str) -> Bool { @is_teacher or owner == @id }
+
+// The student whose rows a list may show, or none if it may show everyone's.
+pub fn Viewer.limited_to(self) -> Text? {
+  if @is_teacher { none } else { @id }
+}
+
+// Someone else's order gets 404, as if it didn't exist.
+pub fn Viewer.order(self, state: State, id: Str) -> Order {
+  order = error.found(state.orders.get(id))
+  if not @acts_for(order.student) { fail error.not_found() }
+  order
+}

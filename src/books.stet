@@ -64,6 +64,15 @@ pub fn Books.charge(edit self, needs: Needs) -> Map<Text, Amounts> {
   scooped
 }
 
+// What `charge` would take from the student's share of each rationed ingredient.
+pub fn Books.price(self, needs: Needs) -> Map<Text, Grams> {
+  var blank = Books { ..self, used: Amounts() }
+  _ = blank.charge(needs)
+  var price = copy blank.used.grams
+  price.retain((name, _) => not @supply.is_plentiful(name))
+  price
+}
+
 spec fn shelved(shelf: Map<Text, Amounts>, ingredient: Str) -> Int {
   shelf.values().sum(leftover => leftover.of(ingredient).units)
 }

@@ -52,3 +52,18 @@ pub fn post_recipe(author: TestClient, lines: [Text]) -> Reply {
 pub fn recipe(author: TestClient, lines: [Text]) -> Text {
   post_recipe(author, lines).text_at("id")
 }
+
+// A recipe that's 2% cobalt.
+pub fn blue(author: TestClient) -> Text { recipe(author, [raw("frit", 98), raw("cobalt", 2)]) }
+
+pub fn batch(recipe_id: Str, grams: Grams) -> Text {
+  json.object().put("recipe", recipe_id).put("grams", grams).finish()
+}
+
+pub fn order_batch(student: TestClient, recipe_id: Str, grams: Grams) -> Reply {
+  student.post("/batches", batch(recipe_id, grams))
+}
+
+pub fn cobalt_used(student: TestClient) -> Text {
+  student.get("/allowance").json_at("allowance.cobalt.used")
+}

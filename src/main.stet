@@ -10,6 +10,7 @@ import server/http
 import server/members
 import server/saved_state
 import ./accounts
+import ./orders
 import ./recipes
 import ./state { database, teacher_role }
 import ./students
@@ -20,6 +21,7 @@ fn add_routes(edit router: http.Router<Text>) {
   terms.add_routes(edit router)
   students.add_routes(edit router)
   recipes.add_routes(edit router)
+  orders.add_routes(edit router)
   router.health("/healthz", () => true)
 }
 

@@ -2,7 +2,9 @@
 import server/access_test { Customer }
 import server/request_search
 import server/scenarios
-import ./classroom { enrolled, inner, log_in, raw, recipe, start_spring, with_server }
+import ./classroom {
+  batch, enrolled, inner, log_in, order_batch, raw, recipe, start_spring, with_server,
+}
 
 with scenarios
 
@@ -17,7 +19,9 @@ fn set_up_student(name: Str) -> Customer {
   teacher = log_in("teacher")
   student = enrolled(teacher, name)
   base = recipe(student, [raw("frit", 3), raw("silica", 1)])
-  _ = recipe(student, [inner(base, 98), raw("cobalt", 2)])
+  blue = recipe(student, [inner(base, 98), raw("cobalt", 2)])
+  _ = student.post("/batches/preview", batch(blue, 100))
+  _ = order_batch(student, blue, 100)
   Customer {
     people: [student],
     staff: [teacher],
@@ -31,6 +35,8 @@ test "each route keeps students apart" {
     :shared("GET /term"),
     :shared("GET /recipes/*"),
     :shared("POST /recipes"),
+    :shared_input("POST /batches", "recipe"),
+    :shared_input("POST /batches/preview", "recipe"),
   ])
 }
 

@@ -4,13 +4,16 @@ import json { Json }
 import server/saved_state { Tx }
 import server/store
 import ./amounts { Amounts }
+import ./books { Books }
 import ./mix { Mix }
-import ./scale { Scale }
+import ./scale { Grams, Scale }
+import ./sheet { Line }
 import ./supply { Name, Supply }
 
 pub const teacher_role = 1
 
-pub data Term { name: Name, scale: Scale, supply: Supply }
+// `drawn` is what the class has taken from the supply.
+pub data Term { name: Name, scale: Scale, supply: Supply, drawn: Amounts = Amounts() }
 
 // A student's place in one term. `used` is what they've been charged, less their credits. It counts
 // plentiful ingredients too, since the teacher may start to ration one.
@@ -31,12 +34,35 @@ pub RecipeIndexes is store.Indexes<Text, Recipe> {
   fn add_keys(edit self, _id: Text, recipe: Recipe) { @author.add(recipe.author) }
 }
 
+// A batch or a row of tiles, with a sheet for each of its cups.
+pub data Order {
+  term: Text,
+  student: Text,
+  student_name: Text,
+  title: Text,
+  placed_at: Moment,
+  grams: Grams,
+  sheets: List<List<Line>>,
+  charges: Map<Text, Grams>,
+}
+
+pub data OrderIndexes { student: store.Index<Text>, seat: store.Index<(Text, Text)> }
+
+pub OrderIndexes is store.Indexes<Text, Order> {
+  fn add_keys(edit self, _id: Text, order: Order) {
+    @student.add(order.student)
+    @seat.add((order.term, order.student))
+  }
+}
+
 const max_recipes_each = 1_000
+const max_orders_per_seat = 1_000
 
 pub type State {
   pub terms: store.Table<Text, Term> = store.Table(),
   pub seats: store.Table<(Text, Text), Seat> = store.Table(),  // by term and student
   pub recipes: store.Table<Text, Recipe, store.InMemory, RecipeIndexes> = store.Table(),
+  pub orders: store.Table<Text, Order, store.InMemory, OrderIndexes> = store.Table(),
 }
 
 pub State is store.Tables
@@ -53,6 +79,12 @@ pub fn State.recipe(self, id: Str) -> Recipe {
   @recipes.get(id) else fail error.new(422, "There's no such recipe.", code: "unknown_recipe")
 }
 
+pub fn State.save_books(edit self, term_id: Str, student: Str, books: Books) {
+  has_term = @terms.update(term_id, term => { term.drawn = books.drawn })
+  has_seat = @seats.update((term_id, student), seat => { seat.used = books.used })
+  if not (has_term and has_seat) { panic("the books were read from this term and seat") }
+}
+
 // Whether the term's supply covers all of its students, and what they've used.
 pub fn State.is_covered(self, term_id: Str) -> Bool {
   term = @terms.get(term_id) else return false
@@ -66,10 +98,13 @@ pub State is saved_state.Stored {
   // Routes refuse what would break these, so they're for the day that a route has a bug.
   fn rules(before: State, after: State, edit tx: Tx) {
     // A new table won't compile until it's listed here.
-    State { terms, seats, recipes } = after
+    State { terms, seats, recipes, orders } = after
     is_teacher = tx.role >= teacher_role
 
-    teacher_sets_terms = terms.all_changes(before.terms, (_, _, _) => is_teacher)
+    teacher_sets_terms = terms.all_changes(before.terms, (_, was, now) => {
+      is_teacher or (was is some(a) and now is some(b) and b == Term { ..a, drawn: b.drawn })
+    })
+
     tx.guard_rule("only the teacher sets up a term", teacher_sets_terms)
 
     teacher_enrolls = seats.all_changes(
@@ -104,5 +139,18 @@ pub State is saved_state.Stored {
       few_recipes,
       message: "You have too many recipes.",
     )
+
+    within_jars = terms.all_changes(
+      before.terms,
+      (_, _, now) => now is some(term) and term.supply.is_within_jars(term.drawn),
+    )
+    tx.guard_rule("no jar is overdrawn", within_jars)
+
+    few_orders = orders.all_new_values(
+      before.orders,
+      order => (order.term, order.student),
+      seat => orders.count_by(it => it.seat, seat) <= max_orders_per_seat,
+    )
+    tx.guard_rule("orders are within the quota", few_orders, message: "You have too many orders.")
   }
 }

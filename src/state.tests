@@ -39,8 +39,17 @@ fn seat(edit state: State, names: [Str]) {
   for name in names { state.seats.insert(("spring", name), Seat { name }) }
 }
 
+fn draw(edit state: State, grams: Grams) {
+  _ = state.terms.update("spring", term => term.drawn.add("cobalt", grams))
+}
+
 // Ann takes cobalt from the jar, and is charged for it.
 fn spend(edit state: State, grams: Grams) {
+  draw(edit state, grams)
+  charge(edit state, grams)
+}
+
+fn charge(edit state: State, grams: Grams) {
   _ = state.seats.update(("spring", "ann"), ann => ann.used.add("cobalt", grams))
 }
 
@@ -79,4 +88,28 @@ test "recipes are within the quota" {
     is none
   expect broken_by("ann", state => for i in 1..1_001 { add_recipe(edit state, i, "silica") })
     == "You have too many recipes."
+}
+
+test "no jar is overdrawn" {
+  expect broken_by("ann", state => draw(edit state, 10.001)) == "no jar is overdrawn"
+}
+
+fn add_orders(edit state: State, count: Int) {
+  for number in 0..count {
+    state.orders.insert("{number}", Order {
+      term: "spring",
+      student: "ann",
+      student_name: "ann",
+      title: "Glaze",
+      placed_at: Moment.epoch(),
+      grams: 1,
+      sheets: [],
+      charges: Map(),
+    })
+  }
+}
+
+test "orders are within the quota" {
+  expect broken_by("ann", state => add_orders(edit state, 1_000)) is none
+  expect broken_by("ann", state => add_orders(edit state, 1_001)) == "You have too many orders."
 }

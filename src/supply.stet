@@ -37,3 +37,7 @@ pub fn Supply.share(self, ingredient: Str) -> Grams {
 pub fn Supply.is_within_share(self, used: Amounts) -> Bool {
   @jars.all((name, _) => used.of(name) <= @share(name))
 }
+
+pub fn Supply.is_within_jars(self, drawn: Amounts) -> Bool {
+  @jars.all((name, grams) => drawn.of(name) <= grams)
+}

@@ -15,14 +15,23 @@ pub fn add_routes(edit router: http.Router<Text>) {
 }
 
 data Setup is Json { name: Name, scale: Scale, supply: Supply }
-data TermView is Json { name: Text, scale: Scale, supply: Supply, shares: Map<Text, Grams> }
+
+data TermView is Json {
+  name: Text,
+  scale: Scale,
+  supply: Supply,
+  shares: Map<Text, Grams>,
+  left_in_jars: Map<Text, Grams>,
+}
 
 fn view(term: Term) -> TermView {
+  names = term.supply.jars.keys()
   TermView {
     name: term.name,
     scale: term.scale,
     supply: term.supply,
-    shares: Map.of(term.supply.jars.keys(), name => (name, term.supply.share(name))),
+    shares: Map.of(names, name => (name, term.supply.share(name))),
+    left_in_jars: Map.of(names, name => (name, term.supply.jar(name) - term.drawn.of(name))),
   }
 }
 
@@ -46,7 +55,7 @@ fn revise_term(teacher: Staff<Text>, request: Request, setup: Setup) -> Response
     (id, term) = state.current_term()
     revised = Term { ..term, name: setup.name, scale: setup.scale, supply: setup.supply }
     state.terms.put(id, revised)
-    if not state.is_covered(id) {
+    if not state.is_covered(id) or not revised.supply.is_within_jars(revised.drawn) {
       fail error.conflict(
         "That wouldn't cover this term's students and what they've used.",
         code: "supply_too_small",

@@ -1,0 +1,168 @@
+// The routes for ordering glaze. A preview answers as its order would, and charges nothing.
+import error
+import json { Json }
+import server/http { Created, Reply, Request, Response, SignedIn }
+import server/verbs { Verbs }
+import ./access
+import ./books { Books, Shortage }
+import ./mix { Material, Mix }
+import ./pages { Page, Wanted }
+import ./plan { Plan }
+import ./scale { Grams, Weight }
+import ./sheet { Line }
+import ./state { database, Order, Seat, State }
+
+pub fn add_routes(edit router: http.Router<Text>) {
+  router.write("POST /batches", (caller: SignedIn<Text>, request: Request, batch: Batch) => {
+    place(caller, request, batch)
+  })
+
+  router.read("POST /batches/preview", (caller: SignedIn<Text>, request: Request, batch: Batch) => {
+    preview(caller, request, batch)
+  })
+
+  router.read("GET /orders", list)
+  router.read("GET /orders/:id", show)
+}
+
+// The cups that a request asks for. Each weighs `grams`.
+data Cups { title: Text, mixes: List<Mix>, grams: Weight }
+
+trait GlazeRequest { cups(self, state: State) -> Cups fails error.Error }
+
+data Batch is Json { recipe: Text, grams: Weight }
+
+Batch is GlazeRequest {
+  fn cups(self, state: State) -> Cups {
+    recipe = state.recipe(@recipe)
+    Cups { title: recipe.name, mixes: [recipe.mix], grams: @grams }
+  }
+}
+
+data Quote is Json { grams: Grams, sheets: List<List<Line>>, charges: Map<Text, Grams> }
+
+fn quote(plan: Plan, funds: Books) -> Quote {
+  Quote {
+    grams: plan.grams,
+    sheets: plan.sheets,
+    charges: funds.price(books.needs_of(plan.sheets)),
+  }
+}
+
+data TooLittle {
+  error: Text = "too_little_to_weigh",
+  message: Text = "Some of this would be too little for the scale to weigh.",
+  materials: List<Material>,
+  smallest_weighable: Grams?,
+}
+
+data Unaffordable {
+  error: Text = "unaffordable",
+  message: Text = "There isn't enough left for this much.",
+  shortages: List<Shortage>,
+  largest_affordable: Quote?,
+}
+
+TooLittle is Json { writes_null = true }
+Unaffordable is Json { writes_null = true }
+
+type Decision = approved(Plan, Books) | refused(Response)
+
+fn decide(state: State, seat: Seat, cups: Cups) -> Decision {
+  term = state.current_term().1
+  funds = Books { supply: term.supply, used: seat.used, drawn: term.drawn, shelf: Map() }
+  steps = term.scale.steps_in(cups.grams) else fail error.new(
+    422,
+    "That weight is finer than the scale can show.",
+    code: "finer_than_scale",
+  )
+
+  match plan.decide(cups.mixes, steps, term.scale, funds) {
+    :approved(approved) => :approved(approved, funds)
+    :too_little(materials, smallest_weighable) => {
+      :refused(http.json(422, json.encode(TooLittle { materials, smallest_weighable })))
+    }
+    :unaffordable(shortages, largest) => {
+      largest_affordable = largest.map(smaller => quote(smaller, funds))
+      :refused(http.json(409, json.encode(Unaffordable { shortages, largest_affordable })))
+    }
+  }
+}
+
+fn preview<T: GlazeRequest>(caller: SignedIn<Text>, request: Request, wanted: T) -> Response {
+  database.read(request, state => {
+    seat = access.viewer_for(state, caller).seat(state)
+    match decide(state, seat, wanted.cups(state)) {
+      :approved(approved, funds) => http.json_of(200, quote(approved, funds))
+      :refused(response) => response
+    }
+  })
+}
+
+fn place<T: GlazeRequest>(caller: SignedIn<Text>, request: Request, wanted: T) -> Response {
+  database.write(request, caller, (state, tx) => {
+    seat = access.writer_for(state, tx).seat(state)
+    cups = wanted.cups(state)
+    (approved, funds) = match decide(state, seat, cups) {
+      :approved(found, paid_from) => (found, paid_from)
+      :refused(response) => return response
+    }
+
+    Quote { grams, sheets, charges } = quote(approved, funds)
+    var charged = copy funds
+    _ = charged.charge(books.needs_of(sheets))
+
+    id = tx.new_id()
+    order = Order {
+      term: state.current_term().0,
+      student: tx.user_id,
+      student_name: seat.name,
+      title: cups.title,
+      placed_at: tx.now,
+      grams,
+      sheets,
+      charges,
+    }
+
+    state.save_books(order.term, order.student, charged)
+    state.orders.insert(id, order)
+    Created(view(id, order)).respond()
+  })
+}
+
+data OrderView is Json {
+  id: Text,
+  student: Text,
+  title: Text,
+  placed_at: Moment,
+  grams: Grams,
+  sheets: List<List<Line>>,
+  charges: Map<Text, Grams>,
+}
+
+fn view(id: Str, order: Order) -> OrderView {
+  Order { student_name, title, placed_at, grams, sheets, charges, .. } = order
+  OrderView { id, student: student_name, title, placed_at, grams, sheets, charges }
+}
+
+// Newest first. The teacher sees everyone's.
+fn list(caller: SignedIn<Text>, request: Request, wanted: Wanted) -> Page<OrderView> {
+  database.read(request, state => {
+    pages.of(
+      if access.viewer_for(state, caller).limited_to() is some(student) {
+        state.orders
+          .all_with_key(it => it.student, student)
+          .reversed()
+          .page(wanted.from, wanted.limit, (id, order) => view(id, order))
+      } else {
+        state.orders.all()
+          .reversed()
+          .page(wanted.from, wanted.limit, (id, order) => view(id, order))
+      }
+    )
+  })
+}
+
+fn show(caller: SignedIn<Text>, request: Request, id: Str) -> OrderView {
+  database.read(request, state => view(id, access.viewer_for(state, caller).order(state, id)))
+}

@@ -1,0 +1,80 @@
+import tasks
+import server/scenarios
+import ./classroom {
+  batch, blue, cobalt_used, enrolled, order_batch, sign_up, spring, start_spring, with_server,
+}
+
+with scenarios
+
+test "a batch returns its sheet and is charged, and its preview isn't" {
+  with_server(() => {
+    ann = enrolled(start_spring(), "ann")
+    id = blue(ann)
+    previewed = ann.post("/batches/preview", batch(id, 250))
+    expect cobalt_used(ann) == "0.000"
+
+    placed = order_batch(ann, id, 250)
+    expect placed.status() == 201 and placed.json_at("sheets") == previewed.json_at("sheets")
+    expect placed.json_at("sheets.0.0") == `{"material":{"ingredient":"cobalt"},"grams":5.000}`
+    expect placed.json_at("sheets.0.1") == `{"material":{"ingredient":"frit"},"grams":245.000}`
+    expect placed.json_at("charges") == `{"cobalt":5.000}` and cobalt_used(ann) == "5.000"
+    expect ann.get("/term").json_at("left_in_jars.cobalt") == "35.000"
+  })
+}
+
+test "a refusal costs nothing, and names a size that works" {
+  with_server(() => {
+    ann = enrolled(start_spring(), "ann")
+    id = blue(ann)
+    expect order_batch(ann, id, 0).status() == 400
+    expect order_batch(ann, id, 100.05).text_at("error") == "finer_than_scale"
+    expect order_batch(ann, "nothing", 100).text_at("error") == "unknown_recipe"
+
+    small = order_batch(ann, id, 20)
+    expect small.status() == 422 and small.json_at("smallest_weighable") == "25.000"
+    large = order_batch(ann, id, 1_000_000)
+    expect large.status() == 409 and large.json_at("largest_affordable.grams") == "502.400"
+    expect cobalt_used(ann) == "0.000" and ann.get("/orders").int_at("items.size") == 0
+
+    expect order_batch(ann, id, 502.4).json_at("sheets")
+      == large.json_at("largest_affordable.sheets")
+    expect order_batch(ann, id, 25).json_at("largest_affordable") == "null"
+  })
+}
+
+test "an order is seen by its student and the teacher" {
+  with_server(() => {
+    teacher = start_spring()
+    (ann, bo) = (enrolled(teacher, "ann"), enrolled(teacher, "bo"))
+    id = order_batch(ann, blue(bo), 100).text_at("id")
+    expect [ann, teacher, bo].map(who => who.get("/orders/{id}").status()) == [200, 200, 404]
+    expect [ann, teacher, bo].map(who => who.get("/orders").int_at("items.size")) == [1, 1, 0]
+  })
+}
+
+test "what's spent stays spent until the next term" {
+  with_server(() => {
+    teacher = start_spring()
+    ann = enrolled(teacher, "ann")
+    expect order_batch(ann, blue(ann), 500).status() == 201
+    expect teacher.put("/term", spring.replace(`"seats": 4`, `"seats": 5`)).status() == 409
+
+    expect teacher.put("/term", spring.replace(`"seats": 4`, `"seats": 1`)).status() == 200
+    expect teacher.delete("/students/ann").status() == 204 and ann.get("/allowance").status() == 403
+    _ = sign_up("bo")
+    expect teacher.put("/students/bo", "").text_at("error") == "no_seat"
+    expect teacher.put("/students/ann", "").status() == 200 and cobalt_used(ann) == "10.000"
+
+    expect teacher.post("/terms", spring).status() == 201
+    expect teacher.put("/students/ann", "").status() == 200 and cobalt_used(ann) == "0.000"
+  })
+}
+
+test "orders that are sent at once can't overspend a share" {
+  with_server(() => {
+    ann = enrolled(start_spring(), "ann")
+    id = blue(ann)
+    statuses = simulate(only: [], () => tasks.map_index(3, _ => order_batch(ann, id, 200).status()))
+    expect statuses.sorted() == [201, 201, 409] and cobalt_used(ann) == "8.000"
+  })
+}
