@@ -67,3 +67,7 @@ pub fn order_batch(student: TestClient, recipe_id: Str, grams: Grams) -> Reply {
 pub fn cobalt_used(student: TestClient) -> Text {
   student.get("/allowance").json_at("allowance.cobalt.used")
 }
+
+pub fn tile_row(from: Str, to: Str, tiles: Int, grams: Grams) -> Text {
+  json.object().put("from", from).put("to", to).put("tiles", tiles).put("grams", grams).finish()
+}

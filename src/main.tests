@@ -3,7 +3,7 @@ import server/access_test { Customer }
 import server/request_search
 import server/scenarios
 import ./classroom {
-  batch, enrolled, inner, log_in, order_batch, raw, recipe, start_spring, with_server,
+  batch, enrolled, inner, log_in, order_batch, raw, recipe, start_spring, tile_row, with_server,
 }
 
 with scenarios
@@ -22,6 +22,8 @@ fn set_up_student(name: Str) -> Customer {
   blue = recipe(student, [inner(base, 98), raw("cobalt", 2)])
   _ = student.post("/batches/preview", batch(blue, 100))
   _ = order_batch(student, blue, 100)
+  _ = student.post("/tile-rows/preview", tile_row(base, blue, 3, 50))
+  _ = student.post("/tile-rows", tile_row(base, blue, 3, 50))
   Customer {
     people: [student],
     staff: [teacher],
@@ -35,8 +37,9 @@ test "each route keeps students apart" {
     :shared("GET /term"),
     :shared("GET /recipes/*"),
     :shared("POST /recipes"),
-    :shared_input("POST /batches", "recipe"),
-    :shared_input("POST /batches/preview", "recipe"),
+    :shared_input("/batches/*", "recipe"),
+    :shared_input("/tile-rows/*", "from"),
+    :shared_input("/tile-rows/*", "to"),
   ])
 }
 

@@ -21,6 +21,15 @@ pub fn add_routes(edit router: http.Router<Text>) {
     preview(caller, request, batch)
   })
 
+  router.write("POST /tile-rows", (caller: SignedIn<Text>, request: Request, row: TileRow) => {
+    place(caller, request, row)
+  })
+
+  router.read(
+    "POST /tile-rows/preview",
+    (caller: SignedIn<Text>, request: Request, row: TileRow) => { preview(caller, request, row) },
+  )
+
   router.read("GET /orders", list)
   router.read("GET /orders/:id", show)
 }
@@ -36,6 +45,20 @@ Batch is GlazeRequest {
   fn cups(self, state: State) -> Cups {
     recipe = state.recipe(@recipe)
     Cups { title: recipe.name, mixes: [recipe.mix], grams: @grams }
+  }
+}
+
+type TileCount = Int where 2 <= it <= 25
+data TileRow is Json { from: Text, to: Text, tiles: TileCount, grams: Weight }
+
+TileRow is GlazeRequest {
+  fn cups(self, state: State) -> Cups {
+    (first, last) = (state.recipe(@from), state.recipe(@to))
+    Cups {
+      title: "{first.name} to {last.name}",
+      mixes: mix.line_blend(first.mix, last.mix, @tiles),
+      grams: @grams,
+    }
   }
 }
 

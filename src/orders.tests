@@ -1,7 +1,8 @@
 import tasks
 import server/scenarios
 import ./classroom {
-  batch, blue, cobalt_used, enrolled, order_batch, sign_up, spring, start_spring, with_server,
+  batch, blue, cobalt_used, enrolled, order_batch, raw, recipe, sign_up, spring, start_spring,
+  tile_row, with_server,
 }
 
 with scenarios
@@ -76,5 +77,34 @@ test "orders that are sent at once can't overspend a share" {
     id = blue(ann)
     statuses = simulate(only: [], () => tasks.map_index(3, _ => order_batch(ann, id, 200).status()))
     expect statuses.sorted() == [201, 201, 409] and cobalt_used(ann) == "8.000"
+  })
+}
+
+test "a row of tiles blends two recipes in steps, and is charged as a whole" {
+  with_server(() => {
+    ann = enrolled(start_spring(), "ann")
+    green = recipe(ann, [raw("frit", 24), raw("copper", 1)])
+    row = ann.post("/tile-rows", tile_row(blue(ann), green, 5, 100))
+    expect row.int_at("sheets.size") == 5 and row.int_at("sheets.0.size") == 2
+    expect [0, 1, 2].map(at => row.json_at("sheets.3.{at}.grams")) == ["0.500", "3.000", "96.500"]
+    expect row.json_at("charges") == `{"cobalt":5.000,"copper":10.000}`
+    expect cobalt_used(ann) == "5.000"
+  })
+}
+
+test "a row is refused if any tile is too little to weigh, or all of them cost too much" {
+  with_server(() => {
+    ann = enrolled(start_spring(), "ann")
+    (from, to) = (blue(ann), recipe(ann, [raw("frit", 1)]))
+    expect ann.post("/tile-rows", tile_row(from, to, 1, 100)).status() == 400
+    expect ann.post("/tile-rows/preview", tile_row(from, to, 2, 50)).status() == 200
+
+    small = ann.post("/tile-rows", tile_row(from, to, 5, 50))
+    expect small.json_at("materials") == `[{"ingredient":"cobalt"}]`
+    expect small.json_at("smallest_weighable") == "100.000"
+
+    large = ann.post("/tile-rows", tile_row(from, to, 5, 500))
+    expect large.json_at("largest_affordable.grams") == "202.400"
+    expect cobalt_used(ann) == "0.000"
   })
 }
