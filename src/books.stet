@@ -64,6 +64,25 @@ pub fn Books.charge(edit self, needs: Needs) -> Map<Text, Amounts> {
   scooped
 }
 
+// Charges for these sheets, and returns the raw ingredients that end up in each one's cup.
+pub fn Books.fill(edit self, sheets: [List<Line>]) -> List<Amounts> {
+  var scooped = @charge(needs_of(sheets)), cups = List<Amounts>()
+  for lines in sheets {
+    var cup = Amounts()
+    for line in lines {
+      match line.material {
+        :ingredient(name) => cup.add(name, line.grams)
+        // allow(slow-guard): the scoop itself visits each ingredient anyway.
+        :leftover(id) => cup.add_all(scooped[id].scoop(line.grams))
+      }
+    }
+
+    cups.push(cup)
+  }
+
+  cups
+}
+
 // What `charge` would take from the student's share of each rationed ingredient.
 pub fn Books.price(self, needs: Needs) -> Map<Text, Grams> {
   var blank = Books { ..self, used: Amounts() }

@@ -71,3 +71,15 @@ pub fn cobalt_used(student: TestClient) -> Text {
 pub fn tile_row(from: Str, to: Str, tiles: Int, grams: Grams) -> Text {
   json.object().put("from", from).put("to", to).put("tiles", tiles).put("grams", grams).finish()
 }
+
+pub fn offer(student: TestClient, order: Reply, grams: Grams, cup: Int = 1) -> Reply {
+  student.post(
+    "/offers",
+    json.object().put("order", order.text_at("id")).put("cup", cup).put("grams", grams).finish(),
+  )
+}
+
+// Accepts an offer, and returns the leftover's id.
+pub fn shelve(teacher: TestClient, offered: Reply) -> Text {
+  teacher.post("/offers/{offered.text_at("id")}/accept", "").text_at("id")
+}

@@ -12,6 +12,7 @@ import server/saved_state
 import ./accounts
 import ./orders
 import ./recipes
+import ./shelf
 import ./state { database, teacher_role }
 import ./students
 import ./terms
@@ -22,6 +23,7 @@ fn add_routes(edit router: http.Router<Text>) {
   students.add_routes(edit router)
   recipes.add_routes(edit router)
   orders.add_routes(edit router)
+  shelf.add_routes(edit router)
   router.health("/healthz", () => true)
 }
 

@@ -3,7 +3,8 @@ import server/access_test { Customer }
 import server/request_search
 import server/scenarios
 import ./classroom {
-  batch, enrolled, inner, log_in, order_batch, raw, recipe, start_spring, tile_row, with_server,
+  batch, enrolled, inner, log_in, offer, order_batch, raw, recipe, shelve, start_spring, tile_row,
+  with_server,
 }
 
 with scenarios
@@ -21,13 +22,21 @@ fn set_up_student(name: Str) -> Customer {
   base = recipe(student, [raw("frit", 3), raw("silica", 1)])
   blue = recipe(student, [inner(base, 98), raw("cobalt", 2)])
   _ = student.post("/batches/preview", batch(blue, 100))
-  _ = order_batch(student, blue, 100)
+  made = order_batch(student, blue, 100)
+  _ = shelve(teacher, offer(student, made, 40))
+  _ = offer(student, made, 20)
   _ = student.post("/tile-rows/preview", tile_row(base, blue, 3, 50))
   _ = student.post("/tile-rows", tile_row(base, blue, 3, 50))
   Customer {
     people: [student],
     staff: [teacher],
-    staff_only: ["POST /terms", "PUT /term", "/students/*"],
+    staff_only: [
+      "POST /terms",
+      "PUT /term",
+      "/students/*",
+      "POST /offers/:id/accept",
+      "DELETE /shelf/:id",
+    ],
   }
 }
 
@@ -35,6 +44,7 @@ test "each route keeps students apart" {
   set_time_limit(5m)
   access_test.run(with_term, set_up_student, [
     :shared("GET /term"),
+    :shared("GET /shelf"),
     :shared("GET /recipes/*"),
     :shared("POST /recipes"),
     :shared_input("/batches/*", "recipe"),

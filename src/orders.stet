@@ -94,13 +94,7 @@ type Decision = approved(Plan, Books) | refused(Response)
 fn decide(state: State, seat: Seat, cups: Cups) -> Decision {
   term = state.current_term().1
   funds = Books { supply: term.supply, used: seat.used, drawn: term.drawn, shelf: Map() }
-  steps = term.scale.steps_in(cups.grams) else fail error.new(
-    422,
-    "That weight is finer than the scale can show.",
-    code: "finer_than_scale",
-  )
-
-  match plan.decide(cups.mixes, steps, term.scale, funds) {
+  match plan.decide(cups.mixes, term.steps_in(cups.grams), term.scale, funds) {
     :approved(approved) => :approved(approved, funds)
     :too_little(materials, smallest_weighable) => {
       :refused(http.json(422, json.encode(TooLittle { materials, smallest_weighable })))
@@ -133,7 +127,7 @@ fn place<T: GlazeRequest>(caller: SignedIn<Text>, request: Request, wanted: T) -
 
     Quote { grams, sheets, charges } = quote(approved, funds)
     var charged = copy funds
-    _ = charged.charge(books.needs_of(sheets))
+    kept = charged.fill(sheets)
 
     id = tx.new_id()
     order = Order {
@@ -145,6 +139,7 @@ fn place<T: GlazeRequest>(caller: SignedIn<Text>, request: Request, wanted: T) -
       grams,
       sheets,
       charges,
+      kept,
     }
 
     state.save_books(order.term, order.student, charged)

@@ -6,7 +6,7 @@ import server/store
 import ./amounts { Amounts }
 import ./books { Books }
 import ./mix { Mix }
-import ./scale { Grams, Scale }
+import ./scale { Grams, Scale, Steps, Weight }
 import ./sheet { Line }
 import ./supply { Name, Supply }
 
@@ -14,6 +14,14 @@ pub const teacher_role = 1
 
 // `drawn` is what the class has taken from the supply.
 pub data Term { name: Name, scale: Scale, supply: Supply, drawn: Amounts = Amounts() }
+
+pub fn Term.steps_in(self, weight: Weight) -> Steps {
+  @scale.steps_in(weight) else fail error.new(
+    422,
+    "That weight is finer than the scale can show.",
+    code: "finer_than_scale",
+  )
+}
 
 // A student's place in one term. `used` is what they've been charged, less their credits. It counts
 // plentiful ingredients too, since the teacher may start to ration one.
@@ -44,6 +52,13 @@ pub data Order {
   grams: Grams,
   sheets: List<List<Line>>,
   charges: Map<Text, Grams>,
+  kept: List<Amounts>,  // what each cup held, less what has gone to the shelf
+}
+
+pub type CupNumber = Int where it >= 1
+
+pub fn Order.cup_title(self, cup: CupNumber) -> Text {
+  if @sheets.size == 1 { @title } else { "{@title}, tile {cup} of {@sheets.size}" }
 }
 
 pub data OrderIndexes { student: store.Index<Text>, seat: store.Index<(Text, Text)> }
@@ -55,6 +70,18 @@ pub OrderIndexes is store.Indexes<Text, Order> {
   }
 }
 
+// A leftover that's waiting for the teacher.
+pub data Offer { student: Text, order: Text, cup: CupNumber, grams: Weight }
+
+pub data OfferIndexes { cup: store.Index<(Text, Int)> }
+
+pub OfferIndexes is store.Indexes<Text, Offer> {
+  // With one offer at a time, a cup still has what was offered when the teacher accepts it.
+  fn add_keys(edit self, _id: Text, offer: Offer) { @cup.add_unique((offer.order, offer.cup)) }
+}
+
+pub data Leftover { title: Text, shelved_at: Moment, contents: Amounts }
+
 const max_recipes_each = 1_000
 const max_orders_per_seat = 1_000
 
@@ -63,6 +90,8 @@ pub type State {
   pub seats: store.Table<(Text, Text), Seat> = store.Table(),  // by term and student
   pub recipes: store.Table<Text, Recipe, store.InMemory, RecipeIndexes> = store.Table(),
   pub orders: store.Table<Text, Order, store.InMemory, OrderIndexes> = store.Table(),
+  pub offers: store.Table<Text, Offer, store.InMemory, OfferIndexes> = store.Table(),
+  pub shelf: store.Table<Text, Leftover> = store.Table(),
 }
 
 pub State is store.Tables
@@ -98,7 +127,7 @@ pub State is saved_state.Stored {
   // Routes refuse what would break these, so they're for the day that a route has a bug.
   fn rules(before: State, after: State, edit tx: Tx) {
     // A new table won't compile until it's listed here.
-    State { terms, seats, recipes, orders } = after
+    State { terms, seats, recipes, orders, offers: _, shelf: _ } = after
     is_teacher = tx.role >= teacher_role
 
     teacher_sets_terms = terms.all_changes(before.terms, (_, was, now) => {

@@ -105,6 +105,7 @@ fn add_orders(edit state: State, count: Int) {
       grams: 1,
       sheets: [],
       charges: Map(),
+      kept: [],
     })
   }
 }

@@ -1,0 +1,89 @@
+import tasks
+import server/scenarios
+import ./classroom {
+  blue, cobalt_used, enrolled, offer, order_batch, raw, recipe, shelve, spring, start_spring,
+  tile_row, with_server,
+}
+
+with scenarios
+
+test "a leftover is credited once the teacher accepts it, and only once" {
+  with_server(() => {
+    teacher = start_spring()
+    ann = enrolled(teacher, "ann")
+    id = offer(ann, order_batch(ann, blue(ann), 300), 100).text_at("id")
+    expect ann.post("/offers/{id}/accept", "").status() == 403 and cobalt_used(ann) == "6.000"
+    expect teacher.get("/offers").text_at("items.0.student") == "ann"
+
+    statuses = simulate(
+      only: [],
+      () => tasks.map_index(2, _ => teacher.post("/offers/{id}/accept", "").status()),
+    )
+    expect statuses.sorted() == [201, 404] and cobalt_used(ann) == "4.000"
+    shelf = ann.get("/shelf")
+    expect shelf.json_at("items.0.contents") == `{"cobalt":2.000,"frit":98.000}`
+
+    expect teacher.delete("/shelf/{shelf.text_at("items.0.id")}").status() == 204
+    expect ann.get("/shelf").int_at("items.size") == 0 and cobalt_used(ann) == "4.000"
+  })
+}
+
+test "nobody gives back more than they made, or less than can be weighed" {
+  with_server(() => {
+    teacher = start_spring()
+    ann = enrolled(teacher, "ann")
+    made = order_batch(ann, blue(ann), 100)
+    expect offer(enrolled(teacher, "bo"), made, 50).status() == 404
+    expect offer(ann, made, 0.4).text_at("error") == "too_little_to_weigh"
+    expect offer(ann, made, 50.01).text_at("error") == "finer_than_scale"
+    expect offer(ann, made, 50, cup: 2).text_at("error") == "unknown_cup"
+
+    declined = offer(ann, made, 60).text_at("id")
+    expect offer(ann, made, 60).text_at("error") == "already_offered"
+    expect teacher.delete("/offers/{declined}").status() == 204 and cobalt_used(ann) == "2.000"
+
+    _ = shelve(teacher, offer(ann, made, 60))
+    expect offer(ann, made, 40.1).text_at("error") == "more_than_made"
+    _ = shelve(teacher, offer(ann, made, 40))
+    expect cobalt_used(ann) == "0.000"
+  })
+}
+
+test "a tile's leftover is credited for its own blend" {
+  with_server(() => {
+    teacher = start_spring()
+    ann = enrolled(teacher, "ann")
+    row = ann.post("/tile-rows", tile_row(blue(ann), recipe(ann, [raw("frit", 1)]), 3, 100))
+    _ = shelve(teacher, offer(ann, row, 50, cup: 2))
+    expect cobalt_used(ann) == "2.500"
+    expect ann.get("/shelf").text_at("items.0.title") == "Glaze to Glaze, tile 2 of 3"
+  })
+}
+
+test "a credit doesn't refill the jar" {
+  with_server(() => {
+    teacher = start_spring()
+    ann = enrolled(teacher, "ann")
+    id = blue(ann)
+    for _ in 0..4 {
+      _ = shelve(teacher, offer(ann, order_batch(ann, id, 500), 500))
+    }
+
+    expect order_batch(ann, id, 100).text_at("shortages.0.limit") == "jar"
+    expect teacher.put("/term", spring.replace("40", "39")).text_at("error") == "supply_too_small"
+  })
+}
+
+test "last term's leftover doesn't add to this term's share" {
+  with_server(() => {
+    teacher = start_spring()
+    ann = enrolled(teacher, "ann")
+    last_terms = order_batch(ann, blue(ann), 500)
+    expect teacher.post("/terms", spring).status() == 201
+    expect teacher.put("/students/ann", "").status() == 200
+    expect order_batch(ann, blue(ann), 100).status() == 201
+
+    _ = shelve(teacher, offer(ann, last_terms, 500))
+    expect cobalt_used(ann) == "2.000"
+  })
+}
