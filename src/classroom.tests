@@ -43,6 +43,7 @@ fn line(kind: Str, name: Str, parts: Grams) -> Text {
 
 pub fn raw(name: Str, parts: Grams) -> Text { line("ingredient", name, parts) }
 pub fn inner(id: Str, parts: Grams) -> Text { line("recipe", id, parts) }
+pub fn leftover(id: Str, parts: Grams) -> Text { line("leftover", id, parts) }
 
 pub fn post_recipe(author: TestClient, lines: [Text]) -> Reply {
   author.post("/recipes", `{"name": "Glaze", "lines": [` + lines.join(",") + "]}")

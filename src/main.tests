@@ -3,8 +3,8 @@ import server/access_test { Customer }
 import server/request_search
 import server/scenarios
 import ./classroom {
-  batch, enrolled, inner, log_in, offer, order_batch, raw, recipe, shelve, start_spring, tile_row,
-  with_server,
+  batch, enrolled, inner, leftover, log_in, offer, order_batch, raw, recipe, shelve, start_spring,
+  tile_row, with_server,
 }
 
 with scenarios
@@ -23,7 +23,8 @@ fn set_up_student(name: Str) -> Customer {
   blue = recipe(student, [inner(base, 98), raw("cobalt", 2)])
   _ = student.post("/batches/preview", batch(blue, 100))
   made = order_batch(student, blue, 100)
-  _ = shelve(teacher, offer(student, made, 40))
+  shelved = shelve(teacher, offer(student, made, 40))
+  _ = order_batch(student, recipe(student, [leftover(shelved, 1), inner(base, 1)]), 20)
   _ = offer(student, made, 20)
   _ = student.post("/tile-rows/preview", tile_row(base, blue, 3, 50))
   _ = student.post("/tile-rows", tile_row(base, blue, 3, 50))

@@ -93,7 +93,7 @@ type Decision = approved(Plan, Books) | refused(Response)
 
 fn decide(state: State, seat: Seat, cups: Cups) -> Decision {
   term = state.current_term().1
-  funds = Books { supply: term.supply, used: seat.used, drawn: term.drawn, shelf: Map() }
+  funds = state.books(term, seat, cups.mixes)
   match plan.decide(cups.mixes, term.steps_in(cups.grams), term.scale, funds) {
     :approved(approved) => :approved(approved, funds)
     :too_little(materials, smallest_weighable) => {

@@ -60,6 +60,13 @@ fn mix_of(state: State, source: Source) -> Mix {
       Mix.only(:ingredient(name))
     }
     :recipe(id) => state.recipe(id).mix
+    :leftover(id) => {
+      if not state.shelf.has(id) {
+        fail error.new(422, "The shelf has no such leftover.", code: "unknown_leftover")
+      }
+
+      Mix.only(:leftover(id))
+    }
   }
 }
 

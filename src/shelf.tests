@@ -1,8 +1,8 @@
 import tasks
 import server/scenarios
 import ./classroom {
-  blue, cobalt_used, enrolled, offer, order_batch, raw, recipe, shelve, spring, start_spring,
-  tile_row, with_server,
+  blue, cobalt_used, enrolled, inner, leftover, offer, order_batch, post_recipe, raw, recipe,
+  shelve, spring, start_spring, tile_row, with_server,
 }
 
 with scenarios
@@ -85,5 +85,41 @@ test "last term's leftover doesn't add to this term's share" {
 
     _ = shelve(teacher, offer(ann, last_terms, 500))
     expect cobalt_used(ann) == "2.000"
+  })
+}
+
+test "a shared leftover is paid for once, however often it's passed on" {
+  with_server(() => {
+    teacher = start_spring()
+    (ann, bo, cy) = (enrolled(teacher, "ann"), enrolled(teacher, "bo"), enrolled(teacher, "cy"))
+    anns = shelve(teacher, offer(ann, order_batch(ann, blue(ann), 300), 200))
+
+    pale = recipe(bo, [inner(recipe(bo, [leftover(anns, 1)]), 1), raw("silica", 1)])
+    made = order_batch(bo, pale, 400)
+    expect made.text_at("sheets.0.1.material.leftover") == anns
+    expect made.json_at("charges") == `{"cobalt":4.000}`
+
+    bos = shelve(teacher, offer(bo, made, 100))
+    expect order_batch(cy, recipe(cy, [leftover(bos, 1)]), 100).status() == 201
+    expect [ann, bo, cy].map(who => cobalt_used(who)) == ["2.000", "3.000", "1.000"]
+    expect ann.get("/term").json_at("left_in_jars.cobalt") == "34.000"
+
+    expect ann.get("/shelf").int_at("items.size") == 0
+    expect order_batch(bo, pale, 10).json_at("largest_affordable") == "null"
+    expect post_recipe(bo, [leftover(anns, 1)]).text_at("error") == "unknown_leftover"
+  })
+}
+
+test "when two students reach for one leftover, the second is offered the rest" {
+  with_server(() => {
+    teacher = start_spring()
+    (ann, bo) = (enrolled(teacher, "ann"), enrolled(teacher, "bo"))
+    id = recipe(ann, [
+      leftover(shelve(teacher, offer(ann, order_batch(ann, blue(ann), 100), 100)), 1),
+    ])
+    replies = simulate(only: [], () => tasks.map([ann, bo], who => order_batch(who, id, 70)))
+    expect replies.sorted_by(reply => reply.status()) is [first, second]
+      and first.status() == 201
+      and second.json_at("largest_affordable.grams") == "30.000"
   })
 }

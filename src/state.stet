@@ -29,7 +29,7 @@ pub data Seat { name: Text, is_enrolled: Bool = true, used: Amounts = Amounts() 
 
 pub type Parts = Decimal(3)
 pub type LineParts = Parts where 0.001 <= it <= 10_000
-pub type Source = ingredient(Text) | recipe(Text)
+pub type Source = ingredient(Text) | recipe(Text) | leftover(Text)
 pub data RecipeLine is Json { of: Source, parts: LineParts }
 
 // A recipe never changes, and can only include those that came before it. So none includes itself,
@@ -108,10 +108,30 @@ pub fn State.recipe(self, id: Str) -> Recipe {
   @recipes.get(id) else fail error.new(422, "There's no such recipe.", code: "unknown_recipe")
 }
 
+// The books for an order of these mixes.
+pub fn State.books(self, term: Term, seat: Seat, mixes: [Mix]) -> Books {
+  var shelf = Map<Text, Amounts>()
+  for material in Set.of(mixes.flat_map(cup => cup.materials)) {
+    if material is :leftover(id) and @shelf.get(id) is some(leftover) {
+      shelf[id] = leftover.contents
+    }
+  }
+
+  Books { supply: term.supply, used: seat.used, drawn: term.drawn, shelf }
+}
+
 pub fn State.save_books(edit self, term_id: Str, student: Str, books: Books) {
   has_term = @terms.update(term_id, term => { term.drawn = books.drawn })
   has_seat = @seats.update((term_id, student), seat => { seat.used = books.used })
   if not (has_term and has_seat) { panic("the books were read from this term and seat") }
+
+  for id, contents in books.shelf {
+    if contents.is_empty() {
+      @shelf.remove(id)
+    } else if not @shelf.update(id, leftover => { leftover.contents = contents }) {
+      panic("the books were read from this shelf")
+    }
+  }
 }
 
 // Whether the term's supply covers all of its students, and what they've used.
