@@ -201,5 +201,47 @@ pub State is saved_state.Stored {
       seat => orders.count_by(it => it.seat, seat) <= max_orders_per_seat,
     )
     tx.guard_rule("orders are within the quota", few_orders, message: "You have too many orders.")
+
+    teacher_credits = seats.all_changes(before.seats, (_, was, now) => {
+      is_teacher
+        or (was is some(a)
+          and now is some(b)
+          and a.used.grams.all((name, grams) => grams <= b.used.of(name)))
+    })
+
+    tx.guard_rule("only the teacher grants a credit", teacher_credits)
+
+    tx.guard_rule("no gram is charged twice", is_balanced(before, after))
   }
+}
+
+// Each gram that leaves the supply is either charged to one student or on the shelf. Only throwing
+// a leftover out, which charges and credits nobody, takes one off the books.
+fn is_balanced(before: State, after: State) -> Bool {
+  var names = Set<Text>()
+  _ = after.terms.all_changes(before.terms, (_, was, now) => note(edit names, [
+    was?.drawn,
+    now?.drawn,
+  ]))
+  _ = after.seats.all_changes(before.seats, (_, was, now) => note(edit names, [
+    was?.used,
+    now?.used,
+  ]))
+  _ = after.shelf.all_changes(before.shelf, (_, _, now) => note(edit names, [now?.contents]))
+
+  names.all(name => {
+    drawn = after.terms.total_change(before.terms, term => term.drawn.of(name).units)
+    charged = after.seats.total_change(before.seats, seat => seat.used.of(name).units)
+    shelved = after.shelf.total_change(before.shelf, leftover => leftover.contents.of(name).units)
+    drawn == charged + shelved
+  })
+}
+
+// Returns true, so that `all_changes` goes on to the next row.
+fn note(edit names: Set<Text>, versions: [Amounts?]) -> Bool {
+  for version in versions {
+    if version is some(amounts) { names.extend(amounts.grams.keys()) }
+  }
+
+  true
 }

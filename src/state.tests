@@ -1,5 +1,6 @@
 // These tests break each rule in `State.rules` on purpose. The routes never do, so nothing else
 // would notice if a rule were weakened or removed.
+import ./mixes { amounts_of }
 import ./scale { Grams }
 
 // A term in which two seats share 10 g of cobalt.
@@ -21,7 +22,10 @@ fn classroom() -> State {
 
 // Returns the name of the rule that stops `user` from making this edit, if any does.
 fn broken_by(user: Str, make_edit: fn(edit State)) -> Text? {
-  before = classroom()
+  broken_from(classroom(), user, make_edit)
+}
+
+fn broken_from(before: State, user: Str, make_edit: fn(edit State)) -> Text? {
   role = if user == "teacher" { teacher_role } else { 0 }
   var after = copy before, tx = saved_state.fake_tx(user, Moment.epoch(), role)
   make_edit(edit after)
@@ -113,4 +117,40 @@ fn add_orders(edit state: State, count: Int) {
 test "orders are within the quota" {
   expect broken_by("ann", state => add_orders(edit state, 1_000)) is none
   expect broken_by("ann", state => add_orders(edit state, 1_001)) == "You have too many orders."
+}
+
+fn cobalt(grams: Grams) -> Amounts { amounts_of([("cobalt", grams)]) }
+
+fn put_on_shelf(edit state: State, grams: Grams) {
+  state.shelf.put("blue", Leftover {
+    title: "Blue",
+    shelved_at: Moment.epoch(),
+    contents: cobalt(grams),
+  })
+}
+
+fn give_back(edit state: State, credit: Grams, shelved: Grams) {
+  _ = state.seats.update(("spring", "ann"), ann => ann.used.subtract(cobalt(credit)))
+  put_on_shelf(edit state, shelved)
+}
+
+fn after_an_order() -> State {
+  var state = classroom()
+  spend(edit state, 3)
+  state
+}
+
+test "only the teacher grants a credit" {
+  expect broken_from(after_an_order(), "teacher", state => give_back(edit state, 2, 2)) is none
+  expect broken_from(after_an_order(), "ann", state => give_back(edit state, 2, 2))
+    == "only the teacher grants a credit"
+}
+
+test "no gram is charged twice" {
+  rule = "no gram is charged twice"
+  expect broken_by("ann", state => charge(edit state, 1)) == rule
+  expect broken_by("ann", state => draw(edit state, 1)) == rule
+  expect broken_by("teacher", state => put_on_shelf(edit state, 1)) == rule
+  expect broken_from(after_an_order(), "teacher", state => give_back(edit state, 1.999, 2)) == rule
+  expect broken_from(after_an_order(), "teacher", state => give_back(edit state, 2.001, 2)) == rule
 }
