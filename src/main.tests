@@ -1,11 +1,13 @@
-// Tests of every route at once. Each finds the routes by itself, including any that's added later.
+// Tests of the whole service. The first two find each route by themselves.
+import json
 import server/access_test { Customer }
 import server/request_search
-import server/scenarios
+import server/scenarios { Reply, TestClient }
 import ./classroom {
-  batch, enrolled, inner, leftover, log_in, offer, order_batch, raw, recipe, shelve, start_spring,
-  tile_row, with_server,
+  batch, blue, cobalt_used, enrolled, inner, leftover, log_in, offer, order_batch, raw, recipe,
+  shelve, start_spring, tile_row, with_server,
 }
+import ./scale { Grams }
 
 with scenarios
 
@@ -20,14 +22,14 @@ fn set_up_student(name: Str) -> Customer {
   teacher = log_in("teacher")
   student = enrolled(teacher, name)
   base = recipe(student, [raw("frit", 3), raw("silica", 1)])
-  blue = recipe(student, [inner(base, 98), raw("cobalt", 2)])
-  _ = student.post("/batches/preview", batch(blue, 100))
-  made = order_batch(student, blue, 100)
+  tinted = recipe(student, [inner(base, 98), raw("cobalt", 2)])
+  _ = student.post("/batches/preview", batch(tinted, 100))
+  made = order_batch(student, tinted, 100)
   shelved = shelve(teacher, offer(student, made, 40))
   _ = order_batch(student, recipe(student, [leftover(shelved, 1), inner(base, 1)]), 20)
   _ = offer(student, made, 20)
-  _ = student.post("/tile-rows/preview", tile_row(base, blue, 3, 50))
-  _ = student.post("/tile-rows", tile_row(base, blue, 3, 50))
+  _ = student.post("/tile-rows/preview", tile_row(base, tinted, 3, 50))
+  _ = student.post("/tile-rows", tile_row(base, tinted, 3, 50))
   Customer {
     people: [student],
     staff: [teacher],
@@ -56,4 +58,81 @@ test "each route keeps students apart" {
 
 test "no sequence of requests breaks a rule" (seed: request_search.Seed) {
   request_search.run(with_term, seed, set_up_student)
+}
+
+test "whatever fails, a retried order is charged once and a retried credit is given once" {
+  with_server(() => {
+    teacher = start_spring()
+    ann = enrolled(teacher, "ann")
+    id = blue(ann)
+    accept = "/offers/{offer(ann, order_batch(ann, id, 100), 50).text_at("id")}/accept"
+    (orders, accepts) =
+      (ann.with_header("idempotency-key", "a"), teacher.with_header("idempotency-key", "b"))
+    (ordered, accepted) = simulate(() => (order_batch(orders, id, 200), accepts.post(accept, "")))
+
+    if ordered.end is :status(201) { expect ann.get("/orders").contains(ordered.text_at("id")) }
+    if accepted.end is :status(201) { expect ann.get("/shelf").contains(accepted.text_at("id")) }
+    expect order_batch(orders, id, 200).status() == 201 and accepts.post(accept, "").status() == 201
+    expect cobalt_used(ann) == "5.000" and ann.get("/shelf").int_at("items.size") == 1
+  })
+}
+
+type Small = Int where 1 <= it <= 9
+
+// A student mixes the shelf's leftovers with more cobalt, orders that, and gives some of it back.
+data Turn { by_ann: Bool, cobalt: Small, reused: Small, is_row: Bool, size: Small, returned: Small }
+
+fn grams_at(reply: Reply, path: Str) -> Grams { json.decode<Grams>(reply.json_at(path)) }
+
+fn sum_at(reply: Reply, list: Str, field: Str) -> Grams {
+  var total: Grams = 0
+  for at in 0..reply.int_at("{list}.size") { total += grams_at(reply, "{list}.{at}.{field}") }
+  total
+}
+
+test "as glaze goes around the class, all of the cobalt is accounted for" (turns: [Turn; 6]) {
+  with_server(() => {
+    teacher = start_spring()
+    (ann, bo) = (enrolled(teacher, "ann"), enrolled(teacher, "bo"))
+    for turn in turns {
+      student = if turn.by_ann { ann } else { bo }
+      var lines: List<Text> = [raw("frit", 97), raw("cobalt", Grams(turn.cobalt))]
+      on_shelf = student.get("/shelf")
+      for at in 0..on_shelf.int_at("items.size") {
+        lines.push(leftover(on_shelf.text_at("items.{at}.id"), Grams(turn.reused)))
+      }
+
+      (id, plain) = (recipe(student, lines), recipe(student, [raw("frit", 1)]))
+      var made = order_for(turn, student, id, plain, Grams(30 * turn.size))
+      if made.status() == 409 and made.json_at("largest_affordable") != "null" {
+        largest = grams_at(made, "largest_affordable.grams")
+        expect order_for(turn, student, id, plain, largest + 0.1).status() == 409
+        made = order_for(turn, student, id, plain, largest)
+        expect made.status() == 201
+      }
+
+      if made.status() == 201 {
+        expect sum_at(made, "sheets.0", "grams") == grams_at(made, "grams")
+        _ = shelve(
+          teacher,
+          offer(student, made, min(Grams(7 * turn.returned), grams_at(made, "grams"))),
+        )
+      } else {
+        expect made.text_at("error") is "unaffordable" | "too_little_to_weigh"
+      }
+
+      charged = [ann, bo].map(who => grams_at(who.get("/allowance"), "allowance.cobalt.used"))
+      shelved = sum_at(teacher.get("/shelf"), "items", "contents.cobalt")
+      expect charged.all(grams => 0 <= grams <= 10)
+      expect charged.sum() + shelved + grams_at(teacher.get("/term"), "left_in_jars.cobalt") == 40
+    }
+  })
+}
+
+fn order_for(turn: Turn, student: TestClient, id: Str, plain: Str, grams: Grams) -> Reply {
+  if turn.is_row {
+    student.post("/tile-rows", tile_row(id, plain, 3, grams))
+  } else {
+    order_batch(student, id, grams)
+  }
 }
