@@ -1,5 +1,6 @@
-// Checks the built server for what a simulation can't show: real sockets, files and speed.
+// Checks the built server for what a simulation can't show: real files, and the largest requests.
 // It's given the program's path in PROGRAM, a free port in PORT, and that port's address in URL.
+import error
 import exec
 import json { Json }
 import settings
@@ -38,17 +39,112 @@ fn sign_in(path: Url, name: Str) -> web.Client {
   api
 }
 
+fn post(api: web.Client, path: Url, body: Text, status: Int) -> json.Doc {
+  request = web.Request { method: "POST", body: :bytes("application/json", body.bytes) }
+  :response(response) = api.send(path, request) else panic("there was no response")
+  if response.status != status {
+    fail error.other("expected {status}, but got {response.status}")
+  }
+
+  json.parse(response.body)
+}
+
+fn create(api: web.Client, path: Url, body: Text) -> Text {
+  post(api, path, body, 201).at("id").text()
+}
+
+type Thousandths = Decimal(3)
+type Source = ingredient(Text) | recipe(Text) | leftover(Text)
+data Line { of: Source, parts: Thousandths = 1 }
+data Recipe is Json { name: Text, lines: List<Line> }
+data Batch is Json { recipe: Text, grams: Int }
+data Row is Json { from: Text, to: Text, tiles: Int, grams: Thousandths }
+data Offer is Json { order: Text, grams: Int }
+
+fn recipe(take lines: List<Line>) -> Text { json.encode(Recipe { name: "g".repeat(80), lines }) }
+
+// Starts a term with as many ingredients as it can have, on the finest scale, and returns them.
+fn start_largest_term(teacher: web.Client) -> List<Text> {
+  names = List.filled_by(200, at => at.zero_pad(80))
+  milligram = Thousandths.units(1)
+  jars = Map.of(names[..100], name => (name, 1_000_000))
+  term = json.object()
+    .put("name", "Spring")
+    .object("scale", json.object().put("step", milligram).put("minimum", milligram))
+    .object(
+      "supply",
+      json.object().put("seats", 1_000).put("jars", jars).put("plentiful", copy names[100..]),
+    )
+  _ = post(teacher, "/terms", term.finish(), 201)
+  names
+}
+
+// Shelves 100 leftovers that each hold every ingredient.
+fn fill_shelf(teacher: web.Client, student: web.Client, names: [Text]) -> List<Text> {
+  var quarters = List<Line>(), leftovers = List<Text>()
+  for chunk in names.chunks(50) {
+    id = create(student, "/recipes", recipe(chunk.map(name => Line { of: :ingredient(name) })))
+    quarters.push(Line { of: :leftover(shelve(teacher, student, id, 50_000)) })
+  }
+
+  everything = create(student, "/recipes", recipe(quarters))
+  for _ in 0..100 { leftovers.push(shelve(teacher, student, everything, 2_000)) }
+  leftovers
+}
+
+fn shelve(teacher: web.Client, student: web.Client, recipe_id: Str, grams: Int) -> Text {
+  order = create(student, "/batches", json.encode(Batch { recipe: recipe_id, grams }))
+  offer = create(student, "/offers", json.encode(Offer { order, grams }))
+  create(teacher, "/offers/{offer}/accept", "")
+}
+
+// Nests a recipe of these leftovers until its proportions are nearly as long as is allowed.
+fn deep_recipe(student: web.Client, leftovers: [Text], seed: Int) -> Text {
+  var id = create(student, "/recipes", recipe(leftovers.map(each => Line { of: :leftover(each) })))
+  for depth in 0..43 {
+    inner = Line { of: :recipe(id), parts: Thousandths.units(9_999_990 - 6 * (50 * seed + depth)) }
+    outer = create(student, "/recipes", recipe([
+      inner,
+      Line { of: :leftover(leftovers[depth]), parts: 0.001 },
+    ]))
+
+    // to stay within the quota
+    _ = student.request("/recipes/{id}", web.Request { method: "DELETE" })
+    id = outer
+  }
+
+  id
+}
+
 fn main() {
   var server = start()
-  teacher = sign_in("/login", "teacher")
+  (teacher, ann) = (sign_in("/login", "teacher"), sign_in("/join", "ann"))
+  names = start_largest_term(teacher)
+  _ = teacher.request("/students/ann", web.Request { method: "PUT" })
+  leftovers = fill_shelf(teacher, ann, names)
 
-  // The teacher's session is really on the disk.
+  var deep = List<Text>()
+  for seed in 0..50 {
+    deep.push(deep_recipe(ann, if seed % 2 == 0 { leftovers[..50] } else { leftovers[50..] }, seed))
+  }
+
+  _ = post(ann, "/recipes", recipe(deep.map(id => Line { of: :recipe(id) })), 422)
+
+  row = Row { from: deep[0], to: deep[1], tiles: 25, grams: 1_000_000 }
+  _ = post(ann, "/tile-rows", json.encode(Row { ..row, grams: 0.001 }), 422)
+  _ = post(ann, "/tile-rows/preview", json.encode(row), 409)
+  refusal = post(ann, "/tile-rows", json.encode(row), 409)
+  grams = refusal.at("largest_affordable").at("grams").decode<Thousandths>()
+  placed = post(ann, "/tile-rows", json.encode(Row { ..row, grams }), 201)
+  for list in ["recipes", "orders", "offers", "shelf", "students"] {
+    _ = teacher.get("/{list}?limit=200")
+  }
+
+  // The order is really on the disk.
   _ = exec.stop(server, :kill, 0s)
   server = start()
-  _ = teacher.post_json<json.RawJson>(
-    "/terms",
-    `{"name": "Spring", "scale": {"step": 0.1, "minimum": 0.5}, "supply": {"seats": 4, "jars": {"cobalt": 40}, "plentiful": []}}`,
-  )
+  saved = json.parse(ann.get("/orders/{placed.at("id").text()}").body)
+  if saved.root().json() != placed.root().json() { panic("the order has changed") }
 
   // On Windows, :term is a kill.
   stopped = exec.stop(server, :term, 10s)
