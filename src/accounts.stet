@@ -1,5 +1,7 @@
 // Signing up and logging in.
-import server/http { Anyone, NoLimit, Request, Response, SignedIn }
+import error
+import json { Json }
+import server/http { Anyone, NoLimit, Request, Response, SignedIn, Staff }
 import server/members
 import server/verbs { Verbs }
 import ./state { database }
@@ -11,6 +13,7 @@ pub fn add_routes(edit router: http.Router<Text>) {
   router.with(members.slow, group => {
     group.write("POST /join", join)
     group.write("POST /login", log_in)
+    group.write("PUT /students/:name/password", reset_password)
   })
 }
 
@@ -25,4 +28,17 @@ fn log_in(_: Anyone<NoLimit>, request: Request) -> Response {
 
 fn log_out(caller: SignedIn<Text>, request: Request) -> Response {
   members.log_out(request, caller, database)
+}
+
+data NewPassword is Json { password: Text }
+
+// Otherwise a forgotten password would strand the rest of a share. The teacher could use this to
+// sign in as a student, but can already see all that they can.
+fn reset_password(teacher: Staff<Text>, request: Request, name: Str, new: NewPassword) -> Response {
+  hash = members.hash_password(new.password, database)
+  database.write(request, teacher, (_, tx) => {
+    student = error.found(tx.members.by_name(name))
+    members.set_password(edit tx, student.id, hash, members.as_staff(teacher), database)
+    http.empty(204)
+  })
 }

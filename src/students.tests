@@ -1,4 +1,4 @@
-import server/scenarios
+import server/scenarios { anonymous }
 import ./classroom { enrolled, sign_up, spring, start_spring, with_server }
 
 with scenarios
@@ -42,5 +42,17 @@ test "a new term starts with nobody enrolled" {
     expect teacher.get("/term").text_at("name") == "Fall"
     expect teacher.get("/students").int_at("items.size") == 0
     expect ann.get("/allowance").status() == 403
+  })
+}
+
+test "the teacher replaces a forgotten password" {
+  with_server(() => {
+    teacher = start_spring()
+    ann = enrolled(teacher, "ann")
+    body = `{"password": "a new password"}`
+    expect enrolled(teacher, "bo").put("/students/ann/password", body).status() == 403
+    expect teacher.put("/students/ann/password", body).status() == 204
+    expect ann.get("/allowance").status() == 401
+    expect anonymous().post("/login", "name=ann&password=a+new+password", :form).status() == 200
   })
 }
