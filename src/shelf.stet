@@ -82,6 +82,8 @@ fn accept_offer(teacher: Staff<Text>, request: Request, id: Str) -> Response {
   database.write(request, teacher, (state, tx) => {
     offer = error.found(state.offers.get(id))
     var order = state.orders.get(offer.order) else panic("orders are never removed")
+
+    // allow(slow-guard): the scoop itself visits each ingredient anyway.
     contents = order.kept[offer.cup - 1].scoop(offer.grams)
     if not state.seats.update((order.term, order.student), seat => seat.used.subtract(contents)) {
       panic("a seat stays for as long as it's charged for anything")

@@ -144,7 +144,8 @@ pub fn State.is_covered(self, term_id: Str) -> Bool {
 pub State is saved_state.Stored {
   keeps_members = true
 
-  // Routes refuse what would break these, so they're for the day that a route has a bug.
+  // Routes refuse what would break these, so they're for the day that a route has a bug. Only the
+  // quotas, which have a message, are left to be refused here.
   fn rules(before: State, after: State, edit tx: Tx) {
     // A new table won't compile until it's listed here.
     State { terms, seats, recipes, orders, offers: _, shelf: _ } = after
@@ -219,15 +220,9 @@ pub State is saved_state.Stored {
 // a leftover out, which charges and credits nobody, takes one off the books.
 fn is_balanced(before: State, after: State) -> Bool {
   var names = Set<Text>()
-  _ = after.terms.all_changes(before.terms, (_, was, now) => note(edit names, [
-    was?.drawn,
-    now?.drawn,
-  ]))
-  _ = after.seats.all_changes(before.seats, (_, was, now) => note(edit names, [
-    was?.used,
-    now?.used,
-  ]))
-  _ = after.shelf.all_changes(before.shelf, (_, _, now) => note(edit names, [now?.contents]))
+  _ = after.terms.all_changes(before.terms, (_, a, b) => note(edit names, [a?.drawn, b?.drawn]))
+  _ = after.seats.all_changes(before.seats, (_, a, b) => note(edit names, [a?.used, b?.used]))
+  _ = after.shelf.all_changes(before.shelf, (_, _, b) => note(edit names, [b?.contents]))
 
   names.all(name => {
     drawn = after.terms.total_change(before.terms, term => term.drawn.of(name).units)
