@@ -112,8 +112,4 @@ pub proof fn rounding_keeps_the_minimum(steps: Int, parts: [Nat], least: Int, at
 proof fn enough_is_left(steps: Int, part: Int, next: Int, rest: Int, least: Int) {
   require 0 < part <= next <= rest, least >= 0, steps * part >= least * (part + rest)
   claim (steps - nearest(steps, part, part + rest)) * next >= least * rest
-
-  prove (steps - nearest(steps, part, part + rest)) * part >= least * rest by {
-    cases nearest(steps, part, part + rest) <= least
-  }
 }
