@@ -24,3 +24,23 @@
 6. Only I can spend my share, and only the teacher can set the supply or grant a credit.
 
 ## Other rules
+- A weight that falls between two steps of the scale is refused, and not rounded.
+- A sheet is rounded from its smallest material up, each to the nearest step of its part of what's
+  left. So the bulk takes up the difference, which in a long recipe can be more than one step.
+- A student is charged the weights on the sheet. "Too little to weigh" goes by the unrounded ones.
+- A leftover is weighed as one material, so a trace of colorant inside it is never too little. What's
+  in it is charged and credited to the milligram.
+- A placed order can't be canceled. To get its cost back, give the glaze to the shelf.
+- A cup has one waiting offer at a time, and can't give more in all than it was made with.
+- A credit goes to the term that paid for the glaze. The shelf and the recipes carry over to the next
+  term, and a leftover is charged to the term that it's used in.
+- A maker keeps the credit for a leftover that's thrown out. Recipes that name it can't be made.
+- There's none of an ingredient that the term doesn't list, so a recipe or a leftover that has it
+  can't be used. Ingredient names have to match exactly, including their case.
+- A recipe can't be edited. Save a new one.
+- A term can't be revised to have fewer seats than are taken, or a smaller jar or share than was used.
+- A withdrawn student's seat stays taken if they're still charged for anything.
+- Limits: a term has 1,000 seats, 100 jars and 100 plentiful ingredients. A weight is at most
+  1,000,000 g, and a row has 2 to 25 tiles. A recipe has 50 lines of up to 10,000 parts, and expands
+  to at most 50 materials, in proportions that fit 1,024 bits (at least 30 inner recipes). Each
+  person may keep 1,000 recipes, and place 1,000 orders a term.
