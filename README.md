@@ -92,6 +92,7 @@ these two say more:
 - Each gram that leaves the supply is charged to one student or is on the shelf, until it's thrown out.
 - A student spends only their own share. Only the teacher sets the supply, enrolls or credits.
 
-**Only tested:** expanding recipes and tile blends, how close rounding stays to the recipe, that the
-offered batch is affordable and the largest, that a credit goes to the right student and term, who
-may see what, the JSON, and crashes, retries and requests that arrive at once.
+**Only tested:** expanding recipes and tile blends, how close rounding stays to the recipe, adding up
+an order's sheets to find what it takes, that the offered batch is affordable and the largest, that a
+credit goes to the right student and term, who may see what, the JSON, and crashes, retries and
+requests that arrive at once.
