@@ -21,6 +21,8 @@ pub fn Mix.only(take material: Material) -> Mix {
 
 pub fn Mix.total(self) -> Nat { apportion.total(@parts) }
 
+pub spec fn Mix.all_parts(self) -> Int { @parts.sum(part => part.value()) }
+
 pub data Portion { mix: Mix, parts: Size }
 
 // Mixes the portions by weight. One of 0 parts is left out, and at least one has to be larger.

@@ -3,6 +3,7 @@ import big { Nat }
 import json { Json }
 import ./apportion
 import ./mix { Material, Mix }
+import ./rounding
 import ./scale { Grams, Scale, Steps }
 
 pub data Line is Json { material: Material, grams: Grams }
@@ -17,13 +18,34 @@ pub fn weigh(mix: Mix, steps: Steps, scale: Scale) -> List<Line> {
     every line in result { line.grams >= scale.minimum }
   }
 
+  claim every at, line in result {
+    line.grams.units == scale.step.units * rounding.share_at(steps, apportion.values(mix.parts), at)
+  }
+
+  // The first line is within half a step of the recipe, and each later one may drift a half more.
+  claim every at, line in result {
+    rounding.is_within(
+      at + 1,
+      line.grams.units / scale.step.units,
+      steps,
+      mix.parts[at].value(),
+      mix.all_parts(),
+    )
+  }
+
   shares = apportion.split(steps, mix.parts)
   prove if is_weighable(mix, steps, scale) {
     every at in 0..shares.size { shares[at] >= scale.minimum_steps() }
   } by {
     prove every at in 0..shares.size { shares[at] >= scale.minimum_steps() } by {
-      apportion.rounding_keeps_the_minimum(steps, mix.parts, scale.minimum_steps(), at)
+      rounding.keeps_the_minimum(steps, apportion.values(mix.parts), scale.minimum_steps(), at)
     }
+  }
+
+  prove every at, share in shares {
+    rounding.is_within(at + 1, share, steps, mix.parts[at].value(), mix.all_parts())
+  } by {
+    rounding.stays_close(steps, apportion.values(mix.parts), at)
   }
 
   var lines = List<Line>()
@@ -39,8 +61,7 @@ pub fn weigh(mix: Mix, steps: Steps, scale: Scale) -> List<Line> {
 // Every material's exact weight is at least the scale's minimum.
 pub spec fn is_weighable(mix: Mix, steps: Int, scale: Scale) -> Bool {
   every part in mix.parts {
-    steps * part.value()
-      >= scale.minimum.units / scale.step.units * mix.parts.sum(each => each.value())
+    steps * part.value() >= scale.minimum.units / scale.step.units * mix.all_parts()
   }
 }
 
