@@ -131,6 +131,12 @@ pub proof fn a_larger_portion_never_has_less(mixture: Amounts, small: Int, large
   }
 }
 
+pub proof fn an_empty_portion_has_nothing(mixture: Amounts, name: Str) {
+  claim mixture.in_portion(0, name) == 0
+
+  if mixture.place_of(name) is some(at) { rounding.nothing_gives_nothing(mixture.weights(), at) }
+}
+
 proof fn a_portion_is_in_proportion(mixture: Amounts, milligrams: Int, name: Str) {
   require milligrams >= 0
   claim rounding.is_within(

@@ -1,4 +1,6 @@
 // What an order costs a student, and whether they can pay for it.
+part proofs/books
+
 import json { Json }
 import ./amounts { Amounts }
 import ./mix { Material }
@@ -14,13 +16,42 @@ pub data Books {
   shelf: Map<Text, Amounts>,  // what's in each leftover, by its id
 }
 
-// An order's sheets, added up.
-pub data Needs { fresh: Amounts = Amounts(), leftovers: Map<Text, Grams> = Map() }
+// The milligrams of a material that these sheets call for.
+pub spec fn called_for(sheets: [List<Line>], material: Material) -> Int {
+  sheets.sum(lines => sheet.weight_of(lines, material))
+}
 
-pub fn needs_of(sheets: [List<Line>]) -> Needs {
+// The milligrams of an ingredient that these sheets take, fresh or inside a leftover.
+pub spec fn cost(sheets: [List<Line>], shelf: Map<Text, Amounts>, name: Text) -> Int {
+  called_for(sheets, :ingredient(name)) + shelf.entry_list()
+    .sum(entry => entry.value.in_portion(called_for(sheets, :leftover(entry.key)), name))
+}
+
+// An order's sheets, added up.
+data Needs { fresh: Amounts = Amounts(), leftovers: Map<Text, Grams> = Map() }
+
+spec fn Needs.of(self, material: Material) -> Int {
+  match material {
+    :ingredient(name) => @fresh.of(name).units
+    :leftover(id) => (@leftovers.get(id) else 0).units
+  }
+}
+
+fn needs_of(sheets: [List<Line>]) -> Needs {
+  claim every material: Material { result.of(material) == called_for(sheets, material) }
+
   var needs = Needs {}
-  for lines in sheets {
-    for line in lines {
+  for done, lines in sheets {
+    invariant every material: Material {
+      needs.of(material) == called_for(sheets[..done], material)
+    }
+
+    for at, line in lines {
+      invariant every material: Material {
+        needs.of(material)
+          == called_for(sheets[..done], material) + sheet.weight_of(lines[..at], material)
+      }
+
       match line.material {
         :ingredient(name) => needs.fresh.add(name, line.grams)
         :leftover(id) => needs.leftovers.get_or_insert(id, 0) += line.grams
@@ -33,17 +64,31 @@ pub fn needs_of(sheets: [List<Line>]) -> Needs {
 
 // Charges the student, whether or not they can afford it, so ask for `shortages` first. Returns
 // what came out of each leftover.
-pub fn Books.charge(edit self, needs: Needs) -> Map<Text, Amounts> {
+fn Books.charge(edit self, sheets: [List<Line>]) -> Map<Text, Amounts> {
   claim every name: Text {
-    @drawn.of(name) == (old @drawn).of(name) + needs.fresh.of(name)
+    @drawn.of(name).units == (old @drawn).of(name).units + called_for(sheets, :ingredient(name))
   }
 
   // The student pays for just what leaves the supply and the shelf.
   claim every name: Text {
     @used.of(name).units - (old @used).of(name).units
-      == needs.fresh.of(name).units + shelved(old @shelf, name) - shelved(@shelf, name)
+      == called_for(sheets, :ingredient(name)) + shelved(old @shelf, name) - shelved(@shelf, name)
   }
 
+  claim every name: Text {
+    @used.of(name).units == (old @used).of(name).units + cost(sheets, old @shelf, name)
+  }
+
+  claim every name: Text {
+    called_for(sheets, :ingredient(name)) + shelved(result, name) == cost(sheets, old @shelf, name)
+  }
+
+  claim every id: Text { held(result, id) == called_for(sheets, :leftover(id)) }
+  claim every id: Text {
+    gave(old @shelf, @shelf, id, called_for(sheets, :leftover(id)))
+  }
+
+  needs = needs_of(sheets)
   var scooped = Map<Text, Amounts>()
   for id, grams in needs.leftovers {
     invariant every name: Text {
@@ -51,12 +96,67 @@ pub fn Books.charge(edit self, needs: Needs) -> Map<Text, Amounts> {
         == (old @used).of(name).units + shelved(old @shelf, name)
     }
 
+    invariant every name: Text {
+      @used.of(name).units == (old @used).of(name).units + shelved(scooped, name)
+    }
+
+    invariant every other: Text {
+      scooped.has(other) == (needs.leftovers.has(other) and not _rest.has(other))
+    }
+
+    invariant every other: Text {
+      scooped.has(other) or identical(@shelf.get(other), (old @shelf).get(other))
+    }
+
+    invariant every other: Text {
+      not scooped.has(other)
+        or gave(old @shelf, @shelf, other, called_for(sheets, :leftover(other)))
+    }
+
+    invariant every other: Text {
+      held(scooped, other)
+        == if scooped.has(other) { called_for(sheets, :leftover(other)) } else { 0 }
+    }
+
+    invariant every name: Text {
+      shelved(scooped, name) == in_scoops(sheets, old @shelf, scooped, name)
+    }
+
     edit leftover = @shelf.get(id) else panic("a missing leftover is a shortage")
 
     // allow(slow-guard): the scoop itself visits each ingredient anyway.
     taken = leftover.scoop(grams)
     @used.add_all(taken)
+    spec earlier = scooped
     scooped[id] = taken
+    prove grams.units == needs.of(:leftover(id))
+    prove every name: Text {
+      shelved(scooped, name) == in_scoops(sheets, old @shelf, scooped, name)
+    } by {
+      one_more_scoop(sheets, old @shelf, earlier, scooped, id, name)
+    }
+  }
+
+  prove every id: Text { scooped.has(id) or called_for(sheets, :leftover(id)) == 0 } by {
+    prove needs.of(:leftover(id)) == called_for(sheets, :leftover(id))
+  }
+
+  prove every id: Text {
+    gave(old @shelf, @shelf, id, called_for(sheets, :leftover(id)))
+  } by {
+    if not scooped.has(id) { gave_nothing(old @shelf, @shelf, id) }
+  }
+
+  prove every name: Text {
+    needs.fresh.of(name).units == called_for(sheets, :ingredient(name))
+  } by {
+    prove needs.of(:ingredient(name)) == called_for(sheets, :ingredient(name))
+  }
+
+  prove every name: Text {
+    called_for(sheets, :ingredient(name)) + shelved(scooped, name) == cost(sheets, old @shelf, name)
+  } by {
+    all_scooped(sheets, old @shelf, scooped, name)
   }
 
   @used.add_all(needs.fresh)
@@ -66,27 +166,106 @@ pub fn Books.charge(edit self, needs: Needs) -> Map<Text, Amounts> {
 
 // Charges for these sheets, and returns the raw ingredients that end up in each one's cup.
 pub fn Books.fill(edit self, sheets: [List<Line>]) -> List<Amounts> {
-  var scooped = @charge(needs_of(sheets)), cups = List<Amounts>()
-  for lines in sheets {
-    var cup = Amounts()
-    for line in lines {
-      match line.material {
-        :ingredient(name) => cup.add(name, line.grams)
-        // allow(slow-guard): the scoop itself visits each ingredient anyway.
-        :leftover(id) => cup.add_all(scooped[id].scoop(line.grams))
-      }
+  claim every name: Text {
+    @used.of(name).units == (old @used).of(name).units + cost(sheets, old @shelf, name)
+  }
+
+  claim every name: Text {
+    @drawn.of(name).units == (old @drawn).of(name).units + called_for(sheets, :ingredient(name))
+  }
+
+  claim every id: Text {
+    gave(old @shelf, @shelf, id, called_for(sheets, :leftover(id)))
+  }
+
+  // The student pays for just what leaves the supply and the shelf, and all of it is in the cups.
+  claim every name: Text {
+    @used.of(name).units - (old @used).of(name).units
+      == called_for(sheets, :ingredient(name)) + shelved(old @shelf, name) - shelved(@shelf, name)
+  }
+
+  claim every name: Text {
+    in_cups(result, name) == @used.of(name).units - (old @used).of(name).units
+  }
+
+  claim result.size == sheets.size and every at, cup in result { is_made_from(cup, sheets[at]) }
+
+  var scooped = @charge(sheets), cups = List<Amounts>()
+  spec charged = scooped
+  for done, lines in sheets {
+    invariant cups.size == done and every i, cup in cups { is_made_from(cup, sheets[i]) }
+    invariant every id: Text {
+      held(scooped, id) == held(charged, id) - called_for(sheets[..done], :leftover(id))
     }
 
-    cups.push(cup)
+    invariant every name: Text {
+      in_cups(cups, name) + shelved(scooped, name)
+        == called_for(sheets[..done], :ingredient(name)) + shelved(charged, name)
+    }
+
+    cups.push(fill_cup(lines, edit scooped))
+  }
+
+  prove every id: Text { held(scooped, id) == 0 }
+  prove every name: Text { shelved(scooped, name) == 0 } by {
+    an_empty_shelf_has_nothing(scooped, name)
   }
 
   cups
 }
 
-// What `charge` would take from the student's share of each rationed ingredient.
-pub fn Books.price(self, needs: Needs) -> Map<Text, Grams> {
+// Takes this sheet's part of what was `scooped` for the whole order.
+fn fill_cup(lines: [Line], edit scooped: Map<Text, Amounts>) -> Amounts {
+  claim is_made_from(result, lines)
+  claim every id: Text {
+    held(scooped, id) == held(old scooped, id) - sheet.weight_of(lines, :leftover(id))
+  }
+
+  claim every name: Text {
+    result.of(name).units + shelved(scooped, name)
+      == sheet.weight_of(lines, :ingredient(name)) + shelved(old scooped, name)
+  }
+
+  var cup = Amounts()
+  for at, line in lines {
+    invariant is_made_from(cup, lines[..at])
+    invariant every id: Text {
+      held(scooped, id) == held(old scooped, id) - sheet.weight_of(lines[..at], :leftover(id))
+    }
+
+    invariant every name: Text {
+      cup.of(name).units + shelved(scooped, name)
+        == sheet.weight_of(lines[..at], :ingredient(name)) + shelved(old scooped, name)
+    }
+
+    match line.material {
+      :ingredient(name) => cup.add(name, line.grams)
+      // allow(slow-guard): the scoop itself visits each ingredient anyway.
+      :leftover(id) => cup.add_all(scooped[id].scoop(line.grams))
+    }
+  }
+
+  cup
+}
+
+// The cup weighs what its sheet does, and has all of that sheet's fresh ingredients.
+spec fn is_made_from(cup: Amounts, lines: [Line]) -> Bool {
+  cup.milligrams() == sheet.weight(lines) and every name: Text {
+    cup.of(name).units >= sheet.weight_of(lines, :ingredient(name))
+  }
+}
+
+spec fn in_cups(cups: [Amounts], name: Text) -> Int { cups.sum(cup => cup.of(name).units) }
+
+// What `fill` would take from the student's share of each rationed ingredient.
+pub fn Books.price(self, sheets: [List<Line>]) -> Map<Text, Grams> {
+  claim every name: Text {
+    (result.get(name) else 0).units
+      == if @supply.is_plentiful(name) { 0 } else { cost(sheets, @shelf, name) }
+  }
+
   var blank = Books { ..self, used: Amounts() }
-  _ = blank.charge(needs)
+  _ = blank.charge(sheets)
   var price = copy blank.used.grams
   price.retain((name, _) => not @supply.is_plentiful(name))
   price
@@ -96,12 +275,32 @@ spec fn shelved(shelf: Map<Text, Amounts>, ingredient: Str) -> Int {
   shelf.values().sum(leftover => leftover.of(ingredient).units)
 }
 
+// The milligrams in a leftover. One that was used up or thrown out holds nothing.
+spec fn held(shelf: Map<Text, Amounts>, id: Text) -> Int {
+  if shelf.get(id) is some(leftover) { leftover.milligrams() } else { 0 }
+}
+
+// The leftover has lost a portion of this many milligrams, and nothing else.
+spec fn gave(
+  before: Map<Text, Amounts>,
+  after: Map<Text, Amounts>,
+  id: Text,
+  milligrams: Int,
+) -> Bool {
+  was = before.get(id) else return milligrams == 0 and not after.has(id)
+  now = after.get(id) else return false
+  now.milligrams() == was.milligrams() - milligrams and every name: Text {
+    now.of(name).units == was.of(name).units - was.in_portion(milligrams, name)
+  }
+}
+
 // What ran out: the student's share, the class's jar, or a leftover on the shelf.
 pub type Limit = share | jar | shelf
 pub data Shortage is Json { material: Material, limit: Limit, needed: Grams, available: Grams }
 
-pub fn Books.shortages(self, needs: Needs) -> List<Shortage> {
-  var found = List<Shortage>(), cost = copy needs.fresh
+pub fn Books.shortages(self, sheets: [List<Line>]) -> List<Shortage> {
+  needs = needs_of(sheets)
+  var found = List<Shortage>(), wanted = copy needs.fresh
   for id, needed in needs.leftovers {
     // A leftover that was used up or thrown out holds nothing.
     leftover = @shelf.get(id) else Amounts()
@@ -113,12 +312,12 @@ pub fn Books.shortages(self, needs: Needs) -> List<Shortage> {
         available: leftover.total(),
       })
     } else {
-      cost.add_all(leftover.portion(needed))
+      wanted.add_all(leftover.portion(needed))
     }
   }
 
   found
-    + @short_of(:share, cost, name => @supply.share(name) - @used.of(name))
+    + @short_of(:share, wanted, name => @supply.share(name) - @used.of(name))
     + @short_of(:jar, needs.fresh, name => @supply.jar(name) - @drawn.of(name))
 }
 

@@ -1,7 +1,13 @@
 import ./mixes { amounts_of, new_books }
 
-fn fresh(name: Str, grams: Grams) -> Needs { Needs { fresh: amounts_of([(name, grams)]) } }
-fn leftover(id: Str, grams: Grams) -> Needs { Needs { leftovers: Map.of_pairs([(id, grams)]) } }
+// Each of these is one cup, of one material.
+fn fresh(name: Str, grams: Grams) -> List<List<Line>> {
+  [[Line { material: :ingredient(name), grams }]]
+}
+
+fn leftover(id: Str, grams: Grams) -> List<List<Line>> {
+  [[Line { material: :leftover(id), grams }]]
+}
 
 test "a share can be spent to the last milligram" {
   books = Books { ..new_books(), used: amounts_of([("cobalt", 4)]) }
@@ -25,8 +31,7 @@ test "an empty jar stops fresh colorant, but not what's in a leftover" {
 }
 
 test "a leftover's colorant counts against the share, along with what's fresh" {
-  needs = Needs { ..leftover("#blue", 100), fresh: amounts_of([("cobalt", 6)]) }
-  expect new_books().shortages(needs)
+  expect new_books().shortages(leftover("#blue", 100) + fresh("cobalt", 6))
     == [Shortage { material: :ingredient("cobalt"), limit: :share, needed: 11, available: 10 }]
 }
 
@@ -41,4 +46,40 @@ test "a leftover is charged to its user, and takes nothing from the jars" {
   expect books.used == amounts_of([("cobalt", 2), ("frit", 38)]) and scooped["#blue"] == books.used
   expect books.shelf["#blue"] == amounts_of([("cobalt", 3), ("frit", 57)])
   expect books.drawn.is_empty()
+}
+
+test "each cup of a row holds its own leftovers, in their proportions" {
+  var books = new_books()
+  books.shelf["#green"] = amounts_of([("copper", 10), ("frit", 90)])
+  both: List<Line> = [
+    Line { material: :leftover("#blue"), grams: 20 },
+    Line { material: :leftover("#green"), grams: 20 },
+  ]
+  expect books.fill(leftover("#blue", 40) + [both] + leftover("#green", 40)) == [
+    amounts_of([("cobalt", 2), ("frit", 38)]),
+    amounts_of([("cobalt", 1), ("copper", 2), ("frit", 37)]),
+    amounts_of([("copper", 4), ("frit", 36)]),
+  ]
+}
+
+test "the cups that share a leftover each hold their proportion of it" (
+  held: [u16; 3],
+  wanted: [u8; 4],
+) {
+  leftover_held = amounts_of([
+    ("cobalt", Grams.units(held[0])),
+    ("copper", Grams.units(held[1])),
+    ("frit", Grams.units(held[2]) + 2),
+  ])
+  var books = Books { ..new_books(), shelf: Map.of_pairs([("#blue", leftover_held)]) }
+  total = leftover_held.total().units
+  for at, cup in books.fill(
+    wanted.flat_map(milligrams => leftover("#blue", Grams.units(milligrams)))
+  ) {
+    // The order's scoop and each cup's so far may be off by half a milligram for each ingredient.
+    for name, weight in leftover_held.grams {
+      expect 2 * (cup.of(name).units * total - wanted[at] * weight.units).abs()
+        <= 3 * (at + 2) * total
+    }
+  }
 }

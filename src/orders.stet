@@ -65,11 +65,7 @@ TileRow is GlazeRequest {
 data Quote is Json { grams: Grams, sheets: List<List<Line>>, charges: Map<Text, Grams> }
 
 fn quote(plan: Plan, funds: Books) -> Quote {
-  Quote {
-    grams: plan.grams,
-    sheets: plan.sheets,
-    charges: funds.price(books.needs_of(plan.sheets)),
-  }
+  Quote { grams: plan.grams, sheets: plan.sheets, charges: funds.price(plan.sheets) }
 }
 
 data TooLittle {

@@ -28,14 +28,11 @@ pub fn decide(cups: [Mix], steps: Steps, scale: Scale, funds: Books) -> Verdict 
   }
 
   wanted = weigh(cups, steps, scale)
-  shortages = funds.shortages(books.needs_of(wanted.sheets))
+  shortages = funds.shortages(wanted.sheets)
   if shortages.is_empty() { return :approved(wanted) }
 
   // A larger cup never needs less of anything, so the affordable sizes are all those up to a limit.
-  largest = last_where(
-    steps,
-    size => funds.shortages(books.needs_of(weigh(cups, size, scale).sheets)).is_empty(),
-  )
+  largest = last_where(steps, size => funds.shortages(weigh(cups, size, scale).sheets).is_empty())
   if not too_little(cups, largest, scale).is_empty() { return :unaffordable(shortages, none) }
   :unaffordable(shortages, weigh(cups, largest, scale))
 }

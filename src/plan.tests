@@ -46,9 +46,9 @@ fn Glaze.mix(self) -> Mix {
 
 // Judges an order by charging it, and looking at the books afterward.
 fn can_pay(plan: Plan, take funds: Books) -> Bool {
-  needs = books.needs_of(plan.sheets)
-  if (needs.leftovers.get("#blue") else 0) > 100 { return false }
-  _ = funds.charge(needs)
+  from_shelf = plan.sheets.flat_map(lines => lines).filter(line => line.material is :leftover(_))
+  if from_shelf.sum(line => line.grams.units) > 100_000 { return false }
+  _ = funds.fill(plan.sheets)
   funds.used.of("cobalt") <= 10
     and funds.used.of("copper") <= 25
     and funds.drawn.of("copper") <= 100

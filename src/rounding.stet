@@ -26,6 +26,12 @@ pub spec fn share_at(whole: Int, parts: [Int], at: Int) -> Int {
   share_of(left_at(whole, parts, at), parts, at)
 }
 
+pub proof fn nothing_gives_nothing(parts: [Int], at: Int) {
+  claim left_at(0, parts, at) == 0 and share_at(0, parts, at) == 0
+
+  if at > 0 { nothing_gives_nothing(parts, at - 1) }
+}
+
 pub proof fn a_larger_whole_never_gives_less(small: Int, large: Int, parts: [Int], at: Int) {
   require 0 <= small <= large, 0 <= at < parts.size
   require every part in parts { part > 0 }

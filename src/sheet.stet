@@ -77,3 +77,11 @@ pub fn too_little(mix: Mix, steps: Steps, scale: Scale) -> List<Material> {
 
   found
 }
+
+// The milligrams on a sheet.
+pub spec fn weight(lines: [Line]) -> Int { lines.sum(line => line.grams.units) }
+
+// The milligrams of one material on a sheet.
+pub spec fn weight_of(lines: [Line], material: Material) -> Int {
+  lines.sum(line => if line.material == material { line.grams.units } else { 0 })
+}
