@@ -23,8 +23,12 @@ pub spec fn called_for(sheets: [List<Line>], material: Material) -> Int {
 
 // The milligrams of an ingredient that these sheets take, fresh or inside a leftover.
 pub spec fn cost(sheets: [List<Line>], shelf: Map<Text, Amounts>, name: Text) -> Int {
-  called_for(sheets, :ingredient(name)) + shelf.entry_list()
-    .sum(entry => entry.value.in_portion(called_for(sheets, :leftover(entry.key)), name))
+  called_for(sheets, :ingredient(name))
+    + shelf.entry_list().sum(entry => in_scoop(sheets, entry, name))
+}
+
+spec fn in_scoop(sheets: [List<Line>], leftover: MapEntry<Text, Amounts>, name: Text) -> Int {
+  leftover.value.in_portion(called_for(sheets, :leftover(leftover.key)), name)
 }
 
 // An order's sheets, added up.
@@ -38,7 +42,17 @@ spec fn Needs.of(self, material: Material) -> Int {
 }
 
 fn needs_of(sheets: [List<Line>]) -> Needs {
-  claim every material: Material { result.of(material) == called_for(sheets, material) }
+  claim every name: Text {
+    result.fresh.of(name).units == called_for(sheets, :ingredient(name))
+  } by {
+    prove result.of(:ingredient(name)) == called_for(sheets, :ingredient(name))
+  }
+
+  claim every id: Text {
+    (result.leftovers.get(id) else 0).units == called_for(sheets, :leftover(id))
+  } by {
+    prove result.of(:leftover(id)) == called_for(sheets, :leftover(id))
+  }
 
   var needs = Needs {}
   for done, lines in sheets {
@@ -90,6 +104,7 @@ fn Books.charge(edit self, sheets: [List<Line>]) -> Map<Text, Amounts> {
 
   needs = needs_of(sheets)
   var scooped = Map<Text, Amounts>()
+  spec var done = SpecSet<Text>()
   for id, grams in needs.leftovers {
     invariant every name: Text {
       @used.of(name).units + shelved(@shelf, name)
@@ -101,7 +116,8 @@ fn Books.charge(edit self, sheets: [List<Line>]) -> Map<Text, Amounts> {
     }
 
     invariant every other: Text {
-      scooped.has(other) == (needs.leftovers.has(other) and not _rest.has(other))
+      done.has(other) == (needs.leftovers.has(other) and not _rest.has(other))
+        and scooped.has(other) == done.has(other)
     }
 
     invariant every other: Text {
@@ -119,7 +135,7 @@ fn Books.charge(edit self, sheets: [List<Line>]) -> Map<Text, Amounts> {
     }
 
     invariant every name: Text {
-      shelved(scooped, name) == in_scoops(sheets, old @shelf, scooped, name)
+      shelved(scooped, name) == in_scoops(sheets, old @shelf, done, name)
     }
 
     edit leftover = @shelf.get(id) else panic("a missing leftover is a shortage")
@@ -127,18 +143,14 @@ fn Books.charge(edit self, sheets: [List<Line>]) -> Map<Text, Amounts> {
     // allow(slow-guard): the scoop itself visits each ingredient anyway.
     taken = leftover.scoop(grams)
     @used.add_all(taken)
-    spec earlier = scooped
     scooped[id] = taken
-    prove grams.units == needs.of(:leftover(id))
     prove every name: Text {
-      shelved(scooped, name) == in_scoops(sheets, old @shelf, scooped, name)
+      shelved(scooped, name) == in_scoops(sheets, old @shelf, done.with_key(id), name)
     } by {
-      one_more_scoop(sheets, old @shelf, earlier, scooped, id, name)
+      one_more_scoop(sheets, old @shelf, done, id, name)
     }
-  }
 
-  prove every id: Text { scooped.has(id) or called_for(sheets, :leftover(id)) == 0 } by {
-    prove needs.of(:leftover(id)) == called_for(sheets, :leftover(id))
+    spec done = done.with_key(id)
   }
 
   prove every id: Text {
@@ -148,15 +160,9 @@ fn Books.charge(edit self, sheets: [List<Line>]) -> Map<Text, Amounts> {
   }
 
   prove every name: Text {
-    needs.fresh.of(name).units == called_for(sheets, :ingredient(name))
-  } by {
-    prove needs.of(:ingredient(name)) == called_for(sheets, :ingredient(name))
-  }
-
-  prove every name: Text {
     called_for(sheets, :ingredient(name)) + shelved(scooped, name) == cost(sheets, old @shelf, name)
   } by {
-    all_scooped(sheets, old @shelf, scooped, name)
+    all_scooped(sheets, old @shelf, done, name)
   }
 
   @used.add_all(needs.fresh)
@@ -298,12 +304,45 @@ spec fn gave(
 pub type Limit = share | jar | shelf
 pub data Shortage is Json { material: Material, limit: Limit, needed: Grams, available: Grams }
 
+// The shelf, the student's share and the class's jars each have all that these sheets take.
+pub spec fn Books.can_pay(self, sheets: [List<Line>]) -> Bool {
+  every id: Text { called_for(sheets, :leftover(id)) <= held(@shelf, id) } and every name: Text {
+    @supply.is_plentiful(name)
+      or (has_room(cost(sheets, @shelf, name), @used.of(name), @supply.share(name))
+        and has_room(called_for(sheets, :ingredient(name)), @drawn.of(name), @supply.jar(name)))
+  }
+}
+
+spec fn has_room(milligrams: Int, taken: Grams, limit: Grams) -> Bool {
+  milligrams == 0 or taken.units + milligrams <= limit.units
+}
+
 pub fn Books.shortages(self, sheets: [List<Line>]) -> List<Shortage> {
+  claim result.is_empty() == @can_pay(sheets)
+  claim every short in result { short.needed > short.available }
+
   needs = needs_of(sheets)
   var found = List<Shortage>(), wanted = copy needs.fresh
+  spec var done = SpecSet<Text>()
   for id, needed in needs.leftovers {
+    invariant every other: Text {
+      done.has(other) == (needs.leftovers.has(other) and not _rest.has(other))
+    }
+
+    invariant found.is_empty() == every other: Text {
+      not done.has(other) or called_for(sheets, :leftover(other)) <= held(@shelf, other)
+    }
+
+    invariant if found.is_empty() {
+      every name: Text {
+        wanted.of(name).units == needs.fresh.of(name).units + in_scoops(sheets, @shelf, done, name)
+      }
+    }
+
     // A leftover that was used up or thrown out holds nothing.
     leftover = @shelf.get(id) else Amounts()
+    prove needed.units == called_for(sheets, :leftover(id))
+      and leftover.milligrams() == held(@shelf, id)
     if needed > leftover.total() {
       found.push(Shortage {
         material: :leftover(id),
@@ -313,7 +352,22 @@ pub fn Books.shortages(self, sheets: [List<Line>]) -> List<Shortage> {
       })
     } else {
       wanted.add_all(leftover.portion(needed))
+      prove every name: Text {
+        not found.is_empty()
+          or wanted.of(name).units
+            == needs.fresh.of(name).units + in_scoops(sheets, @shelf, done.with_key(id), name)
+      } by {
+        one_more_scoop(sheets, @shelf, done, id, name)
+      }
     }
+
+    spec done = done.with_key(id)
+  }
+
+  prove every name: Text {
+    needs.fresh.of(name).units + in_scoops(sheets, @shelf, done, name) == cost(sheets, @shelf, name)
+  } by {
+    all_scooped(sheets, @shelf, done, name)
   }
 
   found
@@ -327,6 +381,10 @@ fn Books.short_of(
   wanted: Amounts,
   left_of: fn(Str) -> Grams,
 ) -> List<Shortage> {
+  claim result.is_empty()
+    == every name, needed in wanted.grams { @supply.is_plentiful(name) or needed <= left_of(name) }
+  claim every short in result { short.needed > short.available }
+
   var found = List<Shortage>()
   for name, needed in wanted.grams {
     // The teacher may have dropped an ingredient from the supply after some was used.

@@ -5,44 +5,35 @@ part of books
 spec fn in_scoops(
   sheets: [List<Line>],
   shelf: Map<Text, Amounts>,
-  done: Map<Text, Amounts>,
+  done: SpecSet<Text>,
   name: Text,
 ) -> Int {
-  shelf.entry_list().sum(entry => if done.has(entry.key) {
-    entry.value.in_portion(called_for(sheets, :leftover(entry.key)), name)
-  } else {
-    0
-  })
+  shelf.entry_list()
+    .sum(entry => if done.has(entry.key) { in_scoop(sheets, entry, name) } else { 0 })
 }
 
 proof fn one_more_scoop(
   sheets: [List<Line>],
   shelf: Map<Text, Amounts>,
-  before: Map<Text, Amounts>,
-  after: Map<Text, Amounts>,
+  done: SpecSet<Text>,
   id: Text,
   name: Text,
 ) {
-  require shelf.has(id), not before.has(id)
-  require every other: Text { after.has(other) == (before.has(other) or other == id) }
-  claim in_scoops(sheets, shelf, after, name)
-    == in_scoops(sheets, shelf, before, name)
-      + shelf[id].in_portion(called_for(sheets, :leftover(id)), name)
+  require not done.has(id)
+  claim in_scoops(sheets, shelf, done.with_key(id), name)
+    == in_scoops(sheets, shelf, done, name)
+      + if shelf.get(id) is some(leftover) {
+        leftover.in_portion(called_for(sheets, :leftover(id)), name)
+      } else {
+        0
+      }
 
   if shelf.entry_list().find_where(entry => entry.key == id) is some(at) {
     sum_differs_at(
       shelf.entry_list(),
       at,
-      entry => if before.has(entry.key) {
-        entry.value.in_portion(called_for(sheets, :leftover(entry.key)), name)
-      } else {
-        0
-      },
-      entry => if after.has(entry.key) {
-        entry.value.in_portion(called_for(sheets, :leftover(entry.key)), name)
-      } else {
-        0
-      },
+      entry => if done.has(entry.key) { in_scoop(sheets, entry, name) } else { 0 },
+      entry => if done.with_key(id).has(entry.key) { in_scoop(sheets, entry, name) } else { 0 },
     )
   }
 }
@@ -50,7 +41,7 @@ proof fn one_more_scoop(
 proof fn all_scooped(
   sheets: [List<Line>],
   shelf: Map<Text, Amounts>,
-  done: Map<Text, Amounts>,
+  done: SpecSet<Text>,
   name: Text,
 ) {
   require every id: Text { done.has(id) or called_for(sheets, :leftover(id)) == 0 }
@@ -77,5 +68,35 @@ proof fn gave_nothing(before: Map<Text, Amounts>, after: Map<Text, Amounts>, id:
     prove every name: Text { leftover.in_portion(0, name) == 0 } by {
       amounts.an_empty_portion_has_nothing(leftover, name)
     }
+  }
+}
+
+// Sheets that call for no more of any material than ones that can be paid for can be paid for too.
+pub proof fn less_is_affordable(books: Books, less: [List<Line>], more: [List<Line>]) {
+  require every material: Material {
+    0 <= called_for(less, material) <= called_for(more, material)
+  }
+
+  claim if books.can_pay(more) { books.can_pay(less) }
+
+  prove every name: Text {
+    0 <= cost(less, books.shelf, name) <= cost(more, books.shelf, name)
+  } by {
+    prove every entry in books.shelf.entry_list() {
+      0 <= in_scoop(less, entry, name) <= in_scoop(more, entry, name)
+    } by {
+      amounts.a_larger_portion_never_has_less(
+        entry.value,
+        called_for(less, :leftover(entry.key)),
+        called_for(more, :leftover(entry.key)),
+        name,
+      )
+    }
+
+    sum_le(
+      books.shelf.entry_list(),
+      entry => in_scoop(less, entry, name),
+      entry => in_scoop(more, entry, name),
+    )
   }
 }
