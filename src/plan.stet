@@ -1,4 +1,6 @@
 // Decides an order. A batch is one cup, and a row of tiles is a cup for each tile.
+part proofs/plan
+
 import ./books { Books, Shortage }
 import ./mix { Material, Mix }
 import ./scale { Grams, Scale, Steps, max_steps }
@@ -14,13 +16,25 @@ pub type Verdict =
 
 pub fn decide(cups: [Mix], steps: Steps, scale: Scale, funds: Books) -> Verdict {
   claim (result is :too_little(_, _)) == not are_weighable(cups, steps, scale)
+  claim (result is :approved(_)) == can_order(cups, steps, scale, funds)
   claim if result is :approved(plan) {
-    plan.grams.units == steps * scale.step.units
-      and plan.sheets.size == cups.size
-      and can_follow(plan, scale)
+    is_plan_for(plan, cups, steps, scale) and can_follow(plan, scale) and funds.can_pay(plan.sheets)
   }
 
-  claim if result is :unaffordable(_, some(plan)) { can_follow(plan, scale) }
+  // What's offered instead would be approved, and nothing larger would.
+  claim if result is :unaffordable(_, some(plan)) {
+    can_follow(plan, scale) and funds.can_pay(plan.sheets) and any largest: Steps {
+      largest < steps
+        and is_plan_for(plan, cups, largest, scale)
+        and is_largest(largest, cups, scale, funds)
+    }
+  }
+
+  claim if result is :unaffordable(_, none) {
+    every size: Steps { not can_order(cups, size, scale, funds) }
+  }
+
+  claim if result is :unaffordable(shortages, _) { not shortages.is_empty() }
 
   unweighable = too_little(cups, steps, scale)
   if not unweighable.is_empty() {
@@ -31,10 +45,65 @@ pub fn decide(cups: [Mix], steps: Steps, scale: Scale, funds: Books) -> Verdict 
   shortages = funds.shortages(wanted.sheets)
   if shortages.is_empty() { return :approved(wanted) }
 
-  // A larger cup never needs less of anything, so the affordable sizes are all those up to a limit.
-  largest = last_where(steps, size => funds.shortages(weigh(cups, size, scale).sheets).is_empty())
-  if not too_little(cups, largest, scale).is_empty() { return :unaffordable(shortages, none) }
+  largest = largest_affordable(cups, steps, scale, funds)
+  if not too_little(cups, largest, scale).is_empty() {
+    prove every size: Steps { not can_order(cups, size, scale, funds) } by {
+      if size <= largest { larger_is_weighable(cups, size, largest, scale) }
+    }
+
+    return :unaffordable(shortages, none)
+  }
+
+  prove is_largest(largest, cups, scale, funds)
   :unaffordable(shortages, weigh(cups, largest, scale))
+}
+
+spec fn can_order(cups: [Mix], steps: Steps, scale: Scale, funds: Books) -> Bool {
+  are_weighable(cups, steps, scale) and is_affordable(cups, steps, scale, funds)
+}
+
+spec fn is_affordable(cups: [Mix], steps: Steps, scale: Scale, funds: Books) -> Bool {
+  funds.can_pay(sheets_for(cups, steps, scale))
+}
+
+spec fn is_largest(steps: Steps, cups: [Mix], scale: Scale, funds: Books) -> Bool {
+  can_order(cups, steps, scale, funds)
+    and every size: Steps { size <= steps or not is_affordable(cups, size, scale, funds) }
+}
+
+spec fn is_plan_for(plan: Plan, cups: [Mix], steps: Steps, scale: Scale) -> Bool {
+  plan.grams.units == steps * scale.step.units
+    and identical(plan.sheets, sheets_for(cups, steps, scale))
+}
+
+spec fn sheets_for(cups: [Mix], steps: Steps, scale: Scale) -> [List<Line>] {
+  cups.map(cup => sheet.sheet_for(cup, steps, scale))
+}
+
+// A larger cup never needs less of anything, so the affordable sizes are all those up to a limit.
+fn largest_affordable(cups: [Mix], too_large: Steps, scale: Scale, funds: Books) -> Steps {
+  proved require not is_affordable(cups, too_large, scale, funds)
+  claim every size: Steps { is_affordable(cups, size, scale, funds) == (size <= result) }
+
+  proof an_empty_order_is_affordable(cups, scale, funds)
+  largest = last_where(too_large, size => can_afford(cups, size, scale, funds))
+  prove is_affordable(cups, largest, scale, funds)
+    and not is_affordable(cups, largest + 1, scale, funds)
+  prove every size: Steps { is_affordable(cups, size, scale, funds) == (size <= largest) } by {
+    if size <= largest {
+      smaller_is_affordable(cups, size, largest, scale, funds)
+    } else {
+      smaller_is_affordable(cups, largest + 1, size, scale, funds)
+    }
+  }
+
+  largest
+}
+
+fn can_afford(cups: [Mix], steps: Steps, scale: Scale, funds: Books) -> Bool {
+  claim result == is_affordable(cups, steps, scale, funds)
+
+  funds.shortages(weigh(cups, steps, scale).sheets).is_empty()
 }
 
 // Each sheet adds up to its cup, and has only weights that the scale can show and can weigh.
@@ -51,7 +120,7 @@ spec fn are_weighable(cups: [Mix], steps: Int, scale: Scale) -> Bool {
 }
 
 fn weigh(cups: [Mix], steps: Steps, scale: Scale) -> Plan {
-  claim result.grams.units == steps * scale.step.units and result.sheets.size == cups.size
+  claim is_plan_for(result, cups, steps, scale)
   claim if are_weighable(cups, steps, scale) { can_follow(result, scale) }
 
   Plan { grams: scale.step * steps, sheets: cups.map(cup => sheet.weigh(cup, steps, scale)) }

@@ -47,6 +47,15 @@ pub proof fn a_larger_whole_never_gives_less(small: Int, large: Int, parts: [Int
   )
 }
 
+pub proof fn never_more_than_the_whole(whole: Int, parts: [Int], at: Int) {
+  require whole >= 0, 0 <= at < parts.size
+  require every part in parts { part > 0 }
+  claim 0 <= share_at(whole, parts, at) <= whole and left_at(whole, parts, at + 1) <= whole
+
+  if at > 0 { never_more_than_the_whole(whole, parts, at - 1) }
+  a_larger_whole_never_gives_less(whole, whole, parts, at)
+}
+
 // With a larger whole, neither a part's share nor what it leaves for the others shrinks.
 proof fn both_sides_grow(small: Int, large: Int, part: Int, pool: Int) {
   require 0 <= small <= large, 0 <= part <= pool

@@ -1,10 +1,12 @@
 // Weighing sheets: how much of each material goes into one cup.
+part proofs/sheet
+
 import big { Nat }
 import json { Json }
 import ./apportion
 import ./mix { Material, Mix }
 import ./rounding
-import ./scale { Grams, Scale, Steps }
+import ./scale { Grams, Scale, Steps, max_steps }
 
 pub data Line is Json { material: Material, grams: Grams }
 
@@ -18,9 +20,7 @@ pub fn weigh(mix: Mix, steps: Steps, scale: Scale) -> List<Line> {
     every line in result { line.grams >= scale.minimum }
   }
 
-  claim every at, line in result {
-    line.grams.units == scale.step.units * rounding.share_at(steps, apportion.values(mix.parts), at)
-  }
+  claim identical(result, sheet_for(mix, steps, scale))
 
   // The first line is within half a step of the recipe, and each later one may drift a half more.
   claim every at, line in result {
@@ -56,6 +56,23 @@ pub fn weigh(mix: Mix, steps: Steps, scale: Scale) -> List<Line> {
   }
 
   lines
+}
+
+// The sheet that the rounding rule gives.
+pub spec fn sheet_for(mix: Mix, steps: Steps, scale: Scale) -> List<Line> {
+  range_list(0, mix.parts.size).map(at => Line {
+    material: mix.materials[at],
+    grams: Grams.units(milligrams_at(mix, steps, scale, at)),
+  })
+}
+
+spec fn milligrams_at(mix: Mix, steps: Steps, scale: Scale, at: Int) -> Int {
+  require 0 <= at < mix.parts.size
+  claim 0 <= result <= max_steps * scale.step.units
+
+  proof rounding.never_more_than_the_whole(steps, apportion.values(mix.parts), at)
+
+  scale.step.units * rounding.share_at(steps, apportion.values(mix.parts), at)
 }
 
 // Every material's exact weight is at least the scale's minimum.

@@ -1,0 +1,50 @@
+// Lemmas for the claims in plan.stet.
+part of plan
+
+proof fn smaller_is_affordable(
+  cups: [Mix],
+  small: Steps,
+  large: Steps,
+  scale: Scale,
+  funds: Books,
+) {
+  require small <= large
+  claim if is_affordable(cups, large, scale, funds) { is_affordable(cups, small, scale, funds) }
+
+  prove every material: Material {
+    0
+      <= books.called_for(sheets_for(cups, small, scale), material)
+      <= books.called_for(sheets_for(cups, large, scale), material)
+  } by {
+    prove every cup in cups {
+      0
+        <= sheet.weight_of(sheet.sheet_for(cup, small, scale), material)
+        <= sheet.weight_of(sheet.sheet_for(cup, large, scale), material)
+    } by {
+      sheet.a_larger_cup_never_needs_less(cup, small, large, scale, material)
+    }
+  }
+
+  books.less_is_affordable(funds, sheets_for(cups, small, scale), sheets_for(cups, large, scale))
+}
+
+proof fn an_empty_order_is_affordable(cups: [Mix], scale: Scale, funds: Books) {
+  claim is_affordable(cups, 0, scale, funds)
+
+  prove every material: Material {
+    books.called_for(sheets_for(cups, 0, scale), material) == 0
+  } by {
+    prove every cup in cups {
+      sheet.weight_of(sheet.sheet_for(cup, 0, scale), material) == 0
+    } by {
+      sheet.an_empty_cup_needs_nothing(cup, scale, material)
+    }
+  }
+
+  books.empty_sheets_are_affordable(funds, sheets_for(cups, 0, scale))
+}
+
+proof fn larger_is_weighable(cups: [Mix], small: Int, large: Int, scale: Scale) {
+  require small <= large
+  claim if are_weighable(cups, small, scale) { are_weighable(cups, large, scale) }
+}
