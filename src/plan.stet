@@ -16,6 +16,7 @@ pub type Verdict =
 
 pub fn decide(cups: [Mix], steps: Steps, scale: Scale, funds: Books) -> Verdict {
   claim (result is :too_little(_, _)) == not are_weighable(cups, steps, scale)
+  claim if result is :too_little(_, smallest) { is_smallest(smallest, cups, scale) }
   claim (result is :approved(_)) == can_order(cups, steps, scale, funds)
   claim if result is :approved(plan) {
     is_plan_for(plan, cups, steps, scale) and can_follow(plan, scale) and funds.can_pay(plan.sheets)
@@ -141,9 +142,42 @@ fn too_little(cups: [Mix], steps: Steps, scale: Scale) -> List<Material> {
 
 // Returns none if nobody could order that much.
 fn smallest_weighable(cups: [Mix], scale: Scale) -> Grams? {
+  proved require cups.size > 0
+  claim is_smallest(result, cups, scale)
+
   most = max_steps / scale.step.units
-  if not too_little(cups, most, scale).is_empty() { return none }
-  scale.step * (last_where(most, size => not too_little(cups, size, scale).is_empty()) + 1)
+  if not too_little(cups, most, scale).is_empty() {
+    prove every size in 0..=most { not are_weighable(cups, size, scale) } by {
+      larger_is_weighable(cups, size, most, scale)
+    }
+
+    return none
+  }
+
+  prove not sheet.is_weighable(cups[0], 0, scale)
+  too_small = last_where(most, size => not too_little(cups, size, scale).is_empty())
+  prove too_small < most
+    and not are_weighable(cups, too_small, scale)
+    and are_weighable(cups, too_small + 1, scale)
+  prove every size in 0..=most { are_weighable(cups, size, scale) == (size > too_small) } by {
+    if size <= too_small {
+      larger_is_weighable(cups, size, too_small, scale)
+    } else {
+      larger_is_weighable(cups, too_small + 1, size, scale)
+    }
+  }
+
+  scale.step * (too_small + 1)
+}
+
+// Of the sizes that someone may ask for, those from `smallest` up are weighable, and no others.
+spec fn is_smallest(smallest: Grams?, cups: [Mix], scale: Scale) -> Bool {
+  most = max_steps / scale.step.units
+  grams = smallest else return every size in 0..=most { not are_weighable(cups, size, scale) }
+  least = grams.units / scale.step.units
+  grams.units % scale.step.units == 0
+    and least <= most
+    and every size in 0..=most { are_weighable(cups, size, scale) == (size >= least) }
 }
 
 // Finds the last size that passes a test, which 0 passes and `limit` doesn't.
