@@ -46,7 +46,23 @@ fn view(id: Str, recipe: Recipe) -> RecipeView {
   RecipeView { id, name: recipe.name, lines: recipe.lines, expanded }
 }
 
+spec fn stands_for(inner: Mix, source: Source, state: State) -> Bool {
+  match source {
+    :ingredient(name) => inner.materials == [:ingredient(name)]
+    :recipe(id) => state.recipes.row(id) is some(recipe) and identical(inner, recipe.mix)
+    :leftover(id) => inner.materials == [:leftover(id)]
+  }
+}
+
+spec fn are_portions_for(portions: [Portion], lines: [RecipeLine], state: State) -> Bool {
+  portions.size == lines.size and every at, portion in portions {
+    portion.parts == lines[at].parts.units and stands_for(portion.mix, lines[at].of, state)
+  }
+}
+
 fn mix_of(state: State, source: Source) -> Mix {
+  claim if succeeds { stands_for(result, source, state) }
+
   match source {
     :ingredient(name) => {
       if not state.current_term().1.supply.stocks(name) {
@@ -71,8 +87,16 @@ fn mix_of(state: State, source: Source) -> Mix {
 }
 
 fn expand(state: State, lines: [RecipeLine]) -> Mix {
+  claim if succeeds {
+    any portions: List<Portion> {
+      are_portions_for(portions, lines, state) and result.is_blend_of(portions)
+    }
+  }
+
   var portions = List<Portion>()
   for at, line in lines {
+    invariant are_portions_for(portions, lines[..at], state)
+
     inner = mix_of(state, line.of) catch e { fail error.with_field(e, "lines[{at}]") }
     portions.push(Portion { mix: inner, parts: line.parts.units })
   }
