@@ -123,3 +123,21 @@ test "when two students reach for one leftover, the second is offered the rest" 
       and second.json_at("largest_affordable.grams") == "30.000"
   })
 }
+
+test "an ingredient that's dropped from the term can be credited, but not ordered" {
+  with_server(() => {
+    teacher = start_spring()
+    ann = enrolled(teacher, "ann")
+    id = blue(ann)
+    made = order_batch(ann, id, 100)
+    expect teacher.put("/term", spring.replace("cobalt", "tin")).status() == 200
+
+    reused = recipe(ann, [leftover(shelve(teacher, offer(ann, made, 50)), 1)])
+    for refusal in [order_batch(ann, id, 50), order_batch(ann, reused, 50)] {
+      expect refusal.status() == 409
+        and refusal.text_at("shortages.0.material.ingredient") == "cobalt"
+    }
+
+    expect teacher.put("/term", spring).status() == 200 and cobalt_used(ann) == "1.000"
+  })
+}

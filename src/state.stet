@@ -213,6 +213,20 @@ pub State is saved_state.Stored {
     tx.guard_rule("only the teacher grants a credit", teacher_credits)
 
     tx.guard_rule("no gram is charged twice", is_balanced(before, after))
+
+    // The teacher may drop an ingredient that was used, so this looks only at what has grown.
+    draws_stocked = terms.all_changes(before.terms, (_, was, now) => {
+      term = now else return true
+      term.supply.stocks_all_added(was?.drawn else Amounts(), term.drawn)
+    })
+
+    charges_stocked = seats.all_changes(before.seats, ((term_id, _), was, now) => {
+      seat = now else return true
+      term = terms.get(term_id) else return false
+      term.supply.stocks_all_added(was?.used else Amounts(), seat.used)
+    })
+
+    tx.guard_rule("only what the term lists is taken", draws_stocked and charges_stocked)
   }
 }
 

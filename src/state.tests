@@ -154,3 +154,28 @@ test "no gram is charged twice" {
   expect broken_from(after_an_order(), "teacher", state => give_back(edit state, 1.999, 2)) == rule
   expect broken_from(after_an_order(), "teacher", state => give_back(edit state, 2.001, 2)) == rule
 }
+
+fn drop_cobalt(edit state: State) {
+  _ = state.terms.update("spring", term => { term.supply = Supply { ..term.supply, jars: Map() } })
+}
+
+test "only what the term lists is taken" {
+  rule = "only what the term lists is taken"
+  var unlisted = after_an_order()
+  give_back(edit unlisted, 1, 1)
+  drop_cobalt(edit unlisted)
+  expect broken_from(unlisted, "ann", state => spend(edit state, 1)) == rule
+
+  // It's taken from a leftover, and then straight to the shelf.
+  expect broken_from(unlisted, "ann", state => {
+    charge(edit state, 0.5)
+    put_on_shelf(edit state, 0.5)
+  }) == rule
+
+  expect broken_from(unlisted, "teacher", state => {
+    draw(edit state, 1)
+    put_on_shelf(edit state, 2)
+  }) == rule
+
+  expect broken_from(after_an_order(), "teacher", state => drop_cobalt(edit state)) is none
+}

@@ -41,3 +41,8 @@ pub fn Supply.is_within_share(self, used: Amounts) -> Bool {
 pub fn Supply.is_within_jars(self, drawn: Amounts) -> Bool {
   @jars.all((name, grams) => drawn.of(name) <= grams)
 }
+
+// Whether the supply lists each ingredient that there's more of `now` than there `was`.
+pub fn Supply.stocks_all_added(self, was: Amounts, now: Amounts) -> Bool {
+  now.grams.all((name, grams) => grams <= was.of(name) or @stocks(name))
+}
