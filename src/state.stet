@@ -4,6 +4,7 @@ import json { Json }
 import server/saved_state { Tx }
 import server/store
 import ./amounts { Amounts }
+import ./audit
 import ./books { Books }
 import ./mix { Mix }
 import ./scale { Grams, Scale, Steps, Weight }
@@ -212,7 +213,7 @@ pub State is saved_state.Stored {
 
     tx.guard_rule("only the teacher grants a credit", teacher_credits)
 
-    tx.guard_rule("no gram is charged twice", is_balanced(before, after))
+    tx.guard_rule("no gram is charged twice", audit.is_balanced(before, after, is_teacher))
 
     // The teacher may drop an ingredient that was used, so this looks only at what has grown.
     draws_stocked = terms.all_changes(before.terms, (_, was, now) => {
@@ -227,30 +228,11 @@ pub State is saved_state.Stored {
     })
 
     tx.guard_rule("only what the term lists is taken", draws_stocked and charges_stocked)
+
+    tx.guard_rule("a seat is charged for just its own cups", audit.seats_match_cups(before, after))
+    tx.guard_rule(
+      "a cup gives up only what was offered",
+      audit.cups_give_only_offers(before, after),
+    )
   }
-}
-
-// Each gram that leaves the supply is either charged to one student or on the shelf. Only throwing
-// a leftover out, which charges and credits nobody, takes one off the books.
-fn is_balanced(before: State, after: State) -> Bool {
-  var names = Set<Text>()
-  _ = after.terms.all_changes(before.terms, (_, a, b) => note(edit names, [a?.drawn, b?.drawn]))
-  _ = after.seats.all_changes(before.seats, (_, a, b) => note(edit names, [a?.used, b?.used]))
-  _ = after.shelf.all_changes(before.shelf, (_, _, b) => note(edit names, [b?.contents]))
-
-  names.all(name => {
-    drawn = after.terms.total_change(before.terms, term => term.drawn.of(name).units)
-    charged = after.seats.total_change(before.seats, seat => seat.used.of(name).units)
-    shelved = after.shelf.total_change(before.shelf, leftover => leftover.contents.of(name).units)
-    drawn == charged + shelved
-  })
-}
-
-// Returns true, so that `all_changes` goes on to the next row.
-fn note(edit names: Set<Text>, versions: [Amounts?]) -> Bool {
-  for version in versions {
-    if version is some(amounts) { names.extend(amounts.grams.keys()) }
-  }
-
-  true
 }

@@ -47,8 +47,24 @@ fn draw(edit state: State, grams: Grams) {
   _ = state.terms.update("spring", term => term.drawn.add("cobalt", grams))
 }
 
-// Ann takes cobalt from the jar, and is charged for it.
+// Ann's order for a cup of pure cobalt.
+fn order_of(grams: Grams) -> Order {
+  Order {
+    term: "spring",
+    student: "ann",
+    student_name: "ann",
+    title: "Glaze",
+    placed_at: Moment.epoch(),
+    grams,
+    sheets: [[Line { material: :ingredient("cobalt"), grams }]],
+    charges: Map.of_pairs([("cobalt", grams)]),
+    kept: [cobalt(grams)],
+  }
+}
+
+// Ann takes cobalt from the jar, and is charged for it. Orders are numbered from 0.
 fn spend(edit state: State, grams: Grams) {
+  state.orders.insert("{state.orders.size()}", order_of(grams))
   draw(edit state, grams)
   charge(edit state, grams)
 }
@@ -129,14 +145,34 @@ fn put_on_shelf(edit state: State, grams: Grams) {
   })
 }
 
-fn give_back(edit state: State, credit: Grams, shelved: Grams) {
-  _ = state.seats.update(("spring", "ann"), ann => ann.used.subtract(cobalt(credit)))
+fn credit(edit state: State, key: (Text, Text), grams: Grams) {
+  _ = state.seats.update(key, seat => seat.used.subtract(cobalt(grams)))
+}
+
+fn pour_out(edit state: State, grams: Grams) {
+  _ = state.orders.update("0", order => order.kept[0].subtract(cobalt(grams)))
+}
+
+// The teacher accepts Ann's offer.
+fn give_back(
+  edit state: State,
+  credited: Grams,
+  shelved: Grams,
+  to: (Text, Text) = ("spring", "ann"),
+) {
+  state.offers.remove("offer")
+  pour_out(edit state, credited)
+  credit(edit state, to, credited)
   put_on_shelf(edit state, shelved)
 }
 
+const offer_of_two = Offer { student: "ann", order: "0", cup: 1, grams: 2 }
+
+// Ann has ordered 3 g, and offers 2 g of it.
 fn after_an_order() -> State {
   var state = classroom()
   spend(edit state, 3)
+  state.offers.insert("offer", offer_of_two)
   state
 }
 
@@ -178,4 +214,77 @@ test "only what the term lists is taken" {
   }) == rule
 
   expect broken_from(after_an_order(), "teacher", state => drop_cobalt(edit state)) is none
+}
+
+test "only the teacher takes a leftover off the books, and only all of it" {
+  var shelved = after_an_order()
+  give_back(edit shelved, 2, 2)
+  expect broken_from(shelved, "teacher", state => state.shelf.remove("blue")) is none
+  expect broken_from(shelved, "ann", state => state.shelf.remove("blue"))
+    == "no gram is charged twice"
+  expect broken_from(shelved, "teacher", state => put_on_shelf(edit state, 0))
+    == "no gram is charged twice"
+}
+
+// The class's totals balance in each of these.
+test "a seat is charged for just its own cups" {
+  rule = "a seat is charged for just its own cups"
+  var busy = after_an_order()
+  spend(edit busy, 2)
+  busy.terms.insert("autumn", spring())
+  busy.seats.insert(("autumn", "ann"), Seat { name: "ann", used: cobalt(4) })
+  busy.seats.insert(("spring", "bo"), Seat { name: "bo", used: cobalt(4) })
+
+  expect broken_from(busy, "teacher", state => give_back(edit state, 2, 2)) is none
+  expect broken_from(busy, "teacher", state => give_back(edit state, 2, 2, ("spring", "bo")))
+    == rule
+  expect broken_from(busy, "teacher", state => give_back(edit state, 2, 2, ("autumn", "ann")))
+    == rule
+
+  // The cup is credited twice, out of what Ann paid for her other order.
+  expect broken_from(busy, "teacher", state => {
+    give_back(edit state, 2, 4)
+    credit(edit state, ("spring", "ann"), 2)
+  }) == rule
+
+  // Ann gets a cup that she doesn't pay for, and then pays for one that she doesn't get.
+  expect broken_by("ann", state => state.orders.insert("0", order_of(1))) == rule
+  expect broken_by("ann", state => {
+    draw(edit state, 1)
+    charge(edit state, 1)
+  }) == rule
+}
+
+test "a cup gives up only what was offered" {
+  rule = "a cup gives up only what was offered"
+  offered = after_an_order()
+  expect broken_from(offered, "teacher", state => give_back(edit state, 2.001, 2.001)) == rule
+  expect broken_from(offered, "teacher", state => give_back(edit state, 1.999, 1.999)) == rule
+
+  // The offer stays, to be accepted again.
+  expect broken_from(offered, "teacher", state => {
+    give_back(edit state, 2, 2)
+    state.offers.insert("offer", offer_of_two)
+  }) == rule
+
+  var withdrawn = copy offered
+  withdrawn.offers.remove("offer")
+  expect broken_from(withdrawn, "teacher", state => give_back(edit state, 2, 2)) == rule
+
+  // The cup loses the right weight, but gains an ingredient.
+  expect broken_from(offered, "teacher", state => {
+    give_back(edit state, 3, 3)
+    _ = state.orders.update("0", order => order.kept[0].add("silica", 1))
+    _ = state.seats.update(("spring", "ann"), ann => ann.used.add("silica", 1))
+    _ = state.terms.update("spring", term => term.drawn.add("silica", 1))
+  }) == rule
+
+  expect broken_from(offered, "teacher", state => {
+    _ = state.orders.update("0", order => { order.grams = 9 })
+  }) == rule
+
+  expect broken_from(offered, "teacher", state => {
+    give_back(edit state, 3, 3)
+    state.orders.remove("0")
+  }) == rule
 }
