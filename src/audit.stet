@@ -1,7 +1,9 @@
 // The checks on the books that `State.rules` makes of every change. They work from the stored rows
 // alone, and not through `books`, so that a slip there isn't repeated here.
 import ./amounts { Amounts }
-import ./state { Order, State }
+import ./mix { Material }
+import ./scale { Grams }
+import ./state { Order, State, Term }
 
 // Each gram that leaves the supply is either charged to one student or on the shelf. Only the
 // teacher's throwing a leftover out, which charges and credits nobody, takes one off the books.
@@ -72,3 +74,82 @@ pub fn cups_give_only_offers(before: State, after: State) -> Bool {
     true
   })
 }
+
+// A new order belongs to the latest term, can be weighed on its scale, and shows what it cost.
+pub fn new_orders_add_up(before: State, after: State) -> Bool {
+  after.orders.all_changes(before.orders, (_, was, now) => {
+    if was is not none { return true }
+    order = now else return true
+    term = after.terms.get(order.term) else return false
+    after.terms.all().after(order.term).count() == 0
+      and can_be_weighed(order, term)
+      and shows_its_cost(order, term)
+  })
+}
+
+fn can_be_weighed(order: Order, term: Term) -> Bool {
+  order.sheets.all(lines => {
+    lines.sum(line => line.grams.units) == order.grams.units
+      and lines.all(
+        line => line.grams >= term.scale.minimum and line.grams.units % term.scale.step.units == 0
+      )
+  })
+}
+
+// It has a full cup for each sheet, and its `charges` are what's rationed in those.
+fn shows_its_cost(order: Order, term: Term) -> Bool {
+  var rationed = Map<Text, Grams>()
+  for cup in order.kept {
+    for name, grams in cup.grams {
+      if term.supply.jars.has(name) { rationed.get_or_insert(name, 0) += grams }
+    }
+  }
+
+  order.kept.size == order.sheets.size
+    and order.kept.all(cup => cup.total() == order.grams)
+    and order.charges == rationed
+}
+
+// A term's supply goes down by just what its orders' sheets call for, and so does each leftover
+// that they name.
+pub fn sheets_match_stock(before: State, after: State) -> Bool {
+  var names = Set<Text>(), leftovers = Set<Text>()
+  _ = after.terms.all_changes(before.terms, (_, a, b) => note(edit names, [a?.drawn, b?.drawn]))
+  _ = after.orders.all_changes(before.orders, (_, was, now) => {
+    if was is none and now is some(order) {
+      for line in order.sheets.flat_map(lines => lines) {
+        match line.material {
+          :ingredient(name) => names.add(name)
+          :leftover(id) => leftovers.add(id)
+        }
+      }
+    }
+
+    true
+  })
+
+  names.all(
+    name => after.orders.totals_match(
+      before.orders,
+      key: order => order.term,
+      amount: order => weighed(order, :ingredient(name)),
+      totals: after.terms,
+      totals_before: before.terms,
+      total: term => term.drawn.of(name).units,
+    )
+  )
+    and leftovers.all(id => {
+      taken = after.orders.total_change(before.orders, order => weighed(order, :leftover(id)))
+      taken == on_shelf(before, id) - on_shelf(after, id)
+    })
+}
+
+fn weighed(order: Order, material: Material) -> Int {
+  order.sheets.sum(lines => lines.sum(line => if line.material == material {
+    line.grams.units
+  } else {
+    0
+  }))
+}
+
+fn on_shelf(state: State, id: Str) -> Int { state.shelf.get(id)?.contents.total().units else 0 }

@@ -234,5 +234,8 @@ pub State is saved_state.Stored {
       "a cup gives up only what was offered",
       audit.cups_give_only_offers(before, after),
     )
+
+    tx.guard_rule("a new order adds up", audit.new_orders_add_up(before, after))
+    tx.guard_rule("the stock gives what the sheets say", audit.sheets_match_stock(before, after))
   }
 }

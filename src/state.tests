@@ -288,3 +288,73 @@ test "a cup gives up only what was offered" {
     state.orders.remove("0")
   }) == rule
 }
+
+// Ann spends 3 g as usual, but her order is saved with this change to it.
+fn broken_by_order(from: State, change: fn(edit Order)) -> Text? {
+  broken_from(from, "ann", state => {
+    id = "{state.orders.size()}"
+    spend(edit state, 3)
+    _ = state.orders.update(id, order => change(edit order))
+  })
+}
+
+fn sheet_of(lines: [(mix.Material, Grams)]) -> List<List<Line>> {
+  [lines.map(((material, grams)) => Line { material, grams })]
+}
+
+const fresh_cobalt = mix.Material.ingredient("cobalt")
+
+test "a new order adds up" {
+  rule = "a new order adds up"
+  expect broken_by_order(classroom(), order => {
+    order.sheets = sheet_of([(fresh_cobalt, 2.5), (fresh_cobalt, 0.5)])
+  }) is none
+
+  // The sheet is too light, has a line under the minimum, and has lines between steps.
+  weights: (Grams, Grams) = each((2.4, 0.5), (2.6, 0.4), (2.45, 0.55))
+  expect broken_by_order(classroom(), order => {
+    order.sheets = sheet_of([(fresh_cobalt, weights.0), (fresh_cobalt, weights.1)])
+  }) == rule
+
+  expect broken_by_order(classroom(), order => { order.charges["cobalt"] = 2 }) == rule
+  expect broken_by_order(classroom(), order => { order.charges["silica"] = 1 }) == rule
+  expect broken_by_order(classroom(), order => { order.sheets = [] }) == rule
+  expect broken_by_order(classroom(), order => {
+    order.grams = 1.5
+    order.sheets = order_of(1.5).sheets + order_of(1.5).sheets
+    order.kept = [cobalt(1), cobalt(2)]
+  }) == rule
+
+  var later = classroom()
+  later.terms.insert("summer", spring())
+  expect broken_by_order(later, _ => {}) == rule
+}
+
+test "the stock gives what the sheets say" {
+  rule = "the stock gives what the sheets say"
+  var shelved = after_an_order()
+  give_back(edit shelved, 2, 2)
+
+  // Ann is sent to one place, and the books have her take it from another.
+  expect broken_by_order(shelved, order => {
+    order.sheets = sheet_of([(:ingredient("silica"), 3)])
+  }) == rule
+
+  expect broken_by_order(shelved, order => { order.sheets = sheet_of([(:leftover("blue"), 3)]) })
+    == rule
+  for id in ["blue", "gone"] {
+    broken = broken_from(shelved, "ann", state => {
+      state.orders.insert("1", Order { ..order_of(2), sheets: sheet_of([(:leftover(id), 2)]) })
+      charge(edit state, 2)
+      state.shelf.remove("blue")
+    })
+
+    expect if id == "blue" { broken is none } else { broken == rule }
+  }
+
+  // A leftover goes back in the jar.
+  expect broken_from(shelved, "teacher", state => {
+    state.shelf.remove("blue")
+    _ = state.terms.update("spring", term => term.drawn.subtract(cobalt(2)))
+  }) == rule
+}
