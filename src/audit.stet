@@ -26,22 +26,33 @@ pub fn is_balanced(before: State, after: State, is_teacher: Bool) -> Bool {
 // A student's charges in a term rise and fall with what's in the cups that they ordered in it. So
 // a credit can only go to the seat that paid, and has to come out of a cup.
 pub fn seats_match_cups(before: State, after: State) -> Bool {
-  var names = Set<Text>()
-  _ = after.seats.all_changes(before.seats, (_, a, b) => note(edit names, [a?.used, b?.used]))
-  _ = after.orders.all_changes(before.orders, (_, a, b) => {
-    ((a?.kept else []) + (b?.kept else [])).all(cup => note(edit names, [cup]))
+  // By seat and ingredient. `totals_match` would go through the orders again for each ingredient.
+  var gaps = Map<(Text, Text), Map<Text, Grams>>()
+  _ = after.seats.all_changes(before.seats, (key, was, now) => {
+    if was is some(seat) { tally(edit gaps.get_or_insert(key, Map()), [seat.used], -1) }
+    if now is some(seat) { tally(edit gaps.get_or_insert(key, Map()), [seat.used], 1) }
+    true
   })
 
-  names.all(
-    name => after.orders.totals_match(
-      before.orders,
-      key: order => (order.term, order.student),
-      amount: order => order.kept.sum(cup => cup.of(name).units),
-      totals: after.seats,
-      totals_before: before.seats,
-      total: seat => seat.used.of(name).units,
-    )
-  )
+  _ = after.orders.all_changes(before.orders, (_, was, now) => {
+    if was is some(order) {
+      tally(edit gaps.get_or_insert((order.term, order.student), Map()), order.kept, 1)
+    }
+
+    if now is some(order) {
+      tally(edit gaps.get_or_insert((order.term, order.student), Map()), order.kept, -1)
+    }
+
+    true
+  })
+
+  gaps.all((_, gap) => gap.all((_, grams) => grams == 0))
+}
+
+fn tally(edit totals: Map<Text, Grams>, mixtures: [Amounts], sign: Int) {
+  for mixture in mixtures {
+    for name, grams in mixture.grams { totals.get_or_insert(name, 0) += grams * sign }
+  }
 }
 
 // Returns true, so that `all_changes` goes on to the next row.

@@ -136,6 +136,8 @@ fn main() {
   refusal = post(ann, "/tile-rows", json.encode(row), 409)
   grams = refusal.at("largest_affordable").at("grams").decode<Thousandths>()
   placed = post(ann, "/tile-rows", json.encode(Row { ..row, grams }), 201)
+  offer = create(ann, "/offers", json.encode(Offer { order: placed.at("id").text(), grams: 1 }))
+  _ = create(teacher, "/offers/{offer}/accept", "")
   for list in ["recipes", "orders", "offers", "shelf", "students"] {
     _ = teacher.get("/{list}?limit=200")
   }
