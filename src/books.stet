@@ -194,6 +194,11 @@ pub fn Books.fill(edit self, sheets: [List<Line>]) -> List<Amounts> {
     in_cups(result, name) == @used.of(name).units - (old @used).of(name).units
   }
 
+  // An order is never a credit, and one that can be paid for overdraws no share and no jar.
+  claim every name: Text { @used.of(name) >= (old @used).of(name) }
+  claim if (old self).can_pay(sheets) and (old self).is_within_limits() { @is_within_limits() }
+  claim identical(@supply, old @supply)
+
   claim result.size == sheets.size and every at, cup in result { is_made_from(cup, sheets[at]) }
 
   var scooped = @charge(sheets), cups = List<Amounts>()
@@ -310,6 +315,12 @@ pub spec fn Books.can_pay(self, sheets: [List<Line>]) -> Bool {
     @supply.is_plentiful(name)
       or (has_room(cost(sheets, @shelf, name), @used.of(name), @supply.share(name))
         and has_room(called_for(sheets, :ingredient(name)), @drawn.of(name), @supply.jar(name)))
+  }
+}
+
+spec fn Books.is_within_limits(self) -> Bool {
+  every name, jar in @supply.jars {
+    @used.of(name) <= @supply.share(name) and @drawn.of(name) <= jar
   }
 }
 

@@ -125,6 +125,13 @@ fn place<T: GlazeRequest>(caller: SignedIn<Text>, request: Request, wanted: T) -
     var charged = copy funds
     kept = charged.fill(sheets)
 
+    // The books are this student's, and only add to their charges, so an order is never a credit.
+    prove identical(funds.used, seat.used)
+    prove identical(state.seats.row((state.current_term().0, tx.user_id)), some(seat))
+    prove every name, weight in seat.used.grams { weight <= charged.used.of(name) } by {
+      prove seat.used.of(name) == weight
+    }
+
     id = tx.new_id()
     order = Order {
       term: state.current_term().0,

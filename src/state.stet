@@ -111,6 +111,13 @@ pub fn State.recipe(self, id: Str) -> Recipe {
 
 // The books for an order of these mixes.
 pub fn State.books(self, term: Term, seat: Seat, mixes: [Mix]) -> Books {
+  claim identical(result, Books {
+    supply: term.supply,
+    used: seat.used,
+    drawn: term.drawn,
+    shelf: result.shelf,
+  })
+
   var shelf = Map<Text, Amounts>()
   for material in Set.of(mixes.flat_map(cup => cup.materials)) {
     if material is :leftover(id) and @shelf.get(id) is some(leftover) {
@@ -122,6 +129,10 @@ pub fn State.books(self, term: Term, seat: Seat, mixes: [Mix]) -> Books {
 }
 
 pub fn State.save_books(edit self, term_id: Str, student: Str, books: Books) {
+  claim @seats.differs_only_at(old @seats, (term_id, student))
+  claim (old @seats).row((term_id, student)) is some(seat)
+    and identical(@seats.row((term_id, student)), some(Seat { ..seat, used: books.used }))
+
   has_term = @terms.update(term_id, term => { term.drawn = books.drawn })
   has_seat = @seats.update((term_id, student), seat => { seat.used = books.used })
   if not (has_term and has_seat) { panic("the books were read from this term and seat") }
@@ -156,17 +167,20 @@ pub State is saved_state.Stored {
       is_teacher or (was is some(a) and now is some(b) and b == Term { ..a, drawn: b.drawn })
     })
 
-    tx.guard_rule("only the teacher sets up a term", teacher_sets_terms)
+    kept_teacher_sets_terms = tx.keeps_rule("only the teacher sets up a term", teacher_sets_terms)
+    proved require kept_teacher_sets_terms
 
     teacher_enrolls = seats.all_changes(
       before.seats,
       (_, was, now) => is_teacher or was?.is_enrolled == now?.is_enrolled,
     )
-    tx.guard_rule("only the teacher enrolls students", teacher_enrolls)
+    kept_teacher_enrolls = tx.keeps_rule("only the teacher enrolls students", teacher_enrolls)
+    proved require kept_teacher_enrolls
 
     own_share =
       seats.all_changes(before.seats, ((_, student), _, _) => is_teacher or student == tx.user_id)
-    tx.guard_rule("a student spends only their own share", own_share)
+    kept_own_share = tx.keeps_rule("a student spends only their own share", own_share)
+    proved require kept_own_share
 
     terms_cover = terms.all_changes(
       before.terms,
@@ -182,7 +196,8 @@ pub State is saved_state.Stored {
 
     recipes_are_fixed =
       recipes.all_changes(before.recipes, (_, was, now) => was is none or now is none)
-    tx.guard_rule("a recipe never changes", recipes_are_fixed)
+    kept_recipes_are_fixed = tx.keeps_rule("a recipe never changes", recipes_are_fixed)
+    proved require kept_recipes_are_fixed
 
     few_recipes = recipes.count_by(it => it.author, tx.user_id) <= max_recipes_each
     tx.guard_rule(
@@ -211,7 +226,8 @@ pub State is saved_state.Stored {
           and a.used.grams.all((name, grams) => grams <= b.used.of(name)))
     })
 
-    tx.guard_rule("only the teacher grants a credit", teacher_credits)
+    kept_teacher_credits = tx.keeps_rule("only the teacher grants a credit", teacher_credits)
+    proved require kept_teacher_credits
 
     tx.guard_rule("no gram is charged twice", audit.is_balanced(before, after, is_teacher))
 
