@@ -2,7 +2,8 @@
 import json
 import server/access_test { Customer }
 import server/request_search
-import server/scenarios { Reply, TestClient }
+import server/scenarios { Reply, TestClient, anonymous }
+import server/two_worlds
 import ./classroom {
   batch, blue, cobalt_used, enrolled, inner, leftover, log_in, offer, order_batch, raw, recipe,
   shelve, start_spring, tile_row, with_server,
@@ -54,6 +55,46 @@ test "each route keeps students apart" {
     :shared_input("/tile-rows/*", "from"),
     :shared_input("/tile-rows/*", "to"),
   ])
+}
+
+// `two_worlds` can't make these requests up, so a scene has to send them.
+fn order_tiles(student: TestClient, id: Str) {
+  expect student.post("/tile-rows/preview", tile_row(id, id, 2, 50)).status() == 200
+  expect student.post("/tile-rows", tile_row(id, id, 2, 50)).status() == 201
+  expect student.post("/tile-rows", tile_row(id, id, 2, 5_000)).status() == 409
+}
+
+// The whole class sees what's left in the jars, so both batches take the same from them.
+test "a classmate can't tell what Ann ordered, or who used the cobalt" {
+  set_time_limit(2m)
+  two_worlds.run(with_term, worlds => {
+    teacher = log_in("teacher")
+    (ann, bo, cy) = (enrolled(teacher, "ann"), enrolled(teacher, "bo"), enrolled(teacher, "cy"))
+    (pale, dark) = (blue(ann), recipe(ann, [raw("silica", 96), raw("cobalt", 4)]))
+    _ = offer(bo, order_batch(bo, pale, 100), 20)
+    _ = worlds.secretly_either(
+      owner: ann,
+      outsiders: [bo, anonymous()],
+      () => order_batch(ann, pale, 100),
+      () => order_batch(cy, dark, 50),
+    )
+    order_tiles(bo, pale)
+    worlds.also_get(["/orders?limit=1"])
+  })
+}
+
+test "a classmate can't tell that Ann has made an offer" {
+  set_time_limit(2m)
+  two_worlds.run(with_term, worlds => {
+    teacher = log_in("teacher")
+    (ann, bo) = (enrolled(teacher, "ann"), enrolled(teacher, "bo"))
+    id = blue(ann)
+    made = order_batch(ann, id, 100)
+    _ = offer(bo, order_batch(bo, id, 100), 20)
+    _ = worlds.secretly(owner: ann, outsiders: [bo, anonymous()], () => offer(ann, made, 20))
+    order_tiles(bo, id)
+    worlds.also_get(["/offers?limit=1"])
+  })
 }
 
 test "no sequence of requests breaks a rule" (seed: request_search.Seed) {
