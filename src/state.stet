@@ -251,6 +251,12 @@ pub State is saved_state.Stored {
       audit.cups_give_only_offers(before, after),
     )
 
+    // Charges rise only with a new order, so not even the teacher can spend a student's share.
+    own_order =
+      orders.all_new_values(before.orders, order => order.student, student => student == tx.user_id)
+    kept_own_order = tx.keeps_rule("nobody orders for someone else", own_order)
+    proved require kept_own_order
+
     tx.guard_rule("a new order adds up", audit.new_orders_add_up(before, after))
     tx.guard_rule("the stock gives what the sheets say", audit.sheets_match_stock(before, after))
   }

@@ -358,3 +358,7 @@ test "the stock gives what the sheets say" {
     _ = state.terms.update("spring", term => term.drawn.subtract(cobalt(2)))
   }) == rule
 }
+
+test "nobody orders for someone else" {
+  expect broken_by("teacher", state => spend(edit state, 1)) == "nobody orders for someone else"
+}
