@@ -21,10 +21,17 @@ pub fn Supply.stocks(self, ingredient: Str) -> Bool {
 }
 
 pub fn Supply.is_plentiful(self, ingredient: Str) -> Bool {
+  claim result == any name in @plentiful { Str(name) == ingredient }
+  claim if @jars.has(ingredient) { not result }  // Otherwise a jar would go unrationed.
+
   @plentiful.any(name => Str(name) == ingredient)
 }
 
-pub fn Supply.jar(self, ingredient: Str) -> Grams { @jars.get(ingredient) else 0 }
+pub fn Supply.jar(self, ingredient: Str) -> Grams {
+  claim if @jars.get(ingredient) is some(grams) { result == grams } else { result == 0 }
+
+  @jars.get(ingredient) else 0
+}
 
 // One student's share of a jar.
 pub fn Supply.share(self, ingredient: Str) -> Grams {
