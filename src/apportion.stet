@@ -19,7 +19,6 @@ pub fn split(steps: Size, parts: [Nat]) -> List<Int> {
     invariant pool.value() == pool_from(values(parts), at)
       and left == left_at(steps, values(parts), at)
     invariant at < parts.size or left == 0
-    invariant every i, share in shares { share >= 0 and share == share_at(steps, values(parts), i) }
 
     share = nearest_share(left, part, pool)
     shares.push(share)

@@ -44,22 +44,14 @@ spec fn Needs.of(self, material: Material) -> Int {
 fn needs_of(sheets: [List<Line>]) -> Needs {
   claim every name: Text {
     result.fresh.of(name).units == called_for(sheets, :ingredient(name))
-  } by {
-    prove result.of(:ingredient(name)) == called_for(sheets, :ingredient(name))
   }
 
   claim every id: Text {
     (result.leftovers.get(id) else 0).units == called_for(sheets, :leftover(id))
-  } by {
-    prove result.of(:leftover(id)) == called_for(sheets, :leftover(id))
   }
 
   var needs = Needs {}
   for done, lines in sheets {
-    invariant every material: Material {
-      needs.of(material) == called_for(sheets[..done], material)
-    }
-
     for at, line in lines {
       invariant every material: Material {
         needs.of(material)

@@ -103,20 +103,6 @@ pub fn blend(portions: [Portion]) -> Mix {
       (parts_in(sums, material) - parts_in(earlier, material)) * portion.mix.all_parts()
         == common_total.value() * portion.parts * portion.mix.parts_of(material)
     }
-
-    prove every material: Material {
-      parts_in(sums, material) * common(portions[..at + 1])
-        == common_total.value() * brought(portions[..at + 1], material)
-    } by {
-      one_more_portion(
-        portions,
-        at,
-        material,
-        parts_in(earlier, material),
-        parts_in(sums, material),
-        common_total.value(),
-      )
-    }
   }
 
   blended = in_lowest_terms(sums)

@@ -47,15 +47,8 @@ pub fn decide(cups: [Mix], steps: Steps, scale: Scale, funds: Books) -> Verdict 
   if shortages.is_empty() { return :approved(wanted) }
 
   largest = largest_affordable(cups, steps, scale, funds)
-  if not too_little(cups, largest, scale).is_empty() {
-    prove every size: Steps { not can_order(cups, size, scale, funds) } by {
-      if size <= largest { larger_is_weighable(cups, size, largest, scale) }
-    }
+  if not too_little(cups, largest, scale).is_empty() { return :unaffordable(shortages, none) }
 
-    return :unaffordable(shortages, none)
-  }
-
-  prove is_largest(largest, cups, scale, funds)
   :unaffordable(shortages, weigh(cups, largest, scale))
 }
 
@@ -91,6 +84,7 @@ fn largest_affordable(cups: [Mix], too_large: Steps, scale: Scale, funds: Books)
   prove is_affordable(cups, largest, scale, funds)
     and not is_affordable(cups, largest + 1, scale, funds)
   prove every size: Steps { is_affordable(cups, size, scale, funds) == (size <= largest) } by {
+    // A smaller size costs no more than `largest`, and a larger one no less than the next size up.
     if size <= largest {
       smaller_is_affordable(cups, size, largest, scale, funds)
     } else {
@@ -146,26 +140,13 @@ fn smallest_weighable(cups: [Mix], scale: Scale) -> Grams? {
   claim is_smallest(result, cups, scale)
 
   most = max_steps / scale.step.units
-  if not too_little(cups, most, scale).is_empty() {
-    prove every size in 0..=most { not are_weighable(cups, size, scale) } by {
-      larger_is_weighable(cups, size, most, scale)
-    }
+  if not too_little(cups, most, scale).is_empty() { return none }
 
-    return none
-  }
-
-  prove not sheet.is_weighable(cups[0], 0, scale)
   too_small = last_where(most, size => not too_little(cups, size, scale).is_empty())
   prove too_small < most
     and not are_weighable(cups, too_small, scale)
     and are_weighable(cups, too_small + 1, scale)
-  prove every size in 0..=most { are_weighable(cups, size, scale) == (size > too_small) } by {
-    if size <= too_small {
-      larger_is_weighable(cups, size, too_small, scale)
-    } else {
-      larger_is_weighable(cups, too_small + 1, size, scale)
-    }
-  }
+  prove every size in 0..=most { are_weighable(cups, size, scale) == (size > too_small) }
 
   scale.step * (too_small + 1)
 }

@@ -139,9 +139,8 @@ proof fn drifts_by_a_half(halves: Int, left: Int, whole: Int, part: Int, pool: I
   claim is_within(halves + 1, left - nearest(left, part, pool), whole, pool - part, total)
 
   share = nearest(left, part, pool)
-  prove is_within(1, share, left, part, pool)
-  errors_add_up(halves, share, left, whole, part, pool, total)
-  errors_add_up(halves, left - share, left, whole, pool - part, pool, total)
+  errors_add_up(halves, share, left, whole, part, pool, total)                // for this part
+  errors_add_up(halves, left - share, left, whole, pool - part, pool, total)  // for the others
 }
 
 proof fn errors_add_up(
@@ -157,12 +156,7 @@ proof fn errors_add_up(
   require is_within(halves, left, whole, pool, total), is_within(1, share, left, part, pool)
   claim is_within(halves + 1, share, whole, part, total)
 
-  carried = 2 * (left * total - whole * pool)
-  own = 2 * (share * pool - left * part)
-  off = 2 * (share * total - whole * part)
-  prove off * pool == own * total + carried * part
-  prove -pool * total <= own * total <= pool * total
-  prove -halves * total * part <= carried * part <= halves * total * part
-  prove halves * total * part <= halves * total * pool
-  prove -(halves + 1) * total * pool <= off * pool <= (halves + 1) * total * pool
+  // The share's error is its own rounding, plus its part of the error in what was left.
+  prove (share * total - whole * part) * pool
+    == (share * pool - left * part) * total + (left * total - whole * pool) * part
 }

@@ -27,15 +27,6 @@ proof fn one_more_scoop(
       } else {
         0
       }
-
-  if shelf.entry_list().find_where(entry => entry.key == id) is some(at) {
-    sum_differs_at(
-      shelf.entry_list(),
-      at,
-      entry => if done.has(entry.key) { in_scoop(sheets, entry, name) } else { 0 },
-      entry => if done.with_key(id).has(entry.key) { in_scoop(sheets, entry, name) } else { 0 },
-    )
-  }
 }
 
 proof fn all_scooped(
@@ -92,12 +83,6 @@ pub proof fn less_is_affordable(books: Books, less: [List<Line>], more: [List<Li
         name,
       )
     }
-
-    sum_le(
-      books.shelf.entry_list(),
-      entry => in_scoop(less, entry, name),
-      entry => in_scoop(more, entry, name),
-    )
   }
 }
 

@@ -1,21 +1,6 @@
 // Lemmas for the claims in mix.stet.
 part of mix
 
-proof fn one_more_portion(
-  portions: [Portion],
-  at: Int,
-  material: Material,
-  before: Int,
-  after: Int,
-  scale: Int,
-) {
-  require 0 <= at < portions.size
-  require before * common(portions[..at]) == scale * brought(portions[..at], material)
-  require (after - before) * portions[at].mix.all_parts()
-    == scale * portions[at].parts * portions[at].mix.parts_of(material)
-  claim after * common(portions[..at + 1]) == scale * brought(portions[..at + 1], material)
-}
-
 proof fn same_fraction(
   part: Int,
   whole: Int,

@@ -31,20 +31,5 @@ proof fn smaller_is_affordable(
 proof fn an_empty_order_is_affordable(cups: [Mix], scale: Scale, funds: Books) {
   claim is_affordable(cups, 0, scale, funds)
 
-  prove every material: Material {
-    books.called_for(sheets_for(cups, 0, scale), material) == 0
-  } by {
-    prove every cup in cups {
-      sheet.weight_of(sheet.sheet_for(cup, 0, scale), material) == 0
-    } by {
-      sheet.an_empty_cup_needs_nothing(cup, scale, material)
-    }
-  }
-
   books.empty_sheets_are_affordable(funds, sheets_for(cups, 0, scale))
-}
-
-proof fn larger_is_weighable(cups: [Mix], small: Int, large: Int, scale: Scale) {
-  require small <= large
-  claim if are_weighable(cups, small, scale) { are_weighable(cups, large, scale) }
 }

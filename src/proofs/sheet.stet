@@ -19,11 +19,3 @@ pub proof fn a_larger_cup_never_needs_less(
     rounding.a_larger_whole_never_gives_less(small, large, apportion.values(mix.parts), at)
   }
 }
-
-pub proof fn an_empty_cup_needs_nothing(mix: Mix, scale: Scale, material: Material) {
-  claim weight_of(sheet_for(mix, 0, scale), material) == 0
-
-  prove every at in 0..mix.parts.size { milligrams_at(mix, 0, scale, at) == 0 } by {
-    rounding.nothing_gives_nothing(apportion.values(mix.parts), at)
-  }
-}
