@@ -15,13 +15,17 @@
 
 ## Rules that must always hold
 1. The weights on my sheet add up to the batch that I asked for, and the scale can show each one.
+   They follow my recipe, but for rounding.
 2. I'm never told to weigh less than the scale can, and no ingredient is dropped or bumped up to get
    around that. The batch is refused instead.
 3. Nobody uses more than their share, and nobody is sent to a jar or a leftover for more than is in it.
+   Nobody takes an ingredient that the term doesn't list.
 4. If I can't afford a batch, I pay nothing, and I'm shown the largest one that I can afford.
 5. No gram is charged twice. What the next users pay for a leftover was credited to its maker, and a
-   maker is never credited more than they paid.
+   maker is never credited more than they paid. I'm charged just what my sheets take and my order
+   shows, and a credit is given once, to the student and the term that paid.
 6. Only I can spend my share, and only the teacher can set the supply or grant a credit.
+7. A classmate can't see my orders, my offers or my allowance.
 
 ## Other rules
 - A weight that falls between two steps of the scale is refused, and not rounded.

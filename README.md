@@ -77,22 +77,56 @@ these two say more:
 
 ## What's checked
 
-**Proved,** of the functions that do the arithmetic:
+**Proved,** of the functions that do the arithmetic, whenever they return:
+- A recipe expands to exactly the proportions of its lines, with each material once. Each tile of a
+  row is exactly its step between the two recipes. This relies on one thing that's checked on every
+  call, which is that dividing by the library's `gcd` leaves nothing over.
 - Every sheet that's approved or offered adds up to its cup's weight, in whole steps of the scale,
   with no line under the scale's minimum.
-- An order is refused as too little just when some material's exact weight is under that minimum.
-- When a batch is split into steps, a larger one never needs less of any material.
+- A sheet has the recipe's materials, rounded as NOTES.md says. Its first line is within half a step
+  of the exact weight, and each later line may be off by half a step more than the one before.
+- An order is refused as too little just when some material's exact weight is under that minimum,
+  and the smallest weighable order that's named is the smallest.
+- Any other order is approved just when the student's share, the jars and the shelf cover it.
+- The order that's offered instead would be approved, and no larger one would. There's no offer just
+  when no size would be approved.
 - A jar covers all of its shares, and they couldn't be a milligram larger.
 - Scooping from a cup or a leftover takes the weight that was asked for, and makes or loses none of
-  any ingredient.
-- An order's charge is exactly what it takes from the supply and the shelf.
+  any ingredient. Each is in proportion, to within half a milligram times the number of ingredients.
+- A larger batch, row or scoop never has less of anything.
+- An order's charge is what its sheets call for, counting what's inside their leftovers. That's just
+  what leaves the supply and the shelf, and just what its cups hold between them. Its `charges` are
+  the rationed part of it.
+- Each cup is recorded as weighing what its sheet does, and as holding that sheet's fresh ingredients.
+
+Those proofs stop short of the routes, which read a request and the stored books, pass them in, and
+save and send the answer.
+
+**Proved of every route,** taking the store's word for its tables, and also checked on every change:
+- Only the teacher sets up a term, enrolls a student or lowers anyone's charges.
+- A student changes nobody's charges but their own, and nobody places an order for someone else.
+- A saved recipe is never edited.
 
 **Checked on every change,** which isn't saved if one fails:
-- Nobody is over their share of a jar, and no jar is overdrawn.
-- Each gram that leaves the supply is charged to one student or is on the shelf, until it's thrown out.
-- A student spends only their own share. Only the teacher sets the supply, enrolls or credits.
+- Nobody is over their share of a jar, no jar is overdrawn, and nothing is drawn or charged that the
+  term doesn't list.
+- Each gram that leaves the supply is charged to one student or is on the shelf, until the teacher
+  throws it out.
+- A student's charges in a term move with what's in the cups that they ordered in it. So a credit goes
+  to the student and the term that paid, and comes out of the cup.
+- A cup gives up only the weight that was offered from it, which uses up the offer. Nothing else in an
+  order ever changes.
+- A new order is in the current term, and its sheets add up and can be weighed on that term's scale.
+  Its `charges` are what's rationed in its cups, and the jars and leftovers go down by what its sheets
+  say.
 
-**Only tested:** expanding recipes and tile blends, how close rounding stays to the recipe, adding up
-an order's sheets to find what it takes, that the offered batch is affordable and the largest, that a
-credit goes to the right student and term, who may see what, the JSON, and crashes, retries and
-requests that arrive at once.
+These look at what a change edits, so they don't audit rows that were saved before they were added.
+
+**Only tested:**
+- That a route passes on the recipe, the weight and the books that the request is about, and that a
+  preview or a refusal shows what was decided.
+- How a leftover's ingredients are divided among the tiles of a row that share it.
+- Which materials and shortages a refusal lists, and the percentages that a recipe shows.
+- Who may see what, including that no reply tells a student about a classmate's orders or offers. The
+  whole class does see what's left in the jars, and what's on the shelf.
+- The JSON, and crashes, retries and requests that arrive at once.
