@@ -93,7 +93,7 @@ these two say more:
 - A jar covers all of its shares, and they couldn't be a milligram larger.
 - Scooping from a cup or a leftover takes the weight that was asked for, and makes or loses none of
   any ingredient. Each is in proportion, to within half a milligram times the number of ingredients.
-- A larger batch, row or scoop never has less of anything.
+- A larger cup never calls for less of any material, and a larger scoop never has less of anything.
 - An order's charge is what its sheets call for, counting what's inside their leftovers. That's just
   what leaves the supply and the shelf, and just what its cups hold between them. Its `charges` are
   the rationed part of it.
