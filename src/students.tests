@@ -56,3 +56,17 @@ test "the teacher replaces a forgotten password" {
     expect anonymous().post("/login", "name=ann&password=a+new+password", :form).status() == 200
   })
 }
+
+test "the teacher can manage a student who joined under an email address" {
+  with_server(() => {
+    (teacher, ann) = (start_spring(), sign_up("ann@school.example"))
+    path = "/students/ann@school.example"
+    expect teacher.put(path, "").status() == 200 and ann.get("/allowance").status() == 200
+    expect teacher.delete(path).status() == 204 and ann.get("/allowance").status() == 403
+    expect teacher.put("{path}/password", `{"password": "a new password"}`).status() == 204
+    expect anonymous()
+        .post("/login", "name=ann@school.example&password=a+new+password", :form)
+        .status()
+      == 200
+  })
+}
