@@ -1,6 +1,7 @@
 // Who may do what. Routes that are only for the teacher take `Staff`, and the rest ask here.
 import error
 import server/http { SignedIn }
+import server/members { Member }
 import server/saved_state { Tx }
 import ./state { Order, Seat, State, teacher_role }
 
@@ -42,3 +43,7 @@ pub fn Viewer.order(self, state: State, id: Str) -> Order {
   if not @acts_for(order.student) { fail error.not_found() }
   order
 }
+
+// The account that the teacher means. `by_name` skips an email address that isn't confirmed, and
+// this service confirms no names: the teacher knows who joined under which.
+pub fn account_named(tx: Tx, name: Str) -> Member { error.found(tx.members.any_by_name(name)) }

@@ -1,9 +1,9 @@
 // Signing up and logging in.
-import error
 import json { Json }
 import server/http { Anyone, NoLimit, Request, Response, SignedIn, Staff }
 import server/members
 import server/verbs { Verbs }
+import ./access
 import ./state { database }
 
 pub fn add_routes(edit router: http.Router<Text>) {
@@ -37,7 +37,7 @@ data NewPassword is Json { password: Text }
 fn reset_password(teacher: Staff<Text>, request: Request, name: Str, new: NewPassword) -> Response {
   hash = members.hash_password(new.password, database)
   database.write(request, teacher, (_, tx) => {
-    student = error.found(tx.members.by_name(name))
+    student = access.account_named(tx, name)
     members.set_password(edit tx, student.id, hash, members.as_staff(teacher), database)
     http.empty(204)
   })

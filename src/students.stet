@@ -45,7 +45,7 @@ fn list(_: Staff<Text>, request: Request, wanted: Wanted) -> Page<StudentView> {
 fn enroll(teacher: Staff<Text>, request: Request, name: Str) -> Response {
   database.write(request, teacher, (state, tx) => {
     (term_id, term) = state.current_term()
-    member = error.found(tx.members.by_name(name))
+    member = access.account_named(tx, name)
     var seat = state.seats.get((term_id, member.id)) else Seat { name: member.name }
     seat.is_enrolled = true
     state.seats.put((term_id, member.id), seat)
@@ -60,7 +60,7 @@ fn enroll(teacher: Staff<Text>, request: Request, name: Str) -> Response {
 // A share that's partly spent can't go to someone else, so that seat stays taken.
 fn withdraw(teacher: Staff<Text>, request: Request, name: Str) -> Response {
   database.write(request, teacher, (state, tx) => {
-    key = (state.current_term().0, error.found(tx.members.by_name(name)).id)
+    key = (state.current_term().0, access.account_named(tx, name).id)
     seat = error.found(state.seats.get(key))
     if seat.used.is_empty() {
       state.seats.remove(key)
