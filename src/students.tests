@@ -1,5 +1,8 @@
-import server/scenarios { anonymous }
-import ./classroom { enrolled, sign_up, spring, start_spring, with_server }
+import server/scenarios { TestClient, anonymous }
+import ./classroom {
+  blue, enrolled, log_in, offer, order_batch, raw, recipe, shelve, sign_up, spring, start_spring,
+  with_server,
+}
 
 with scenarios
 
@@ -68,5 +71,36 @@ test "the teacher can manage a student who joined under an email address" {
         .post("/login", "name=ann@school.example&password=a+new+password", :form)
         .status()
       == 200
+  })
+}
+
+// Ann has the term's only seat, and Bo is waiting for it. Returns the teacher and Ann.
+fn one_seat() -> (TestClient, TestClient) {
+  teacher = log_in("teacher")
+  expect teacher.post("/terms", spring.replace(`"seats": 4`, `"seats": 1`)).status() == 201
+  _ = sign_up("bo")
+  (teacher, enrolled(teacher, "ann"))
+}
+
+test "a withdrawn student who used only what's plentiful gives up their seat" {
+  with_server(() => {
+    (teacher, ann) = one_seat()
+    made = order_batch(ann, recipe(ann, [raw("frit", 1)]), 100)
+    offered = offer(ann, made, 50)
+    expect made.json_at("charges") == `{}` and teacher.delete("/students/ann").status() == 204
+    expect teacher.put("/students/bo", "").status() == 200
+    expect teacher.put("/students/ann", "").text_at("error") == "no_seat"
+    _ = shelve(teacher, offered)
+  })
+}
+
+test "a withdrawn student gives up their seat once all of their charges are credited" {
+  with_server(() => {
+    (teacher, ann) = one_seat()
+    offered = offer(ann, order_batch(ann, blue(ann), 100), 100)
+    expect teacher.delete("/students/ann").status() == 204
+    expect teacher.put("/students/bo", "").text_at("error") == "no_seat"
+    _ = shelve(teacher, offered)
+    expect teacher.put("/students/bo", "").status() == 200
   })
 }
