@@ -1,3 +1,4 @@
+import random
 import server/scenarios { TestClient, anonymous }
 import ./classroom {
   blue, enrolled, log_in, offer, order_batch, raw, recipe, shelve, sign_up, spring, start_spring,
@@ -74,10 +75,12 @@ test "the teacher can manage a student who joined under an email address" {
   })
 }
 
+fn with_seats(seats: Int) -> Text { spring.replace(`"seats": 4`, "\"seats\": {seats}") }
+
 // Ann has the term's only seat, and Bo is waiting for it. Returns the teacher and Ann.
 fn one_seat() -> (TestClient, TestClient) {
   teacher = log_in("teacher")
-  expect teacher.post("/terms", spring.replace(`"seats": 4`, `"seats": 1`)).status() == 201
+  expect teacher.post("/terms", with_seats(1)).status() == 201
   _ = sign_up("bo")
   (teacher, enrolled(teacher, "ann"))
 }
@@ -102,5 +105,73 @@ test "a withdrawn student gives up their seat once all of their charges are cred
     expect teacher.put("/students/bo", "").text_at("error") == "no_seat"
     _ = shelve(teacher, offered)
     expect teacher.put("/students/bo", "").status() == 200
+  })
+}
+
+type Who = ann | bo | cy
+
+// What a student does once they're enrolled. They offer all of a batch as soon as it's made.
+type Work = nothing | clear_batch | blue_batch
+type Event = enroll(Who, Work) | withdraw(Who) | accept_offers | revise(seats: Int)
+
+// The tests' own generator starts with the simplest events, and a scene gets only a few runs.
+fn draw_event(edit rng: random.Rng) -> Event {
+  who = Who.all[rng.below(Who.all.size)]
+  match rng.below(6) {
+    0 | 1 => :enroll(who, Work.all[rng.below(Work.all.size)])
+    2 | 3 => :withdraw(who)
+    4 => :accept_offers
+    else => :revise(1 + rng.below(2))
+  }
+}
+
+// Who the roster shows as enrolled, or as having spent some of their share.
+fn seat_holders(teacher: TestClient) -> List<Text> {
+  roster = teacher.get("/students")
+  var names = List<Text>()
+  for at in 0..roster.int_at("items.size") {
+    if roster.json_at("items.{at}.is_enrolled") == "true"
+        or roster.json_at("items.{at}.allowance.cobalt.used") != "0.000" {
+      names.push(roster.text_at("items.{at}.name"))
+    }
+  }
+
+  names
+}
+
+test "a seat is refused just when the roster shows that none is free" (seed: u64) {
+  with_server(() => {
+    teacher = log_in("teacher")
+    expect teacher.post("/terms", with_seats(1)).status() == 201
+    students = Who.all.map(who => sign_up(who.name))
+    (clear, tinted) = (recipe(teacher, [raw("frit", 1)]), blue(teacher))
+    var rng = random.new(seed)
+    for _ in 0..100 {
+      (holders, seats) = (seat_holders(teacher), teacher.get("/term").int_at("supply.seats"))
+      match draw_event(edit rng) {
+        :enroll(who, work) => {
+          has_seat = holders.has(who.name) or holders.size < seats
+          expect teacher.put("/students/{who.name}", "").status()
+            == if has_seat { 200 } else { 409 }
+          if has_seat and work is not :nothing {
+            student = students[Int(who)]
+            made = order_batch(student, if work is :blue_batch { tinted } else { clear }, 25)
+            expect offer(student, made, 25).status() == 201
+          }
+        }
+        :withdraw(who) => _ = teacher.delete("/students/{who.name}")
+        :accept_offers => {
+          offers = teacher.get("/offers")
+          for at in 0..offers.int_at("items.size") {
+            expect teacher.post("/offers/{offers.text_at("items.{at}.id")}/accept", "").status()
+              == 201
+          }
+        }
+        :revise(count) => {
+          expect teacher.put("/term", with_seats(count)).status()
+            == if holders.size <= count { 200 } else { 409 }
+        }
+      }
+    }
   })
 }
