@@ -43,7 +43,8 @@
   can't be used. Ingredient names have to match exactly, including their case.
 - A recipe can't be edited. Save a new one.
 - A term can't be revised to have fewer seats than are taken, or a smaller jar or share than was used.
-- A withdrawn student's seat stays taken if they're still charged for anything.
+- A withdrawn student's seat stays taken while they're charged for any of the term's jars. So if
+  their seat has gone to someone else, it takes another seat to start rationing something they used.
 - Limits: a term has 1,000 seats, 100 jars and 100 plentiful ingredients. A weight is at most
   1,000,000 g, and a row has 2 to 25 tiles. A recipe has 50 lines of up to 10,000 parts, and expands
   to at most 50 materials, in proportions that fit 1,024 bits (at least 30 inner recipes). Each

@@ -28,6 +28,11 @@ pub fn Term.steps_in(self, weight: Weight) -> Steps {
 // plentiful ingredients too, since the teacher may start to ration one.
 pub data Seat { name: Text, is_enrolled: Bool = true, used: Amounts = Amounts() }
 
+// A share that's partly spent can't go to someone else, even once its student has withdrawn.
+fn Seat.is_taken(self, supply: Supply) -> Bool {
+  @is_enrolled or @used.grams.any((name, _) => supply.jars.has(name))
+}
+
 pub type Parts = Decimal(3)
 pub type LineParts = Parts where 0.001 <= it <= 10_000
 pub type Source = ingredient(Text) | recipe(Text) | leftover(Text)
@@ -146,10 +151,14 @@ pub fn State.save_books(edit self, term_id: Str, student: Str, books: Books) {
   }
 }
 
+pub fn State.has_enough_seats(self, term_id: Str, supply: Supply) -> Bool {
+  @seats.all().under(term_id).values().count(seat => seat.is_taken(supply)) <= supply.seats
+}
+
 // Whether the term's supply covers all of its students, and what they've used.
 pub fn State.is_covered(self, term_id: Str) -> Bool {
   term = @terms.get(term_id) else return false
-  @seats.count_under(term_id) <= term.supply.seats
+  @has_enough_seats(term_id, term.supply)
     and @seats.all().under(term_id).values().all(seat => term.supply.is_within_share(seat.used))
 }
 
@@ -186,10 +195,12 @@ pub State is saved_state.Stored {
       before.terms,
       (id, was, now) => was?.supply == now?.supply or after.is_covered(id),
     )
-    seats_fit = seats.all_changes(before.seats, ((term_id, _), _, now) => {
+    seats_fit = seats.all_changes(before.seats, ((term_id, _), was, now) => {
       seat = now else return true
       term = terms.get(term_id) else return false
-      term.supply.is_within_share(seat.used) and seats.count_under(term_id) <= term.supply.seats
+      was_taken = was is some(earlier) and earlier.is_taken(term.supply)
+      term.supply.is_within_share(seat.used)
+        and (was_taken or after.has_enough_seats(term_id, term.supply))
     })
 
     tx.guard_rule("the supply covers every seat", terms_cover and seats_fit)

@@ -88,6 +88,23 @@ test "the supply covers every seat" {
   expect broken_by("ann", state => spend(edit state, 5.001)) == rule
   expect broken_by("teacher", state => seat(edit state, ["bo", "cy"])) == rule
   expect broken_by("teacher", state => state.terms.remove("spring")) == rule
+
+  // Cy has withdrawn, and holds a seat only by having used some of a share.
+  for (ingredient, holds_seat) in [("cobalt", true), ("tin", false), ("silica", false)] {
+    var left = classroom()
+    used = amounts_of([(ingredient, 1)])
+    left.seats.insert(("spring", "cy"), Seat { name: "cy", is_enrolled: false, used })
+    broken = broken_from(left, "teacher", state => seat(edit state, ["bo"]))
+    expect if holds_seat { broken == rule } else { broken is none }
+  }
+
+  // Cy's seat has gone to Bo, so there's none to come back to.
+  var full = classroom()
+  seat(edit full, ["bo"])
+  full.seats.insert(("spring", "cy"), Seat { name: "cy", is_enrolled: false })
+  expect broken_from(full, "teacher", state => {
+    state.seats.put(("spring", "cy"), Seat { name: "cy" })
+  }) == rule
 }
 
 fn add_recipe(edit state: State, number: Int, ingredient: Str) {

@@ -49,7 +49,7 @@ fn enroll(teacher: Staff<Text>, request: Request, name: Str) -> Response {
     var seat = state.seats.get((term_id, member.id)) else Seat { name: member.name }
     seat.is_enrolled = true
     state.seats.put((term_id, member.id), seat)
-    if state.seats.count_under(term_id) > term.supply.seats {
+    if not state.has_enough_seats(term_id, term.supply) {
       fail error.conflict("Every seat in this term is taken.", code: "no_seat")
     }
 
@@ -57,7 +57,7 @@ fn enroll(teacher: Staff<Text>, request: Request, name: Str) -> Response {
   })
 }
 
-// A share that's partly spent can't go to someone else, so that seat stays taken.
+// What they've used stays on the books, in case they come back or a leftover of theirs is credited.
 fn withdraw(teacher: Staff<Text>, request: Request, name: Str) -> Response {
   database.write(request, teacher, (state, tx) => {
     key = (state.current_term().0, access.account_named(tx, name).id)

@@ -94,6 +94,11 @@ test "a withdrawn student who used only what's plentiful gives up their seat" {
     expect teacher.put("/students/bo", "").status() == 200
     expect teacher.put("/students/ann", "").text_at("error") == "no_seat"
     _ = shelve(teacher, offered)
+
+    // Frit can be dropped, but to ration it, Ann needs a share again.
+    no_frit = with_seats(1).replace(`"frit", `, "")
+    expect teacher.put("/term", no_frit).status() == 200
+    expect teacher.put("/term", no_frit.replace("copper", "frit")).status() == 409
   })
 }
 
