@@ -141,3 +141,24 @@ test "an ingredient that's dropped from the term can be credited, but not ordere
     expect teacher.put("/term", spring).status() == 200 and cobalt_used(ann) == "1.000"
   })
 }
+
+test "an offer isn't credited if the scale can no longer weigh it" {
+  with_server(() => {
+    teacher = start_spring()
+    ann = enrolled(teacher, "ann")
+    small = offer(ann, order_batch(ann, blue(ann), 100), 4.9)
+    enough = offer(ann, order_batch(ann, blue(ann), 100), 5)
+
+    coarse = spring.replace(`"minimum": 0.5`, `"minimum": 5`)
+    if each(true, false) {
+      expect teacher.put("/term", coarse).status() == 200
+    } else {
+      expect teacher.post("/terms", coarse).status() == 201
+    }
+
+    refusal = teacher.post("/offers/{small.text_at("id")}/accept", "")
+    expect refusal.status() == 422 and refusal.text_at("error") == "too_little_to_weigh"
+    _ = shelve(teacher, enough)
+    expect teacher.get("/shelf").int_at("items.size") == 1
+  })
+}
