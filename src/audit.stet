@@ -86,6 +86,16 @@ pub fn cups_give_only_offers(before: State, after: State) -> Bool {
   })
 }
 
+// What's left of a leftover may be less, but it was enough for the latest scale when it was shelved.
+pub fn new_leftovers_can_be_weighed(before: State, after: State) -> Bool {
+  after.shelf.all_changes(before.shelf, (_, was, now) => {
+    if was is not none { return true }
+    leftover = now else return true
+    (_, term) = after.current_term() catch _ { return false }
+    leftover.contents.total() >= term.scale.minimum
+  })
+}
+
 // A new order belongs to the latest term, can be weighed on its scale, and shows what it cost.
 pub fn new_orders_add_up(before: State, after: State) -> Bool {
   after.orders.all_changes(before.orders, (_, was, now) => {

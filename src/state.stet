@@ -270,5 +270,9 @@ pub State is saved_state.Stored {
 
     tx.guard_rule("a new order adds up", audit.new_orders_add_up(before, after))
     tx.guard_rule("the stock gives what the sheets say", audit.sheets_match_stock(before, after))
+    tx.guard_rule(
+      "a new leftover can be weighed",
+      audit.new_leftovers_can_be_weighed(before, after),
+    )
   }
 }

@@ -379,3 +379,12 @@ test "the stock gives what the sheets say" {
 test "nobody orders for someone else" {
   expect broken_by("teacher", state => spend(edit state, 1)) == "nobody orders for someone else"
 }
+
+test "a new leftover can be weighed" {
+  for (minimum, is_enough) in [(Grams(2), true), (Grams.units(2_100), false)] {
+    var later = after_an_order()
+    later.terms.insert("summer", Term { ..spring(), scale: Scale { step: 0.1, minimum } })
+    broken = broken_from(later, "teacher", state => give_back(edit state, 2, 2))
+    expect if is_enough { broken is none } else { broken == "a new leftover can be weighed" }
+  }
+}
