@@ -36,6 +36,7 @@
   in it is charged and credited to the milligram.
 - A placed order can't be canceled. To get its cost back, give the glaze to the shelf.
 - A cup has one waiting offer at a time, and can't give more in all than it was made with.
+- An offer has to reach the scale's minimum both when it's made and when it's accepted.
 - A credit goes to the term that paid for the glaze. The shelf and the recipes carry over to the next
   term, and a leftover is charged to the term that it's used in.
 - A maker keeps the credit for a leftover that's thrown out. Recipes that name it can't be made.

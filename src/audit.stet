@@ -86,7 +86,8 @@ pub fn cups_give_only_offers(before: State, after: State) -> Bool {
   })
 }
 
-// What's left of a leftover may be less, but it was enough for the latest scale when it was shelved.
+// What's left of a leftover may be less, but it was enough for the latest scale when it was
+// shelved.
 pub fn new_leftovers_can_be_weighed(before: State, after: State) -> Bool {
   after.shelf.all_changes(before.shelf, (_, was, now) => {
     if was is not none { return true }

@@ -6,7 +6,7 @@ import server/http { Created, Reply, Request, Response, SignedIn, Staff }
 import server/verbs { Verbs }
 import ./access
 import ./pages { Page, Wanted }
-import ./scale { Grams, Weight }
+import ./scale { Grams, Scale, Weight }
 import ./state { database, CupNumber, Leftover, Offer, State }
 
 pub fn add_routes(edit router: http.Router<Text>) {
@@ -33,6 +33,12 @@ fn offer_view(state: State, id: Str, offer: Offer) -> OfferView {
   }
 }
 
+fn check_enough_to_weigh(grams: Grams, scale: Scale) {
+  if grams < scale.minimum {
+    fail error.new(422, "That's too little for anyone to weigh.", code: "too_little_to_weigh")
+  }
+}
+
 fn make_offer(caller: SignedIn<Text>, request: Request, new: NewOffer) -> Response {
   database.write(request, caller, (state, tx) => {
     order = access.writer_for(state, tx).order(state, new.order)
@@ -43,9 +49,8 @@ fn make_offer(caller: SignedIn<Text>, request: Request, new: NewOffer) -> Respon
     }
 
     term = state.current_term().1
-    if term.steps_in(new.grams) < term.scale.minimum_steps() {
-      fail error.new(422, "That's too little for anyone to weigh.", code: "too_little_to_weigh")
-    }
+    _ = term.steps_in(new.grams)
+    check_enough_to_weigh(new.grams, term.scale)
 
     id = tx.new_id()
     offer = Offer { student: order.student, order: new.order, cup: new.cup, grams: new.grams }
@@ -82,6 +87,9 @@ fn accept_offer(teacher: Staff<Text>, request: Request, id: Str) -> Response {
   database.write(request, teacher, (state, tx) => {
     offer = error.found(state.offers.get(id))
     var order = state.orders.get(offer.order) else panic("orders are never removed")
+
+    // The scale may have changed while the offer waited.
+    check_enough_to_weigh(offer.grams, state.current_term().1.scale)
 
     // allow(slow-guard): the scoop itself visits each ingredient anyway.
     contents = order.kept[offer.cup - 1].scoop(offer.grams)
