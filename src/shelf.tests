@@ -162,3 +162,17 @@ test "an offer isn't credited if the scale can no longer weigh it" {
     expect teacher.get("/shelf").int_at("items.size") == 1
   })
 }
+
+test "a leftover with just a trace of a dropped ingredient can't be used either" {
+  with_server(() => {
+    teacher = start_spring()
+    ann = enrolled(teacher, "ann")
+    pale = order_batch(ann, recipe(ann, [raw("frit", 99.95), raw("cobalt", 0.05)]), 1_000)
+    id = recipe(ann, [leftover(shelve(teacher, offer(ann, pale, 1_000)), 1), raw("frit", 99)])
+    expect teacher.put("/term", spring.replace("cobalt", "tin")).status() == 200
+
+    // This takes 0.9 g of the leftover, which has under half a milligram of cobalt.
+    expect order_batch(ann, id, 90).status() == 409
+    expect order_batch(ann, id, 500).json_at("largest_affordable") == "null"
+  })
+}
