@@ -97,6 +97,21 @@ pub fn new_leftovers_can_be_weighed(before: State, after: State) -> Bool {
   })
 }
 
+// A new order's leftovers have only what its term lists. Its charges can't show that, since a trace
+// in a small scoop rounds to nothing.
+pub fn uses_stocked_leftovers(before: State, after: State) -> Bool {
+  after.orders.all_changes(before.orders, (_, was, now) => {
+    if was is not none { return true }
+    order = now else return true
+    term = after.terms.get(order.term) else return false
+    Set.of(order.sheets.flat_map(lines => lines.map(line => line.material))).all(material => {
+      :leftover(id) = material else return true
+      leftover = before.shelf.get(id) else return true
+      leftover.contents.grams.all((name, _) => term.supply.stocks(name))
+    })
+  })
+}
+
 // A new order belongs to the latest term, can be weighed on its scale, and shows what it cost.
 pub fn new_orders_add_up(before: State, after: State) -> Bool {
   after.orders.all_changes(before.orders, (_, was, now) => {

@@ -303,11 +303,18 @@ pub data Shortage is Json { material: Material, limit: Limit, needed: Grams, ava
 
 // The shelf, the student's share and the class's jars each have all that these sheets take.
 pub spec fn Books.can_pay(self, sheets: [List<Line>]) -> Bool {
-  every id: Text { called_for(sheets, :leftover(id)) <= held(@shelf, id) } and every name: Text {
+  every id: Text { called_for(sheets, :leftover(id)) <= @usable(id) } and every name: Text {
     @supply.is_plentiful(name)
       or (has_room(cost(sheets, @shelf, name), @used.of(name), @supply.share(name))
         and has_room(called_for(sheets, :ingredient(name)), @drawn.of(name), @supply.jar(name)))
   }
+}
+
+// The milligrams that may be taken from a leftover. That's none if it has anything that the term
+// doesn't list, even so little that a scoop of it would round to nothing.
+spec fn Books.usable(self, id: Text) -> Int {
+  leftover = @shelf.get(id) else return 0
+  if every name, _ in leftover.grams { @supply.stocks(name) } { leftover.milligrams() } else { 0 }
 }
 
 spec fn Books.is_within_limits(self) -> Bool {

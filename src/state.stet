@@ -254,7 +254,10 @@ pub State is saved_state.Stored {
       term.supply.stocks_all_added(was?.used else Amounts(), seat.used)
     })
 
-    tx.guard_rule("only what the term lists is taken", draws_stocked and charges_stocked)
+    tx.guard_rule(
+      "only what the term lists is taken",
+      draws_stocked and charges_stocked and audit.uses_stocked_leftovers(before, after),
+    )
 
     tx.guard_rule("a seat is charged for just its own cups", audit.seats_match_cups(before, after))
     tx.guard_rule(

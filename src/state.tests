@@ -231,6 +231,24 @@ test "only what the term lists is taken" {
   }) == rule
 
   expect broken_from(after_an_order(), "teacher", state => drop_cobalt(edit state)) is none
+
+  // Ann's scoop is charged as pure cobalt, but its leftover has a trace of something else.
+  for (other, is_listed) in [("silica", true), ("tin", false)] {
+    var tainted = after_an_order()
+    give_back(edit tainted, 2, 2)
+    _ = tainted.shelf.update("blue", leftover => leftover.contents.add(other, 0.001))
+    broken = broken_from(tainted, "ann", state => {
+      state.orders.insert("1", Order {
+        ..order_of(0.5),
+        sheets: sheet_of([(:leftover("blue"), 0.5)]),
+      })
+
+      charge(edit state, 0.5)
+      _ = state.shelf.update("blue", leftover => leftover.contents.subtract(cobalt(0.5)))
+    })
+
+    expect if is_listed { broken is none } else { broken == rule }
+  }
 }
 
 test "only the teacher takes a leftover off the books, and only all of it" {
