@@ -41,7 +41,8 @@
   term, and a leftover is charged to the term that it's used in.
 - A maker keeps the credit for a leftover that's thrown out. Recipes that name it can't be made.
 - There's none of an ingredient that the term doesn't list, so a recipe or a leftover that has it
-  can't be used. Ingredient names have to match exactly, including their case.
+  can't be used. A refusal shows 0 g of that leftover as available. Ingredient names have to match
+  exactly, including their case.
 - A recipe can't be edited. Save a new one.
 - A term can't be revised to have fewer seats than are taken, or a smaller jar or share than was used.
 - A withdrawn student's seat stays taken while they're charged for any of the term's jars. So if

@@ -340,7 +340,7 @@ pub fn Books.shortages(self, sheets: [List<Line>]) -> List<Shortage> {
     }
 
     invariant found.is_empty() == every other: Text {
-      not done.has(other) or called_for(sheets, :leftover(other)) <= held(@shelf, other)
+      not done.has(other) or called_for(sheets, :leftover(other)) <= @usable(other)
     }
 
     invariant if found.is_empty() {
@@ -351,16 +351,13 @@ pub fn Books.shortages(self, sheets: [List<Line>]) -> List<Shortage> {
 
     // A leftover that was used up or thrown out holds nothing.
     leftover = @shelf.get(id) else Amounts()
-    prove needed.units == called_for(sheets, :leftover(id))
-      and leftover.milligrams() == held(@shelf, id)
-    if needed > leftover.total() {
-      found.push(Shortage {
-        material: :leftover(id),
-        limit: :shelf,
-        needed,
-        available: leftover.total(),
-      })
-    } else {
+    available = if @supply.stocks_all(leftover) { leftover.total() } else { 0 }
+    prove needed.units == called_for(sheets, :leftover(id)) and available.units == @usable(id)
+    if needed > available {
+      found.push(Shortage { material: :leftover(id), limit: :shelf, needed, available })
+    }
+
+    if needed <= leftover.total() {
       wanted.add_all(leftover.portion(needed))
       prove every name: Text {
         not found.is_empty()

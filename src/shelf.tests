@@ -133,10 +133,12 @@ test "an ingredient that's dropped from the term can be credited, but not ordere
     expect teacher.put("/term", spring.replace("cobalt", "tin")).status() == 200
 
     reused = recipe(ann, [leftover(shelve(teacher, offer(ann, made, 50)), 1)])
-    for refusal in [order_batch(ann, id, 50), order_batch(ann, reused, 50)] {
-      expect refusal.status() == 409
-        and refusal.text_at("shortages.0.material.ingredient") == "cobalt"
-    }
+    (fresh, from_shelf) = (order_batch(ann, id, 50), order_batch(ann, reused, 50))
+    expect fresh.status() == 409 and fresh.text_at("shortages.0.material.ingredient") == "cobalt"
+    expect from_shelf.status() == 409
+      and from_shelf.text_at("shortages.0.limit") == "shelf"
+      and from_shelf.json_at("shortages.0.available") == "0.000"
+      and from_shelf.text_at("shortages.1.material.ingredient") == "cobalt"
 
     expect teacher.put("/term", spring).status() == 200 and cobalt_used(ann) == "1.000"
   })

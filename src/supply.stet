@@ -20,6 +20,10 @@ pub fn Supply.stocks(self, ingredient: Str) -> Bool {
   @jars.has(ingredient) or @is_plentiful(ingredient)
 }
 
+pub fn Supply.stocks_all(self, mixture: Amounts) -> Bool {
+  mixture.grams.all((name, _) => @stocks(name))
+}
+
 pub fn Supply.is_plentiful(self, ingredient: Str) -> Bool {
   claim result == any name in @plentiful { Str(name) == ingredient }
   claim if @jars.has(ingredient) { not result }  // Otherwise a jar would go unrationed.
