@@ -178,3 +178,17 @@ test "a leftover with just a trace of a dropped ingredient can't be used either"
     expect order_batch(ann, id, 500).json_at("largest_affordable") == "null"
   })
 }
+
+test "a refusal counts the colorant in a leftover that has run short" {
+  with_server(() => {
+    teacher = start_spring()
+    (ann, bo) = (enrolled(teacher, "ann"), enrolled(teacher, "bo"))
+    anns = shelve(teacher, offer(ann, order_batch(ann, blue(ann), 300), 300))
+
+    // This takes 8 g of fresh cobalt, and more than all of the leftover, which has 6 g.
+    refusal = order_batch(bo, recipe(bo, [leftover(anns, 98), raw("cobalt", 2)]), 400)
+    expect refusal.int_at("shortages.size") == 2 and refusal.text_at("shortages.0.limit") == "shelf"
+    expect refusal.json_at("shortages.1")
+      == `{"material":{"ingredient":"cobalt"},"limit":"share","needed":14.000,"available":10.000}`
+  })
+}
