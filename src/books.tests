@@ -83,3 +83,24 @@ test "the cups that share a leftover each hold their proportion of it" (
     }
   }
 }
+
+// Up to 12.75 g of fresh cobalt, and up to 255 g of each leftover.
+fn order_of(sizes: [u8; 3]) -> List<List<Line>> {
+  fresh("cobalt", Grams.units(50 * Int(sizes[0])))
+    + leftover("#blue", Grams(sizes[1]))
+    + leftover("#green", Grams(sizes[2]))
+}
+
+test "a larger order is short of all that a smaller one is, and needs no less of it" (
+  smaller: [u8; 3],
+  added: [u8; 3],
+) {
+  var books = new_books()
+  books.shelf["#green"] = amounts_of([("copper", 40), ("frit", 60)])
+  larger = books.shortages(order_of(smaller) + order_of(added))
+  for short in books.shortages(order_of(smaller)) {
+    expect larger.any(
+      other => other.needed >= short.needed and other == Shortage { ..short, needed: other.needed }
+    )
+  }
+}
