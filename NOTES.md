@@ -34,6 +34,7 @@
 - A student is charged the weights on the sheet. "Too little to weigh" goes by the unrounded ones.
 - A leftover is weighed as one material, so a trace of colorant inside it is never too little. What's
   in it is charged and credited to the milligram.
+- If a leftover runs short, the colorant that a refusal says is `needed` counts just what it holds.
 - A placed order can't be canceled. To get its cost back, give the glaze to the shelf.
 - A cup has one waiting offer at a time, and can't give more in all than it was made with.
 - An offer has to reach the scale's minimum both when it's made and when it's accepted.

@@ -357,15 +357,14 @@ pub fn Books.shortages(self, sheets: [List<Line>]) -> List<Shortage> {
       found.push(Shortage { material: :leftover(id), limit: :shelf, needed, available })
     }
 
-    if needed <= leftover.total() {
-      wanted.add_all(leftover.portion(needed))
-      prove every name: Text {
-        not found.is_empty()
-          or wanted.of(name).units
-            == needs.fresh.of(name).units + in_scoops(sheets, @shelf, done.with_key(id), name)
-      } by {
-        one_more_scoop(sheets, @shelf, done, id, name)
-      }
+    // A leftover that runs short still counts against the share, for all that it has.
+    wanted.add_all(leftover.portion(min(needed, leftover.total())))
+    prove every name: Text {
+      not found.is_empty()
+        or wanted.of(name).units
+          == needs.fresh.of(name).units + in_scoops(sheets, @shelf, done.with_key(id), name)
+    } by {
+      one_more_scoop(sheets, @shelf, done, id, name)
     }
 
     spec done = done.with_key(id)
