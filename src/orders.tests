@@ -108,3 +108,23 @@ test "a row is refused if any tile is too little to weigh, or all of them cost t
     expect cobalt_used(ann) == "0.000"
   })
 }
+
+test "a student who has placed all of their orders is promised no more" {
+  set_time_limit(2m)
+  with_server(() => {
+    ann = enrolled(start_spring(), "ann")
+    (clear, tinted) = (recipe(ann, [raw("frit", 1)]), blue(ann))
+    for _ in 0..1_000 { expect order_batch(ann, clear, 1).status() == 201 }
+
+    // The first two would be approved, and the last would be offered a smaller batch.
+    for (path, body) in [
+      ("/batches", batch(tinted, 100)),
+      ("/tile-rows", tile_row(clear, tinted, 2, 100)),
+      ("/batches", batch(tinted, 1_000)),
+    ] {
+      for reply in [ann.post("{path}/preview", body), ann.post(path, body)] {
+        expect reply.status() == 409 and reply.text_at("message") == "You have too many orders."
+      }
+    }
+  })
+}
