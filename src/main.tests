@@ -170,10 +170,23 @@ test "as glaze goes around the class, all of the cobalt is accounted for" (turns
   })
 }
 
+// Places the order, and checks that its preview gave the same answer.
 fn order_for(turn: Turn, student: TestClient, id: Str, plain: Str, grams: Grams) -> Reply {
-  if turn.is_row {
-    student.post("/tile-rows", tile_row(id, plain, 3, grams))
+  (path, body) = if turn.is_row {
+    ("/tile-rows", tile_row(id, plain, 3, grams))
   } else {
-    order_batch(student, id, grams)
+    ("/batches", batch(id, grams))
   }
+
+  previewed = student.post("{path}/preview", body)
+  placed = student.post(path, body)
+  if placed.status() == 201 {
+    expect ["grams", "sheets", "charges"].all(
+      field => previewed.json_at(field) == placed.json_at(field)
+    )
+  } else {
+    expect previewed.status() == placed.status() and previewed.body == placed.body
+  }
+
+  placed
 }

@@ -166,7 +166,7 @@ pub State is saved_state.Stored {
   keeps_members = true
 
   // Routes refuse what would break these, so they're for the day that a route has a bug. Only the
-  // quotas, which have a message, are left to be refused here.
+  // quota of recipes is left to be refused here. A preview saves nothing, so it never gets here.
   fn rules(before: State, after: State, edit tx: Tx) {
     // A new table won't compile until it's listed here.
     State { terms, seats, recipes, orders, offers: _, shelf: _ } = after
@@ -228,7 +228,8 @@ pub State is saved_state.Stored {
       order => (order.term, order.student),
       seat => orders.count_by(it => it.seat, seat) <= max_orders_per_seat,
     )
-    tx.guard_rule("orders are within the quota", few_orders, message: "You have too many orders.")
+    kept_few_orders = tx.keeps_rule("orders are within the quota", few_orders)
+    proved require kept_few_orders
 
     teacher_credits = seats.all_changes(before.seats, (_, was, now) => {
       is_teacher

@@ -149,7 +149,7 @@ fn add_orders(edit state: State, count: Int) {
 
 test "orders are within the quota" {
   expect broken_by("ann", state => add_orders(edit state, 1_000)) is none
-  expect broken_by("ann", state => add_orders(edit state, 1_001)) == "You have too many orders."
+  expect broken_by("ann", state => add_orders(edit state, 1_001)) == "orders are within the quota"
 }
 
 fn cobalt(grams: Grams) -> Amounts { amounts_of([("cobalt", grams)]) }
