@@ -87,8 +87,11 @@ Unaffordable is Json { writes_null = true }
 
 type Decision = approved(Plan, Books) | refused(Response)
 
-fn decide(state: State, seat: Seat, cups: Cups) -> Decision {
-  term = state.current_term().1
+// Every reason to refuse an order goes here, so that its preview has them all.
+fn decide(state: State, student: Str, seat: Seat, cups: Cups) -> Decision {
+  (term_id, term) = state.current_term()
+  if not state.is_under_quota(term_id, student) { fail error.conflict("You have too many orders.") }
+
   funds = state.books(term, seat, cups.mixes)
   match plan.decide(cups.mixes, term.steps_in(cups.grams), term.scale, funds) {
     :approved(approved) => :approved(approved, funds)
@@ -105,7 +108,7 @@ fn decide(state: State, seat: Seat, cups: Cups) -> Decision {
 fn preview<T: GlazeRequest>(caller: SignedIn<Text>, request: Request, wanted: T) -> Response {
   database.read(request, state => {
     seat = access.viewer_for(state, caller).seat(state)
-    match decide(state, seat, wanted.cups(state)) {
+    match decide(state, caller.id, seat, wanted.cups(state)) {
       :approved(approved, funds) => http.json_of(200, quote(approved, funds))
       :refused(response) => response
     }
@@ -116,7 +119,7 @@ fn place<T: GlazeRequest>(caller: SignedIn<Text>, request: Request, wanted: T) -
   database.write(request, caller, (state, tx) => {
     seat = access.writer_for(state, tx).seat(state)
     cups = wanted.cups(state)
-    (approved, funds) = match decide(state, seat, cups) {
+    (approved, funds) = match decide(state, tx.user_id, seat, cups) {
       :approved(found, paid_from) => (found, paid_from)
       :refused(response) => return response
     }

@@ -114,6 +114,11 @@ pub fn State.recipe(self, id: Str) -> Recipe {
   @recipes.get(id) else fail error.new(422, "There's no such recipe.", code: "unknown_recipe")
 }
 
+// Whether the student may place another order in this term.
+pub fn State.is_under_quota(self, term_id: Str, student: Str) -> Bool {
+  @orders.count_by(it => it.seat, (term_id, student)) < max_orders_per_seat
+}
+
 // The books for an order of these mixes.
 pub fn State.books(self, term: Term, seat: Seat, mixes: [Mix]) -> Books {
   claim identical(result, Books {
