@@ -49,7 +49,7 @@ fn make_offer(caller: SignedIn<Text>, request: Request, new: NewOffer) -> Respon
     }
 
     term = state.current_term().1
-    _ = term.steps_in(new.grams)
+    _ = term.steps_in(new.grams)  // Refuses a weight that the scale can't show.
     check_enough_to_weigh(new.grams, term.scale)
 
     id = tx.new_id()

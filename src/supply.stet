@@ -17,6 +17,9 @@ pub data Supply { seats: SeatCount, jars: Jars, plentiful: Plentiful }
 pub Supply is Json
 
 pub fn Supply.stocks(self, ingredient: Str) -> Bool {
+  // A jar always holds something, so an ingredient that isn't listed is one that there's none of.
+  claim result == (@jar(ingredient) > 0 or @is_plentiful(ingredient))
+
   @jars.has(ingredient) or @is_plentiful(ingredient)
 }
 
