@@ -67,8 +67,8 @@ Weights are grams, to three decimal places. "Class" is the teacher and this term
 | `DELETE /shelf/:id` | teacher | Throws one out |
 
 A list has `items` and `next`, and takes `?limit=` and `?from=NEXT`. Send an `Idempotency-Key` header
-with an order, and a retry won't be charged again. An error has an `error` code and a `message`, and
-these two say more:
+with an order, and a retry within a day won't be charged again. An error has an `error` code and a
+`message`, and these two say more:
 
 - 409 `unaffordable` has the `shortages`, each of a `share`, a `jar` or the `shelf`, and the
   `largest_affordable` order with its sheets. That's null if it would be too little to weigh. Order
@@ -87,7 +87,8 @@ these two say more:
   of the exact weight, and each later line may be off by half a step more than the one before.
 - An order is refused as too little just when some material's exact weight is under that minimum,
   and the smallest weighable order that's named is the smallest.
-- Any other order is approved just when the student's share, the jars and the shelf cover it.
+- Any other order is approved just when the student's share, the jars and the shelf cover it. A
+  leftover covers nothing if it has an ingredient that the term doesn't list.
 - The order that's offered instead would be approved, and no larger one would. There's no offer just
   when no size would be approved.
 - A jar covers all of its shares, and they couldn't be a milligram larger.
@@ -100,22 +101,27 @@ these two say more:
 - Each cup is recorded as weighing what its sheet does, and as holding that sheet's fresh ingredients.
 
 Those proofs stop short of the routes, which read a request and the stored books, pass them in, and
-save and send the answer.
+save and send the answer. A route also refuses a student who has placed all of their orders.
 
 **Proved of every route,** taking the store's word for its tables, and also checked on every change:
 - Only the teacher sets up a term, enrolls a student or lowers anyone's charges.
 - A student changes nobody's charges but their own, and nobody places an order for someone else.
 - A saved recipe is never edited.
+- Nobody places more than their 1,000 orders in a term.
+
+These are about accounts. The teacher can replace a student's password, and then log in as them.
 
 **Checked on every change,** which isn't saved if one fails:
 - Nobody is over their share of a jar, no jar is overdrawn, and nothing is drawn or charged that the
-  term doesn't list.
+  term doesn't list. No order uses a leftover that has any such thing.
+- No more seats are taken than the term has.
 - Each gram that leaves the supply is charged to one student or is on the shelf, until the teacher
   throws it out.
 - A student's charges in a term move with what's in the cups that they ordered in it. So a credit goes
   to the student and the term that paid, and comes out of the cup.
 - A cup gives up only the weight that was offered from it, which uses up the offer. Nothing else in an
   order ever changes.
+- A leftover reaches the scale's minimum when it goes on the shelf.
 - A new order is in the current term, and its sheets add up and can be weighed on that term's scale.
   Its `charges` are what's rationed in its cups, and the jars and leftovers go down by what its sheets
   say.
@@ -127,6 +133,7 @@ These look at what a change edits, so they don't audit rows that were saved befo
   preview or a refusal shows what was decided.
 - How a leftover's ingredients are divided among the tiles of a row that share it.
 - Which materials and shortages a refusal lists, and the percentages that a recipe shows.
+- That a student is enrolled whenever a seat is free, whatever name they joined under.
 - Who may see what, including that no reply tells a student about a classmate's orders or offers. The
   whole class does see what's left in the jars, and what's on the shelf.
 - The JSON, and crashes, retries and requests that arrive at once.
