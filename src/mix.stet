@@ -96,9 +96,12 @@ pub fn blend(portions: [Portion]) -> Mix {
     if portion.parts > 0 {
       factor = divide(common_total, portion.mix.total()).mul(Nat.from_u64(u64(portion.parts)))
       add_scaled(edit sums, portion.mix, factor)
+
+      // The common total is a multiple of this mix's, so the factor is exact.
       prove factor.value() * portion.mix.all_parts() == common_total.value() * portion.parts
     }
 
+    // So each material has grown by just what this portion brings.
     prove every material: Material {
       (parts_in(sums, material) - parts_in(earlier, material)) * portion.mix.all_parts()
         == common_total.value() * portion.parts * portion.mix.parts_of(material)
