@@ -80,7 +80,37 @@ pub fn offer(student: TestClient, order: Reply, grams: Grams, cup: Int = 1) -> R
   )
 }
 
+pub fn offer_without_cup(student: TestClient, order: Reply, grams: Grams) -> Reply {
+  student.post(
+    "/offers",
+    json.object().put("order", order.text_at("id")).put("grams", grams).finish(),
+  )
+}
+
 // Accepts an offer, and returns the leftover's id.
 pub fn shelve(teacher: TestClient, offered: Reply) -> Text {
   teacher.post("/offers/{offered.text_at("id")}/accept", "").text_at("id")
+}
+
+// A term with one jar, whose shares are easy to use up.
+pub fn small_term(seats: Int = 2, cobalt: Grams = 20) -> Text {
+  `{"name": "Small", "scale": {"step": 0.1, "minimum": 0.5}, "supply": {"seats": SEATS, "jars": {"cobalt": GRAMS}, "plentiful": ["frit", "kaolin"]}}`
+    .replace("SEATS", "{seats}")
+    .replace("GRAMS", "{cobalt}")
+}
+
+// `tinted` is a recipe that's 10% cobalt, and `clear` is one that's 20% kaolin.
+pub data Pair { teacher: TestClient, ann: TestClient, bo: TestClient, tinted: Text, clear: Text }
+
+// Ann and Bo have the small term's two seats, and 10 g of cobalt each.
+pub fn start_pair() -> Pair {
+  teacher = log_in("teacher")
+  expect teacher.post("/terms", small_term()).status() == 201
+  Pair {
+    teacher,
+    ann: enrolled(teacher, "ann"),
+    bo: enrolled(teacher, "bo"),
+    tinted: recipe(teacher, [raw("frit", 90), raw("cobalt", 10)]),
+    clear: recipe(teacher, [raw("frit", 80), raw("kaolin", 20)]),
+  }
 }

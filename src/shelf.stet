@@ -18,7 +18,9 @@ pub fn add_routes(edit router: http.Router<Text>) {
   router.write("DELETE /shelf/:id", throw_out)
 }
 
-data NewOffer is Json { order: Text, cup: CupNumber = 1, grams: Weight }
+data NewOffer { order: Text, cup: CupNumber?, grams: Weight }
+NewOffer is Json { null_is_none = false }
+
 data OfferView is Json { id: Text, student: Text, title: Text, order: Text, cup: Int, grams: Grams }
 
 fn offer_view(state: State, id: Str, offer: Offer) -> OfferView {
@@ -42,7 +44,12 @@ fn check_enough_to_weigh(grams: Grams, scale: Scale) {
 fn make_offer(caller: SignedIn<Text>, request: Request, new: NewOffer) -> Response {
   database.write(request, caller, (state, tx) => {
     order = access.writer_for(state, tx).order(state, new.order)
-    kept = order.kept.get(new.cup - 1)
+    if new.cup is none and order.kept.size > 1 {
+      fail error.new(422, "Say which cup of the row this is from.", code: "unknown_cup")
+    }
+
+    cup = new.cup else 1
+    kept = order.kept.get(cup - 1)
       else fail error.new(422, "That order has no such cup.", code: "unknown_cup")
     if new.grams > kept.total() {
       fail error.conflict("That cup can't have that much left.", code: "more_than_made")
@@ -53,7 +60,7 @@ fn make_offer(caller: SignedIn<Text>, request: Request, new: NewOffer) -> Respon
     check_enough_to_weigh(new.grams, term.scale)
 
     id = tx.new_id()
-    offer = Offer { student: order.student, order: new.order, cup: new.cup, grams: new.grams }
+    offer = Offer { student: order.student, order: new.order, cup, grams: new.grams }
     if state.offers.has_conflict(id, offer) {
       fail error.conflict("That cup is already on offer.", code: "already_offered")
     }

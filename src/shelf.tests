@@ -1,8 +1,8 @@
 import tasks
 import server/scenarios
 import ./classroom {
-  blue, cobalt_used, enrolled, inner, leftover, offer, order_batch, post_recipe, raw, recipe,
-  shelve, spring, start_spring, tile_row, with_server,
+  Pair, start_pair, offer_without_cup, blue, cobalt_used, enrolled, inner, leftover, offer,
+  order_batch, post_recipe, raw, recipe, shelve, spring, start_spring, tile_row, with_server,
 }
 
 with scenarios
@@ -57,6 +57,18 @@ test "a tile's leftover is credited for its own blend" {
     _ = shelve(teacher, offer(ann, row, 50, cup: 2))
     expect cobalt_used(ann) == "2.500"
     expect ann.get("/shelf").text_at("items.0.title") == "Glaze to Glaze, tile 2 of 3"
+  })
+}
+
+test "an offer from a row has to name its cup, and one from a batch needn't" {
+  with_server(() => {
+    Pair { teacher, ann, tinted, clear, .. } = start_pair()
+    row = ann.post("/tile-rows", tile_row(tinted, clear, each(2, 3), 20))
+    refusal = offer_without_cup(ann, row, 10)
+    expect refusal.status() == 422 and refusal.text_at("error") == "unknown_cup"
+    expect teacher.get("/offers").int_at("items.size") == 0
+
+    expect offer_without_cup(ann, order_batch(ann, tinted, 20), 10).int_at("cup") == 1
   })
 }
 
