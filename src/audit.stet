@@ -97,6 +97,17 @@ pub fn new_leftovers_can_be_weighed(before: State, after: State) -> Bool {
   })
 }
 
+// The teacher may drop an ingredient later, but the latest term listed all of a leftover's when it
+// was shelved.
+pub fn new_leftovers_are_stocked(before: State, after: State) -> Bool {
+  after.shelf.all_changes(before.shelf, (_, was, now) => {
+    if was is not none { return true }
+    leftover = now else return true
+    (_, term) = after.current_term() catch _ { return false }
+    leftover.contents.grams.all((name, _) => term.supply.stocks(name))
+  })
+}
+
 // A new order's leftovers have only what its term lists. Its charges can't show that, since a trace
 // in a small scoop rounds to nothing.
 pub fn uses_stocked_leftovers(before: State, after: State) -> Bool {

@@ -87,9 +87,13 @@ pub fn offer_without_cup(student: TestClient, order: Reply, grams: Grams) -> Rep
   )
 }
 
+pub fn accept(teacher: TestClient, offered: Reply) -> Reply {
+  teacher.post("/offers/{offered.text_at("id")}/accept", "")
+}
+
 // Accepts an offer, and returns the leftover's id.
 pub fn shelve(teacher: TestClient, offered: Reply) -> Text {
-  teacher.post("/offers/{offered.text_at("id")}/accept", "").text_at("id")
+  accept(teacher, offered).text_at("id")
 }
 
 // A term with one jar, whose shares are easy to use up.

@@ -5,9 +5,11 @@ import json { Json }
 import server/http { Created, Reply, Request, Response, SignedIn, Staff }
 import server/verbs { Verbs }
 import ./access
+import ./amounts { Amounts }
 import ./pages { Page, Wanted }
 import ./scale { Grams, Scale, Weight }
 import ./state { database, CupNumber, Leftover, Offer, State }
+import ./supply { Supply }
 
 pub fn add_routes(edit router: http.Router<Text>) {
   router.write("POST /offers", make_offer)
@@ -41,6 +43,17 @@ fn check_enough_to_weigh(grams: Grams, scale: Scale) {
   }
 }
 
+// This goes by the whole cup, since a trace may round to nothing in the part that's offered.
+fn check_usable(cup: Amounts, supply: Supply) {
+  if not supply.stocks_all(cup) {
+    fail error.new(
+      422,
+      "That cup has an ingredient that this term doesn't list.",
+      code: "unknown_ingredient",
+    )
+  }
+}
+
 fn make_offer(caller: SignedIn<Text>, request: Request, new: NewOffer) -> Response {
   database.write(request, caller, (state, tx) => {
     order = access.writer_for(state, tx).order(state, new.order)
@@ -65,6 +78,7 @@ fn make_offer(caller: SignedIn<Text>, request: Request, new: NewOffer) -> Respon
       fail error.conflict("That cup is already on offer.", code: "already_offered")
     }
 
+    check_usable(kept, term.supply)
     state.offers.insert(id, offer)
     Created(offer_view(state, id, offer)).respond()
   })
@@ -95,8 +109,10 @@ fn accept_offer(teacher: Staff<Text>, request: Request, id: Str) -> Response {
     offer = error.found(state.offers.get(id))
     var order = state.orders.get(offer.order) else panic("orders are never removed")
 
-    // The scale may have changed while the offer waited.
-    check_enough_to_weigh(offer.grams, state.current_term().1.scale)
+    // The scale or the supply may have changed while the offer waited.
+    term = state.current_term().1
+    check_enough_to_weigh(offer.grams, term.scale)
+    check_usable(order.kept[offer.cup - 1], term.supply)
 
     // allow(slow-guard): the scoop itself visits each ingredient anyway.
     contents = order.kept[offer.cup - 1].scoop(offer.grams)

@@ -1,8 +1,9 @@
 import tasks
 import server/scenarios
 import ./classroom {
-  Pair, start_pair, offer_without_cup, blue, cobalt_used, enrolled, inner, leftover, offer,
-  order_batch, post_recipe, raw, recipe, shelve, spring, start_spring, tile_row, with_server,
+  Pair, accept, small_term, start_pair, offer_without_cup, blue, cobalt_used, enrolled, inner,
+  leftover, offer, order_batch, post_recipe, raw, recipe, shelve, spring, start_spring, tile_row,
+  with_server,
 }
 
 with scenarios
@@ -136,15 +137,15 @@ test "when two students reach for one leftover, the second is offered the rest" 
   })
 }
 
-test "an ingredient that's dropped from the term can be credited, but not ordered" {
+test "an ingredient that's dropped from the term can't be ordered, fresh or in a leftover" {
   with_server(() => {
     teacher = start_spring()
     ann = enrolled(teacher, "ann")
     id = blue(ann)
-    made = order_batch(ann, id, 100)
+    shelved = shelve(teacher, offer(ann, order_batch(ann, id, 100), 50))
     expect teacher.put("/term", spring.replace("cobalt", "tin")).status() == 200
 
-    reused = recipe(ann, [leftover(shelve(teacher, offer(ann, made, 50)), 1)])
+    reused = recipe(ann, [leftover(shelved, 1)])
     (fresh, from_shelf) = (order_batch(ann, id, 50), order_batch(ann, reused, 50))
     expect fresh.status() == 409 and fresh.text_at("shortages.0.material.ingredient") == "cobalt"
     expect from_shelf.status() == 409
@@ -153,6 +154,54 @@ test "an ingredient that's dropped from the term can be credited, but not ordere
       and from_shelf.text_at("shortages.1.material.ingredient") == "cobalt"
 
     expect teacher.put("/term", spring).status() == 200 and cobalt_used(ann) == "1.000"
+  })
+}
+
+test "a cup with an ingredient that the term has dropped earns nothing until it's put back" {
+  with_server(() => {
+    Pair { teacher, ann, tinted, clear, .. } = start_pair()
+    row = ann.post("/tile-rows", tile_row(tinted, clear, 3, 20))
+    _ = shelve(teacher, offer(ann, row, 10, cup: 2))
+    expect cobalt_used(ann) == "2.500"
+
+    waiting = offer(ann, row, 10, cup: 3)
+    expect teacher.put("/term", small_term().replace(`, "kaolin"`, "")).status() == 200
+    for refusal in [accept(teacher, waiting), offer(ann, row, 10, cup: 2)] {
+      expect refusal.status() == 422 and refusal.text_at("error") == "unknown_ingredient"
+    }
+
+    offers = teacher.get("/offers")
+    expect offers.int_at("items.size") == 1
+      and offers.text_at("items.0.id") == waiting.text_at("id")
+
+    // The other refusals come first, and the one tile that has no kaolin is still welcome.
+    expect offer(ann, row, 10, cup: 3).text_at("error") == "already_offered"
+    expect offer(ann, row, 10.1, cup: 2).text_at("error") == "more_than_made"
+    expect offer(ann, row, 5.01, cup: 2).text_at("error") == "finer_than_scale"
+    expect offer(ann, row, 0.4, cup: 2).text_at("error") == "too_little_to_weigh"
+    expect accept(teacher, offer(ann, row, 10, cup: 1)).status() == 201
+
+    expect teacher.put("/term", small_term()).status() == 200
+    expect accept(teacher, waiting).status() == 201
+  })
+}
+
+test "last term's cup earns nothing if it has even a trace of what this term doesn't list" {
+  with_server(() => {
+    teacher = start_spring()
+    ann = enrolled(teacher, "ann")
+    pale = recipe(ann, [raw("frit", 99.95), raw("cobalt", 0.05)])
+    (first, second) = (order_batch(ann, pale, 1_000), order_batch(ann, pale, 1_000))
+
+    // Each offer of 0.9 g has under half a milligram of cobalt.
+    waiting = offer(ann, first, 0.9)
+    no_cobalt = spring.replace("cobalt", "tin")
+    expect teacher.post("/terms", no_cobalt).status() == 201
+    expect accept(teacher, waiting).text_at("error") == "unknown_ingredient"
+    expect offer(teacher, second, 0.9).text_at("error") == "unknown_ingredient"
+
+    expect teacher.put("/term", no_cobalt.replace(`"minimum": 0.5`, `"minimum": 1`)).status() == 200
+    expect accept(teacher, waiting).text_at("error") == "too_little_to_weigh"
   })
 }
 

@@ -283,5 +283,10 @@ pub State is saved_state.Stored {
       "a new leftover can be weighed",
       audit.new_leftovers_can_be_weighed(before, after),
     )
+
+    tx.guard_rule(
+      "a new leftover has only what the term lists",
+      audit.new_leftovers_are_stocked(before, after),
+    )
   }
 }

@@ -406,3 +406,18 @@ test "a new leftover can be weighed" {
     expect if is_enough { broken is none } else { broken == "a new leftover can be weighed" }
   }
 }
+
+test "a new leftover has only what the term lists" {
+  var later = after_an_order()
+  if each(true, false) {
+    drop_cobalt(edit later)
+  } else {
+    later.terms.insert("summer", Term {
+      ..spring(),
+      supply: Supply { ..spring().supply, jars: Map() },
+    })
+  }
+
+  expect broken_from(later, "teacher", state => give_back(edit state, 2, 2))
+    == "a new leftover has only what the term lists"
+}
