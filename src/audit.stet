@@ -3,7 +3,7 @@
 import ./amounts { Amounts }
 import ./mix { Material }
 import ./scale { Grams }
-import ./state { Order, State, Term }
+import ./state { Order, Seat, State, Term }
 
 // Each gram that leaves the supply is either charged to one student or on the shelf. Only the
 // teacher's throwing a leftover out, which charges and credits nobody, takes one off the books.
@@ -53,6 +53,20 @@ fn tally(edit totals: Map<Text, Grams>, mixtures: [Amounts], sign: Int) {
   for mixture in mixtures {
     for name, grams in mixture.grams { totals.get_or_insert(name, 0) += grams * sign }
   }
+}
+
+// A seat's `credited` rises by just what its charges fall by. So what its orders took never goes
+// down, and a seat that has ordered anything is never removed.
+pub fn credits_are_recorded(before: State, after: State) -> Bool {
+  after.seats.all_changes(before.seats, (_, was, now) => {
+    (earlier, later) = (was else Seat { name: "" }, now else Seat { name: "" })
+    var expected = copy earlier.credited
+    for name, grams in earlier.used.grams {
+      expected.add(name, max(grams - later.used.of(name), 0))
+    }
+
+    later.credited == expected
+  })
 }
 
 // Returns true, so that `all_changes` goes on to the next row.

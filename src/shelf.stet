@@ -116,7 +116,12 @@ fn accept_offer(teacher: Staff<Text>, request: Request, id: Str) -> Response {
 
     // allow(slow-guard): the scoop itself visits each ingredient anyway.
     contents = order.kept[offer.cup - 1].scoop(offer.grams)
-    if not state.seats.update((order.term, order.student), seat => seat.used.subtract(contents)) {
+    has_seat = state.seats.update((order.term, order.student), seat => {
+      seat.used.subtract(contents)
+      seat.credited.add_all(contents)
+    })
+
+    if not has_seat {
       panic("a seat stays for as long as it's charged for anything")
     }
 

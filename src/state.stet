@@ -24,13 +24,19 @@ pub fn Term.steps_in(self, weight: Weight) -> Steps {
   )
 }
 
-// A student's place in one term. `used` is what they've been charged, less their credits. It counts
-// plentiful ingredients too, since the teacher may start to ration one.
-pub data Seat { name: Text, is_enrolled: Bool = true, used: Amounts = Amounts() }
+// A student's place in one term. `used` is what they've been charged, less what they were
+// `credited`, so the two add up to what their orders took. Both count plentiful ingredients too,
+// since the teacher may start to ration one. Credits from before `credited` was saved aren't in it.
+pub data Seat {
+  name: Text,
+  is_enrolled: Bool = true,
+  used: Amounts = Amounts(),
+  credited: Amounts = Amounts(),
+}
 
-// A share that's partly spent can't go to someone else, even once its student has withdrawn.
+// A share that was ordered from can't go to someone else, even once its student has withdrawn.
 fn Seat.is_taken(self, supply: Supply) -> Bool {
-  @is_enrolled or @used.grams.any((name, _) => supply.jars.has(name))
+  @is_enrolled or supply.rations_any(@used) or supply.rations_any(@credited)
 }
 
 pub type Parts = Decimal(3)
@@ -288,5 +294,7 @@ pub State is saved_state.Stored {
       "a new leftover has only what the term lists",
       audit.new_leftovers_are_stocked(before, after),
     )
+
+    tx.guard_rule("a seat records each credit", audit.credits_are_recorded(before, after))
   }
 }

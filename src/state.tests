@@ -89,11 +89,13 @@ test "the supply covers every seat" {
   expect broken_by("teacher", state => seat(edit state, ["bo", "cy"])) == rule
   expect broken_by("teacher", state => state.terms.remove("spring")) == rule
 
-  // Cy has withdrawn, and holds a seat only by having used some of a share.
+  // Cy has withdrawn, and holds a seat only by having ordered some of a share.
+  was_credited = each(false, true)
   for (ingredient, holds_seat) in [("cobalt", true), ("tin", false), ("silica", false)] {
     var left = classroom()
-    used = amounts_of([(ingredient, 1)])
-    left.seats.insert(("spring", "cy"), Seat { name: "cy", is_enrolled: false, used })
+    var cy = Seat { name: "cy", is_enrolled: false }
+    if was_credited { cy.credited.add(ingredient, 1) } else { cy.used.add(ingredient, 1) }
+    left.seats.insert(("spring", "cy"), cy)
     broken = broken_from(left, "teacher", state => seat(edit state, ["bo"]))
     expect if holds_seat { broken == rule } else { broken is none }
   }
@@ -163,7 +165,10 @@ fn put_on_shelf(edit state: State, grams: Grams) {
 }
 
 fn credit(edit state: State, key: (Text, Text), grams: Grams) {
-  _ = state.seats.update(key, seat => seat.used.subtract(cobalt(grams)))
+  _ = state.seats.update(key, seat => {
+    seat.used.subtract(cobalt(grams))
+    seat.credited.add("cobalt", grams)
+  })
 }
 
 fn pour_out(edit state: State, grams: Grams) {
@@ -420,4 +425,23 @@ test "a new leftover has only what the term lists" {
 
   expect broken_from(later, "teacher", state => give_back(edit state, 2, 2))
     == "a new leftover has only what the term lists"
+}
+
+fn record_credits(edit state: State, grams: Grams) {
+  _ = state.seats.update(("spring", "ann"), ann => { ann.credited = cobalt(grams) })
+}
+
+test "a seat records each credit" {
+  rule = "a seat records each credit"
+  recorded: Grams = each(0, 1.999, 2.001)
+  expect broken_from(after_an_order(), "teacher", state => {
+    give_back(edit state, 2, 2)
+    record_credits(edit state, recorded)
+  }) == rule
+
+  // Ann owes nothing, but what she ordered is then forgotten.
+  var repaid = after_an_order()
+  give_back(edit repaid, 3, 3)
+  expect broken_from(repaid, "ann", state => record_credits(edit state, recorded)) == rule
+  expect broken_from(repaid, "teacher", state => state.seats.remove(("spring", "ann"))) == rule
 }

@@ -1,8 +1,8 @@
 import random
 import server/scenarios { TestClient, anonymous }
 import ./classroom {
-  blue, enrolled, log_in, offer, order_batch, raw, recipe, shelve, sign_up, spring, start_spring,
-  with_server,
+  Pair, small_term, start_pair, blue, enrolled, log_in, offer, order_batch, raw, recipe, shelve,
+  sign_up, spring, start_spring, with_server,
 }
 
 with scenarios
@@ -102,14 +102,36 @@ test "a withdrawn student who used only what's plentiful gives up their seat" {
   })
 }
 
-test "a withdrawn student gives up their seat once all of their charges are credited" {
+test "a withdrawn student keeps their seat even if all of their colorant is credited" {
   with_server(() => {
-    (teacher, ann) = one_seat()
-    offered = offer(ann, order_batch(ann, blue(ann), 100), 100)
+    Pair { teacher, ann, tinted, .. } = start_pair()
+    _ = sign_up("cy")
+    offered = offer(ann, order_batch(ann, tinted, 100), 100)
+    shelves_first = each(true, false)
+    if shelves_first { _ = shelve(teacher, offered) }
     expect teacher.delete("/students/ann").status() == 204
-    expect teacher.put("/students/bo", "").text_at("error") == "no_seat"
-    _ = shelve(teacher, offered)
-    expect teacher.put("/students/bo", "").status() == 200
+    expect teacher.put("/students/cy", "").text_at("error") == "no_seat"
+
+    if not shelves_first { _ = shelve(teacher, offered) }
+    refusal = teacher.put("/students/cy", "")
+    expect refusal.status() == 409 and refusal.text_at("error") == "no_seat"
+    expect teacher.put("/students/ann", "").status() == 200
+  })
+}
+
+test "a plentiful ingredient that was all credited takes a seat only once it's rationed" {
+  with_server(() => {
+    Pair { teacher, ann, clear, .. } = start_pair()
+    _ = sign_up("cy")
+    _ = shelve(teacher, offer(ann, order_batch(ann, clear, 100), 100))
+    expect teacher.delete("/students/ann").status() == 204
+    expect teacher.put("/students/cy", "").status() == 200
+
+    rationed = small_term(cobalt: 200).replace(`, "kaolin"`, "").replace("cobalt", "kaolin")
+    expect teacher.put("/term", rationed).text_at("error") == "supply_too_small"
+    expect teacher.delete("/students/cy").status() == 204
+    expect teacher.put("/term", rationed).status() == 200
+    expect teacher.put("/students/cy", "").text_at("error") == "no_seat"
   })
 }
 
@@ -130,29 +152,31 @@ fn draw_event(edit rng: random.Rng) -> Event {
   }
 }
 
-// Who the roster shows as enrolled, or as having spent some of their share.
-fn seat_holders(teacher: TestClient) -> List<Text> {
+// Those who took cobalt, even if it was all credited, and whoever the roster shows as enrolled.
+fn seat_holders(teacher: TestClient, took_cobalt: Set<Text>) -> List<Text> {
   roster = teacher.get("/students")
-  var names = List<Text>()
+  var names = copy took_cobalt
   for at in 0..roster.int_at("items.size") {
-    if roster.json_at("items.{at}.is_enrolled") == "true"
-        or roster.json_at("items.{at}.allowance.cobalt.used") != "0.000" {
-      names.push(roster.text_at("items.{at}.name"))
+    if roster.json_at("items.{at}.is_enrolled") == "true" {
+      names.add(roster.text_at("items.{at}.name"))
     }
   }
 
-  names
+  names.keys()
 }
 
-test "a seat is refused just when the roster shows that none is free" (seed: u64) {
+test "a seat is refused just when all are held by students who are enrolled or took cobalt" (
+  seed: u64,
+) {
   with_server(() => {
     teacher = log_in("teacher")
     expect teacher.post("/terms", with_seats(1)).status() == 201
     students = Who.all.map(who => sign_up(who.name))
     (clear, tinted) = (recipe(teacher, [raw("frit", 1)]), blue(teacher))
-    var rng = random.new(seed)
+    var rng = random.new(seed), took_cobalt = Set<Text>()
     for _ in 0..100 {
-      (holders, seats) = (seat_holders(teacher), teacher.get("/term").int_at("supply.seats"))
+      (holders, seats) =
+        (seat_holders(teacher, took_cobalt), teacher.get("/term").int_at("supply.seats"))
       match draw_event(edit rng) {
         :enroll(who, work) => {
           has_seat = holders.has(who.name) or holders.size < seats
@@ -162,6 +186,7 @@ test "a seat is refused just when the roster shows that none is free" (seed: u64
             student = students[Int(who)]
             made = order_batch(student, if work is :blue_batch { tinted } else { clear }, 25)
             expect offer(student, made, 25).status() == 201
+            if work is :blue_batch { took_cobalt.add(who.name) }
           }
         }
         :withdraw(who) => _ = teacher.delete("/students/{who.name}")

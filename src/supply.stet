@@ -27,6 +27,10 @@ pub fn Supply.stocks_all(self, mixture: Amounts) -> Bool {
   mixture.grams.all((name, _) => @stocks(name))
 }
 
+pub fn Supply.rations_any(self, mixture: Amounts) -> Bool {
+  mixture.grams.any((name, _) => @jars.has(name))
+}
+
 pub fn Supply.is_plentiful(self, ingredient: Str) -> Bool {
   claim result == any name in @plentiful { Str(name) == ingredient }
   claim if @jars.has(ingredient) { not result }  // Otherwise a jar would go unrationed.
