@@ -11,8 +11,10 @@ import ./supply { Supply }
 // Everything that one student's order draws on.
 pub data Books {
   supply: Supply,
-  used: Amounts,              // what the student has been charged
+  used: Amounts,              // what the student has been charged, less their credits
+  credited: Amounts,          // what those credits came to
   drawn: Amounts,             // what the whole class has taken from the supply
+  spare: Amounts,             // what the jars have beyond all that's held, before the order
   shelf: Map<Text, Amounts>,  // what's in each leftover, by its id
 }
 
@@ -297,17 +299,25 @@ spec fn gave(
   }
 }
 
-// What ran out: the student's share, the class's jar, or a leftover on the shelf.
-pub type Limit = share | jar | shelf
+// What ran out: the student's share, the class's jar, a leftover on the shelf, or the part of the
+// jar that isn't held for classmates.
+pub type Limit = share | jar | shelf | held
 pub data Shortage is Json { material: Material, limit: Limit, needed: Grams, available: Grams }
 
-// The shelf, the student's share and the class's jars each have all that these sheets take.
+// The shelf, the student's share and the class's jars each have all that these sheets take, and
+// what they take fresh is held for the student or is spare.
 pub spec fn Books.can_pay(self, sheets: [List<Line>]) -> Bool {
   every id: Text { called_for(sheets, :leftover(id)) <= @usable(id) } and every name: Text {
     @supply.is_plentiful(name)
       or (has_room(cost(sheets, @shelf, name), @used.of(name), @supply.share(name))
-        and has_room(called_for(sheets, :ingredient(name)), @drawn.of(name), @supply.jar(name)))
+        and has_room(called_for(sheets, :ingredient(name)), @drawn.of(name), @supply.jar(name))
+        and called_for(sheets, :ingredient(name)) <= @own_hold(name) + @spare.of(name).units)
   }
+}
+
+// The milligrams that a jar holds for the student: their share, less all that their orders took.
+spec fn Books.own_hold(self, name: Text) -> Int {
+  max(@supply.share(name).units - @used.of(name).units - @credited.of(name).units, 0)
 }
 
 // The milligrams that may be taken from a leftover. That's none if it has anything that the term
@@ -377,24 +387,44 @@ pub fn Books.shortages(self, sheets: [List<Line>]) -> List<Shortage> {
   }
 
   found
-    + @short_of(:share, wanted, name => @supply.share(name) - @used.of(name))
-    + @short_of(:jar, needs.fresh, name => @supply.jar(name) - @drawn.of(name))
+    + @short_of(:share, wanted, name => @left_of_share(name))
+    + @short_of(:jar, needs.fresh, name => @left_in_jar(name))
+    + @short_of(:held, needs.fresh, name => @tighter_held_limit(name))
+}
+
+fn Books.left_of_share(self, name: Str) -> Grams { @supply.share(name) - @used.of(name) }
+
+fn Books.left_in_jar(self, name: Str) -> Grams { @supply.jar(name) - @drawn.of(name) }
+
+// What's held for the student, plus the spare.
+fn Books.held_limit(self, name: Str) -> Grams {
+  @supply.held_for(name, @used.of(name) + @credited.of(name)) + @spare.of(name)
+}
+
+// Returns none if the share or the jar allows no more, since their shortage says it already.
+fn Books.tighter_held_limit(self, name: Str) -> Grams? {
+  limit = @held_limit(name)
+  if limit < @left_of_share(name) and limit < @left_in_jar(name) { limit } else { none }
 }
 
 fn Books.short_of(
   self,
   limit: Limit,
   wanted: Amounts,
-  left_of: fn(Str) -> Grams,
+  left_of: fn(Str) -> Grams?,
 ) -> List<Shortage> {
-  claim result.is_empty()
-    == every name, needed in wanted.grams { @supply.is_plentiful(name) or needed <= left_of(name) }
+  claim result.is_empty() == every name, needed in wanted.grams {
+    @supply.is_plentiful(name) or needed <= (left_of(name) else needed)
+  }
+
   claim every short in result { short.needed > short.available }
 
   var found = List<Shortage>()
   for name, needed in wanted.grams {
+    left = left_of(name) else continue
+
     // The teacher may have dropped an ingredient from the supply after some was used.
-    available = max(left_of(name), 0)
+    available = max(left, 0)
     if needed > available and not @supply.is_plentiful(name) {
       found.push(Shortage { material: :ingredient(name), limit, needed, available })
     }

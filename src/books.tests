@@ -35,6 +35,35 @@ test "a leftover's colorant counts against the share, along with what's fresh" {
     == [Shortage { material: :ingredient("cobalt"), limit: :share, needed: 11, available: 10 }]
 }
 
+// The student has ordered 8 g and been credited 6 g, so 8 g of the share is left and 2 g is held.
+fn after_a_credit(spare: Grams, in_jar: Grams = 32) -> Books {
+  Books {
+    ..new_books(),
+    used: amounts_of([("cobalt", 2)]),
+    credited: amounts_of([("cobalt", 6)]),
+    drawn: amounts_of([("cobalt", 40 - in_jar)]),
+    spare: amounts_of([("cobalt", spare)]),
+  }
+}
+
+test "fresh colorant stops at what's held plus the spare, and a leftover's doesn't" {
+  books = after_a_credit(spare: 1)
+  expect books.shortages(fresh("cobalt", 3) + leftover("#blue", 100)) == []
+  expect books.shortages(fresh("cobalt", 3.001) + leftover("#blue", 50))
+    == [Shortage { material: :ingredient("cobalt"), limit: :held, needed: 3.001, available: 3 }]
+}
+
+fn limits_hit(books: Books) -> List<Limit> {
+  books.shortages(fresh("cobalt", 9)).map(short => short.limit)
+}
+
+test "what's held is listed only if it's less than both the share and the jar" {
+  expect limits_hit(after_a_credit(spare: 5.999)) == [:share, :held]
+  expect limits_hit(after_a_credit(spare: 6)) == [:share]
+  expect limits_hit(after_a_credit(spare: 0, in_jar: 2.001)) == [:share, :jar, :held]
+  expect limits_hit(after_a_credit(spare: 0, in_jar: 2)) == [:share, :jar]
+}
+
 test "a leftover gives no more than it holds" {
   expect new_books().shortages(leftover("#blue", 100.1)).map(short => short.available) == [100]
   expect new_books().shortages(leftover("#gone", 1)).map(short => short.available) == [0]

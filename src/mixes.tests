@@ -28,7 +28,9 @@ pub fn new_books() -> Books {
       plentiful: ["frit", "silica"],
     },
     used: Amounts(),
+    credited: Amounts(),
     drawn: Amounts(),
+    spare: Amounts(),
     shelf: Map.of_pairs([("#blue", amounts_of([("cobalt", 5), ("frit", 95)]))]),
   }
 }

@@ -92,7 +92,7 @@ fn decide(state: State, student: Str, seat: Seat, cups: Cups) -> Decision {
   (term_id, term) = state.current_term()
   if not state.is_under_quota(term_id, student) { fail error.conflict("You have too many orders.") }
 
-  funds = state.books(term, seat, cups.mixes)
+  funds = state.books(term_id, term, seat, cups.mixes)
   match plan.decide(cups.mixes, term.steps_in(cups.grams), term.scale, funds) {
     :approved(approved) => :approved(approved, funds)
     :too_little(materials, smallest_weighable) => {

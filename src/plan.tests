@@ -48,8 +48,10 @@ fn Glaze.mix(self) -> Mix {
 fn can_pay(plan: Plan, take funds: Books) -> Bool {
   from_shelf = plan.sheets.flat_map(lines => lines).filter(line => line.material is :leftover(_))
   if from_shelf.sum(line => line.grams.units) > 100_000 { return false }
+  may_weigh = 10 - funds.credited.of("cobalt") + funds.spare.of("cobalt")
   _ = funds.fill(plan.sheets)
   funds.used.of("cobalt") <= 10
+    and funds.drawn.of("cobalt") <= may_weigh
     and funds.used.of("copper") <= 25
     and funds.drawn.of("copper") <= 100
 }
@@ -59,10 +61,17 @@ test "the offer is the largest that trying every size finds" (
   last: Glaze,
   steps: SmallSteps,
   spent: Part,
+  credited: Part,
+  spare: Part,
 ) {
   scale = Scale { step: 1, minimum: 1 }
   cups = if each(true, false) { [first.mix()] } else { mix.line_blend(first.mix(), last.mix(), 3) }
-  funds = Books { ..new_books(), drawn: amounts_of([("copper", Grams(10 * spent))]) }
+  funds = Books {
+    ..new_books(),
+    drawn: amounts_of([("copper", Grams(10 * spent))]),
+    credited: amounts_of([("cobalt", Grams(credited))]),
+    spare: amounts_of([("cobalt", Grams(spare))]),
+  }
 
   var best: Plan? = none
   for size in 1..=steps {

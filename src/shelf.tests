@@ -78,8 +78,13 @@ test "a credit doesn't refill the jar" {
     teacher = start_spring()
     ann = enrolled(teacher, "ann")
     id = blue(ann)
-    for _ in 0..4 {
-      _ = shelve(teacher, offer(ann, order_batch(ann, id, 500), 500))
+    _ = shelve(teacher, offer(ann, order_batch(ann, id, 500), 500))
+    expect order_batch(ann, id, 100).text_at("shortages.0.limit") == "held"
+    expect ann.get("/term").json_at("left_in_jars.cobalt") == "30.000"
+
+    for name in ["bo", "cy", "di"] {
+      student = enrolled(teacher, name)
+      _ = shelve(teacher, offer(student, order_batch(student, id, 500), 500))
     }
 
     expect order_batch(ann, id, 100).text_at("shortages.0.limit") == "jar"

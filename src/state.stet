@@ -125,12 +125,37 @@ pub fn State.is_under_quota(self, term_id: Str, student: Str) -> Bool {
   @orders.count_by(it => it.seat, (term_id, student)) < max_orders_per_seat
 }
 
+// What a jar has beyond all that's held in it. Only older data can have it below zero.
+fn State.surplus(self, term_id: Str, term: Term, name: Str) -> Grams {
+  // Each seat starts with a whole share held, and a free one has ordered nothing from the jars.
+  share = term.supply.share(name)
+  var held = share * term.supply.seats
+  for row in @seats.all().under(term_id) {
+    ordered = row.read(seat => seat.used.of(name) + seat.credited.of(name))
+    held -= share - term.supply.held_for(name, ordered)
+  }
+
+  term.supply.jar(name) - term.drawn.of(name) - held
+}
+
+// What's spare in the jars of these ingredients.
+fn State.spare(self, term_id: Str, term: Term, names: [Text]) -> Amounts {
+  var spare = Amounts()
+  for name in names {
+    if term.supply.jars.has(name) { spare.add(name, max(@surplus(term_id, term, name), 0)) }
+  }
+
+  spare
+}
+
 // The books for an order of these mixes.
-pub fn State.books(self, term: Term, seat: Seat, mixes: [Mix]) -> Books {
+pub fn State.books(self, term_id: Str, term: Term, seat: Seat, mixes: [Mix]) -> Books {
   claim identical(result, Books {
     supply: term.supply,
     used: seat.used,
+    credited: seat.credited,
     drawn: term.drawn,
+    spare: result.spare,
     shelf: result.shelf,
   })
 
@@ -141,7 +166,17 @@ pub fn State.books(self, term: Term, seat: Seat, mixes: [Mix]) -> Books {
     }
   }
 
-  Books { supply: term.supply, used: seat.used, drawn: term.drawn, shelf }
+  // Counting the spare reads every seat, and it only matters where the student has had a credit.
+  // Elsewhere, all that's left of their share is held for them.
+  spare = @spare(term_id, term, seat.credited.grams.keys())
+  Books {
+    supply: term.supply,
+    used: seat.used,
+    credited: seat.credited,
+    drawn: term.drawn,
+    spare,
+    shelf,
+  }
 }
 
 pub fn State.save_books(edit self, term_id: Str, student: Str, books: Books) {

@@ -1,0 +1,100 @@
+// Tests that each jar keeps what it holds for the term's seats.
+import tasks
+import server/scenarios { Reply, kill, start }
+import ./classroom {
+  Pair, batch, cobalt_used, enrolled, leftover, offer, order_batch, recipe, shelve, small_term,
+  start_pair, tile_row, with_server,
+}
+
+with scenarios
+
+// Each shortage of a refused order, as its limit, what's needed and what's available.
+fn shortages(refusal: Reply) -> List<Text> {
+  expect refusal.status() == 409 and refusal.text_at("error") == "unaffordable"
+  List.filled_by(refusal.int_at("shortages.size"), at => {
+    (needed, available) =
+      (refusal.json_at("shortages.{at}.needed"), refusal.json_at("shortages.{at}.available"))
+    "{refusal.text_at("shortages.{at}.limit")} {needed} > {available}"
+  })
+}
+
+test "a credit buys fresh colorant only once a classmate has left some spare" {
+  with_server(() => {
+    Pair { teacher, ann, bo, tinted, .. } = start_pair()
+    reused =
+      recipe(ann, [leftover(shelve(teacher, offer(ann, order_batch(ann, tinted, 100), 60)), 1)])
+    refusal = order_batch(ann, tinted, 50)
+    expect shortages(refusal) == ["held 5.000 > 0.000"]
+      and refusal.json_at("largest_affordable") == "null"
+    expect shortages(bo.post("/batches/preview", batch(tinted, 150)))
+      == ["share 15.000 > 10.000", "jar 15.000 > 10.000"]
+
+    expect order_batch(bo, reused, 40).json_at("charges") == `{"cobalt":4.000}`
+    if each(false, true) {
+      kill()
+      start([])
+    }
+
+    smaller = order_batch(ann, tinted, 50)
+    expect shortages(smaller) == ["held 5.000 > 4.000"]
+      and smaller.json_at("largest_affordable.grams") == "40.400"
+
+    expect order_batch(ann, tinted, 40).status() == 201
+      and order_batch(ann, reused, 20).status() == 201
+    expect order_batch(bo, tinted, 60).status() == 201
+    expect ann.get("/term").json_at("left_in_jars.cobalt") == "0.000"
+    expect [ann, bo].all(who => who.get("/allowance").json_at("allowance.cobalt.left") == "0.000")
+  })
+}
+
+test "a free seat has a whole share held" {
+  with_server(() => {
+    Pair { teacher, ann, tinted, .. } = start_pair()
+    expect teacher.post("/terms", small_term()).status() == 201
+    expect teacher.put("/students/ann", "").status() == 200
+    _ = shelve(teacher, offer(ann, order_batch(ann, tinted, 100), 100))
+    expect shortages(order_batch(ann, tinted, 10)) == ["held 1.000 > 0.000"]
+    expect order_batch(enrolled(teacher, "cy"), tinted, 100).status() == 201
+  })
+}
+
+test "a withdrawn student's share stays in the jar until they're back" {
+  with_server(() => {
+    Pair { teacher, ann, bo, tinted, .. } = start_pair()
+    expect order_batch(bo, tinted, 10).status() == 201
+      and teacher.delete("/students/bo").status() == 204
+    _ = shelve(teacher, offer(ann, order_batch(ann, tinted, 100), 50))
+    expect shortages(order_batch(ann, tinted, 10)) == ["held 1.000 > 0.000"]
+    expect teacher.put("/students/bo", "").status() == 200
+      and order_batch(bo, tinted, 90).status() == 201
+  })
+}
+
+test "a row and its preview count all of their tiles against what's held" {
+  with_server(() => {
+    Pair { teacher, ann, tinted, clear, .. } = start_pair()
+    _ = shelve(teacher, offer(ann, order_batch(ann, tinted, 70), 70))
+    for path in ["/tile-rows/preview", "/tile-rows"] {
+      refusal = ann.post(path, tile_row(tinted, clear, 3, 24))
+      expect shortages(refusal) == ["held 3.600 > 3.000"]
+        and refusal.json_at("largest_affordable.grams") == "20.400"
+    }
+
+    expect ann.post("/tile-rows", tile_row(tinted, clear, 3, 20.4)).status() == 201
+  })
+}
+
+test "when two students reach for the spare, the second doesn't get a classmate's share" {
+  with_server(() => {
+    Pair { teacher, ann, bo, tinted, .. } = start_pair()
+    expect teacher.put("/term", small_term(seats: 3, cobalt: 30)).status() == 200
+    cy = enrolled(teacher, "cy")
+    shelved = [ann, bo].map(who => shelve(teacher, offer(who, order_batch(who, tinted, 100), 100)))
+    expect order_batch(cy, recipe(cy, [leftover(shelved[0], 1)]), 40).status() == 201
+
+    statuses =
+      simulate(only: [], () => tasks.map([ann, bo], who => order_batch(who, tinted, 30).status()))
+    expect statuses.sorted() == [201, 409]
+    expect order_batch(cy, tinted, 60).status() == 201 and cobalt_used(cy) == "10.000"
+  })
+}
