@@ -392,6 +392,11 @@ pub fn Books.shortages(self, sheets: [List<Line>]) -> List<Shortage> {
     + @short_of(:held, needs.fresh, name => @tighter_held_limit(name))
 }
 
+// The most that the student can weigh out of a jar now.
+pub fn Books.most_fresh(self, name: Str) -> Grams {
+  min(min(@left_of_share(name), @left_in_jar(name)), @held_limit(name))
+}
+
 fn Books.left_of_share(self, name: Str) -> Grams { @supply.share(name) - @used.of(name) }
 
 fn Books.left_in_jar(self, name: Str) -> Grams { @supply.jar(name) - @drawn.of(name) }

@@ -64,6 +64,12 @@ test "what's held is listed only if it's less than both the share and the jar" {
   expect limits_hit(after_a_credit(spare: 0, in_jar: 2)) == [:share, :jar]
 }
 
+test "the most that's fresh is the least of the share, the jar and what's held plus the spare" {
+  expect after_a_credit(spare: 7).most_fresh("cobalt") == 8
+  expect after_a_credit(spare: 0, in_jar: 1).most_fresh("cobalt") == 1
+  expect after_a_credit(spare: 1).most_fresh("cobalt") == 3
+}
+
 test "a leftover gives no more than it holds" {
   expect new_books().shortages(leftover("#blue", 100.1)).map(short => short.available) == [100]
   expect new_books().shortages(leftover("#gone", 1)).map(short => short.available) == [0]

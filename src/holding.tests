@@ -1,6 +1,6 @@
 // Tests that each jar keeps what it holds for the term's seats.
 import tasks
-import server/scenarios { Reply, kill, start }
+import server/scenarios { Reply, TestClient, kill, start }
 import ./classroom {
   Pair, batch, cobalt_used, enrolled, leftover, offer, order_batch, recipe, shelve, small_term,
   start_pair, tile_row, with_server,
@@ -18,11 +18,19 @@ fn shortages(refusal: Reply) -> List<Text> {
   })
 }
 
+fn fresh(student: TestClient) -> Text {
+  student.get("/allowance").json_at("allowance.cobalt.fresh")
+}
+
 test "a credit buys fresh colorant only once a classmate has left some spare" {
   with_server(() => {
     Pair { teacher, ann, bo, tinted, .. } = start_pair()
     reused =
       recipe(ann, [leftover(shelve(teacher, offer(ann, order_batch(ann, tinted, 100), 60)), 1)])
+    expect ann.get("/allowance").json_at("allowance.cobalt")
+      == `{"share":10.000,"used":4.000,"left":6.000,"fresh":0.000}`
+    expect fresh(bo) == "10.000"
+
     refusal = order_batch(ann, tinted, 50)
     expect shortages(refusal) == ["held 5.000 > 0.000"]
       and refusal.json_at("largest_affordable") == "null"
@@ -34,6 +42,12 @@ test "a credit buys fresh colorant only once a classmate has left some spare" {
       kill()
       start([])
     }
+
+    expect fresh(ann) == "4.000" and fresh(bo) == "6.000"
+    expect teacher.put("/students/ann", "").json_at("allowance.cobalt.fresh") == "4.000"
+    roster = teacher.get("/students")
+    expect [0, 1].map(at => roster.json_at("items.{at}.allowance.cobalt.fresh")).sorted()
+      == ["4.000", "6.000"]
 
     smaller = order_batch(ann, tinted, 50)
     expect shortages(smaller) == ["held 5.000 > 4.000"]
@@ -53,6 +67,8 @@ test "a free seat has a whole share held" {
     expect teacher.post("/terms", small_term()).status() == 201
     expect teacher.put("/students/ann", "").status() == 200
     _ = shelve(teacher, offer(ann, order_batch(ann, tinted, 100), 100))
+    expect ann.get("/allowance").json_at("allowance.cobalt.left") == "10.000"
+      and fresh(ann) == "0.000"
     expect shortages(order_batch(ann, tinted, 10)) == ["held 1.000 > 0.000"]
     expect order_batch(enrolled(teacher, "cy"), tinted, 100).status() == 201
   })

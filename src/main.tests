@@ -49,6 +49,7 @@ test "each route keeps students apart" {
   access_test.run(with_term, set_up_student, [
     :shared("GET /term"),
     :shared("GET /shelf"),
+    :shared_reply("GET /allowance"),  // Its `fresh` counts the spare, which the class may learn.
     :shared("GET /recipes/*"),
     :shared("POST /recipes"),
     :shared_input("/batches/*", "recipe"),
@@ -80,6 +81,28 @@ test "a classmate can't tell what Ann ordered, or who used the cobalt" {
     )
     order_tiles(bo, pale)
     worlds.also_get(["/orders?limit=1"])
+  })
+}
+
+// Bo's credit lets him see the spare, which is the same whoever used his leftover.
+test "a classmate can't tell who left some cobalt spare" {
+  set_time_limit(2m)
+  two_worlds.run(with_term, worlds => {
+    teacher = log_in("teacher")
+    (ann, bo, cy) = (enrolled(teacher, "ann"), enrolled(teacher, "bo"), enrolled(teacher, "cy"))
+    id = blue(bo)
+    made = order_batch(bo, id, 200)
+    reused = recipe(bo, [leftover(shelve(teacher, offer(bo, made, 100)), 1)])
+    _ = offer(bo, made, 20)
+    _ = worlds.secretly_either(
+      owner: ann,
+      outsiders: [bo, anonymous()],
+      () => order_batch(ann, reused, 50),
+      () => order_batch(cy, reused, 50),
+    )
+    expect bo.get("/allowance").json_at("allowance.cobalt")
+      == `{"share":10.000,"used":2.000,"left":8.000,"fresh":7.000}`
+    order_tiles(bo, id)
   })
 }
 

@@ -39,6 +39,18 @@ fn Seat.is_taken(self, supply: Supply) -> Bool {
   @is_enrolled or supply.rations_any(@used) or supply.rations_any(@credited)
 }
 
+// The seat's books, with nothing on the shelf.
+pub fn Seat.books(self, term: Term, spare: Amounts) -> Books {
+  Books {
+    supply: term.supply,
+    used: @used,
+    credited: @credited,
+    drawn: term.drawn,
+    spare,
+    shelf: Map(),
+  }
+}
+
 pub type Parts = Decimal(3)
 pub type LineParts = Parts where 0.001 <= it <= 10_000
 pub type Source = ingredient(Text) | recipe(Text) | leftover(Text)
@@ -138,14 +150,19 @@ fn State.surplus(self, term_id: Str, term: Term, name: Str) -> Grams {
   term.supply.jar(name) - term.drawn.of(name) - held
 }
 
-// What's spare in the jars of these ingredients.
-fn State.spare(self, term_id: Str, term: Term, names: [Text]) -> Amounts {
+// What's spare in the jars that are wanted. Each takes a walk through the term's seats.
+pub fn State.spare_in(self, term_id: Str, term: Term, is_wanted: fn(Str) -> Bool) -> Amounts {
   var spare = Amounts()
-  for name in names {
-    if term.supply.jars.has(name) { spare.add(name, max(@surplus(term_id, term, name), 0)) }
+  for name, _ in term.supply.jars {
+    if is_wanted(name) { spare.add(name, max(@surplus(term_id, term, name), 0)) }
   }
 
   spare
+}
+
+// The spare that can matter to this seat. Without a credit, all that's left of a share is held.
+pub fn State.spare_for(self, term_id: Str, term: Term, seat: Seat) -> Amounts {
+  @spare_in(term_id, term, name => seat.credited.of(name) > 0)
 }
 
 // The books for an order of these mixes.
@@ -166,17 +183,7 @@ pub fn State.books(self, term_id: Str, term: Term, seat: Seat, mixes: [Mix]) -> 
     }
   }
 
-  // Counting the spare reads every seat, and it only matters where the student has had a credit.
-  // Elsewhere, all that's left of their share is held for them.
-  spare = @spare(term_id, term, seat.credited.grams.keys())
-  Books {
-    supply: term.supply,
-    used: seat.used,
-    credited: seat.credited,
-    drawn: term.drawn,
-    spare,
-    shelf,
-  }
+  Books { ..seat.books(term, @spare_for(term_id, term, seat)), shelf }
 }
 
 pub fn State.save_books(edit self, term_id: Str, student: Str, books: Books) {

@@ -4,10 +4,10 @@ import json { Json }
 import server/http { Request, Response, SignedIn, Staff }
 import server/verbs { Verbs }
 import ./access
+import ./amounts { Amounts }
 import ./pages { Page, Wanted }
 import ./scale { Grams }
-import ./state { database, Seat }
-import ./supply { Supply }
+import ./state { database, Seat, Term }
 
 pub fn add_routes(edit router: http.Router<Text>) {
   router.read("GET /allowance", show_allowance)
@@ -16,13 +16,14 @@ pub fn add_routes(edit router: http.Router<Text>) {
   router.write("DELETE /students/:name", withdraw)
 }
 
-data Allowance { share: Grams, used: Grams, left: Grams }
+data Allowance { share: Grams, used: Grams, left: Grams, fresh: Grams }
 data StudentView is Json { name: Text, is_enrolled: Bool, allowance: Map<Text, Allowance> }
 
-fn view(seat: Seat, supply: Supply) -> StudentView {
-  allowance = Map.of(supply.jars.keys(), name => {
-    (share, used) = (supply.share(name), seat.used.of(name))
-    (Text(name), Allowance { share, used, left: share - used })
+fn view(seat: Seat, term: Term, spare: Amounts) -> StudentView {
+  books = seat.books(term, spare)
+  allowance = Map.of(term.supply.jars.keys(), name => {
+    (share, used) = (term.supply.share(name), seat.used.of(name))
+    (Text(name), Allowance { share, used, left: share - used, fresh: books.most_fresh(name) })
   })
 
   StudentView { name: seat.name, is_enrolled: seat.is_enrolled, allowance }
@@ -30,15 +31,18 @@ fn view(seat: Seat, supply: Supply) -> StudentView {
 
 fn show_allowance(caller: SignedIn<Text>, request: Request) -> StudentView {
   database.read(request, state => {
-    view(access.viewer_for(state, caller).seat(state), state.current_term().1.supply)
+    seat = access.viewer_for(state, caller).seat(state)
+    (term_id, term) = state.current_term()
+    view(seat, term, state.spare_for(term_id, term, seat))
   })
 }
 
 fn list(_: Staff<Text>, request: Request, wanted: Wanted) -> Page<StudentView> {
   database.read(request, state => {
     (term_id, term) = state.current_term()
+    spare = state.spare_in(term_id, term, _ => true)
     seats = state.seats.all().under(term_id)
-    pages.of(seats.page(wanted.from, wanted.limit, (_, seat) => view(seat, term.supply)))
+    pages.of(seats.page(wanted.from, wanted.limit, (_, seat) => view(seat, term, spare)))
   })
 }
 
@@ -53,7 +57,7 @@ fn enroll(teacher: Staff<Text>, request: Request, name: Str) -> Response {
       fail error.conflict("Every seat in this term is taken.", code: "no_seat")
     }
 
-    http.json_of(200, view(seat, term.supply))
+    http.json_of(200, view(seat, term, state.spare_for(term_id, term, seat)))
   })
 }
 

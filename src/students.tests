@@ -16,7 +16,7 @@ test "a student has an allowance only while they're enrolled" {
 
     expect teacher.put("/students/ann", "").status() == 200
     expect ann.get("/allowance").json_at("allowance.cobalt")
-      == `{"share":10.000,"used":0.000,"left":10.000}`
+      == `{"share":10.000,"used":0.000,"left":10.000,"fresh":10.000}`
     expect teacher.get("/students").text_at("items.0.name") == "ann"
 
     expect teacher.delete("/students/ann").status() == 204
