@@ -69,6 +69,32 @@ pub fn credits_are_recorded(before: State, after: State) -> Bool {
   })
 }
 
+// No change leaves a jar with less than is held in it, or makes such a gap in older data wider.
+// What a seat has ordered never goes down, so only a change to the term's row could.
+pub fn no_gap_widens(before: State, after: State) -> Bool {
+  after.terms.all_changes(before.terms, (id, was, now) => {
+    term = now else return true
+    is_revised = was?.supply != term.supply
+    term.supply.jars.all((name, _) => {
+      if not is_revised and was?.drawn.of(name) == term.drawn.of(name) { return true }
+      lacking = gap(after, id, term, name)
+      lacking == 0 or (was is some(earlier) and lacking <= gap(before, id, earlier, name))
+    })
+  })
+}
+
+// How far a jar is from having every share that hasn't been ordered yet.
+fn gap(state: State, term_id: Str, term: Term, name: Str) -> Grams {
+  jar = term.supply.jars.get(name) else return 0
+  share = term.supply.share(name)
+  var unordered = share * term.supply.seats
+  for row in state.seats.all().under(term_id) {
+    unordered -= min(share, row.read(seat => seat.used.of(name) + seat.credited.of(name)))
+  }
+
+  max(unordered - (jar - term.drawn.of(name)), 0)
+}
+
 // Returns true, so that `all_changes` goes on to the next row.
 fn note(edit names: Set<Text>, versions: [Amounts?]) -> Bool {
   for version in versions {

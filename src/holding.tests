@@ -5,6 +5,7 @@ import ./classroom {
   Pair, batch, cobalt_used, enrolled, leftover, offer, order_batch, recipe, shelve, small_term,
   start_pair, tile_row, with_server,
 }
+import ./scale { Grams }
 
 with scenarios
 
@@ -36,6 +37,11 @@ test "a credit buys fresh colorant only once a classmate has left some spare" {
       and refusal.json_at("largest_affordable") == "null"
     expect shortages(bo.post("/batches/preview", batch(tinted, 150)))
       == ["share 15.000 > 10.000", "jar 15.000 > 10.000"]
+
+    too_small = teacher.put("/term", small_term(seats: 3, cobalt: 24))
+    expect too_small.status() == 409 and too_small.text_at("error") == "supply_too_small"
+    expect teacher.put("/term", small_term(seats: 3, cobalt: 30)).status() == 200
+    expect teacher.put("/term", small_term()).status() == 200
 
     expect order_batch(bo, reused, 40).json_at("charges") == `{"cobalt":4.000}`
     if each(false, true) {
@@ -112,5 +118,22 @@ test "when two students reach for the spare, the second doesn't get a classmate'
       simulate(only: [], () => tasks.map([ann, bo], who => order_batch(who, tinted, 30).status()))
     expect statuses.sorted() == [201, 409]
     expect order_batch(cy, tinted, 60).status() == 201 and cobalt_used(cy) == "10.000"
+  })
+}
+
+test "a new jar has to hold the shares that weren't ordered while it was plentiful" {
+  with_server(() => {
+    Pair { teacher, ann, clear, .. } = start_pair()
+    _ = shelve(teacher, offer(ann, order_batch(ann, clear, 100), 100))
+
+    // Ann is charged nothing, but her 20 g of kaolin is gone from the jar.
+    statuses = [Grams(30), Grams(40)].map(grams => {
+      teacher.put(
+        "/term",
+        small_term(cobalt: grams).replace(`, "kaolin"`, "").replace("cobalt", "kaolin"),
+      ).status()
+    })
+
+    expect statuses == [409, 200]
   })
 }

@@ -137,7 +137,7 @@ pub fn State.is_under_quota(self, term_id: Str, student: Str) -> Bool {
   @orders.count_by(it => it.seat, (term_id, student)) < max_orders_per_seat
 }
 
-// What a jar has beyond all that's held in it. Only older data can have it below zero.
+// What a jar has beyond all that's held in it. Older data may have less, which is called a gap.
 fn State.surplus(self, term_id: Str, term: Term, name: Str) -> Grams {
   // Each seat starts with a whole share held, and a free one has ordered nothing from the jars.
   share = term.supply.share(name)
@@ -213,6 +213,14 @@ pub fn State.is_covered(self, term_id: Str) -> Bool {
   term = @terms.get(term_id) else return false
   @has_enough_seats(term_id, term.supply)
     and @seats.all().under(term_id).values().all(seat => term.supply.is_within_share(seat.used))
+}
+
+// Whether a revision leaves each jar all that's held in it, or else no wider a gap than it had.
+pub fn State.keeps_what_is_held(self, term_id: Str, term: Term, revised: Term) -> Bool {
+  revised.supply.jars.all((name, _) => {
+    surplus = @surplus(term_id, revised, name)
+    surplus >= 0 or (term.supply.jars.has(name) and surplus >= @surplus(term_id, term, name))
+  })
 }
 
 pub State is saved_state.Stored {
@@ -338,5 +346,6 @@ pub State is saved_state.Stored {
     )
 
     tx.guard_rule("a seat records each credit", audit.credits_are_recorded(before, after))
+    tx.guard_rule("a jar keeps what's held in it", audit.no_gap_widens(before, after))
   }
 }

@@ -445,3 +445,68 @@ test "a seat records each credit" {
   expect broken_from(repaid, "ann", state => record_credits(edit state, recorded)) == rule
   expect broken_from(repaid, "teacher", state => state.seats.remove(("spring", "ann"))) == rule
 }
+
+fn revised(state: State, jars: List<(Name, Weight)>) -> Term {
+  term = state.current_term().1
+  Term { ..term, supply: Supply { ..term.supply, jars: Map.of_pairs(jars) } }
+}
+
+// Whether the term may have these jars instead. The route's test and the rule have to agree.
+fn can_revise(state: State, jars: List<(Name, Weight)>) -> Bool {
+  is_allowed = state.keeps_what_is_held("spring", state.current_term().1, revised(state, jars))
+  broken = broken_from(state, "teacher", later => later.terms.put("spring", revised(state, jars)))
+  expect if is_allowed { broken is none } else { broken == "a jar keeps what's held in it" }
+  is_allowed
+}
+
+test "a jar keeps what's held in it" {
+  // Ann's share is 5 g. She has ordered 3 g and been credited 2 g, so 2 g is held for her.
+  var repaid = after_an_order()
+  give_back(edit repaid, 2, 2)
+  expect broken_from(repaid, "ann", state => spend(edit state, 2)) is none
+  expect broken_from(repaid, "ann", state => spend(edit state, 2.1))
+    == "a jar keeps what's held in it"
+  expect can_revise(repaid, [("cobalt", 6)]) and not can_revise(repaid, [("cobalt", 5.998)])
+}
+
+// Ann ordered 5 g and shelved 4 g before credits were saved. So the jar has 5 g, and holds 9 g.
+fn older_data() -> State {
+  var state = classroom()
+  seat(edit state, ["bo"])
+  spend(edit state, 5)
+  give_back(edit state, 4, 4)
+  record_credits(edit state, 0)
+  state
+}
+
+fn fresh_for(state: State, student: Str) -> Grams {
+  found = state.seats.get(("spring", student)) else panic("they have a seat")
+  state.books("spring", state.current_term().1, found, []).most_fresh("cobalt")
+}
+
+test "in older data with a gap, nothing is spare, and orders are served as they come" {
+  var state = older_data()
+  expect fresh_for(state, "ann") == 4 and fresh_for(state, "bo") == 5
+  expect broken_from(state, "ann", later => spend(edit later, 4)) is none
+
+  spend(edit state, 3)
+  expect fresh_for(state, "ann") == 1 and fresh_for(state, "bo") == 2
+
+  // A credit from now on adds nothing that's fresh.
+  credit(edit state, ("spring", "ann"), 3)
+  expect fresh_for(state, "ann") == 1
+}
+
+test "in older data, a revision is refused only if it widens a gap" {
+  var state = older_data()
+  expect can_revise(state, [("cobalt", 10)]) and can_revise(state, [("cobalt", 100), ("tin", 1)])
+  expect can_revise(state, [("cobalt", 6)]) and can_revise(state, [])
+
+  // A milligram that's in nobody's share narrows the gap, so taking it away again widens it.
+  state.terms.put("spring", revised(state, [("cobalt", 10.001)]))
+  expect can_revise(state, [("cobalt", 8.001)]) and not can_revise(state, [("cobalt", 10)])
+
+  // A jar that isn't there has no gap.
+  drop_cobalt(edit state)
+  expect not can_revise(state, [("cobalt", 10.001)])
+}

@@ -55,7 +55,9 @@ fn revise_term(teacher: Staff<Text>, request: Request, setup: Setup) -> Response
     (id, term) = state.current_term()
     revised = Term { ..term, name: setup.name, scale: setup.scale, supply: setup.supply }
     state.terms.put(id, revised)
-    if not state.is_covered(id) or not revised.supply.is_within_jars(revised.drawn) {
+    if not state.is_covered(id)
+        or not revised.supply.is_within_jars(revised.drawn)
+        or not state.keeps_what_is_held(id, term, revised) {
       fail error.conflict(
         "That wouldn't cover this term's students and what they've used.",
         code: "supply_too_small",
