@@ -2,8 +2,8 @@
 import tasks
 import server/scenarios { Reply, TestClient, kill, start }
 import ./classroom {
-  Pair, batch, cobalt_used, enrolled, leftover, offer, order_batch, recipe, shelve, small_term,
-  start_pair, tile_row, with_server,
+  Pair, log_in, raw, batch, cobalt_used, enrolled, leftover, offer, order_batch, recipe, shelve,
+  small_term, start_pair, tile_row, with_server,
 }
 import ./scale { Grams }
 
@@ -135,5 +135,21 @@ test "a new jar has to hold the shares that weren't ordered while it was plentif
     })
 
     expect statuses == [409, 200]
+  })
+}
+
+test "the last of 24 students still has their share, though the others spent all they could" {
+  with_server(() => {
+    teacher = log_in("teacher")
+    expect teacher.post("/terms", small_term(seats: 24, cobalt: 113)).status() == 201
+    tinted = recipe(teacher, [raw("frit", 90), raw("cobalt", 10)])
+    for number in 0..24 {
+      student = enrolled(teacher, "student{number}")
+      expect fresh(student) == "4.708"
+
+      // They shelve a quarter of the batch, and then try to spend the credit.
+      _ = shelve(teacher, offer(student, order_batch(student, tinted, 47.2), 11.8))
+      expect order_batch(student, tinted, 11.8).json_at("largest_affordable") == "null"
+    }
   })
 }
