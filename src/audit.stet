@@ -4,6 +4,7 @@ import ./amounts { Amounts }
 import ./mix { Material }
 import ./scale { Grams }
 import ./state { Order, Seat, State, Term }
+import ./supply { Name }
 
 // Each gram that leaves the supply is either charged to one student or on the shelf. Only the
 // teacher's throwing a leftover out, which charges and credits nobody, takes one off the books.
@@ -74,25 +75,63 @@ pub fn credits_are_recorded(before: State, after: State) -> Bool {
 pub fn no_gap_widens(before: State, after: State) -> Bool {
   after.terms.all_changes(before.terms, (id, was, now) => {
     term = now else return true
-    is_revised = was?.supply != term.supply
-    term.supply.jars.all((name, _) => {
-      if not is_revised and was?.drawn.of(name) == term.drawn.of(name) { return true }
-      lacking = gap(after, id, term, name)
-      lacking == 0 or (was is some(earlier) and lacking <= gap(before, id, earlier, name))
-    })
+    var names = term.supply.jars.keys()
+    if was is some(earlier) and earlier.supply == term.supply {
+      // A student who weighs out only what was held for them changes nothing for the others.
+      names.retain(
+        name => term.drawn.of(name) - earlier.drawn.of(name)
+          > released(before, after, id, term, name)
+      )
+    }
+
+    lacking = gaps(after, id, term, names)
+    lacked = if was is some(earlier) {
+      gaps(before, id, earlier, names.filter(name => lacking.of(name) > 0))
+    } else {
+      Amounts()
+    }
+
+    lacking.grams.all((name, grams) => grams <= lacked.of(name))
   })
 }
 
-// How far a jar is from having every share that hasn't been ordered yet.
-fn gap(state: State, term_id: Str, term: Term, name: Str) -> Grams {
-  jar = term.supply.jars.get(name) else return 0
-  share = term.supply.share(name)
-  var unordered = share * term.supply.seats
+// The part of this share that the seat has ordered, which a jar no longer holds.
+fn spent_of(share: Grams, seat: Seat, name: Str) -> Grams {
+  min(share, seat.used.of(name) + seat.credited.of(name))
+}
+
+// How much less a jar holds after this change, if its shares are the same.
+fn released(before: State, after: State, term_id: Str, term: Term, name: Str) -> Grams {
+  var total: Grams = 0
+  _ = after.seats.all_changes(before.seats, ((id, _), was, now) => {
+    if id != term_id { return true }
+    if now is some(seat) { total += spent_of(term.supply.share(name), seat, name) }
+    if was is some(seat) { total -= spent_of(term.supply.share(name), seat, name) }
+    true
+  })
+
+  total
+}
+
+// How far each of these jars is from having every share that hasn't been ordered yet.
+fn gaps(state: State, term_id: Str, term: Term, names: [Name]) -> Amounts {
+  if names.is_empty() { return Amounts() }
+
+  shares = names.map(name => term.supply.share(name))
+  var spent = List.filled(names.size, Grams(0)), found = Amounts()
   for row in state.seats.all().under(term_id) {
-    unordered -= min(share, row.read(seat => seat.used.of(name) + seat.credited.of(name)))
+    row.read(seat => for at, name in names { spent[at] += spent_of(shares[at], seat, name) })
   }
 
-  max(unordered - (jar - term.drawn.of(name)), 0)
+  for at, name in names {
+    jar = term.supply.jars.get(name) else continue
+    found.add(
+      name,
+      max(shares[at] * term.supply.seats - spent[at] - (jar - term.drawn.of(name)), 0),
+    )
+  }
+
+  found
 }
 
 // Returns true, so that `all_changes` goes on to the next row.

@@ -403,7 +403,7 @@ fn Books.left_in_jar(self, name: Str) -> Grams { @supply.jar(name) - @drawn.of(n
 
 // What's held for the student, plus the spare.
 fn Books.held_limit(self, name: Str) -> Grams {
-  @supply.held_for(name, @used.of(name) + @credited.of(name)) + @spare.of(name)
+  max(@left_of_share(name) - @credited.of(name), 0) + @spare.of(name)
 }
 
 // Returns none if the share or the jar allows no more, since their shortage says it already.

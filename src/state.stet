@@ -34,6 +34,8 @@ pub data Seat {
   credited: Amounts = Amounts(),
 }
 
+fn Seat.ordered(self, ingredient: Str) -> Grams { @used.of(ingredient) + @credited.of(ingredient) }
+
 // A share that was ordered from can't go to someone else, even once its student has withdrawn.
 fn Seat.is_taken(self, supply: Supply) -> Bool {
   @is_enrolled or supply.rations_any(@used) or supply.rations_any(@credited)
@@ -137,30 +139,35 @@ pub fn State.is_under_quota(self, term_id: Str, student: Str) -> Bool {
   @orders.count_by(it => it.seat, (term_id, student)) < max_orders_per_seat
 }
 
-// What a jar has beyond all that's held in it. Older data may have less, which is called a gap.
-fn State.surplus(self, term_id: Str, term: Term, name: Str) -> Grams {
+// What each jar that's wanted has beyond all that's held in it. Older data may have less, which is
+// called a gap.
+fn State.surpluses(self, term_id: Str, term: Term, is_wanted: fn(Str) -> Bool) -> Map<Text, Grams> {
+  names = term.supply.jars.keys().filter(name => is_wanted(name))
+  if names.is_empty() { return Map() }
+
   // Each seat starts with a whole share held, and a free one has ordered nothing from the jars.
-  share = term.supply.share(name)
-  var held = share * term.supply.seats
+  shares = names.map(name => term.supply.share(name))
+  var held = shares.map(share => share * term.supply.seats)
   for row in @seats.all().under(term_id) {
-    ordered = row.read(seat => seat.used.of(name) + seat.credited.of(name))
-    held -= share - term.supply.held_for(name, ordered)
+    row.read(seat => for at, name in names { held[at] -= min(seat.ordered(name), shares[at]) })
   }
 
-  term.supply.jar(name) - term.drawn.of(name) - held
+  var surpluses = Map<Text, Grams>()
+  for at, name in names {
+    surpluses[name] = term.supply.jar(name) - term.drawn.of(name) - held[at]
+  }
+
+  surpluses
 }
 
-// What's spare in the jars that are wanted. Each takes a walk through the term's seats.
 pub fn State.spare_in(self, term_id: Str, term: Term, is_wanted: fn(Str) -> Bool) -> Amounts {
   var spare = Amounts()
-  for name, _ in term.supply.jars {
-    if is_wanted(name) { spare.add(name, max(@surplus(term_id, term, name), 0)) }
-  }
-
+  for name, surplus in @surpluses(term_id, term, is_wanted) { spare.add(name, max(surplus, 0)) }
   spare
 }
 
-// The spare that can matter to this seat. Without a credit, all that's left of a share is held.
+// Counting the spare reads every seat, so this counts only what can matter to this one. Without a
+// credit, all that's left of a share is held.
 pub fn State.spare_for(self, term_id: Str, term: Term, seat: Seat) -> Amounts {
   @spare_in(term_id, term, name => seat.credited.of(name) > 0)
 }
@@ -205,22 +212,24 @@ pub fn State.save_books(edit self, term_id: Str, student: Str, books: Books) {
 }
 
 pub fn State.has_enough_seats(self, term_id: Str, supply: Supply) -> Bool {
-  @seats.all().under(term_id).values().count(seat => seat.is_taken(supply)) <= supply.seats
+  are_taken = @seats.all().under(term_id).map(row => row.read(seat => seat.is_taken(supply)))
+  are_taken.count(is_taken => is_taken) <= supply.seats
 }
 
 // Whether the term's supply covers all of its students, and what they've used.
 pub fn State.is_covered(self, term_id: Str) -> Bool {
   term = @terms.get(term_id) else return false
   @has_enough_seats(term_id, term.supply)
-    and @seats.all().under(term_id).values().all(seat => term.supply.is_within_share(seat.used))
+    and @seats.all()
+      .under(term_id)
+      .all(row => row.read(seat => term.supply.is_within_share(seat.used)))
 }
 
 // Whether a revision leaves each jar all that's held in it, or else no wider a gap than it had.
 pub fn State.keeps_what_is_held(self, term_id: Str, term: Term, revised: Term) -> Bool {
-  revised.supply.jars.all((name, _) => {
-    surplus = @surplus(term_id, revised, name)
-    surplus >= 0 or (term.supply.jars.has(name) and surplus >= @surplus(term_id, term, name))
-  })
+  now = @surpluses(term_id, revised, _ => true)
+  earlier = @surpluses(term_id, term, name => (now.get(name) else 0) < 0)
+  now.all((name, surplus) => surplus >= min(earlier.get(name) else 0, 0))
 }
 
 pub State is saved_state.Stored {

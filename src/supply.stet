@@ -52,11 +52,6 @@ pub fn Supply.share(self, ingredient: Str) -> Grams {
   @jar(ingredient).div(@seats, :down)
 }
 
-// What a jar holds for a seat whose orders have taken this much, whatever was credited since.
-pub fn Supply.held_for(self, ingredient: Str, ordered: Grams) -> Grams {
-  max(@share(ingredient) - ordered, 0)
-}
-
 pub fn Supply.is_within_share(self, used: Amounts) -> Bool {
   @jars.all((name, _) => used.of(name) <= @share(name))
 }
