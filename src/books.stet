@@ -193,6 +193,15 @@ pub fn Books.fill(edit self, sheets: [List<Line>]) -> List<Amounts> {
   claim if (old self).can_pay(sheets) and (old self).is_within_limits() { @is_within_limits() }
   claim identical(@supply, old @supply)
 
+  // Nor does it reach a classmate's share. A jar loses only its spare, and what it no longer holds
+  // for this student.
+  claim if (old self).can_pay(sheets) {
+    every name, _ in @supply.jars {
+      @drawn.of(name).units - (old @drawn).of(name).units
+        <= (old @spare).of(name).units + (old self).own_hold(name) - @own_hold(name)
+    }
+  }
+
   claim result.size == sheets.size and every at, cup in result { is_made_from(cup, sheets[at]) }
 
   var scooped = @charge(sheets), cups = List<Amounts>()
@@ -304,19 +313,24 @@ spec fn gave(
 pub type Limit = share | jar | shelf | held
 pub data Shortage is Json { material: Material, limit: Limit, needed: Grams, available: Grams }
 
-// The shelf, the student's share and the class's jars each have all that these sheets take, and
-// what they take fresh is held for the student or is spare.
+// The shelf has the leftovers that these sheets take, and the student may have each ingredient.
 pub spec fn Books.can_pay(self, sheets: [List<Line>]) -> Bool {
   every id: Text { called_for(sheets, :leftover(id)) <= @usable(id) } and every name: Text {
-    @supply.is_plentiful(name)
-      or (has_room(cost(sheets, @shelf, name), @used.of(name), @supply.share(name))
-        and has_room(called_for(sheets, :ingredient(name)), @drawn.of(name), @supply.jar(name))
-        and called_for(sheets, :ingredient(name)) <= @own_hold(name) + @spare.of(name).units)
+    @can_take(name, cost(sheets, @shelf, name), called_for(sheets, :ingredient(name)))
   }
 }
 
+// The share covers `all` of these milligrams. Those that are `fresh` are in the jar, and are held
+// for the student or spare.
+spec fn Books.can_take(self, name: Str, all: Int, fresh: Int) -> Bool {
+  @supply.is_plentiful(name)
+    or (has_room(all, @used.of(name), @supply.share(name))
+      and has_room(fresh, @drawn.of(name), @supply.jar(name))
+      and fresh <= @own_hold(name) + @spare.of(name).units)
+}
+
 // The milligrams that a jar holds for the student: their share, less all that their orders took.
-spec fn Books.own_hold(self, name: Text) -> Int {
+spec fn Books.own_hold(self, name: Str) -> Int {
   max(@supply.share(name).units - @used.of(name).units - @credited.of(name).units, 0)
 }
 
@@ -353,6 +367,7 @@ pub fn Books.shortages(self, sheets: [List<Line>]) -> List<Shortage> {
       not done.has(other) or called_for(sheets, :leftover(other)) <= @usable(other)
     }
 
+    invariant every name: Text { needs.fresh.of(name) <= wanted.of(name) }
     invariant if found.is_empty() {
       every name: Text {
         wanted.of(name).units == needs.fresh.of(name).units + in_scoops(sheets, @shelf, done, name)
@@ -386,14 +401,29 @@ pub fn Books.shortages(self, sheets: [List<Line>]) -> List<Shortage> {
     all_scooped(sheets, @shelf, done, name)
   }
 
-  found
-    + @short_of(:share, wanted, name => @left_of_share(name))
-    + @short_of(:jar, needs.fresh, name => @left_in_jar(name))
-    + @short_of(:held, needs.fresh, name => @tighter_held_limit(name))
+  found + @short_of_ingredients(wanted, needs.fresh)
+}
+
+// `fresh` is the part of what's `wanted` that isn't in leftovers.
+fn Books.short_of_ingredients(self, wanted: Amounts, fresh: Amounts) -> List<Shortage> {
+  proved require every name: Text { fresh.of(name) <= wanted.of(name) }
+  claim result.is_empty()
+    == every name: Text { @can_take(name, wanted.of(name).units, fresh.of(name).units) }
+  claim every short in result { short.needed > short.available }
+
+  @short_of(:share, wanted, name => @left_of_share(name))
+    + @short_of(:jar, fresh, name => @left_in_jar(name))
+    + @short_of(:held, fresh, name => @tighter_held_limit(name))
 }
 
 // The most that the student can weigh out of a jar now.
 pub fn Books.most_fresh(self, name: Str) -> Grams {
+  claim every milligrams: Int {
+    if milligrams > 0 and not @supply.is_plentiful(name) {
+      @can_take(name, milligrams, milligrams) == (milligrams <= result.units)
+    }
+  }
+
   min(min(@left_of_share(name), @left_in_jar(name)), @held_limit(name))
 }
 
@@ -408,6 +438,8 @@ fn Books.held_limit(self, name: Str) -> Grams {
 
 // Returns none if the share or the jar allows no more, since their shortage says it already.
 fn Books.tighter_held_limit(self, name: Str) -> Grams? {
+  claim if @credited.of(name) == 0 { result is none }
+
   limit = @held_limit(name)
   if limit < @left_of_share(name) and limit < @left_in_jar(name) { limit } else { none }
 }
