@@ -59,7 +59,7 @@ data Line { of: Source, parts: Thousandths = 1 }
 data Recipe is Json { name: Text, lines: List<Line> }
 data Batch is Json { recipe: Text, grams: Int }
 data Row is Json { from: Text, to: Text, tiles: Int, grams: Thousandths }
-data Offer is Json { order: Text, grams: Int }
+data Offer is Json { order: Text, cup: Int? = none, grams: Int }
 
 fn recipe(take lines: List<Line>) -> Text { json.encode(Recipe { name: "g".repeat(80), lines }) }
 
@@ -136,8 +136,10 @@ fn main() {
   refusal = post(ann, "/tile-rows", json.encode(row), 409)
   grams = refusal.at("largest_affordable").at("grams").decode<Thousandths>()
   placed = post(ann, "/tile-rows", json.encode(Row { ..row, grams }), 201)
-  offer = create(ann, "/offers", json.encode(Offer { order: placed.at("id").text(), grams: 1 }))
+  offer =
+    create(ann, "/offers", json.encode(Offer { order: placed.at("id").text(), cup: 25, grams: 1 }))
   _ = create(teacher, "/offers/{offer}/accept", "")
+  _ = ann.get("/allowance")
   for list in ["recipes", "orders", "offers", "shelf", "students"] {
     _ = teacher.get("/{list}?limit=200")
   }
