@@ -3,7 +3,8 @@
 An HTTP service for one ceramics classroom. It expands a student's glaze recipe into raw weights,
 charges the costly ones to their share of the term's jars, and returns a weighing sheet, or else the
 largest batch that they can afford. Leftovers that go on the class shelf are credited to their maker,
-and charged to whoever uses them next.
+and charged to whoever uses them next. A credit never costs a classmate their share, since each jar
+holds the part of every share that hasn't been ordered yet.
 
 ## Running it
 
@@ -34,7 +35,8 @@ order=$(api $ann POST /batches '{"recipe": "'$blue'", "grams": 250}' | field id)
 api $ann POST /tile-rows '{"from": "'$clear'", "to": "'$blue'", "tiles": 3, "grams": 100}'
 api $ann POST /batches '{"recipe": "'$blue'", "grams": 500}'
 
-# She gives 100 g of her batch to the shelf, and gets 2 g back.
+# She gives 100 g of her batch to the shelf, and gets 2 g back. That leaves her 4 g, of which 2 g
+# can be fresh. The rest can be spent on leftovers, or on what a classmate leaves spare by using one.
 offer=$(api $ann POST /offers '{"order": "'$order'", "grams": 100}' | field id)
 api $teacher POST /offers/$offer/accept
 api $ann GET /allowance
@@ -53,14 +55,14 @@ Weights are grams, to three decimal places. "Class" is the teacher and this term
 | `PUT`, `DELETE /students/:name` | teacher | Enrolls or withdraws a student |
 | `PUT /students/:name/password` | teacher | Replaces a forgotten `password` |
 | `GET /students` | teacher | Everyone's allowance |
-| `GET /allowance` | student | Their own |
+| `GET /allowance` | student | Their own: each jar's `share`, what's `used` and `left`, and the most that they can weigh out `fresh` |
 | `POST /recipes` | class | Each line is `of` an `ingredient`, a `recipe` or a `leftover`. Parts needn't add up to 100 |
 | `GET /recipes`, `/recipes/:id` | class | Recipes, as written and expanded |
 | `DELETE /recipes/:id` | author, teacher | Recipes that include it still work |
 | `POST /batches`, `/tile-rows` | student | Charges an order, and returns a sheet for each cup. A row's `grams` is for each tile |
 | `POST /batches/preview`, `/tile-rows/preview` | student | The same sheets or refusal, with no charge |
 | `GET /orders`, `/orders/:id` | owner, teacher | Past orders and their sheets |
-| `POST /offers` | owner, teacher | Offers `grams` of an `order` to the shelf. For a row, give the `cup`, counted from 1 |
+| `POST /offers` | owner, teacher | Offers `grams` of an `order` to the shelf. A row needs its `cup`, counted from 1 |
 | `GET /offers`, `DELETE /offers/:id` | owner, teacher | Lists waiting offers, or drops one |
 | `POST /offers/:id/accept` | teacher | Shelves the leftover, and credits its maker |
 | `GET /shelf` | class | Leftovers, and what's in them |
@@ -70,9 +72,9 @@ A list has `items` and `next`, and takes `?limit=` and `?from=NEXT`. Send an `Id
 with an order, and a retry within a day won't be charged again. An error has an `error` code and a
 `message`, and these two say more:
 
-- 409 `unaffordable` has the `shortages`, each of a `share`, a `jar` or the `shelf`, and the
-  `largest_affordable` order with its sheets. That's null if it would be too little to weigh. Order
-  that weight to take it.
+- 409 `unaffordable` has the `shortages`, each of a `share`, a `jar`, the `shelf`, or what's `held`
+  for the student plus the spare. It also has the `largest_affordable` order with its sheets. That's
+  null if it would be too little to weigh. Order that weight to take it.
 - 422 `too_little_to_weigh` has the `materials` at fault, and the `smallest_weighable` order.
 
 ## What's checked
@@ -87,8 +89,12 @@ with an order, and a retry within a day won't be charged again. An error has an 
   of the exact weight, and each later line may be off by half a step more than the one before.
 - An order is refused as too little just when some material's exact weight is under that minimum,
   and the smallest weighable order that's named is the smallest.
-- Any other order is approved just when the student's share, the jars and the shelf cover it. A
-  leftover covers nothing if it has an ingredient that the term doesn't list.
+- Any other order is approved just when the student's share, the jars and the shelf cover it, and what
+  it weighs out of each jar is held for them or spare. A leftover covers nothing if it has an
+  ingredient that the term doesn't list.
+- An approved order takes from a jar only the spare, and what then stops being held for its student.
+  `fresh` is exactly the most that those limits let them weigh out. Both take the spare as given, and
+  adding it up from the seats isn't proved.
 - The order that's offered instead would be approved, and no larger one would. There's no offer just
   when no size would be approved.
 - A jar covers all of its shares, and they couldn't be a milligram larger.
@@ -115,13 +121,15 @@ These are about accounts. The teacher can replace a student's password, and then
 - Nobody is over their share of a jar, no jar is overdrawn, and nothing is drawn or charged that the
   term doesn't list. No order uses a leftover that has any such thing.
 - No more seats are taken than the term has.
+- No order or revision leaves a jar with less than is held in it, or widens such a gap in older data.
+- A credit leaves the record of what a seat's orders took as it was.
 - Each gram that leaves the supply is charged to one student or is on the shelf, until the teacher
   throws it out.
 - A student's charges in a term move with what's in the cups that they ordered in it. So a credit goes
   to the student and the term that paid, and comes out of the cup.
 - A cup gives up only the weight that was offered from it, which uses up the offer. Nothing else in an
   order ever changes.
-- A leftover reaches the scale's minimum when it goes on the shelf.
+- When a leftover goes on the shelf, it reaches the scale's minimum and has only what the term lists.
 - A new order is in the current term, and its sheets add up and can be weighed on that term's scale.
   Its `charges` are what's rationed in its cups, and the jars and leftovers go down by what its sheets
   say.
@@ -131,9 +139,12 @@ These look at what a change edits, so they don't audit rows that were saved befo
 **Only tested:**
 - That a route passes on the recipe, the weight and the books that the request is about, and that a
   preview or a refusal shows what was decided.
+- That all of the spare is offered, and that no revision is refused needlessly. Random orders, credits,
+  withdrawals and revisions are compared with a plain model of one jar.
+- That an offer from a row names its cup, and is refused for a trace in the cup that its scoop misses.
 - How a leftover's ingredients are divided among the tiles of a row that share it.
 - Which materials and shortages a refusal lists, and the percentages that a recipe shows.
 - That a student is enrolled whenever a seat is free, whatever name they joined under.
 - Who may see what, including that no reply tells a student about a classmate's orders or offers. The
-  whole class does see what's left in the jars, and what's on the shelf.
+  whole class does see what's left in the jars and what's on the shelf, and may learn what's spare.
 - The JSON, and crashes, retries and requests that arrive at once.
