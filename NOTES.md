@@ -1,10 +1,7 @@
 # Notes
 
 ## Open questions about the spec
-- **Can a jar with a gap be dropped and put back?** Only data saved before jars held shares can have
-  less in a jar than is held. Here a jar that the term doesn't have has no gap. So once such a jar is
-  dropped or renamed, putting it back that term widens the gap, and is refused at any size. So is
-  rationing something plentiful whose old credits would leave a gap. It could keep its old gap instead.
+None.
 
 ## Rules that must always hold
 1. The weights on my sheet add up to the batch that I asked for, and the scale can show each one.
@@ -22,6 +19,10 @@
 8. Nothing that my classmates order or are credited takes out of the jar the part of my share that I
    haven't yet ordered.
 9. Nobody is credited for a leftover that can't be used when it's shelved.
+10. My pours add up to each cup, the scale can weigh each one, and they leave exactly the extra in
+    each bucket.
+11. Between them, my cups and buckets hold just what I paid for, to the milligram of each ingredient.
+    Nothing that I pour is charged or credited twice.
 
 ## Other rules
 - A share is each jar divided equally by the term's seats, so a late student shrinks nobody's share.
@@ -36,7 +37,26 @@
   If that leaves a jar with less than is held, nothing is spare, and students get what's held for them
   as they come, until the jar is empty.
 - Every weight is dry weight, including a leftover's.
-- Each tile gets its own cup, weighed from scratch, so every cup of a row has to be weighable.
+- Each tile gets its own cup. Unless the row is poured, that's weighed from scratch, so every cup has
+  to be weighable.
+- A **poured** row mixes each of its two recipes once, in a bucket. Tile k of n takes (k−1)/(n−1) of
+  its cup from `to`, and the rest from `from`. The smaller pour is rounded to the nearest step, halves
+  up, and the other makes up the cup. In a middle tile, `from` counts as the smaller.
+- A bucket weighs its pours plus the row's `extra`, and has the sheet of a batch of that weight. The
+  student pays for both buckets' sheets as one order, and every limit applies to the two together.
+- A row that isn't poured gets 400 for any `extra`, even 0. A null `poured`, `extra` or `bucket` gets
+  400 too.
+- After enrollment, recipes and the quota, a poured row is refused for the first of these: `grams` or
+  `extra` is `finer_than_scale`, a bucket is `too_heavy`, a pour or a material in a bucket is
+  `too_little_to_weigh` before its own rounding, or it's `unaffordable`. A trace within a pour is fine.
+- A refusal names a pour by its bucket, ahead of any other materials. The sizes that it suggests keep
+  `tiles` and `extra`, are never too heavy, and are null if no size would do.
+- A row that isn't poured, and is too little to weigh, is also told the smallest that could be poured
+  with no extra.
+- Tiles are poured in order from the first. Each pour is a scoop of what's then in its bucket, as that
+  was really weighed, to the milligram.
+- The extra stays in its bucket, and is all that a bucket can give to the shelf. Every rule for a
+  cup's offers and credits applies to each bucket. Its title ends ", from bucket" or ", to bucket".
 - A weight that falls between two steps of the scale is refused, and not rounded.
 - A sheet is rounded from its smallest material up, each to the nearest step of its part of what's
   left. So the bulk takes up the difference, which in a long recipe can be more than one step. Only
@@ -47,7 +67,8 @@
 - If a leftover runs short, the colorant that a refusal says is `needed` counts just what it holds.
 - A placed order can't be canceled. To get its cost back, give the glaze to the shelf.
 - A cup has one waiting offer at a time, and can't give more in all than it was made with.
-- An offer from a row has to name its cup, or it gets 422 `unknown_cup`. One from a batch needn't.
+- An offer from a row has to name its cup or its bucket, or it gets 422 `unknown_cup`. One from a
+  batch needn't. Naming both gets the same, and so does naming a bucket of an order that has none.
 - An offer has to reach the scale's minimum both when it's made and when it's accepted.
 - At both times, it gets 422 `unknown_ingredient` if what's left in its cup has even a milligram of
   anything that the current term doesn't list. Any other refusal comes first, and a waiting offer
@@ -63,6 +84,9 @@
 - A recipe can't be edited. Save a new one.
 - A term can't be revised to have fewer seats than are taken, or a smaller jar or share than was used.
   Nor can it leave a jar with less than is held, unless the jar already had a gap at least as wide.
+- A jar that the term doesn't have has no gap. So once an old jar with a gap is dropped or renamed,
+  putting it back that term is refused at any size. So is rationing something plentiful whose old
+  credits would leave a gap.
 - A new term can't be taken back. A jar that's renamed is a new, full one with fresh shares, until its
   old name is put back.
 - A withdrawn student's seat stays taken if their orders this term took anything that's now in a jar,
@@ -71,7 +95,7 @@
 - Only the teacher can replace a student's password, and nobody can change their own. Anyone may join
   under any free name, even one that looks like a classmate's.
 - Orders are kept for good, and in memory. The largest take about 0.65 MB each.
-- Limits: a term has 1,000 seats, 100 jars and 100 plentiful ingredients. A weight is at most
-  1,000,000 g, and a row has 2 to 25 tiles. A recipe has 50 lines of up to 10,000 parts, and expands
-  to at most 50 materials, in proportions that fit 1,024 bits (at least 30 inner recipes). Each
-  person may keep 1,000 recipes, and place 1,000 orders a term.
+- Limits: a term has 1,000 seats, 100 jars and 100 plentiful ingredients. A weight, an extra or a
+  bucket is at most 1,000,000 g, and a row has 2 to 25 tiles. A recipe has 50 lines of up to 10,000
+  parts, and expands to at most 50 materials, in proportions that fit 1,024 bits (at least 30 inner
+  recipes). Each person may keep 1,000 recipes, and place 1,000 orders a term.
