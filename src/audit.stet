@@ -248,6 +248,7 @@ pub fn sheets_match_stock(before: State, after: State) -> Bool {
         match line.material {
           :ingredient(name) => names.add(name)
           :leftover(id) => leftovers.add(id)
+          :bucket(_) => {}
         }
       }
     }

@@ -40,6 +40,7 @@ spec fn Needs.of(self, material: Material) -> Int {
   match material {
     :ingredient(name) => @fresh.of(name).units
     :leftover(id) => (@leftovers.get(id) else 0).units
+    :bucket(_) => 0
   }
 }
 
@@ -63,6 +64,7 @@ fn needs_of(sheets: [List<Line>]) -> Needs {
       match line.material {
         :ingredient(name) => needs.fresh.add(name, line.grams)
         :leftover(id) => needs.leftovers.get_or_insert(id, 0) += line.grams
+        :bucket(_) => panic("a pour is paid for by its bucket's sheet")
       }
     }
   }
@@ -256,6 +258,7 @@ fn fill_cup(lines: [Line], edit scooped: Map<Text, Amounts>) -> Amounts {
       :ingredient(name) => cup.add(name, line.grams)
       // allow(slow-guard): the scoop itself visits each ingredient anyway.
       :leftover(id) => cup.add_all(scooped[id].scoop(line.grams))
+      :bucket(_) => panic("a pour is paid for by its bucket's sheet")
     }
   }
 

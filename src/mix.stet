@@ -6,8 +6,12 @@ import big { Nat }
 import json { Json }
 import ./apportion
 
-// Something to put on the scale: a raw ingredient by its name, or a leftover by its id.
-pub type Material = ingredient(Text) | leftover(Text)
+// One end of a row of tiles.
+pub type End = from | to
+
+// Something to put on the scale: a raw ingredient by its name, a leftover by its id, or a pour by
+// its bucket. Only a poured tile's sheet has a bucket, and a recipe never does.
+pub type Material = ingredient(Text) | leftover(Text) | bucket(End)
 pub Material is Json
 
 // The smallest parts come first, which is the order that `apportion.split` rounds best.

@@ -8,6 +8,7 @@ import ./books { Books, Shortage }
 import ./mix { Material, Mix }
 import ./pages { Page, Wanted }
 import ./plan { Plan }
+import ./pour { TileCount }
 import ./scale { Grams, Weight }
 import ./sheet { Line }
 import ./state { database, Order, Seat, State }
@@ -48,7 +49,6 @@ Batch is GlazeRequest {
   }
 }
 
-type TileCount = Int where 2 <= it <= 25
 data TileRow is Json { from: Text, to: Text, tiles: TileCount, grams: Weight }
 
 TileRow is GlazeRequest {
