@@ -2,7 +2,8 @@
 import ./amounts { Amounts }
 import ./books { Books }
 import ./mix { Mix, Portion }
-import ./scale { Grams }
+import ./pour { Row, TileCount }
+import ./scale { Grams, Steps }
 import ./supply { Supply }
 
 // A name that starts with # is a leftover's id.
@@ -11,6 +12,16 @@ pub fn mix_of(lines: [(Str, Int)]) -> Mix {
     mix: Mix.only(if name.starts_with("#") { :leftover(name) } else { :ingredient(name) }),
     parts,
   }))
+}
+
+// A row from 1% cobalt to 3% copper.
+pub fn blue_to_green(tiles: TileCount, extra: Steps = 0) -> Row {
+  Row {
+    from: mix_of([("frit", 99), ("cobalt", 1)]),
+    to: mix_of([("frit", 97), ("copper", 3)]),
+    tiles,
+    extra,
+  }
 }
 
 pub fn amounts_of(lines: [(Str, Grams)]) -> Amounts {

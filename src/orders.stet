@@ -93,8 +93,9 @@ fn decide(state: State, student: Str, seat: Seat, cups: Cups) -> Decision {
   if not state.is_under_quota(term_id, student) { fail error.conflict("You have too many orders.") }
 
   funds = state.books(term_id, term, seat, cups.mixes)
-  match plan.decide(cups.mixes, term.steps_in(cups.grams), term.scale, funds) {
+  match plan.decide(:weighed(cups.mixes), term.steps_in(cups.grams), term.scale, funds) {
     :approved(approved) => :approved(approved, funds)
+    :too_heavy => fail error.new(422, "A bucket would be over 1,000,000 g.", code: "too_heavy")
     :too_little(materials, smallest_weighable) => {
       :refused(http.json(422, json.encode(TooLittle { materials, smallest_weighable })))
     }

@@ -3,28 +3,50 @@ part proofs/plan
 
 import ./books { Books, Shortage }
 import ./mix { Material, Mix }
+import ./pour { Buckets, Row }
 import ./scale { Grams, Scale, Steps, max_steps }
 import ./sheet { Line }
 
+// How an order's cups are made: each weighed from scratch, or all poured from two buckets.
+pub type Method = weighed(List<Mix>) | poured(Row)
+
+// The glazes that have to be mixed.
+pub fn Method.mixes(self) -> List<Mix> {
+  match self {
+    :weighed(mixes) => mixes
+    :poured(row) => [row.from, row.to]
+  }
+}
+
 // A sheet for each cup. Every cup weighs `grams`.
-pub data Plan { grams: Grams, sheets: List<List<Line>> }
+pub data Plan { grams: Grams, sheets: List<List<Line>>, buckets: Buckets? = none }
+
+// The sheets that the student pays for. A pour only moves what its bucket's sheet has paid for.
+pub fn Plan.paid_sheets(self) -> List<List<Line>> {
+  if @buckets is some(buckets) { buckets.sheets() } else { @sheets }
+}
 
 pub type Verdict =
   | approved(Plan)
+  | too_heavy
   | too_little(materials: List<Material>, smallest_weighable: Grams?)
   | unaffordable(shortages: List<Shortage>, largest_affordable: Plan?)
 
-pub fn decide(cups: [Mix], steps: Steps, scale: Scale, funds: Books) -> Verdict {
-  claim (result is :too_little(_, _)) == not are_weighable(cups, steps, scale)
+pub fn decide(cups: Method, steps: Steps, scale: Scale, funds: Books) -> Verdict {
+  claim (result is :too_heavy) == not fits(cups, steps, scale)
+  claim (result is :too_little(_, _))
+    == (fits(cups, steps, scale) and not are_weighable(cups, steps, scale))
   claim if result is :too_little(_, smallest) { is_smallest(smallest, cups, scale) }
   claim (result is :approved(_)) == can_order(cups, steps, scale, funds)
   claim if result is :approved(plan) {
-    is_plan_for(plan, cups, steps, scale) and can_follow(plan, scale) and funds.can_pay(plan.sheets)
+    is_plan_for(plan, cups, steps, scale)
+      and can_follow(plan, scale)
+      and funds.can_pay(plan.paid_sheets())
   }
 
   // What's offered instead would be approved, and nothing larger would.
   claim if result is :unaffordable(_, some(plan)) {
-    can_follow(plan, scale) and funds.can_pay(plan.sheets) and any largest: Steps {
+    can_follow(plan, scale) and funds.can_pay(plan.paid_sheets()) and any largest: Steps {
       largest < steps
         and is_plan_for(plan, cups, largest, scale)
         and is_largest(largest, cups, scale, funds)
@@ -37,49 +59,60 @@ pub fn decide(cups: [Mix], steps: Steps, scale: Scale, funds: Books) -> Verdict 
 
   claim if result is :unaffordable(shortages, _) { not shortages.is_empty() }
 
+  if is_too_heavy(cups, steps, scale) { return :too_heavy }
+
   unweighable = too_little(cups, steps, scale)
   if not unweighable.is_empty() {
     return :too_little(unweighable, smallest_weighable(cups, scale))
   }
 
   wanted = weigh(cups, steps, scale)
-  shortages = funds.shortages(wanted.sheets)
+  shortages = funds.shortages(wanted.paid_sheets())
   if shortages.is_empty() { return :approved(wanted) }
 
-  largest = largest_affordable(cups, steps, scale, funds)
+  largest = largest_affordable(cups, steps, scale, funds) else return :unaffordable(shortages, none)
   if not too_little(cups, largest, scale).is_empty() { return :unaffordable(shortages, none) }
 
   :unaffordable(shortages, weigh(cups, largest, scale))
 }
 
-spec fn can_order(cups: [Mix], steps: Steps, scale: Scale, funds: Books) -> Bool {
+spec fn can_order(cups: Method, steps: Steps, scale: Scale, funds: Books) -> Bool {
   are_weighable(cups, steps, scale) and is_affordable(cups, steps, scale, funds)
 }
 
-spec fn is_affordable(cups: [Mix], steps: Steps, scale: Scale, funds: Books) -> Bool {
-  funds.can_pay(sheets_for(cups, steps, scale))
+spec fn is_affordable(cups: Method, steps: Steps, scale: Scale, funds: Books) -> Bool {
+  fits(cups, steps, scale) and funds.can_pay(sheets_for(cups, steps, scale))
 }
 
-spec fn is_largest(steps: Steps, cups: [Mix], scale: Scale, funds: Books) -> Bool {
+spec fn is_largest(steps: Steps, cups: Method, scale: Scale, funds: Books) -> Bool {
   can_order(cups, steps, scale, funds)
     and every size: Steps { size <= steps or not is_affordable(cups, size, scale, funds) }
 }
 
-spec fn is_plan_for(plan: Plan, cups: [Mix], steps: Steps, scale: Scale) -> Bool {
+spec fn is_plan_for(plan: Plan, cups: Method, steps: Steps, scale: Scale) -> Bool {
   plan.grams.units == steps * scale.step.units
-    and identical(plan.sheets, sheets_for(cups, steps, scale))
+    and identical(plan.paid_sheets(), sheets_for(cups, steps, scale))
+    and (plan.buckets is none) == (cups is :weighed(_))
 }
 
-spec fn sheets_for(cups: [Mix], steps: Steps, scale: Scale) -> [List<Line>] {
-  cups.map(cup => sheet.sheet_for(cup, steps, scale))
+// The sheets that are paid for.
+spec fn sheets_for(cups: Method, steps: Steps, scale: Scale) -> [List<Line>] {
+  match cups {
+    :weighed(mixes) => mixes.map(cup => sheet.sheet_for(cup, steps, scale))
+    :poured(row) => row.sheets_for(steps, scale)
+  }
 }
 
 // A larger cup never needs less of anything, so the affordable sizes are all those up to a limit.
-fn largest_affordable(cups: [Mix], too_large: Steps, scale: Scale, funds: Books) -> Steps {
+// There are none if the student can't even pay for the extra in the buckets.
+fn largest_affordable(cups: Method, too_large: Steps, scale: Scale, funds: Books) -> Steps? {
   proved require not is_affordable(cups, too_large, scale, funds)
-  claim every size: Steps { is_affordable(cups, size, scale, funds) == (size <= result) }
+  claim every size: Steps {
+    is_affordable(cups, size, scale, funds) == (result is some(most) and size <= most)
+  }
 
-  proof an_empty_order_is_affordable(cups, scale, funds)
+  if not can_afford(cups, 0, scale, funds) { return none }
+
   largest = last_where(too_large, size => can_afford(cups, size, scale, funds))
   prove is_affordable(cups, largest, scale, funds)
     and not is_affordable(cups, largest + 1, scale, funds)
@@ -95,10 +128,10 @@ fn largest_affordable(cups: [Mix], too_large: Steps, scale: Scale, funds: Books)
   largest
 }
 
-fn can_afford(cups: [Mix], steps: Steps, scale: Scale, funds: Books) -> Bool {
+fn can_afford(cups: Method, steps: Steps, scale: Scale, funds: Books) -> Bool {
   claim result == is_affordable(cups, steps, scale, funds)
 
-  funds.shortages(weigh(cups, steps, scale).sheets).is_empty()
+  funds.shortages(weigh(cups, steps, scale).paid_sheets()).is_empty()
 }
 
 // Each sheet adds up to its cup, and has only weights that the scale can show and can weigh.
@@ -110,23 +143,48 @@ spec fn can_follow(plan: Plan, scale: Scale) -> Bool {
   }
 }
 
-spec fn are_weighable(cups: [Mix], steps: Int, scale: Scale) -> Bool {
-  every cup in cups { sheet.is_weighable(cup, steps, scale) }
+spec fn are_weighable(cups: Method, steps: Int, scale: Scale) -> Bool {
+  match cups {
+    :weighed(mixes) => every cup in mixes { sheet.is_weighable(cup, steps, scale) }
+    :poured(row) => row.is_weighable(steps, scale)
+  }
 }
 
-fn weigh(cups: [Mix], steps: Steps, scale: Scale) -> Plan {
+spec fn fits(cups: Method, steps: Int, scale: Scale) -> Bool {
+  if cups is :poured(row) { row.fits(steps, scale) } else { true }
+}
+
+fn is_too_heavy(cups: Method, steps: Steps, scale: Scale) -> Bool {
+  cups is :poured(row) and row.is_too_heavy(steps, scale)
+}
+
+fn weigh(cups: Method, steps: Steps, scale: Scale) -> Plan {
   claim is_plan_for(result, cups, steps, scale)
   claim if are_weighable(cups, steps, scale) { can_follow(result, scale) }
 
-  Plan { grams: scale.step * steps, sheets: cups.map(cup => sheet.weigh(cup, steps, scale)) }
+  grams = scale.step * steps
+  match cups {
+    :weighed(mixes) => Plan { grams, sheets: mixes.map(cup => sheet.weigh(cup, steps, scale)) }
+    :poured(row) => Plan {
+      grams,
+      sheets: row.pours(steps, scale),
+      buckets: row.buckets(steps, scale),
+    }
+  }
 }
 
-fn too_little(cups: [Mix], steps: Steps, scale: Scale) -> List<Material> {
+fn too_little(cups: Method, steps: Steps, scale: Scale) -> List<Material> {
   claim result.is_empty() == are_weighable(cups, steps, scale)
 
+  mixes = match cups {
+    :weighed(each_cup) => each_cup
+    :poured(row) => return row.too_little(steps, scale)
+  }
+
   var found = Set<Material>()
-  for at, cup in cups {
-    invariant found.is_empty() == are_weighable(cups[..at], steps, scale)
+  for at, cup in mixes {
+    invariant found.is_empty()
+      == every done in mixes[..at] { sheet.is_weighable(done, steps, scale) }
 
     found.extend(sheet.too_little(cup, steps, scale))
   }
@@ -135,29 +193,33 @@ fn too_little(cups: [Mix], steps: Steps, scale: Scale) -> List<Material> {
 }
 
 // Returns none if nobody could order that much.
-fn smallest_weighable(cups: [Mix], scale: Scale) -> Grams? {
-  proved require cups.size > 0
+pub fn smallest_weighable(cups: Method, scale: Scale) -> Grams? {
+  proved require not are_weighable(cups, 0, scale)
   claim is_smallest(result, cups, scale)
 
   most = max_steps / scale.step.units
-  if not too_little(cups, most, scale).is_empty() { return none }
+  if is_too_small(cups, most, scale) { return none }
 
-  too_small = last_where(most, size => not too_little(cups, size, scale).is_empty())
-  prove too_small < most
-    and not are_weighable(cups, too_small, scale)
-    and are_weighable(cups, too_small + 1, scale)
-  prove every size in 0..=most { are_weighable(cups, size, scale) == (size > too_small) }
+  least = last_where(most, size => is_too_small(cups, size, scale)) + 1
+  if is_too_heavy(cups, least, scale) { none } else { scale.step * least }
+}
 
-  scale.step * (too_small + 1)
+fn is_too_small(cups: Method, steps: Steps, scale: Scale) -> Bool {
+  not is_too_heavy(cups, steps, scale) and not too_little(cups, steps, scale).is_empty()
 }
 
 // Of the sizes that someone may ask for, those from `smallest` up are weighable, and no others.
-spec fn is_smallest(smallest: Grams?, cups: [Mix], scale: Scale) -> Bool {
+// It's none if every one that's weighable is too heavy.
+spec fn is_smallest(smallest: Grams?, cups: Method, scale: Scale) -> Bool {
   most = max_steps / scale.step.units
-  grams = smallest else return every size in 0..=most { not are_weighable(cups, size, scale) }
+  grams = smallest else return every size in 0..=most {
+    not (fits(cups, size, scale) and are_weighable(cups, size, scale))
+  }
+
   least = grams.units / scale.step.units
   grams.units % scale.step.units == 0
     and least <= most
+    and fits(cups, least, scale)
     and every size in 0..=most { are_weighable(cups, size, scale) == (size >= least) }
 }
 

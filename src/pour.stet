@@ -14,6 +14,8 @@ pub data Row { from: Mix, to: Mix, tiles: TileCount, extra: Steps = 0 }
 pub data Bucket { grams: Grams, sheet: List<Line> }
 pub data Buckets is Json { from: Bucket, to: Bucket }
 
+pub fn Buckets.sheets(self) -> List<List<Line>> { [@from.sheet, @to.sheet] }
+
 // A sheet for each tile, whose cup weighs `steps`.
 pub fn Row.pours(self, steps: Steps, scale: Scale) -> List<List<Line>> {
   List.filled_by(@tiles, at => tile_sheet(at, @tiles - 1, steps, scale))
@@ -41,6 +43,33 @@ fn Row.bucket_steps(self, end: End, steps: Steps) -> Int {
     :from => (@tiles * steps + 1) / 2
     :to => @tiles * steps / 2
   }
+}
+
+spec fn Row.in_bucket(self, end: End, steps: Int) -> Int {
+  @extra + (@tiles * steps + if end is :from { 1 } else { 0 }) / 2
+}
+
+// Neither bucket is over 1,000,000 g.
+pub spec fn Row.fits(self, steps: Int, scale: Scale) -> Bool {
+  max(@in_bucket(:from, steps), @in_bucket(:to, steps)) * scale.step.units <= 1_000_000_000
+}
+
+// The sheets that batches of the buckets' weights would have.
+pub spec fn Row.sheets_for(self, steps: Steps, scale: Scale) -> [List<Line>] {
+  if not @fits(steps, scale) { return [] }
+  [
+    sheet.sheet_for(@from, @in_bucket(:from, steps), scale),
+    sheet.sheet_for(@to, @in_bucket(:to, steps), scale),
+  ]
+}
+
+// Every pour's exact weight is at least the scale's minimum, and so is every material's.
+pub spec fn Row.is_weighable(self, steps: Int, scale: Scale) -> Bool {
+  sheet.is_weighable(@from, @in_bucket(:from, steps), scale)
+    and sheet.is_weighable(@to, @in_bucket(:to, steps), scale)
+    and every part in 1..@tiles {
+      steps * part >= scale.minimum.units / scale.step.units * (@tiles - 1)
+    }
 }
 
 // Whether a bucket would be more than the largest Weight.

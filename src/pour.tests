@@ -1,15 +1,6 @@
-import ./mixes { amounts_of, mix_of }
+import ./mixes { amounts_of, blue_to_green }
 
 const tenths = Scale { step: 0.1, minimum: 0.5 }
-
-fn blue_to_green(tiles: TileCount, extra: Steps = 0) -> Row {
-  Row {
-    from: mix_of([("frit", 99), ("cobalt", 1)]),
-    to: mix_of([("frit", 97), ("copper", 3)]),
-    tiles,
-    extra,
-  }
-}
 
 fn weights(tiles: TileCount, steps: Steps) -> List<List<Grams>> {
   blue_to_green(tiles).pours(steps, tenths).map(lines => lines.map(line => line.grams))

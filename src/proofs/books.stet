@@ -85,12 +85,3 @@ pub proof fn less_is_affordable(books: Books, less: [List<Line>], more: [List<Li
     }
   }
 }
-
-pub proof fn empty_sheets_are_affordable(books: Books, sheets: [List<Line>]) {
-  require every material: Material { called_for(sheets, material) == 0 }
-  claim books.can_pay(sheets)
-
-  prove every name: Text { cost(sheets, books.shelf, name) == 0 } by {
-    all_scooped(sheets, books.shelf, SpecSet<Text>(), name)
-  }
-}

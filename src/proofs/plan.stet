@@ -2,7 +2,7 @@
 part of plan
 
 proof fn smaller_is_affordable(
-  cups: [Mix],
+  cups: Method,
   small: Steps,
   large: Steps,
   scale: Scale,
@@ -16,7 +16,7 @@ proof fn smaller_is_affordable(
       <= books.called_for(sheets_for(cups, small, scale), material)
       <= books.called_for(sheets_for(cups, large, scale), material)
   } by {
-    prove every cup in cups {
+    prove every cup in cups.mixes() {
       0
         <= sheet.weight_of(sheet.sheet_for(cup, small, scale), material)
         <= sheet.weight_of(sheet.sheet_for(cup, large, scale), material)
@@ -26,10 +26,4 @@ proof fn smaller_is_affordable(
   }
 
   books.less_is_affordable(funds, sheets_for(cups, small, scale), sheets_for(cups, large, scale))
-}
-
-proof fn an_empty_order_is_affordable(cups: [Mix], scale: Scale, funds: Books) {
-  claim is_affordable(cups, 0, scale, funds)
-
-  books.empty_sheets_are_affordable(funds, sheets_for(cups, 0, scale))
 }
