@@ -2,7 +2,8 @@
 // alone, and not through `books`, so that a slip there isn't repeated here.
 import ./amounts { Amounts }
 import ./mix { Material }
-import ./scale { Grams }
+import ./scale { Grams, Scale }
+import ./sheet { Line }
 import ./state { Order, Seat, State, Term }
 import ./supply { Name }
 
@@ -194,7 +195,7 @@ pub fn uses_stocked_leftovers(before: State, after: State) -> Bool {
     if was is not none { return true }
     order = now else return true
     term = after.terms.get(order.term) else return false
-    Set.of(order.sheets.flat_map(lines => lines.map(line => line.material))).all(material => {
+    materials_of(order).all(material => {
       :leftover(id) = material else return true
       leftover = before.shelf.get(id) else return true
       leftover.contents.grams.all((name, _) => term.supply.stocks(name))
@@ -209,21 +210,32 @@ pub fn new_orders_add_up(before: State, after: State) -> Bool {
     order = now else return true
     term = after.terms.get(order.term) else return false
     after.terms.all().after(order.term).count() == 0
-      and can_be_weighed(order, term)
+      and order.sheets.all(lines => can_be_weighed(lines, order.grams, term.scale))
       and shows_its_cost(order, term)
+      and pours_match_buckets(order, term.scale)
   })
 }
 
-fn can_be_weighed(order: Order, term: Term) -> Bool {
-  order.sheets.all(lines => {
-    lines.sum(line => line.grams.units) == order.grams.units
-      and lines.all(
-        line => line.grams >= term.scale.minimum and line.grams.units % term.scale.step.units == 0
-      )
-  })
+fn can_be_weighed(lines: [Line], grams: Grams, scale: Scale) -> Bool {
+  lines.sum(line => line.grams.units) == grams.units
+    and lines.all(line => line.grams >= scale.minimum and line.grams.units % scale.step.units == 0)
 }
 
-// It has a full cup for each sheet, and its `charges` are what's rationed in those.
+// Only a poured row has pours, and its cups have nothing else. Each bucket can be weighed, and
+// keeps all that wasn't poured from it, which is the same for both.
+fn pours_match_buckets(order: Order, scale: Scale) -> Bool {
+  (from, to) = (weighed(order, :bucket(:from)), weighed(order, :bucket(:to)))
+  buckets = order.buckets else return from + to == 0
+  extra = buckets.from.grams.units - from
+  from + to == order.sheets.size * order.grams.units
+    and buckets.to.grams.units - to == extra
+    and order.kept.last_items(2).all(left => left.total().units == extra)
+    and can_be_weighed(buckets.from.sheet, buckets.from.grams, scale)
+    and can_be_weighed(buckets.to.sheet, buckets.to.grams, scale)
+}
+
+// It has a full cup for each sheet, and its `charges` are what's rationed in those and in
+// any buckets.
 fn shows_its_cost(order: Order, term: Term) -> Bool {
   var rationed = Map<Text, Grams>()
   for cup in order.kept {
@@ -232,8 +244,8 @@ fn shows_its_cost(order: Order, term: Term) -> Bool {
     }
   }
 
-  order.kept.size == order.sheets.size
-    and order.kept.all(cup => cup.total() == order.grams)
+  order.kept.size == order.sheets.size + (if order.buckets is none { 0 } else { 2 })
+    and order.kept[..order.sheets.size].all(cup => cup.total() == order.grams)
     and order.charges == rationed
 }
 
@@ -244,11 +256,11 @@ pub fn sheets_match_stock(before: State, after: State) -> Bool {
   _ = after.terms.all_changes(before.terms, (_, a, b) => note(edit names, [a?.drawn, b?.drawn]))
   _ = after.orders.all_changes(before.orders, (_, was, now) => {
     if was is none and now is some(order) {
-      for line in order.sheets.flat_map(lines => lines) {
-        match line.material {
+      for material in materials_of(order) {
+        match material {
           :ingredient(name) => names.add(name)
           :leftover(id) => leftovers.add(id)
-          :bucket(_) => {}
+          :bucket(_) => {}  // A pour takes nothing more from the stock.
         }
       }
     }
@@ -272,12 +284,24 @@ pub fn sheets_match_stock(before: State, after: State) -> Bool {
     })
 }
 
+// What's on any of the order's sheets, including its buckets'.
+fn materials_of(order: Order) -> Set<Material> {
+  var found = Set.of(order.sheets.flat_map(lines => lines.map(line => line.material)))
+  if order.buckets is some(buckets) {
+    found.extend((buckets.from.sheet + buckets.to.sheet).map(line => line.material))
+  }
+
+  found
+}
+
 fn weighed(order: Order, material: Material) -> Int {
-  order.sheets.sum(lines => lines.sum(line => if line.material == material {
-    line.grams.units
-  } else {
-    0
-  }))
+  in_cups = order.sheets.sum(lines => on_sheet(lines, material))
+  buckets = order.buckets else return in_cups
+  in_cups + on_sheet(buckets.from.sheet, material) + on_sheet(buckets.to.sheet, material)
+}
+
+fn on_sheet(lines: [Line], material: Material) -> Int {
+  lines.sum(line => if line.material == material { line.grams.units } else { 0 })
 }
 
 fn on_shelf(state: State, id: Str) -> Int { state.shelf.get(id)?.contents.total().units else 0 }

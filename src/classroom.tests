@@ -45,13 +45,13 @@ pub fn raw(name: Str, parts: Grams) -> Text { line("ingredient", name, parts) }
 pub fn inner(id: Str, parts: Grams) -> Text { line("recipe", id, parts) }
 pub fn leftover(id: Str, parts: Grams) -> Text { line("leftover", id, parts) }
 
-pub fn post_recipe(author: TestClient, lines: [Text]) -> Reply {
-  author.post("/recipes", `{"name": "Glaze", "lines": [` + lines.join(",") + "]}")
+pub fn post_recipe(author: TestClient, lines: [Text], name: Str = "Glaze") -> Reply {
+  author.post("/recipes", `{"name": ` + json.quote(name) + `, "lines": [` + lines.join(",") + "]}")
 }
 
 // Returns the new recipe's id.
-pub fn recipe(author: TestClient, lines: [Text]) -> Text {
-  post_recipe(author, lines).text_at("id")
+pub fn recipe(author: TestClient, lines: [Text], name: Str = "Glaze") -> Text {
+  post_recipe(author, lines, name).text_at("id")
 }
 
 // A recipe that's 2% cobalt.
@@ -71,6 +71,11 @@ pub fn cobalt_used(student: TestClient) -> Text {
 
 pub fn tile_row(from: Str, to: Str, tiles: Int, grams: Grams) -> Text {
   json.object().put("from", from).put("to", to).put("tiles", tiles).put("grams", grams).finish()
+}
+
+pub fn poured_row(from: Str, to: Str, tiles: Int, grams: Grams, extra: Grams? = none) -> Text {
+  fields = if extra is some(more) { `,"poured":true,"extra":` + "{more}" } else { `,"poured":true` }
+  tile_row(from, to, tiles, grams).trim_suffix("}") + fields + "}"
 }
 
 pub fn offer(student: TestClient, order: Reply, grams: Grams, cup: Int = 1) -> Reply {

@@ -7,11 +7,11 @@ import ./access
 import ./books { Books, Shortage }
 import ./mix { Material, Mix }
 import ./pages { Page, Wanted }
-import ./plan { Plan }
-import ./pour { TileCount }
-import ./scale { Grams, Weight }
+import ./plan { Method, Plan }
+import ./pour { Buckets, Row, TileCount }
+import ./scale { Grams, Weight, WeightOrZero }
 import ./sheet { Line }
-import ./state { database, Order, Seat, State }
+import ./state { database, Order, Seat, State, Term }
 
 pub fn add_routes(edit router: http.Router<Text>) {
   router.write("POST /batches", (caller: SignedIn<Text>, request: Request, batch: Batch) => {
@@ -35,8 +35,18 @@ pub fn add_routes(edit router: http.Router<Text>) {
   router.read("GET /orders/:id", show)
 }
 
+type Kind = batch(Mix) | row(Row) | poured(Row, extra: WeightOrZero)
+
 // The cups that a request asks for. Each weighs `grams`.
-data Cups { title: Text, mixes: List<Mix>, grams: Weight }
+data Cups { title: Text, kind: Kind, grams: Weight }
+
+fn Cups.method(self, term: Term) -> Method {
+  match @kind {
+    :batch(glaze) => :weighed([glaze])
+    :row(row) => :weighed(mix.line_blend(row.from, row.to, row.tiles))
+    :poured(row, extra) => :poured(Row { ..row, extra: term.steps_in(extra) })
+  }
+}
 
 trait GlazeRequest { cups(self, state: State) -> Cups fails error.Error }
 
@@ -45,27 +55,43 @@ data Batch is Json { recipe: Text, grams: Weight }
 Batch is GlazeRequest {
   fn cups(self, state: State) -> Cups {
     recipe = state.recipe(@recipe)
-    Cups { title: recipe.name, mixes: [recipe.mix], grams: @grams }
+    Cups { title: recipe.name, kind: :batch(recipe.mix), grams: @grams }
   }
 }
 
-data TileRow is Json { from: Text, to: Text, tiles: TileCount, grams: Weight }
+data TileRow {
+  from: Text,
+  to: Text,
+  tiles: TileCount,
+  grams: Weight,
+  poured: Bool = false,
+  extra: WeightOrZero?,
+} where poured or extra is none, "only a poured row can have extra"
+
+TileRow is Json { null_is_none = false }
 
 TileRow is GlazeRequest {
   fn cups(self, state: State) -> Cups {
     (first, last) = (state.recipe(@from), state.recipe(@to))
+    row = Row { from: first.mix, to: last.mix, tiles: @tiles }
     Cups {
       title: "{first.name} to {last.name}",
-      mixes: mix.line_blend(first.mix, last.mix, @tiles),
+      kind: if @poured { :poured(row, @extra else 0) } else { :row(row) },
       grams: @grams,
     }
   }
 }
 
-data Quote is Json { grams: Grams, sheets: List<List<Line>>, charges: Map<Text, Grams> }
+data Quote is Json {
+  grams: Grams,
+  sheets: List<List<Line>>,
+  buckets: Buckets?,
+  charges: Map<Text, Grams>,
+}
 
 fn quote(plan: Plan, funds: Books) -> Quote {
-  Quote { grams: plan.grams, sheets: plan.sheets, charges: funds.price(plan.sheets) }
+  Plan { grams, sheets, buckets } = plan
+  Quote { grams, sheets, buckets, charges: funds.price(plan.paid_sheets()) }
 }
 
 data TooLittle {
@@ -92,8 +118,9 @@ fn decide(state: State, student: Str, seat: Seat, cups: Cups) -> Decision {
   (term_id, term) = state.current_term()
   if not state.is_under_quota(term_id, student) { fail error.conflict("You have too many orders.") }
 
-  funds = state.books(term_id, term, seat, cups.mixes)
-  match plan.decide(:weighed(cups.mixes), term.steps_in(cups.grams), term.scale, funds) {
+  method = cups.method(term)
+  funds = state.books(term_id, term, seat, method.mixes())
+  match plan.decide(method, term.steps_in(cups.grams), term.scale, funds) {
     :approved(approved) => :approved(approved, funds)
     :too_heavy => fail error.new(422, "A bucket would be over 1,000,000 g.", code: "too_heavy")
     :too_little(materials, smallest_weighable) => {
@@ -125,9 +152,9 @@ fn place<T: GlazeRequest>(caller: SignedIn<Text>, request: Request, wanted: T) -
       :refused(response) => return response
     }
 
-    Quote { grams, sheets, charges } = quote(approved, funds)
+    Quote { grams, sheets, buckets, charges } = quote(approved, funds)
     var charged = copy funds
-    kept = charged.fill(sheets)
+    kept = approved.carry_out(edit charged)
 
     // The books are this student's, and only add to their charges, so an order is never a credit.
     prove identical(funds.used, seat.used)
@@ -147,6 +174,7 @@ fn place<T: GlazeRequest>(caller: SignedIn<Text>, request: Request, wanted: T) -
       sheets,
       charges,
       kept,
+      buckets,
     }
 
     state.save_books(order.term, order.student, charged)
@@ -162,12 +190,13 @@ data OrderView is Json {
   placed_at: Moment,
   grams: Grams,
   sheets: List<List<Line>>,
+  buckets: Buckets?,
   charges: Map<Text, Grams>,
 }
 
 fn view(id: Str, order: Order) -> OrderView {
-  Order { student_name, title, placed_at, grams, sheets, charges, .. } = order
-  OrderView { id, student: student_name, title, placed_at, grams, sheets, charges }
+  Order { student_name, title, placed_at, grams, sheets, buckets, charges, .. } = order
+  OrderView { id, student: student_name, title, placed_at, grams, sheets, buckets, charges }
 }
 
 // Newest first. The teacher sees everyone's.

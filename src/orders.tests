@@ -1,8 +1,8 @@
 import tasks
 import server/scenarios
 import ./classroom {
-  batch, blue, cobalt_used, enrolled, order_batch, raw, recipe, sign_up, spring, start_spring,
-  tile_row, with_server,
+  batch, blue, cobalt_used, enrolled, order_batch, poured_row, raw, recipe, sign_up, spring,
+  start_spring, tile_row, with_server,
 }
 
 with scenarios
@@ -116,11 +116,13 @@ test "a student who has placed all of their orders is promised no more" {
     (clear, tinted) = (recipe(ann, [raw("frit", 1)]), blue(ann))
     for _ in 0..1_000 { expect order_batch(ann, clear, 1).status() == 201 }
 
-    // The first two would be approved, and the last would be offered a smaller batch.
+    // The first two would be approved, the third would be offered a smaller batch, and the last is
+    // finer than the scale.
     for (path, body) in [
       ("/batches", batch(tinted, 100)),
       ("/tile-rows", tile_row(clear, tinted, 2, 100)),
       ("/batches", batch(tinted, 1_000)),
+      ("/tile-rows", poured_row(clear, tinted, 2, 100, extra: 0.05)),
     ] {
       for reply in [ann.post("{path}/preview", body), ann.post(path, body)] {
         expect reply.status() == 409 and reply.text_at("message") == "You have too many orders."

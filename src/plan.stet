@@ -1,6 +1,7 @@
 // Decides an order. A batch is one cup, and a row of tiles is a cup for each tile.
 part proofs/plan
 
+import ./amounts { Amounts }
 import ./books { Books, Shortage }
 import ./mix { Material, Mix }
 import ./pour { Buckets, Row }
@@ -24,6 +25,12 @@ pub data Plan { grams: Grams, sheets: List<List<Line>>, buckets: Buckets? = none
 // The sheets that the student pays for. A pour only moves what its bucket's sheet has paid for.
 pub fn Plan.paid_sheets(self) -> List<List<Line>> {
   if @buckets is some(buckets) { buckets.sheets() } else { @sheets }
+}
+
+// Charges the student. Returns what's then in each cup, followed by what's in any buckets.
+pub fn Plan.carry_out(self, edit funds: Books) -> List<Amounts> {
+  mixed = funds.fill(@paid_sheets())
+  if @buckets is none { mixed } else { pour.into_cups(@sheets, mixed[0], mixed[1]) }
 }
 
 pub type Verdict =

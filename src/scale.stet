@@ -6,6 +6,7 @@ pub type Grams = Decimal(3)
 
 // A weight that someone may ask for. A metric ton is far more than any classroom holds.
 pub type Weight = Grams where 0.001 <= it <= 1_000_000
+pub type WeightOrZero = Grams where 0 <= it <= 1_000_000
 
 // `step` is the scale's precision, and `minimum` is the least that it weighs reliably.
 pub data Scale { step: Weight, minimum: Weight }
@@ -20,7 +21,7 @@ pub const max_steps = 1_000_000_000
 pub type Steps = Int where 0 <= it <= max_steps
 
 // Returns none for a weight that falls between two steps.
-pub fn Scale.steps_in(self, weight: Weight) -> Steps? {
+pub fn Scale.steps_in(self, weight: WeightOrZero) -> Steps? {
   claim (result is none) == (weight.units % @step.units != 0)
   claim if result is some(steps) { steps * @step.units == weight.units }
 

@@ -7,7 +7,8 @@ import ./amounts { Amounts }
 import ./audit
 import ./books { Books }
 import ./mix { Mix }
-import ./scale { Grams, Scale, Steps, Weight }
+import ./pour { Buckets }
+import ./scale { Grams, Scale, Steps, Weight, WeightOrZero }
 import ./sheet { Line }
 import ./supply { Name, Supply }
 
@@ -16,7 +17,7 @@ pub const teacher_role = 1
 // `drawn` is what the class has taken from the supply.
 pub data Term { name: Name, scale: Scale, supply: Supply, drawn: Amounts = Amounts() }
 
-pub fn Term.steps_in(self, weight: Weight) -> Steps {
+pub fn Term.steps_in(self, weight: WeightOrZero) -> Steps {
   @scale.steps_in(weight) else fail error.new(
     422,
     "That weight is finer than the scale can show.",
@@ -78,7 +79,8 @@ pub data Order {
   grams: Grams,
   sheets: List<List<Line>>,
   charges: Map<Text, Grams>,
-  kept: List<Amounts>,  // what each cup held, less what has gone to the shelf
+  kept: List<Amounts>,       // what's in each cup and then each bucket, less what was shelved
+  buckets: Buckets? = none,  // what a poured row was mixed in
 }
 
 pub type CupNumber = Int where it >= 1

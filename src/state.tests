@@ -399,6 +399,50 @@ test "the stock gives what the sheets say" {
   }) == rule
 }
 
+fn bucket_of(material: mix.Material, grams: Grams) -> pour.Bucket {
+  pour.Bucket { grams, sheet: [Line { material, grams }] }
+}
+
+// Ann's 3 g is two poured tiles of 1 g, with 0.5 g extra, and is saved with this change to it.
+fn broken_by_poured_row(change: fn(edit Order, edit Buckets)) -> Text? {
+  broken_by_order(classroom(), order => {
+    var buckets = Buckets { from: bucket_of(fresh_cobalt, 1.5), to: bucket_of(fresh_cobalt, 1.5) }
+    order.grams = 1
+    order.sheets = sheet_of([(:bucket(:from), 1)]) + sheet_of([(:bucket(:to), 1)])
+    order.kept = [cobalt(1), cobalt(1), cobalt(0.5), cobalt(0.5)]
+    change(edit order, edit buckets)
+    order.buckets = buckets
+  })
+}
+
+test "a new poured row adds up, and its buckets come from the stock" {
+  rule = "a new order adds up"
+  expect broken_by_poured_row((_, _) => {}) is none
+  expect broken_by_order(classroom(), order => { order.sheets = sheet_of([(:bucket(:from), 3)]) })
+    == rule
+
+  // A bucket is poured from twice, and then has the other's extra.
+  expect broken_by_poured_row((order, _) => { order.sheets[1] = order.sheets[0] }) == rule
+  expect broken_by_poured_row((order, _) => {
+    order.kept = [cobalt(1), cobalt(1), cobalt(1), cobalt(0)]
+  }) == rule
+
+  // The cups are weighed from scratch, beside their buckets.
+  expect broken_by_poured_row((order, buckets) => {
+    order.sheets = order_of(1).sheets + order_of(1).sheets
+    buckets = Buckets { from: bucket_of(fresh_cobalt, 0.5), to: bucket_of(fresh_cobalt, 0.5) }
+  }) == rule
+
+  expect broken_by_poured_row((_, buckets) => { buckets.from.sheet[0].grams = 1.4 }) == rule
+  expect broken_by_poured_row((_, buckets) => {
+    buckets.to.sheet = sheet_of([(fresh_cobalt, 1.1), (fresh_cobalt, 0.4)])[0]
+  }) == rule
+
+  expect broken_by_poured_row((_, buckets) => {
+    buckets.to = bucket_of(:ingredient("silica"), 1.5)
+  }) == "the stock gives what the sheets say"
+}
+
 test "nobody orders for someone else" {
   expect broken_by("teacher", state => spend(edit state, 1)) == "nobody orders for someone else"
 }
