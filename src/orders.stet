@@ -48,6 +48,12 @@ fn Cups.method(self, term: Term) -> Method {
   }
 }
 
+// Only a row that isn't poured has this. It's then null if no poured size could be weighed.
+fn Cups.smallest_poured(self, term: Term) -> Grams?? {
+  :row(row) = @kind else return none
+  some(plan.smallest_weighable(:poured(row), term.scale))
+}
+
 trait GlazeRequest { cups(self, state: State) -> Cups fails error.Error }
 
 data Batch is Json { recipe: Text, grams: Weight }
@@ -99,6 +105,7 @@ data TooLittle {
   message: Text = "Some of this would be too little for the scale to weigh.",
   materials: List<Material>,
   smallest_weighable: Grams?,
+  smallest_poured: Grams??,
 }
 
 data Unaffordable {
@@ -124,7 +131,9 @@ fn decide(state: State, student: Str, seat: Seat, cups: Cups) -> Decision {
     :approved(approved) => :approved(approved, funds)
     :too_heavy => fail error.new(422, "A bucket would be over 1,000,000 g.", code: "too_heavy")
     :too_little(materials, smallest_weighable) => {
-      :refused(http.json(422, json.encode(TooLittle { materials, smallest_weighable })))
+      smallest_poured = cups.smallest_poured(term)
+      refusal = TooLittle { materials, smallest_weighable, smallest_poured }
+      :refused(http.json(422, json.encode(refusal)))
     }
     :unaffordable(shortages, largest) => {
       largest_affordable = largest.map(smaller => quote(smaller, funds))

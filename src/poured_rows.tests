@@ -106,6 +106,24 @@ test "each pour has to be weighable, and so does each material in a bucket" {
   })
 }
 
+test "a row that's too little to weigh from scratch is told the smallest that could be poured" {
+  with_class(class => {
+    refused = class.ann.post("/tile-rows", tile_row(class.blue, class.green, 5, 40))
+    expect refused.status() == 422 and refused.json_at("smallest_weighable") == "200.000"
+    expect refused.json_at("smallest_poured") == "20.000"
+    expect class.preview(5, 20).status() == 200
+
+    faint = recipe(class.ann, [raw("frit", 10_000), raw("cobalt", 0.001)])
+    hopeless = class.ann.post("/tile-rows/preview", tile_row(class.blue, faint, 5, 40))
+    expect hopeless.json_at("smallest_poured") == "null"
+
+    for other in [class.pour(5, 19.9), order_batch(class.ann, class.blue, 10)] {
+      expect other.text_at("error") == "too_little_to_weigh"
+        and not other.contains("smallest_poured")
+    }
+  })
+}
+
 test "the largest affordable poured row has the same tiles and extra" {
   with_class(class => {
     refused = class.pour(11, 100, extra: 20)
