@@ -26,7 +26,8 @@ pub fn is_balanced(before: State, after: State, is_teacher: Bool) -> Bool {
 }
 
 // A student's charges in a term rise and fall with what's in the cups that they ordered in it. So
-// a credit can only go to the seat that paid, and has to come out of a cup.
+// a credit can only go to the seat that paid, and has to come out of a cup. Here a poured
+// row's buckets count as cups.
 pub fn seats_match_cups(before: State, after: State) -> Bool {
   // By seat and ingredient. `totals_match` would go through the orders again for each ingredient.
   var gaps = Map<(Text, Text), Map<Text, Grams>>()
@@ -144,8 +145,8 @@ fn note(edit names: Set<Text>, versions: [Amounts?]) -> Bool {
   true
 }
 
-// A placed order stays as it is, except that a cup gives up what was offered from it. That uses up
-// the offer.
+// A placed order stays as it is, except that a cup or a bucket gives up what was offered from it.
+// That uses up the offer.
 pub fn cups_give_only_offers(before: State, after: State) -> Bool {
   after.orders.all_changes(before.orders, (id, was, now) => {
     placed = was else return true
@@ -157,7 +158,8 @@ pub fn cups_give_only_offers(before: State, after: State) -> Bool {
     for at, cup in order.kept {
       held = placed.kept[at]
       if cup == held { continue }
-      (offer_id, offer) = before.offers.find(it => it.cup, (id, at + 1)) else return false
+      (offer_id, offer) =
+        before.offers.find(it => it.vessel, (id, order.vessels()[at].key())) else return false
       if after.offers.has(offer_id) or held.total() - cup.total() != offer.grams { return false }
       if cup.grams.any((name, grams) => grams > held.of(name)) { return false }
     }

@@ -92,6 +92,11 @@ pub fn offer_without_cup(student: TestClient, order: Reply, grams: Grams) -> Rep
   )
 }
 
+pub fn offer_bucket(student: TestClient, order: Reply, grams: Grams, bucket: Str) -> Reply {
+  body = json.object().put("order", order.text_at("id")).put("bucket", bucket).put("grams", grams)
+  student.post("/offers", body.finish())
+}
+
 pub fn accept(teacher: TestClient, offered: Reply) -> Reply {
   teacher.post("/offers/{offered.text_at("id")}/accept", "")
 }

@@ -5,8 +5,8 @@ import server/request_search
 import server/scenarios { Reply, TestClient, anonymous }
 import server/two_worlds
 import ./classroom {
-  batch, blue, cobalt_used, enrolled, inner, leftover, log_in, offer, order_batch, poured_row, raw,
-  recipe, shelve, start_spring, tile_row, with_server,
+  batch, blue, cobalt_used, enrolled, inner, leftover, log_in, offer, offer_bucket, order_batch,
+  poured_row, raw, recipe, shelve, start_spring, tile_row, with_server,
 }
 import ./scale { Grams }
 
@@ -32,7 +32,13 @@ fn set_up_student(name: Str) -> Customer {
   _ = student.post("/tile-rows/preview", tile_row(base, tinted, 3, 50))
   _ = student.post("/tile-rows", tile_row(base, tinted, 3, 50))
   _ = student.post("/tile-rows/preview", poured_row(base, tinted, 3, 20, extra: 10))
-  _ = student.post("/tile-rows", poured_row(base, tinted, 3, 20, extra: 10))
+  poured = student.post("/tile-rows", poured_row(base, tinted, 3, 20, extra: 10))
+  for end in ["from", "to"] { _ = offer_bucket(student, poured, 5, end) }
+
+  for path in ["/tile-rows/preview", "/tile-rows"] {
+    _ = student.post(path, poured_row(base, base, 2, 20).replace(":true", ":false"))
+  }
+
   Customer {
     people: [student],
     staff: [teacher],

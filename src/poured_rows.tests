@@ -3,8 +3,8 @@ import json
 import tasks
 import server/scenarios { Reply, TestClient, kill, start }
 import ./classroom {
-  cobalt_used, enrolled, log_in, order_batch, poured_row, raw, recipe, sign_up, tile_row,
-  with_server,
+  accept, cobalt_used, enrolled, leftover, log_in, offer, offer_bucket, offer_without_cup, shelve,
+  order_batch, poured_row, raw, recipe, sign_up, tile_row, with_server,
 }
 import ./scale { Grams }
 import ./sheet { Line }
@@ -65,6 +65,10 @@ test "a poured row is charged for its two buckets, and outlasts a restart" {
     start([])
     expect class.ann.get("/orders/{row.text_at("id")}").body == row.body
     expect class.teacher.get("/orders").json_at("items.0") == row.body
+    for end in ["from", "to"] {
+      emptied = offer_bucket(class.ann, row, 1, end)
+      expect emptied.status() == 409 and emptied.text_at("error") == "more_than_made"
+    }
   })
 }
 
@@ -188,5 +192,105 @@ test "both buckets count against a share together, even in rows that are sent at
     statuses =
       simulate(only: [], () => tasks.map_index(3, _ => class.ann.post("/tile-rows", body).status()))
     expect statuses.sorted() == [201, 201, 409] and cobalt_used(class.ann) == "4.000"
+  })
+}
+
+test "a cup and a bucket are credited for what they hold, and their next user pays for it" {
+  with_class(class => {
+    Class { teacher, ann, bo, .. } = class
+    row = class.pour(5, 40, extra: 25)
+    expect row.json_at("charges") == `{"cobalt":1.300,"copper":3.800}`
+    cup = accept(teacher, offer(ann, row, 40, cup: 2))
+    expect cup.json_at("contents.cobalt") == "0.312" and cup.json_at("contents.copper") == "0.304"
+    expect cup.text_at("title") == "Blue to Green, tile 2 of 5"
+
+    expect offer_bucket(ann, row, 25.1, "from").text_at("error") == "more_than_made"
+    offered = offer_bucket(ann, row, 25, "from")
+    expect offered.text_at("bucket") == "from" and not offered.contains(`"cup"`)
+    expect offer_bucket(ann, row, 25, "from").text_at("error") == "already_offered"
+    expect offer_bucket(ann, row, 10, "to").text_at("title") == "Blue to Green, to bucket"
+    first = offer(ann, row, 10, cup: 1)
+    expect first.int_at("cup") == 1 and not first.contains("bucket")
+
+    kill()
+    start([])
+    expect ann.get("/offers").json_at("items.0") == offered.body
+    shelved = accept(teacher, offered)
+    expect shelved.text_at("title") == "Blue to Green, from bucket"
+    expect shelved.json_at("contents.cobalt") == "0.260"
+    expect ann.get("/allowance").json_at("allowance.cobalt")
+      == `{"share":5.000,"used":0.728,"left":4.272,"fresh":3.700}`
+    expect offer_bucket(ann, row, 0.5, "from").text_at("error") == "more_than_made"
+
+    again = recipe(bo, [leftover(shelved.text_at("id"), 1)], "Again")
+    pale = recipe(bo, [leftover(shelved.text_at("id"), 1), raw("frit", 1)], "Pale")
+    short = bo.post("/tile-rows", poured_row(again, pale, 3, 20))
+    expect short.int_at("shortages.size") == 1 and short.text_at("shortages.0.limit") == "shelf"
+    expect short.json_at("shortages.0.needed") == "45.000"
+    expect short.json_at("shortages.0.available") == "25.000"
+    expect short.json_at("largest_affordable.grams") == "11.100"
+    expect bo.post("/tile-rows", poured_row(again, pale, 3, 10)).json_at("charges")
+      == `{"cobalt":0.234}`
+    expect bo.get("/shelf").json_at("items.1.grams") == "2.500"
+  })
+}
+
+test "an offer names one cup or one bucket that its order has" {
+  with_class(class => {
+    ann = class.ann
+    row = class.pour(5, 40, extra: 25)
+    both = json.object().put("order", row.text_at("id")).put("cup", 1).put("bucket", "from")
+    for refused in [
+      offer_without_cup(ann, row, 10),
+      ann.post("/offers", both.put("grams", 10).finish()),
+      offer(ann, row, 10, cup: 6),
+      offer_bucket(ann, order_batch(ann, class.blue, 50), 10, "from"),
+      offer_bucket(ann, ann.post("/tile-rows", tile_row(class.blue, class.green, 2, 50)), 10, "to"),
+    ] {
+      expect refused.status() == 422 and refused.text_at("error") == "unknown_cup"
+    }
+
+    expect offer_bucket(ann, row, 10, "middle").status() == 400
+    expect offer_bucket(class.bo, row, 10, "from").status() == 404
+  })
+}
+
+test "a bucket's offer has to be weighable and usable, and its credit goes to the term that paid" {
+  with_class(class => {
+    Class { teacher, ann, .. } = class
+    row = class.pour(5, 40, extra: 25)
+    expect offer_bucket(ann, row, 0.4, "to").text_at("error") == "too_little_to_weigh"
+    expect offer_bucket(ann, row, 1.05, "to").text_at("error") == "finer_than_scale"
+
+    green = offer_bucket(ann, row, 10, "to")
+    expect teacher.post("/terms", term.replace("copper", "tin")).status() == 201
+    expect teacher.put("/students/ann", "").status() == 200
+    expect accept(teacher, green).text_at("error") == "unknown_ingredient"
+    expect ann.delete("/offers/{green.text_at("id")}").status() == 204
+    expect offer_bucket(ann, row, 10, "to").text_at("error") == "unknown_ingredient"
+
+    expect order_batch(ann, class.blue, 100).status() == 201
+    expect accept(teacher, offer_bucket(ann, row, 25, "from")).status() == 201
+    expect cobalt_used(ann) == "1.000"
+  })
+}
+
+type FewTiles = Int where 2 <= it <= 6
+
+test "shelving every cup and both buckets credits just what was paid" (
+  tiles: FewTiles,
+  size: u8,
+  more: u8,
+) {
+  with_class(class => {
+    (grams, extra) = (Grams.units(50_000 + 100 * Int(size)), Grams.units(500 + 100 * Int(more)))
+    row = class.pour(tiles, grams, extra)
+    for cup in 1..=tiles { _ = shelve(class.teacher, offer(class.ann, row, grams, cup)) }
+    for end in ["from", "to"] {
+      _ = shelve(class.teacher, offer_bucket(class.ann, row, extra, end))
+    }
+
+    allowance = class.ann.get("/allowance")
+    expect ["cobalt", "copper"].all(name => allowance.json_at("allowance.{name}.used") == "0.000")
   })
 }

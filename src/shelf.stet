@@ -1,14 +1,15 @@
-// The routes for the class shelf. A student offers what's left in a cup, and is credited for all
-// that's in it once the teacher accepts it as usable.
+// The routes for the class shelf. A student offers what's left in a cup or a bucket, and is
+// credited for all that's in it once the teacher accepts it as usable.
 import error
 import json { Json }
 import server/http { Created, Reply, Request, Response, SignedIn, Staff }
 import server/verbs { Verbs }
 import ./access
 import ./amounts { Amounts }
+import ./mix { End }
 import ./pages { Page, Wanted }
 import ./scale { Grams, Scale, Weight }
-import ./state { database, CupNumber, Leftover, Offer, State }
+import ./state { database, CupNumber, Leftover, Offer, Order, State, Vessel }
 import ./supply { Supply }
 
 pub fn add_routes(edit router: http.Router<Text>) {
@@ -20,21 +21,48 @@ pub fn add_routes(edit router: http.Router<Text>) {
   router.write("DELETE /shelf/:id", throw_out)
 }
 
-data NewOffer { order: Text, cup: CupNumber?, grams: Weight }
+data NewOffer { order: Text, cup: CupNumber?, bucket: End?, grams: Weight }
 NewOffer is Json { null_is_none = false }
 
-data OfferView is Json { id: Text, student: Text, title: Text, order: Text, cup: Int, grams: Grams }
+// The order may not have the one that's named.
+fn NewOffer.vessel(self, order: Order) -> Vessel {
+  match (@cup, @bucket) {
+    (some(cup), none) => :cup(cup)
+    (none, some(end)) => :bucket(end)
+    (none, none) if order.sheets.size == 1 => :cup(1)
+    (none, none) =>
+      fail error.new(422, "Say which cup of the row this is from.", code: "unknown_cup")
+    (some(_), some(_)) =>
+      fail error.new(422, "Name a cup or a bucket, but not both.", code: "unknown_cup")
+  }
+}
+
+data OfferView is Json {
+  id: Text,
+  student: Text,
+  title: Text,
+  order: Text,
+  cup: Int?,
+  bucket: End?,
+  grams: Grams,
+}
 
 fn offer_view(state: State, id: Str, offer: Offer) -> OfferView {
   order = state.orders.get(offer.order) else panic("orders are never removed")
   OfferView {
     id,
     student: order.student_name,
-    title: order.cup_title(offer.cup),
+    title: order.title_of(offer.vessel),
     order: offer.order,
-    cup: offer.cup,
+    cup: if offer.vessel is :cup(cup) { cup } else { none },
+    bucket: if offer.vessel is :bucket(end) { end } else { none },
     grams: offer.grams,
   }
+}
+
+table noun(vessel: Vessel) -> Literal {
+  :cup(_)    => "cup"
+  :bucket(_) => "bucket"
 }
 
 fn check_enough_to_weigh(grams: Grams, scale: Scale) {
@@ -43,12 +71,12 @@ fn check_enough_to_weigh(grams: Grams, scale: Scale) {
   }
 }
 
-// This goes by the whole cup, since a trace may round to nothing in the part that's offered.
-fn check_usable(cup: Amounts, supply: Supply) {
-  if not supply.stocks_all(cup) {
+// This goes by all that it holds, since a trace may round to nothing in the part that's offered.
+fn check_usable(vessel: Vessel, kept: Amounts, supply: Supply) {
+  if not supply.stocks_all(kept) {
     fail error.new(
       422,
-      "That cup has an ingredient that this term doesn't list.",
+      "That {noun(vessel)} has an ingredient that this term doesn't list.",
       code: "unknown_ingredient",
     )
   }
@@ -57,15 +85,12 @@ fn check_usable(cup: Amounts, supply: Supply) {
 fn make_offer(caller: SignedIn<Text>, request: Request, new: NewOffer) -> Response {
   database.write(request, caller, (state, tx) => {
     order = access.writer_for(state, tx).order(state, new.order)
-    if new.cup is none and order.kept.size > 1 {
-      fail error.new(422, "Say which cup of the row this is from.", code: "unknown_cup")
-    }
-
-    cup = new.cup else 1
-    kept = order.kept.get(cup - 1)
-      else fail error.new(422, "That order has no such cup.", code: "unknown_cup")
+    vessel = new.vessel(order)
+    at = order.vessels().find(vessel)
+      else fail error.new(422, "That order has no such {noun(vessel)}.", code: "unknown_cup")
+    kept = order.kept[at]
     if new.grams > kept.total() {
-      fail error.conflict("That cup can't have that much left.", code: "more_than_made")
+      fail error.conflict("That {noun(vessel)} can't have that much left.", code: "more_than_made")
     }
 
     term = state.current_term().1
@@ -73,12 +98,12 @@ fn make_offer(caller: SignedIn<Text>, request: Request, new: NewOffer) -> Respon
     check_enough_to_weigh(new.grams, term.scale)
 
     id = tx.new_id()
-    offer = Offer { student: order.student, order: new.order, cup, grams: new.grams }
+    offer = Offer { student: order.student, order: new.order, vessel, grams: new.grams }
     if state.offers.has_conflict(id, offer) {
-      fail error.conflict("That cup is already on offer.", code: "already_offered")
+      fail error.conflict("That {noun(vessel)} is already on offer.", code: "already_offered")
     }
 
-    check_usable(kept, term.supply)
+    check_usable(vessel, kept, term.supply)
     state.offers.insert(id, offer)
     Created(offer_view(state, id, offer)).respond()
   })
@@ -108,14 +133,15 @@ fn accept_offer(teacher: Staff<Text>, request: Request, id: Str) -> Response {
   database.write(request, teacher, (state, tx) => {
     offer = error.found(state.offers.get(id))
     var order = state.orders.get(offer.order) else panic("orders are never removed")
+    at = order.vessels().find(offer.vessel) else panic("the order had it when it was offered")
 
     // The scale or the supply may have changed while the offer waited.
     term = state.current_term().1
     check_enough_to_weigh(offer.grams, term.scale)
-    check_usable(order.kept[offer.cup - 1], term.supply)
+    check_usable(offer.vessel, order.kept[at], term.supply)
 
     // allow(slow-guard): the scoop itself visits each ingredient anyway.
-    contents = order.kept[offer.cup - 1].scoop(offer.grams)
+    contents = order.kept[at].scoop(offer.grams)
     has_seat = state.seats.update((order.term, order.student), seat => {
       seat.used.subtract(contents)
       seat.credited.add_all(contents)
@@ -126,7 +152,7 @@ fn accept_offer(teacher: Staff<Text>, request: Request, id: Str) -> Response {
     }
 
     leftover_id = tx.new_id()
-    leftover = Leftover { title: order.cup_title(offer.cup), shelved_at: tx.now, contents }
+    leftover = Leftover { title: order.title_of(offer.vessel), shelved_at: tx.now, contents }
     state.offers.remove(id)
     state.orders.put(offer.order, order)
     state.shelf.insert(leftover_id, leftover)

@@ -6,7 +6,7 @@ import server/store
 import ./amounts { Amounts }
 import ./audit
 import ./books { Books }
-import ./mix { Mix }
+import ./mix { End, Mix }
 import ./pour { Buckets }
 import ./scale { Grams, Scale, Steps, Weight, WeightOrZero }
 import ./sheet { Line }
@@ -85,8 +85,24 @@ pub data Order {
 
 pub type CupNumber = Int where it >= 1
 
-pub fn Order.cup_title(self, cup: CupNumber) -> Text {
-  if @sheets.size == 1 { @title } else { "{@title}, tile {cup} of {@sheets.size}" }
+// What a leftover can be offered from.
+pub type Vessel = cup(CupNumber) | bucket(End)
+
+// An index can't hold a variant.
+pub fn Vessel.key(self) -> Text { "{self}" }
+
+// These are in the order of `kept`.
+pub fn Order.vessels(self) -> List<Vessel> {
+  var vessels = List.filled_by(@sheets.size, at => Vessel.cup(at + 1))
+  if @buckets is not none { vessels.extend([:bucket(:from), :bucket(:to)]) }
+  vessels
+}
+
+pub fn Order.title_of(self, vessel: Vessel) -> Text {
+  match vessel {
+    :cup(cup) => if @sheets.size == 1 { @title } else { "{@title}, tile {cup} of {@sheets.size}" }
+    :bucket(end) => "{@title}, {end.name} bucket"
+  }
 }
 
 pub data OrderIndexes { student: store.Index<Text>, seat: store.Index<(Text, Text)> }
@@ -99,13 +115,27 @@ pub OrderIndexes is store.Indexes<Text, Order> {
 }
 
 // A leftover that's waiting for the teacher.
-pub data Offer { student: Text, order: Text, cup: CupNumber, grams: Weight }
+pub data Offer { student: Text, order: Text, vessel: Vessel, grams: Weight }
 
-pub data OfferIndexes { cup: store.Index<(Text, Int)> }
+pub Offer is store.Row {
+  version = 2
+
+  fn upgrade(take old: OfferV1) -> Offer {
+    Offer { student: old.student, order: old.order, vessel: :cup(old.cup), grams: old.grams }
+  }
+}
+
+// An offer as it was saved before there were buckets.
+data OfferV1 { student: Text, order: Text, cup: CupNumber, grams: Weight }
+pub OfferV1 is store.Row
+
+pub data OfferIndexes { vessel: store.Index<(Text, Text)> }
 
 pub OfferIndexes is store.Indexes<Text, Offer> {
-  // With one offer at a time, a cup still has what was offered when the teacher accepts it.
-  fn add_keys(edit self, _id: Text, offer: Offer) { @cup.add_unique((offer.order, offer.cup)) }
+  // With one offer at a time, a vessel still has what was offered when the teacher accepts it.
+  fn add_keys(edit self, _id: Text, offer: Offer) {
+    @vessel.add_unique((offer.order, offer.vessel.key()))
+  }
 }
 
 pub data Leftover { title: Text, shelved_at: Moment, contents: Amounts }

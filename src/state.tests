@@ -188,7 +188,7 @@ fn give_back(
   put_on_shelf(edit state, shelved)
 }
 
-const offer_of_two = Offer { student: "ann", order: "0", cup: 1, grams: 2 }
+const offer_of_two = Offer { student: "ann", order: "0", vessel: :cup(1), grams: 2 }
 
 // Ann has ordered 3 g, and offers 2 g of it.
 fn after_an_order() -> State {
@@ -403,16 +403,39 @@ fn bucket_of(material: mix.Material, grams: Grams) -> pour.Bucket {
   pour.Bucket { grams, sheet: [Line { material, grams }] }
 }
 
-// Ann's 3 g is two poured tiles of 1 g, with 0.5 g extra, and is saved with this change to it.
+// Ann's 3 g as two poured tiles of 1 g, with 0.5 g extra.
+fn poured_order() -> Order {
+  Order {
+    ..order_of(3),
+    grams: 1,
+    sheets: sheet_of([(:bucket(:from), 1)]) + sheet_of([(:bucket(:to), 1)]),
+    kept: [cobalt(1), cobalt(1), cobalt(0.5), cobalt(0.5)],
+    buckets: Buckets { from: bucket_of(fresh_cobalt, 1.5), to: bucket_of(fresh_cobalt, 1.5) },
+  }
+}
+
 fn broken_by_poured_row(change: fn(edit Order, edit Buckets)) -> Text? {
   broken_by_order(classroom(), order => {
-    var buckets = Buckets { from: bucket_of(fresh_cobalt, 1.5), to: bucket_of(fresh_cobalt, 1.5) }
-    order.grams = 1
-    order.sheets = sheet_of([(:bucket(:from), 1)]) + sheet_of([(:bucket(:to), 1)])
-    order.kept = [cobalt(1), cobalt(1), cobalt(0.5), cobalt(0.5)]
+    order = poured_order()
+    var buckets = order.buckets else panic("it's poured")
     change(edit order, edit buckets)
     order.buckets = buckets
   })
+}
+
+test "a bucket's offer comes out of that bucket alone" {
+  var offered = after_an_order()
+  offered.orders.put("0", poured_order())
+  offered.offers.put("offer", Offer { ..offer_of_two, vessel: :bucket(:from), grams: 0.5 })
+  at = each(0..4)
+  broken = broken_from(offered, "teacher", state => {
+    state.offers.remove("offer")
+    _ = state.orders.update("0", order => order.kept[at].subtract(cobalt(0.5)))
+    credit(edit state, ("spring", "ann"), 0.5)
+    put_on_shelf(edit state, 0.5)
+  })
+
+  expect if at == 2 { broken is none } else { broken == "a cup gives up only what was offered" }
 }
 
 test "a new poured row adds up, and its buckets come from the stock" {
