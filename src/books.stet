@@ -272,7 +272,7 @@ spec fn is_made_from(cup: Amounts, lines: [Line]) -> Bool {
   }
 }
 
-spec fn in_cups(cups: [Amounts], name: Text) -> Int { cups.sum(cup => cup.of(name).units) }
+pub spec fn in_cups(cups: [Amounts], name: Text) -> Int { cups.sum(cup => cup.of(name).units) }
 
 // What `fill` would take from the student's share of each rationed ingredient.
 pub fn Books.price(self, sheets: [List<Line>]) -> Map<Text, Grams> {

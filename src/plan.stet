@@ -29,6 +29,22 @@ pub fn Plan.paid_sheets(self) -> List<List<Line>> {
 
 // Charges the student. Returns what's then in each cup, followed by what's in any buckets.
 pub fn Plan.carry_out(self, edit funds: Books) -> List<Amounts> {
+  // The student pays once, and between them the cups and buckets hold just what was paid for.
+  claim every name: Text {
+    books.in_cups(result, name) == funds.used.of(name).units - (old funds).used.of(name).units
+      and books.in_cups(result, name) == books.cost(@paid_sheets(), (old funds).shelf, name)
+  }
+
+  claim result.size == @sheets.size + if @buckets is none { 0 } else { 2 }
+  claim every at, lines in @sheets { result[at].milligrams() == sheet.weight(lines) }
+  claim every name: Text { funds.used.of(name) >= (old funds).used.of(name) }
+  claim if @buckets is some(buckets) {
+    result[@sheets.size].milligrams()
+        == sheet.weight(buckets.from.sheet) - books.called_for(@sheets, :bucket(:from))
+      and result[@sheets.size + 1].milligrams()
+        == sheet.weight(buckets.to.sheet) - books.called_for(@sheets, :bucket(:to))
+  }
+
   mixed = funds.fill(@paid_sheets())
   if @buckets is none { mixed } else { pour.into_cups(@sheets, mixed[0], mixed[1]) }
 }
@@ -78,6 +94,7 @@ pub fn decide(cups: Method, steps: Steps, scale: Scale, funds: Books) -> Verdict
   if shortages.is_empty() { return :approved(wanted) }
 
   largest = largest_affordable(cups, steps, scale, funds) else return :unaffordable(shortages, none)
+  proof sizes_are_ordered(cups, largest, scale)
   if not too_little(cups, largest, scale).is_empty() { return :unaffordable(shortages, none) }
 
   :unaffordable(shortages, weigh(cups, largest, scale))
@@ -99,7 +116,12 @@ spec fn is_largest(steps: Steps, cups: Method, scale: Scale, funds: Books) -> Bo
 spec fn is_plan_for(plan: Plan, cups: Method, steps: Steps, scale: Scale) -> Bool {
   plan.grams.units == steps * scale.step.units
     and identical(plan.paid_sheets(), sheets_for(cups, steps, scale))
-    and (plan.buckets is none) == (cups is :weighed(_))
+    and match cups {
+      :weighed(_) => plan.buckets is none
+      :poured(row) => row.has_pours(plan.sheets, steps, scale)
+        and plan.buckets is some(buckets)
+        and buckets.keep(row.extra * scale.step.units, plan.sheets)
+    }
 }
 
 // The sheets that are paid for.
@@ -138,16 +160,14 @@ fn largest_affordable(cups: Method, too_large: Steps, scale: Scale, funds: Books
 fn can_afford(cups: Method, steps: Steps, scale: Scale, funds: Books) -> Bool {
   claim result == is_affordable(cups, steps, scale, funds)
 
-  funds.shortages(weigh(cups, steps, scale).paid_sheets()).is_empty()
+  not is_too_heavy(cups, steps, scale)
+    and funds.shortages(weigh(cups, steps, scale).paid_sheets()).is_empty()
 }
 
-// Each sheet adds up to its cup, and has only weights that the scale can show and can weigh.
+// Each cup's sheet can be followed, and so can each bucket's.
 spec fn can_follow(plan: Plan, scale: Scale) -> Bool {
-  every lines in plan.sheets {
-    lines.sum(line => line.grams.units) == plan.grams.units and every line in lines {
-      line.grams >= scale.minimum and line.grams.units % scale.step.units == 0
-    }
-  }
+  every lines in plan.sheets { sheet.can_follow(lines, plan.grams.units, scale) }
+    and if plan.buckets is some(buckets) { buckets.can_be_mixed(scale) } else { true }
 }
 
 spec fn are_weighable(cups: Method, steps: Int, scale: Scale) -> Bool {
@@ -162,10 +182,13 @@ spec fn fits(cups: Method, steps: Int, scale: Scale) -> Bool {
 }
 
 fn is_too_heavy(cups: Method, steps: Steps, scale: Scale) -> Bool {
+  claim result == not fits(cups, steps, scale)
+
   cups is :poured(row) and row.is_too_heavy(steps, scale)
 }
 
 fn weigh(cups: Method, steps: Steps, scale: Scale) -> Plan {
+  proved require fits(cups, steps, scale)
   claim is_plan_for(result, cups, steps, scale)
   claim if are_weighable(cups, steps, scale) { can_follow(result, scale) }
 
@@ -181,6 +204,7 @@ fn weigh(cups: Method, steps: Steps, scale: Scale) -> Plan {
 }
 
 fn too_little(cups: Method, steps: Steps, scale: Scale) -> List<Material> {
+  proved require fits(cups, steps, scale)
   claim result.is_empty() == are_weighable(cups, steps, scale)
 
   mixes = match cups {
@@ -205,13 +229,25 @@ pub fn smallest_weighable(cups: Method, scale: Scale) -> Grams? {
   claim is_smallest(result, cups, scale)
 
   most = max_steps / scale.step.units
+  proof sizes_are_ordered(cups, most, scale)
   if is_too_small(cups, most, scale) { return none }
 
   least = last_where(most, size => is_too_small(cups, size, scale)) + 1
+  prove least <= most
+    and not are_weighable(cups, least - 1, scale)
+    and (are_weighable(cups, least, scale) or not fits(cups, least, scale))
+  proof sizes_are_ordered(cups, least - 1, scale)
+  proof sizes_are_ordered(cups, least, scale)
+  prove if fits(cups, least, scale) {
+    every size in 0..=most { are_weighable(cups, size, scale) == (size >= least) }
+  }
+
   if is_too_heavy(cups, least, scale) { none } else { scale.step * least }
 }
 
 fn is_too_small(cups: Method, steps: Steps, scale: Scale) -> Bool {
+  claim result == (fits(cups, steps, scale) and not are_weighable(cups, steps, scale))
+
   not is_too_heavy(cups, steps, scale) and not too_little(cups, steps, scale).is_empty()
 }
 

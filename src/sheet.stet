@@ -95,6 +95,13 @@ pub fn too_little(mix: Mix, steps: Steps, scale: Scale) -> List<Material> {
   found
 }
 
+// The sheet adds up to this much, and has only weights that the scale can show and can weigh.
+pub spec fn can_follow(lines: [Line], milligrams: Int, scale: Scale) -> Bool {
+  weight(lines) == milligrams and every line in lines {
+    line.grams >= scale.minimum and line.grams.units % scale.step.units == 0
+  }
+}
+
 // The milligrams on a sheet.
 pub spec fn weight(lines: [Line]) -> Int { lines.sum(line => line.grams.units) }
 
