@@ -1,11 +1,11 @@
 // Compares the server with a plain model of one jar, written from the ticket's words. All of the
-// glaze is 10% cobalt, and comes in tens of grams, so nothing is rounded.
+// glaze is 10% cobalt, and comes in fives of grams, so nothing is rounded.
 import json
 import random
 import server/scenarios { Reply, TestClient }
 import ./classroom {
-  batch, inner, leftover, log_in, offer, order_batch, raw, recipe, shelve, sign_up, small_term,
-  with_server,
+  batch, inner, leftover, log_in, offer, order_batch, poured_row, raw, recipe, shelve, sign_up,
+  small_term, with_server,
 }
 import ./scale { Grams }
 
@@ -67,7 +67,8 @@ fn limits_listed(reply: Reply) -> List<Text> {
   List.filled_by(reply.int_at("shortages.size"), at => reply.text_at("shortages.{at}.limit"))
 }
 
-// The student orders fresh glaze, a leftover or half of each, and may shelve some of it.
+// The student orders fresh glaze, a leftover or half of each, and may shelve some of it. That's a
+// batch, or a poured row with half of it in each bucket.
 fn Class.order(edit self, who: Int, edit rng: random.Rng) {
   var id = copy @tinted, fresh = Grams(1 + rng.below(7)), reused: Grams = 0
   if @shelf.last() is some(shelved) and rng.below(2) == 0 {
@@ -79,7 +80,13 @@ fn Class.order(edit self, who: Int, edit rng: random.Rng) {
     }
   }
 
-  made = order_batch(@clients[who], id, (fresh + reused) * 10)
+  cups = 1 + rng.below(2)
+  made = if cups == 1 {
+    order_batch(@clients[who], id, (fresh + reused) * 10)
+  } else {
+    @clients[who].post("/tile-rows", poured_row(id, id, cups, (fresh + reused) * 5))
+  }
+
   expect limits_listed(made) == @model.limits_passed(@model.students[who], fresh, reused)
   if made.status() != 201 { return }
 
@@ -91,7 +98,7 @@ fn Class.order(edit self, who: Int, edit rng: random.Rng) {
     @shelf.retain(shelved => shelved.left > 0)
   }
 
-  returned = min(Grams(rng.below(8)), fresh + reused)
+  returned = min(Grams(rng.below(8)), Grams((fresh + reused).units / 1_000 / cups))
   if returned == 0 { return }
   line = leftover(shelve(@teacher, offer(@clients[who], made, returned * 10)), 1)
   @model.students[who].used -= returned

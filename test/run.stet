@@ -58,8 +58,17 @@ type Source = ingredient(Text) | recipe(Text) | leftover(Text)
 data Line { of: Source, parts: Thousandths = 1 }
 data Recipe is Json { name: Text, lines: List<Line> }
 data Batch is Json { recipe: Text, grams: Int }
-data Row is Json { from: Text, to: Text, tiles: Int, grams: Thousandths }
-data Offer is Json { order: Text, cup: Int? = none, grams: Int }
+
+data Row is Json {
+  from: Text,
+  to: Text,
+  tiles: Int,
+  grams: Thousandths,
+  poured: Bool? = none,
+  extra: Int? = none,
+}
+
+data Offer is Json { order: Text, cup: Int? = none, bucket: Text? = none, grams: Int }
 
 fn recipe(take lines: List<Line>) -> Text { json.encode(Recipe { name: "g".repeat(80), lines }) }
 
@@ -116,6 +125,15 @@ fn deep_recipe(student: web.Client, leftovers: [Text], seed: Int) -> Text {
   id
 }
 
+// Has the row refused as too small and as too large, and orders this part of what's offered.
+fn order_most(student: web.Client, row: Row, divided_by: Int) -> json.Doc {
+  _ = post(student, "/tile-rows", json.encode(Row { ..row, grams: 0.001 }), 422)
+  _ = post(student, "/tile-rows/preview", json.encode(row), 409)
+  refusal = post(student, "/tile-rows", json.encode(row), 409)
+  grams = refusal.at("largest_affordable").at("grams").decode<Thousandths>().div(divided_by, :down)
+  post(student, "/tile-rows", json.encode(Row { ..row, grams }), 201)
+}
+
 fn main() {
   var server = start()
   (teacher, ann) = (sign_in("/login", "teacher"), sign_in("/join", "ann"))
@@ -131,24 +149,28 @@ fn main() {
   _ = post(ann, "/recipes", recipe(deep.map(id => Line { of: :recipe(id) })), 422)
 
   row = Row { from: deep[0], to: deep[1], tiles: 25, grams: 1_000_000 }
-  _ = post(ann, "/tile-rows", json.encode(Row { ..row, grams: 0.001 }), 422)
-  _ = post(ann, "/tile-rows/preview", json.encode(row), 409)
-  refusal = post(ann, "/tile-rows", json.encode(row), 409)
-  grams = refusal.at("largest_affordable").at("grams").decode<Thousandths>()
-  placed = post(ann, "/tile-rows", json.encode(Row { ..row, grams }), 201)
-  offer =
-    create(ann, "/offers", json.encode(Offer { order: placed.at("id").text(), cup: 25, grams: 1 }))
-  _ = create(teacher, "/offers/{offer}/accept", "")
+  poured = order_most(ann, Row { ..row, grams: 79_999, poured: true, extra: 12 }, divided_by: 2)
+  placed = order_most(ann, row, divided_by: 1)
+  for offer in [
+    Offer { order: placed.at("id").text(), cup: 25, grams: 1 },
+    Offer { order: poured.at("id").text(), cup: 13, grams: 1 },
+    Offer { order: poured.at("id").text(), bucket: "to", grams: 12 },
+  ] {
+    _ = create(teacher, "/offers/{create(ann, "/offers", json.encode(offer))}/accept", "")
+  }
+
   _ = ann.get("/allowance")
   for list in ["recipes", "orders", "offers", "shelf", "students"] {
     _ = teacher.get("/{list}?limit=200")
   }
 
-  // The order is really on the disk.
+  // The orders are really on the disk.
   _ = exec.stop(server, :kill, 0s)
   server = start()
-  saved = json.parse(ann.get("/orders/{placed.at("id").text()}").body)
-  if saved.root().json() != placed.root().json() { panic("the order has changed") }
+  for order in [placed, poured] {
+    saved = json.parse(ann.get("/orders/{order.at("id").text()}").body)
+    if saved.root().json() != order.root().json() { panic("the order has changed") }
+  }
 
   // On Windows, :term is a kill.
   stopped = exec.stop(server, :term, 10s)
