@@ -229,6 +229,9 @@ pub fn State.save_books(edit self, term_id: Str, student: Str, books: Books) {
   claim @seats.differs_only_at(old @seats, (term_id, student))
   claim (old @seats).row((term_id, student)) is some(seat)
     and identical(@seats.row((term_id, student)), some(Seat { ..seat, used: books.used }))
+  claim @terms.differs_only_at(old @terms, term_id)
+  claim (old @terms).row(term_id) is some(term)
+    and identical(@terms.row(term_id), some(Term { ..term, drawn: books.drawn }))
 
   has_term = @terms.update(term_id, term => { term.drawn = books.drawn })
   has_seat = @seats.update((term_id, student), seat => { seat.used = books.used })
