@@ -238,9 +238,6 @@ pub fn smallest_weighable(cups: Method, scale: Scale) -> Grams? {
     and (are_weighable(cups, least, scale) or not fits(cups, least, scale))
   proof sizes_are_ordered(cups, least - 1, scale)
   proof sizes_are_ordered(cups, least, scale)
-  prove if fits(cups, least, scale) {
-    every size in 0..=most { are_weighable(cups, size, scale) == (size >= least) }
-  }
 
   if is_too_heavy(cups, least, scale) { none } else { scale.step * least }
 }

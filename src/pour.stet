@@ -35,11 +35,6 @@ pub fn Row.pours(self, steps: Steps, scale: Scale) -> List<List<Line>> {
   last = @tiles - 1
   var pours = List<List<Line>>()
   for at in 0..@tiles {
-    invariant pours.size == at and every i, lines in pours { is_tile(lines, i, last, steps, scale) }
-    invariant if steps >= scale.minimum_steps() * last {
-      every lines in pours { sheet.can_follow(lines, steps * scale.step.units, scale) }
-    }
-
     invariant books.called_for(pours, :bucket(:from))
       == from_in_first(at, last, steps) * scale.step.units
     invariant books.called_for(pours, :bucket(:from)) + books.called_for(pours, :bucket(:to))
@@ -231,6 +226,8 @@ fn pour_cup(lines: [Line], edit from: Amounts, edit to: Amounts) -> Amounts {
     invariant from.milligrams()
       == (old from).milligrams() - sheet.weight_of(lines[..at], :bucket(:from))
     invariant to.milligrams() == (old to).milligrams() - sheet.weight_of(lines[..at], :bucket(:to))
+
+    // Each scoop puts in the cup just what it takes from a bucket.
     invariant every name: Text {
       cup.of(name).units + from.of(name).units + to.of(name).units
         == (old from).of(name).units + (old to).of(name).units

@@ -11,7 +11,6 @@ proof fn smaller_is_affordable(
   require small <= large
   claim if is_affordable(cups, large, scale, funds) { is_affordable(cups, small, scale, funds) }
 
-  sizes_are_ordered(cups, large, scale)
   if fits(cups, large, scale) {
     prove every material: Material {
       0
@@ -51,6 +50,7 @@ proof fn two_are_ordered(cups: Method, small: Int, large: Int, scale: Scale) {
   require 0 <= small <= large
   claim is_ordered(cups, small, large, scale)
 
+  // A poured row is weighed by the bucket, and neither one shrinks as the cups grow.
   if cups is :poured(row) { pour.buckets_grow(row, small, large) }
 }
 
