@@ -27,6 +27,11 @@ pub fn Plan.paid_sheets(self) -> List<List<Line>> {
   if @buckets is some(buckets) { buckets.sheets() } else { @sheets }
 }
 
+// A search asks this of many sizes, so it doesn't copy a whole row's sheets.
+fn Plan.shortages(self, funds: Books) -> List<Shortage> {
+  if @buckets is none { funds.shortages(@sheets) } else { funds.shortages(@paid_sheets()) }
+}
+
 // Charges the student. Returns what's then in each cup, followed by what's in any buckets.
 pub fn Plan.carry_out(self, edit funds: Books) -> List<Amounts> {
   // The student pays once, and between them the cups and buckets hold just what was paid for.
@@ -90,7 +95,7 @@ pub fn decide(cups: Method, steps: Steps, scale: Scale, funds: Books) -> Verdict
   }
 
   wanted = weigh(cups, steps, scale)
-  shortages = funds.shortages(wanted.paid_sheets())
+  shortages = wanted.shortages(funds)
   if shortages.is_empty() { return :approved(wanted) }
 
   largest = largest_affordable(cups, steps, scale, funds) else return :unaffordable(shortages, none)
@@ -160,8 +165,7 @@ fn largest_affordable(cups: Method, too_large: Steps, scale: Scale, funds: Books
 fn can_afford(cups: Method, steps: Steps, scale: Scale, funds: Books) -> Bool {
   claim result == is_affordable(cups, steps, scale, funds)
 
-  not is_too_heavy(cups, steps, scale)
-    and funds.shortages(weigh(cups, steps, scale).paid_sheets()).is_empty()
+  not is_too_heavy(cups, steps, scale) and weigh(cups, steps, scale).shortages(funds).is_empty()
 }
 
 // Each cup's sheet can be followed, and so can each bucket's.
