@@ -40,6 +40,28 @@ api $ann POST /batches '{"recipe": "'$blue'", "grams": 500}'
 offer=$(api $ann POST /offers '{"order": "'$order'", "grams": 100}' | field id)
 api $teacher POST /offers/$offer/accept
 api $ann GET /allowance
+
+# Five tiles from scratch would need 100 g each, and 5 g of cobalt. Poured from two buckets they can
+# be 20 g each, for 1.2 g, even with 10 g extra in each bucket. She offers the blue that's left.
+row=$(api $ann POST /tile-rows '{"from": "'$clear'", "to": "'$blue'", "tiles": 5, "grams": 20,
+  "poured": true, "extra": 10}' | field id)
+api $ann GET /orders/$row
+api $ann POST /offers '{"order": "'$row'", "bucket": "to", "grams": 10}'
+```
+
+A poured row has `buckets` wherever it has `sheets`. Ann mixes each bucket, and then pours the tiles
+in order, as 20, 15 + 5, 10 + 10, 5 + 15 and 20 g:
+
+```
+"sheets": [
+  [{"material": {"bucket": "from"}, "grams": 20}],
+  [{"material": {"bucket": "from"}, "grams": 15}, {"material": {"bucket": "to"}, "grams": 5}],
+  …
+],
+"buckets": {
+  "from": {"grams": 60, "sheet": [{"material": {"ingredient": "kaolin"}, "grams": 9}, …]},
+  "to": {"grams": 60, "sheet": [{"material": {"ingredient": "cobalt"}, "grams": 1.2}, …]}
+}
 ```
 
 ## Routes
@@ -59,10 +81,10 @@ Weights are grams, to three decimal places. "Class" is the teacher and this term
 | `POST /recipes` | class | Each line is `of` an `ingredient`, a `recipe` or a `leftover`. Parts needn't add up to 100 |
 | `GET /recipes`, `/recipes/:id` | class | Recipes, as written and expanded |
 | `DELETE /recipes/:id` | author, teacher | Recipes that include it still work |
-| `POST /batches`, `/tile-rows` | student | Charges an order, and returns a sheet for each cup. A row's `grams` is for each tile |
+| `POST /batches`, `/tile-rows` | student | Charges an order, and returns a sheet for each cup. A row's `grams` is for each tile. One that's `poured` may have `extra` in each bucket |
 | `POST /batches/preview`, `/tile-rows/preview` | student | The same sheets or refusal, with no charge |
 | `GET /orders`, `/orders/:id` | owner, teacher | Past orders and their sheets |
-| `POST /offers` | owner, teacher | Offers `grams` of an `order` to the shelf. A row needs its `cup`, counted from 1 |
+| `POST /offers` | owner, teacher | Offers `grams` of an `order` to the shelf. A row needs its `cup`, counted from 1, or a poured row's `bucket` |
 | `GET /offers`, `DELETE /offers/:id` | owner, teacher | Lists waiting offers, or drops one |
 | `POST /offers/:id/accept` | teacher | Shelves the leftover, and credits its maker |
 | `GET /shelf` | class | Leftovers, and what's in them |
@@ -74,21 +96,29 @@ with an order, and a retry within a day won't be charged again. An error has an 
 
 - 409 `unaffordable` has the `shortages`, each of a `share`, a `jar`, the `shelf`, or what's `held`
   for the student plus the spare. It also has the `largest_affordable` order with its sheets. That's
-  null if it would be too little to weigh. Order that weight to take it.
-- 422 `too_little_to_weigh` has the `materials` at fault, and the `smallest_weighable` order.
+  null if no size is both affordable and weighable. Order that weight to take it.
+- 422 `too_little_to_weigh` has the `materials` at fault, and the `smallest_weighable` order. A pour is
+  named by its bucket. A row that isn't poured also has `smallest_poured`, which is the smallest that
+  it could be if it were poured with no extra. Each is null if no size would do.
+
+The sizes that a poured row is offered keep its `tiles` and `extra`. It gets 422 `too_heavy` if a
+bucket would be over 1,000,000 g.
 
 ## What's checked
 
 **Proved,** of the functions that do the arithmetic, whenever they return:
-- A recipe expands to exactly the proportions of its lines, with each material once. Each tile of a
-  row is exactly its step between the two recipes. This relies on one thing that's checked on every
-  call, which is that dividing by the library's `gcd` leaves nothing over.
-- Every sheet that's approved or offered adds up to its cup's weight, in whole steps of the scale,
-  with no line under the scale's minimum.
-- A sheet has the recipe's materials, rounded as NOTES.md says. Its first line is within half a step
-  of the exact weight, and each later line may be off by half a step more than the one before.
-- An order is refused as too little just when some material's exact weight is under that minimum,
-  and the smallest weighable order that's named is the smallest.
+- A recipe expands to exactly the proportions of its lines, with each material once. Each tile that's
+  weighed from scratch is exactly its step between the two recipes. This relies on one thing that's
+  checked on every call, which is that dividing by the library's `gcd` leaves nothing over.
+- Every sheet that's approved or offered adds up to its cup's or its bucket's weight, in whole steps
+  of the scale, with no line under the scale's minimum.
+- A sheet for mixing has the recipe's materials, rounded as NOTES.md says. Its first line is within
+  half a step of the exact weight, and each later line may be off by half a step more than the last.
+- A poured tile takes from each bucket what NOTES.md says, which is within half a step of its exact
+  part. Each bucket has the sheet of a batch of its weight, and the pours leave exactly the extra in it.
+- A poured row is refused as too heavy just when a bucket would be over 1,000,000 g.
+- Otherwise an order is refused as too little just when some material's or pour's exact weight is
+  under that minimum. The smallest weighable order that's named is the smallest, and isn't too heavy.
 - Any other order is approved just when the student's share, the jars and the shelf cover it, and what
   it weighs out of each jar is held for them or spare. A leftover covers nothing if it has an
   ingredient that the term doesn't list.
@@ -102,9 +132,11 @@ with an order, and a retry within a day won't be charged again. An error has an 
   any ingredient. Each is in proportion, to within half a milligram times the number of ingredients.
 - A larger cup never calls for less of any material, and a larger scoop never has less of anything.
 - An order's charge is what its sheets call for, counting what's inside their leftovers. That's just
-  what leaves the supply and the shelf, and just what its cups hold between them. Its `charges` are
-  the rationed part of it.
-- Each cup is recorded as weighing what its sheet does, and as holding that sheet's fresh ingredients.
+  what leaves the supply and the shelf, and just what its cups and buckets hold between them, to the
+  milligram of each ingredient. A poured row is charged for its buckets' sheets, and not for its
+  pours. An order's `charges` are the rationed part of its charge.
+- Each cup is recorded as weighing what its sheet does, and each bucket as weighing what wasn't poured.
+  A cup that's weighed from scratch is recorded as holding its sheet's fresh ingredients.
 
 Those proofs stop short of the routes, which read a request and the stored books, pass them in, and
 save and send the answer. A route also refuses a student who has placed all of their orders.
@@ -117,7 +149,7 @@ save and send the answer. A route also refuses a student who has placed all of t
 
 These are about accounts. The teacher can replace a student's password, and then log in as them.
 
-**Checked on every change,** which isn't saved if one fails:
+**Checked on every change,** which isn't saved if one fails. A bucket counts as a cup here.
 - Nobody is over their share of a jar, no jar is overdrawn, and nothing is drawn or charged that the
   term doesn't list. No order uses a leftover that has any such thing.
 - No more seats are taken than the term has.
@@ -133,16 +165,20 @@ These are about accounts. The teacher can replace a student's password, and then
 - A new order is in the current term, and its sheets add up and can be weighed on that term's scale.
   Its `charges` are what's rationed in its cups, and the jars and leftovers go down by what its sheets
   say.
+- A poured row's cups have only pours, and each bucket keeps all that wasn't poured, which is the same
+  weight for both.
 
 These look at what a change edits, so they don't audit rows that were saved before they were added.
 
 **Only tested:**
-- That a route passes on the recipe, the weight and the books that the request is about, and that a
-  preview or a refusal shows what was decided.
+- That a route passes on the recipe, the weight, the extra and the books that the request is about,
+  and that a preview or a refusal shows what was decided.
 - That all of the spare is offered, and that no revision is refused needlessly. Random orders, credits,
   withdrawals and revisions are compared with a plain model of one jar.
-- That an offer from a row names its cup, and is refused for a trace in the cup that its scoop misses.
-- How a leftover's ingredients are divided among the tiles of a row that share it.
+- That an offer from a row names its cup or its bucket, and is refused for a trace there that its
+  scoop misses.
+- How a leftover's ingredients are divided among the tiles or buckets that share it, and a bucket's
+  among its pours.
 - Which materials and shortages a refusal lists, and the percentages that a recipe shows.
 - That a student is enrolled whenever a seat is free, whatever name they joined under.
 - Who may see what, including that no reply tells a student about a classmate's orders or offers. The
