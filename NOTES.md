@@ -1,7 +1,9 @@
 # Notes
 
 ## Open questions about the spec
-None.
+- Should an order that has given to the shelf be cancelable, say once that leftover is thrown out? The
+  ticket doesn't list it among the refusals. It's refused for now, since a refund on top of the credit
+  would break rule 5, and would put glaze that's on the shelf back in the jar, against rule 3.
 
 ## Rules that must always hold
 1. The weights on my sheet add up to the batch that I asked for, and the scale can show each one.
@@ -14,7 +16,8 @@ None.
 5. No gram is charged twice. What the next users pay for a leftover was credited to its maker, and a
    maker is never credited more than they paid. I'm charged just what my sheets take and my order
    shows, and a credit is given once, to the student and the term that paid.
-6. Only my account can spend my share, and only the teacher can set the supply or grant a credit.
+6. Only my account can spend my share, and only the teacher can set the supply, grant a credit or
+   cancel an order.
 7. A classmate can't see my orders, my offers or my allowance. The class may learn what's spare.
 8. Nothing that my classmates order or are credited takes out of the jar the part of my share that I
    haven't yet ordered.
@@ -23,6 +26,8 @@ None.
     each bucket.
 11. Between them, my cups and buckets hold just what I paid for, to the milligram of each ingredient.
     Nothing that I pour is charged or credited twice.
+12. A canceled order costs me nothing, and changes nobody else's charges. Its sheets and `charges` are
+    then only a record, and its cups and buckets hold nothing.
 
 ## Other rules
 - A share is each jar divided equally by the term's seats, so a late student shrinks nobody's share.
@@ -65,7 +70,15 @@ None.
 - A leftover is weighed as one material, so a trace of colorant inside it is never too little. What's
   in it is charged and credited to the milligram, so a trace in a small scoop may be free.
 - If a leftover runs short, the colorant that a refusal says is `needed` counts just what it holds.
-- A placed order can't be canceled. To get its cost back, give the glaze to the shelf.
+- The teacher's word is enough that an order wasn't mixed. Canceling it gives its student and the
+  supply back all that its sheets call for, even what's plentiful or no longer listed.
+- A cancellation isn't a credit. Allowances, jars, what's held, taken seats and revisions are worked
+  out as if the order had never been placed. It still counts toward the student's 1,000 orders.
+- An order can't be canceled if it already is, is from an earlier term, calls for a leftover, or has
+  ever given any glaze to the shelf. A cancellation can't be undone.
+- Canceling an order drops its waiting offers. It has nothing left to offer, so a new one gets 409
+  `more_than_made`.
+- A retry with an order's `Idempotency-Key` gets the first reply, even if it has since been canceled.
 - A cup has one waiting offer at a time, and can't give more in all than it was made with.
 - An offer from a row has to name its cup or its bucket, or it gets 422 `unknown_cup`. One from a
   batch needn't. Naming both gets the same, and so does naming a bucket of an order that has none.
@@ -91,7 +104,8 @@ None.
   old name is put back.
 - A withdrawn student's seat stays taken if their orders this term took anything that's now in a jar,
   even if all of it was credited. So if their seat has gone to someone else, it takes another seat to
-  start rationing something they used. They stay on the roster if they ordered anything.
+  start rationing something they used. They stay on the roster if they ordered anything, even if it
+  was all canceled, and whether that was before or after they withdrew.
 - Only the teacher can replace a student's password, and nobody can change their own. Anyone may join
   under any free name, even one that looks like a classmate's.
 - Orders are kept for good, and in memory. The largest take about 0.65 MB each.
