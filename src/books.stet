@@ -274,6 +274,39 @@ spec fn is_made_from(cup: Amounts, lines: [Line]) -> Bool {
 
 pub spec fn in_cups(cups: [Amounts], name: Text) -> Int { cups.sum(cup => cup.of(name).units) }
 
+// Takes back the charge for sheets that were never mixed. They can't call for a leftover.
+pub fn Books.refund(edit self, sheets: [List<Line>]) {
+  claim every name: Text {
+    @used.of(name).units == (old @used).of(name).units - cost(sheets, @shelf, name)
+  }
+
+  claim every name: Text {
+    @drawn.of(name).units == (old @drawn).of(name).units - called_for(sheets, :ingredient(name))
+  }
+
+  // It isn't a credit, and it leaves the shelf alone.
+  claim identical(self, Books { ..old self, used: @used, drawn: @drawn })
+
+  // Nor does it reach a classmate's share. A jar gets back at least what it holds again for this
+  // student.
+  claim every name: Text {
+    @own_hold(name) - (old self).own_hold(name)
+      <= (old @drawn).of(name).units - @drawn.of(name).units
+  }
+
+  needs = needs_of(sheets)
+  if not needs.leftovers.is_empty() { panic("a scoop can't go back in its leftover") }
+
+  prove every name: Text {
+    cost(sheets, @shelf, name) == called_for(sheets, :ingredient(name))
+  } by {
+    all_scooped(sheets, @shelf, SpecSet<Text>(), name)
+  }
+
+  @used.subtract(needs.fresh)
+  @drawn.subtract(needs.fresh)
+}
+
 // What `fill` would take from the student's share of each rationed ingredient.
 pub fn Books.price(self, sheets: [List<Line>]) -> Map<Text, Grams> {
   claim every name: Text {

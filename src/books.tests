@@ -83,6 +83,17 @@ test "a leftover is charged to its user, and takes nothing from the jars" {
   expect books.drawn.is_empty()
 }
 
+test "a refund leaves the books as if its sheets had never been charged" {
+  mistake = fresh("cobalt", 1.5) + fresh("frit", 98) + fresh("cobalt", 0.5)
+  var books = after_a_credit(spare: 0), without = after_a_credit(spare: 0)
+  _ = books.fill(mistake)
+  _ = books.fill(leftover("#blue", 40))
+  books.refund(mistake)
+
+  _ = without.fill(leftover("#blue", 40))
+  expect books == without
+}
+
 test "each cup of a row holds its own leftovers, in their proportions" {
   var books = new_books()
   books.shelf["#green"] = amounts_of([("copper", 10), ("frit", 90)])
