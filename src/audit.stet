@@ -58,22 +58,69 @@ fn tally(edit totals: Map<Text, Grams>, mixtures: [Amounts], sign: Int) {
   }
 }
 
-// A seat's `credited` rises by just what its charges fall by. So what its orders took never goes
-// down, and a seat that has ordered anything is never removed.
+// A seat's `credited` rises by just what its charges fall by, apart from a cancellation. So nothing
+// else lowers what its orders took, or lets a seat that has ordered anything be removed.
 pub fn credits_are_recorded(before: State, after: State) -> Bool {
-  after.seats.all_changes(before.seats, (_, was, now) => {
+  after.seats.all_changes(before.seats, (key, was, now) => {
     (earlier, later) = (was else Seat { name: "" }, now else Seat { name: "" })
+    refund = refunded(before, after, key)
     var expected = copy earlier.credited
     for name, grams in earlier.used.grams {
-      expected.add(name, max(grams - later.used.of(name), 0))
+      expected.add(name, max(grams - refund.of(name) - later.used.of(name), 0))
     }
 
     later.credited == expected
   })
 }
 
+// What was in the cups of this seat's orders that the change cancels.
+fn refunded(before: State, after: State, seat: (Text, Text)) -> Amounts {
+  var total = Amounts()
+  _ = after.orders.all_changes(before.orders, (_, was, now) => {
+    placed = was else return true
+    if is_cancellation(was, now) and (placed.term, placed.student) == seat {
+      for cup in placed.kept { total.add_all(cup) }
+    }
+
+    true
+  })
+
+  total
+}
+
+fn is_cancellation(was: Order?, now: Order?) -> Bool {
+  now?.is_canceled == true and was?.is_canceled != true
+}
+
+// A cancellation empties an order's cups, and changes nothing else in it. The order is from the
+// latest term, and has neither taken from the shelf nor given to it.
+pub fn cancels_whole_orders(before: State, after: State) -> Bool {
+  after.orders.all_changes(before.orders, (_, was, now) => {
+    if not is_cancellation(was, now) { return true }
+    placed = was else return false
+    fresh = materials_of(placed).keys().filter(material => material is :ingredient(_))
+    now == Order { ..placed, kept: placed.kept.map(_ => Amounts()), is_canceled: true }
+      and after.terms.all().after(placed.term).count() == 0
+      and materials_of(placed).all(material => material is not :leftover(_))
+      and placed.kept.sum(cup => cup.total().units)
+        == fresh.sum(material => weighed(placed, material))
+  })
+}
+
+// Canceling an order leaves none of its offers waiting, and it gets no new ones.
+pub fn offers_nothing_canceled(before: State, after: State) -> Bool {
+  after.orders.all_changes(before.orders, (id, _, now) => {
+    now?.is_canceled != true or after.offers.all_by(it => it.vessel).under(id).count() == 0
+  })
+    and after.offers.all_changes(before.offers, (_, _, now) => {
+      offer = now else return true
+      after.orders.get(offer.order)?.is_canceled != true
+    })
+}
+
 // No change leaves a jar with less than is held in it, or makes such a gap in older data wider.
-// What a seat has ordered never goes down, so only a change to the term's row could.
+// What a seat has ordered only goes down with what's drawn, so only a change to the term's row
+// could.
 pub fn no_gap_widens(before: State, after: State) -> Bool {
   after.terms.all_changes(before.terms, (id, was, now) => {
     term = now else return true
@@ -145,10 +192,11 @@ fn note(edit names: Set<Text>, versions: [Amounts?]) -> Bool {
   true
 }
 
-// A placed order stays as it is, except that a cup or a bucket gives up what was offered from it.
-// That uses up the offer.
+// Apart from its cancellation, a placed order stays as it is, except that a cup or a bucket gives
+// up what was offered from it. That uses up the offer.
 pub fn cups_give_only_offers(before: State, after: State) -> Bool {
   after.orders.all_changes(before.orders, (id, was, now) => {
+    if is_cancellation(was, now) { return true }  // `cancels_whole_orders` checks that.
     placed = was else return true
     order = now else return false
     if order != Order { ..placed, kept: order.kept } or order.kept.size != placed.kept.size {
@@ -252,12 +300,12 @@ fn shows_its_cost(order: Order, term: Term) -> Bool {
 }
 
 // A term's supply goes down by just what its orders' sheets call for, and so does each leftover
-// that they name.
+// that they name. A canceled order calls for nothing.
 pub fn sheets_match_stock(before: State, after: State) -> Bool {
   var names = Set<Text>(), leftovers = Set<Text>()
   _ = after.terms.all_changes(before.terms, (_, a, b) => note(edit names, [a?.drawn, b?.drawn]))
   _ = after.orders.all_changes(before.orders, (_, was, now) => {
-    if was is none and now is some(order) {
+    if (was is none or is_cancellation(was, now)) and now is some(order) {
       for material in materials_of(order) {
         match material {
           :ingredient(name) => names.add(name)
@@ -274,14 +322,14 @@ pub fn sheets_match_stock(before: State, after: State) -> Bool {
     name => after.orders.totals_match(
       before.orders,
       key: order => order.term,
-      amount: order => weighed(order, :ingredient(name)),
+      amount: order => taken_by(order, :ingredient(name)),
       totals: after.terms,
       totals_before: before.terms,
       total: term => term.drawn.of(name).units,
     )
   )
     and leftovers.all(id => {
-      taken = after.orders.total_change(before.orders, order => weighed(order, :leftover(id)))
+      taken = after.orders.total_change(before.orders, order => taken_by(order, :leftover(id)))
       taken == on_shelf(before, id) - on_shelf(after, id)
     })
 }
@@ -294,6 +342,10 @@ fn materials_of(order: Order) -> Set<Material> {
   }
 
   found
+}
+
+fn taken_by(order: Order, material: Material) -> Int {
+  if order.is_canceled { 0 } else { weighed(order, material) }
 }
 
 fn weighed(order: Order, material: Material) -> Int {

@@ -79,8 +79,9 @@ pub data Order {
   grams: Grams,
   sheets: List<List<Line>>,
   charges: Map<Text, Grams>,
-  kept: List<Amounts>,       // what's in each cup and then each bucket, less what was shelved
-  buckets: Buckets? = none,  // what a poured row was mixed in
+  kept: List<Amounts>,        // what's in each cup and then each bucket, less what was shelved
+  buckets: Buckets? = none,   // what a poured row was mixed in
+  is_canceled: Bool = false,  // If so, it keeps nothing, and the rest is only a record.
 }
 
 pub type CupNumber = Int where it >= 1
@@ -336,6 +337,13 @@ pub State is saved_state.Stored {
     kept_few_orders = tx.keeps_rule("orders are within the quota", few_orders)
     proved require kept_few_orders
 
+    teacher_cancels = orders.all_changes(before.orders, (_, was, now) => {
+      is_teacher or (was?.is_canceled else false) == (now?.is_canceled else false)
+    })
+
+    kept_teacher_cancels = tx.keeps_rule("only the teacher cancels an order", teacher_cancels)
+    proved require kept_teacher_cancels
+
     teacher_credits = seats.all_changes(before.seats, (_, was, now) => {
       is_teacher
         or (was is some(a)
@@ -370,6 +378,9 @@ pub State is saved_state.Stored {
       "a cup gives up only what was offered",
       audit.cups_give_only_offers(before, after),
     )
+
+    tx.guard_rule("a cancellation undoes a whole order", audit.cancels_whole_orders(before, after))
+    tx.guard_rule("a canceled order isn't on offer", audit.offers_nothing_canceled(before, after))
 
     // Charges rise only with a new order, so not even the teacher can spend a student's share.
     own_order =

@@ -577,3 +577,102 @@ test "in older data, a revision is refused only if it widens a gap" {
   drop_cobalt(edit state)
   expect not can_revise(state, [("cobalt", 10.001)])
 }
+
+fn empty_and_cancel(edit state: State, id: Str) {
+  _ = state.orders.update(id, order => {
+    order.kept = order.kept.map(_ => Amounts())
+    order.is_canceled = true
+  })
+}
+
+fn refund(edit state: State, grams: Grams, to: Str = "ann") {
+  _ = state.seats.update(("spring", to), seat => seat.used.subtract(cobalt(grams)))
+  _ = state.terms.update("spring", term => term.drawn.subtract(cobalt(grams)))
+}
+
+// Ann's first order is canceled, and this much goes back to her and to the jar.
+fn call_off(edit state: State, grams: Grams = 3, to: Str = "ann") {
+  state.offers.remove("offer")
+  empty_and_cancel(edit state, "0")
+  refund(edit state, grams, to)
+}
+
+test "only the teacher cancels an order" {
+  var ordered = after_an_order()
+  if each(false, true) { ordered.orders.put("0", poured_order()) }
+  expect broken_from(ordered, "teacher", state => call_off(edit state)) is none
+  expect broken_from(ordered, "ann", state => call_off(edit state))
+    == "only the teacher cancels an order"
+}
+
+test "a cancellation refunds just what the order cost, to its student, and not as a credit" {
+  rule = "a seat is charged for just its own cups"
+  var busy = after_an_order()
+  spend(edit busy, 2)
+  busy.seats.insert(("spring", "bo"), Seat { name: "bo", used: cobalt(4) })
+  expect broken_from(busy, "teacher", state => call_off(edit state, 2.999)) == rule
+  expect broken_from(busy, "teacher", state => call_off(edit state, 3.001)) == rule
+  expect broken_from(busy, "teacher", state => call_off(edit state, to: "bo")) == rule
+
+  expect broken_from(busy, "teacher", state => {
+    call_off(edit state)
+    record_credits(edit state, 3)
+  }) == "a seat records each credit"
+
+  // The cobalt goes nowhere, and then to the shelf.
+  expect broken_from(busy, "teacher", state => {
+    call_off(edit state)
+    draw(edit state, 3)
+  }) == "no gram is charged twice"
+
+  expect broken_from(busy, "teacher", state => {
+    call_off(edit state)
+    draw(edit state, 3)
+    put_on_shelf(edit state, 3)
+  }) == "the stock gives what the sheets say"
+}
+
+test "a cancellation undoes a whole order" {
+  rule = "a cancellation undoes a whole order"
+  expect broken_from(after_an_order(), "teacher", state => {
+    call_off(edit state, 2)
+    _ = state.orders.update("0", order => { order.kept = [cobalt(1)] })
+  }) == rule
+
+  expect broken_from(after_an_order(), "teacher", state => {
+    call_off(edit state)
+    _ = state.orders.update("0", order => { order.charges = Map() })
+  }) == rule
+
+  expect broken_by("teacher", state => {
+    state.orders.insert("0", order_of(3))
+    empty_and_cancel(edit state, "0")
+  }) == rule
+
+  var later = after_an_order()
+  later.terms.insert("summer", spring())
+  expect broken_from(later, "teacher", state => call_off(edit state)) == rule
+
+  var shelved = after_an_order()
+  give_back(edit shelved, 2, 2)
+  expect broken_from(shelved, "teacher", state => call_off(edit state, 1)) == rule
+
+  var reused = after_an_order()
+  reused.orders.put("0", Order { ..order_of(3), sheets: sheet_of([(:leftover("blue"), 3)]) })
+  expect broken_from(reused, "teacher", state => call_off(edit state)) == rule
+}
+
+test "a canceled order stays canceled, and isn't on offer" {
+  rule = "a canceled order isn't on offer"
+  expect broken_from(after_an_order(), "teacher", state => {
+    call_off(edit state)
+    state.offers.insert("offer", offer_of_two)
+  }) == rule
+
+  var canceled = after_an_order()
+  call_off(edit canceled)
+  expect broken_from(canceled, "ann", state => state.offers.insert("offer", offer_of_two)) == rule
+  expect broken_from(canceled, "teacher", state => {
+    _ = state.orders.update("0", order => { order.is_canceled = false })
+  }) == "a cup gives up only what was offered"
+}
