@@ -128,3 +128,27 @@ pub fn start_pair() -> Pair {
     clear: recipe(teacher, [raw("frit", 80), raw("kaolin", 20)]),
   }
 }
+
+// Each share is 5 g of cobalt and 10 g of copper.
+pub const tiles_term: Str = `{"name": "Tiles", "scale": {"step": 0.1, "minimum": 0.5}, "supply": {"seats": 2, "jars": {"cobalt": 10, "copper": 20}, "plentiful": ["frit"]}}`
+
+pub data Class { teacher: TestClient, ann: TestClient, bo: TestClient, blue: Text, green: Text }
+
+pub fn with_class(scene: fn(Class)) {
+  with_server(() => {
+    teacher = log_in("teacher")
+    expect teacher.post("/terms", tiles_term).status() == 201
+    scene(Class {
+      teacher,
+      ann: enrolled(teacher, "ann"),
+      bo: enrolled(teacher, "bo"),
+      blue: recipe(teacher, [raw("frit", 99), raw("cobalt", 1)], "Blue"),
+      green: recipe(teacher, [raw("frit", 97), raw("copper", 3)], "Green"),
+    })
+  })
+}
+
+// Ann orders a poured row from Blue to Green.
+pub fn Class.pour(self, tiles: Int, grams: Grams, extra: Grams? = none) -> Reply {
+  @ann.post("/tile-rows", poured_row(@blue, @green, tiles, grams, extra))
+}

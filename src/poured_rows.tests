@@ -1,39 +1,15 @@
 // Poured rows, as the class sees them.
 import json
 import tasks
-import server/scenarios { Reply, TestClient, kill, start }
+import server/scenarios { Reply, kill, start }
 import ./classroom {
-  accept, cobalt_used, enrolled, leftover, log_in, offer, offer_bucket, offer_without_cup, shelve,
-  order_batch, poured_row, raw, recipe, sign_up, tile_row, with_server,
+  Class, accept, cobalt_used, leftover, offer, offer_bucket, offer_without_cup, order_batch,
+  poured_row, raw, recipe, shelve, sign_up, tile_row, tiles_term, with_class,
 }
 import ./scale { Grams }
 import ./sheet { Line }
 
 with scenarios
-
-// Each share is 5 g of cobalt and 10 g of copper.
-const term: Str = `{"name": "Tiles", "scale": {"step": 0.1, "minimum": 0.5}, "supply": {"seats": 2, "jars": {"cobalt": 10, "copper": 20}, "plentiful": ["frit"]}}`
-
-data Class { teacher: TestClient, ann: TestClient, bo: TestClient, blue: Text, green: Text }
-
-fn with_class(scene: fn(Class)) {
-  with_server(() => {
-    teacher = log_in("teacher")
-    expect teacher.post("/terms", term).status() == 201
-    scene(Class {
-      teacher,
-      ann: enrolled(teacher, "ann"),
-      bo: enrolled(teacher, "bo"),
-      blue: recipe(teacher, [raw("frit", 99), raw("cobalt", 1)], "Blue"),
-      green: recipe(teacher, [raw("frit", 97), raw("copper", 3)], "Green"),
-    })
-  })
-}
-
-// Ann orders a poured row from Blue to Green.
-fn Class.pour(self, tiles: Int, grams: Grams, extra: Grams? = none) -> Reply {
-  @ann.post("/tile-rows", poured_row(@blue, @green, tiles, grams, extra))
-}
 
 fn Class.preview(self, tiles: Int, grams: Grams) -> Reply {
   @ann.post("/tile-rows/preview", poured_row(@blue, @green, tiles, grams))
@@ -263,7 +239,7 @@ test "a bucket's offer has to be weighable and usable, and its credit goes to th
     expect offer_bucket(ann, row, 1.05, "to").text_at("error") == "finer_than_scale"
 
     green = offer_bucket(ann, row, 10, "to")
-    expect teacher.post("/terms", term.replace("copper", "tin")).status() == 201
+    expect teacher.post("/terms", tiles_term.replace("copper", "tin")).status() == 201
     expect teacher.put("/students/ann", "").status() == 200
     expect accept(teacher, green).text_at("error") == "unknown_ingredient"
     expect ann.delete("/offers/{green.text_at("id")}").status() == 204
