@@ -65,6 +65,10 @@ pub fn order_batch(student: TestClient, recipe_id: Str, grams: Grams) -> Reply {
   student.post("/batches", batch(recipe_id, grams))
 }
 
+pub fn cancel(teacher: TestClient, order: Reply) -> Reply {
+  teacher.post("/orders/{order.text_at("id")}/cancel", "")
+}
+
 pub fn cobalt_used(student: TestClient) -> Text {
   student.get("/allowance").json_at("allowance.cobalt.used")
 }

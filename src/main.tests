@@ -5,8 +5,8 @@ import server/request_search
 import server/scenarios { Reply, TestClient, anonymous }
 import server/two_worlds
 import ./classroom {
-  batch, blue, cobalt_used, enrolled, inner, leftover, log_in, offer, offer_bucket, order_batch,
-  poured_row, raw, recipe, shelve, start_spring, tile_row, with_server,
+  batch, blue, cancel, cobalt_used, enrolled, inner, leftover, log_in, offer, offer_bucket,
+  order_batch, poured_row, raw, recipe, shelve, start_spring, tile_row, with_server,
 }
 import ./scale { Grams }
 
@@ -29,6 +29,7 @@ fn set_up_student(name: Str) -> Customer {
   shelved = shelve(teacher, offer(student, made, 40))
   _ = order_batch(student, recipe(student, [leftover(shelved, 1), inner(base, 1)]), 20)
   _ = offer(student, made, 20)
+  _ = cancel(teacher, order_batch(student, tinted, 100))
   _ = student.post("/tile-rows/preview", tile_row(base, tinted, 3, 50))
   _ = student.post("/tile-rows", tile_row(base, tinted, 3, 50))
   _ = student.post("/tile-rows/preview", poured_row(base, tinted, 3, 20, extra: 10))
@@ -46,6 +47,7 @@ fn set_up_student(name: Str) -> Customer {
       "POST /terms",
       "PUT /term",
       "/students/*",
+      "POST /orders/:id/cancel",
       "POST /offers/:id/accept",
       "DELETE /shelf/:id",
     ],

@@ -1,7 +1,7 @@
 // The routes for ordering glaze. A preview answers as its order would, and charges nothing.
 import error
 import json { Json }
-import server/http { Created, Reply, Request, Response, SignedIn }
+import server/http { Created, Reply, Request, Response, SignedIn, Staff }
 import server/verbs { Verbs }
 import ./access
 import ./books { Books, Shortage }
@@ -33,6 +33,7 @@ pub fn add_routes(edit router: http.Router<Text>) {
 
   router.read("GET /orders", list)
   router.read("GET /orders/:id", show)
+  router.write("POST /orders/:id/cancel", cancel)
 }
 
 type Kind = batch(Mix) | row(Row) | poured(Row, extra: WeightOrZero)
@@ -201,11 +202,23 @@ data OrderView is Json {
   sheets: List<List<Line>>,
   buckets: Buckets?,
   charges: Map<Text, Grams>,
+  canceled: Bool?,  // true, or else left out
 }
 
 fn view(id: Str, order: Order) -> OrderView {
   Order { student_name, title, placed_at, grams, sheets, buckets, charges, .. } = order
-  OrderView { id, student: student_name, title, placed_at, grams, sheets, buckets, charges }
+  canceled = if order.is_canceled { true } else { none }
+  OrderView {
+    id,
+    student: student_name,
+    title,
+    placed_at,
+    grams,
+    sheets,
+    buckets,
+    charges,
+    canceled,
+  }
 }
 
 // Newest first. The teacher sees everyone's.
@@ -228,4 +241,8 @@ fn list(caller: SignedIn<Text>, request: Request, wanted: Wanted) -> Page<OrderV
 
 fn show(caller: SignedIn<Text>, request: Request, id: Str) -> OrderView {
   database.read(request, state => view(id, access.viewer_for(state, caller).order(state, id)))
+}
+
+fn cancel(teacher: Staff<Text>, request: Request, id: Str) -> Response {
+  database.write(request, teacher, (state, _) => http.json_of(200, view(id, state.cancel(id))))
 }

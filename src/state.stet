@@ -7,6 +7,7 @@ import ./amounts { Amounts }
 import ./audit
 import ./books { Books }
 import ./mix { End, Mix }
+import ./plan { Plan }
 import ./pour { Buckets }
 import ./scale { Grams, Scale, Steps, Weight, WeightOrZero }
 import ./sheet { Line }
@@ -104,6 +105,26 @@ pub fn Order.title_of(self, vessel: Vessel) -> Text {
     :cup(cup) => if @sheets.size == 1 { @title } else { "{@title}, tile {cup} of {@sheets.size}" }
     :bucket(end) => "{@title}, {end.name} bucket"
   }
+}
+
+fn Order.paid_sheets(self) -> List<List<Line>> {
+  Plan { grams: @grams, sheets: @sheets, buckets: @buckets }.paid_sheets()
+}
+
+// Returns none if the order can be canceled in this term.
+fn Order.why_it_stands(self, term_id: Str) -> error.Sentence? {
+  if @is_canceled { return "That order is already canceled." }
+  if @term != term_id { return "That order is from an earlier term." }
+
+  lines = @paid_sheets().flat_map(sheet => sheet)
+  if lines.any(line => line.material is :leftover(_)) { return "That order calls for a leftover." }
+
+  // Its maker has had the credit, and a classmate may have paid for that glaze since.
+  if @kept.sum(vessel => vessel.total().units) < lines.sum(line => line.grams.units) {
+    return "Some of that order has been given to the shelf."
+  }
+
+  none
 }
 
 pub data OrderIndexes { student: store.Index<Text>, seat: store.Index<(Text, Text)> }
@@ -245,6 +266,25 @@ pub fn State.save_books(edit self, term_id: Str, student: Str, books: Books) {
       panic("the books were read from this shelf")
     }
   }
+}
+
+// Undoes an order that was never mixed, and returns its record.
+pub fn State.cancel(edit self, id: Str) -> Order {
+  order = error.found(@orders.get(id))
+  (term_id, term) = @current_term()
+  if order.why_it_stands(term_id) is some(why) { fail error.conflict(why, code: "cannot_cancel") }
+
+  seat = @seats.get((term_id, order.student))
+    else panic("a seat stays for as long as it's charged for anything")
+  var refunded = seat.books(term, Amounts())
+  refunded.refund(order.paid_sheets())
+  @save_books(term_id, order.student, refunded)
+
+  for offer_id in @offers.all_by(it => it.vessel).under(id).keys() { @offers.remove(offer_id) }
+
+  canceled = Order { ..order, kept: order.kept.map(_ => Amounts()), is_canceled: true }
+  @orders.put(id, canceled)
+  canceled
 }
 
 pub fn State.has_enough_seats(self, term_id: Str, supply: Supply) -> Bool {

@@ -1,0 +1,219 @@
+// Canceling an order, as the class sees it.
+import server/scenarios { Reply, TestClient, anonymous, kill, start }
+import ./classroom {
+  Class, accept, cancel, cobalt_used, leftover, offer, offer_bucket, order_batch, poured_row,
+  recipe, shelve, sign_up, tile_row, tiles_term, with_class,
+}
+
+with scenarios
+
+fn Class.jars(self) -> Text { @teacher.get("/term").json_at("left_in_jars") }
+
+const full_jars: Str = `{"cobalt":10.000,"copper":20.000}`
+const whole_share: Str = `{"share":5.000,"used":0.000,"left":5.000,"fresh":5.000}`
+
+fn Class.everything(self) -> List<Text> {
+  ["/term", "/students", "/orders", "/offers", "/shelf"].map(path => copy @teacher.get(path).body)
+}
+
+// The order can't be canceled, and trying changes nothing. Returns the message.
+fn Class.why_not(self, order: Reply) -> Text {
+  earlier = @everything()
+  refusal = cancel(@teacher, order)
+  expect refusal.status() == 409 and refusal.text_at("error") == "cannot_cancel"
+  expect @everything() == earlier
+  refusal.text_at("message")
+}
+
+fn as_canceled(order: Reply) -> Text { order.body.trim_suffix("}") + `,"canceled":true}` }
+
+// The shelf gets 100 g of Blue from an earlier term. Returns a recipe that's all that leftover.
+fn Class.old_blue(self) -> Text {
+  id = shelve(@teacher, offer(@bo, order_batch(@bo, @blue, 100), 100))
+  @start_next_term()
+  recipe(@ann, [leftover(id, 1)])
+}
+
+fn Class.start_next_term(self) {
+  expect @teacher.post("/terms", tiles_term).status() == 201
+  for name in ["ann", "bo"] { expect @teacher.put("/students/{name}", "").status() == 200 }
+}
+
+test "a canceled batch costs nothing, and stays as a record after a restart" {
+  with_class(class => {
+    Class { teacher, ann, blue, .. } = class
+    mistake = order_batch(ann, blue, 500)
+    expect order_batch(ann, blue, 100).text_at("error") == "unaffordable"
+
+    canceled = cancel(teacher, mistake)
+    expect canceled.status() == 200 and canceled.body == as_canceled(mistake)
+    expect canceled.json_at("charges") == `{"cobalt":5.000}`
+    expect ann.get("/allowance").json_at("allowance.cobalt") == whole_share
+    expect class.jars() == full_jars
+
+    kill()
+    start([])
+    expect ann.get("/orders/{mistake.text_at("id")}").body == canceled.body
+    again = order_batch(ann, blue, 500)
+    expect again.status() == 201 and not again.contains("canceled")
+    for who in [ann, teacher] {
+      expect who.get("/orders").json_at("items") == "[{again.body},{canceled.body}]"
+    }
+  })
+}
+
+test "canceling a row leaves the other orders and their charges alone" {
+  with_class(class => {
+    Class { teacher, ann, bo, blue, green } = class
+    is_poured = each(true, false)
+    row = if is_poured {
+      class.pour(5, 40, extra: 25)
+    } else {
+      ann.post("/tile-rows", tile_row(blue, green, 3, 100))
+    }
+
+    expect row.json_at("charges.cobalt") == if is_poured { "1.300" } else { "1.500" }
+    expect row.json_at("charges.copper") == if is_poured { "3.800" } else { "4.500" }
+    (later, other) = (order_batch(ann, blue, 100), order_batch(bo, blue, 200))
+    expect cancel(teacher, row).body == as_canceled(row)
+
+    expect cobalt_used(ann) == "1.000" and cobalt_used(bo) == "2.000"
+    expect ann.get("/allowance").json_at("allowance.copper.used") == "0.000"
+    expect class.jars() == `{"cobalt":7.000,"copper":20.000}`
+    expect teacher.get("/orders").json_at("items")
+      == "[{other.body},{later.body},{as_canceled(row)}]"
+  })
+}
+
+test "only the teacher cancels an order, and only once" {
+  with_class(class => {
+    Class { teacher, ann, bo, blue, .. } = class
+    first = order_batch(ann, blue, 100)
+    expect order_batch(ann, blue, 100).status() == 201
+    expect [ann, bo, anonymous(), teacher].map(who => cancel(who, first).status())
+      == [403, 403, 401, 200]
+    expect class.why_not(first) == "That order is already canceled."
+    expect cobalt_used(ann) == "1.000" and class.jars() == `{"cobalt":9.000,"copper":20.000}`
+    expect [teacher, ann].map(who => who.post("/orders/unknown/cancel", "").status()) == [404, 403]
+  })
+}
+
+test "an order from an earlier term can't be canceled" {
+  with_class(class => {
+    made = order_batch(class.ann, class.blue, 100)
+    class.start_next_term()
+    expect class.why_not(made) == "That order is from an earlier term."
+    expect class.ann.get("/allowance").json_at("allowance.cobalt") == whole_share
+    expect class.jars() == full_jars
+  })
+}
+
+test "an order can't be canceled if a sheet or a bucket calls for a leftover" {
+  with_class(class => {
+    Class { ann, green, .. } = class
+    reused = class.old_blue()
+    made = match each(0..4) {
+      0 => order_batch(ann, reused, 50)
+      1 => ann.post("/tile-rows", tile_row(green, reused, 2, 50))
+      2 => ann.post("/tile-rows", poured_row(green, reused, 2, 50))
+      else => ann.post("/tile-rows", poured_row(reused, green, 2, 50))
+    }
+
+    expect class.why_not(made) == "That order calls for a leftover."
+    expect cobalt_used(ann) == "0.500" and ann.get("/shelf").json_at("items.0.grams") == "50.000"
+  })
+}
+
+test "an order that has given to the shelf can't be canceled, even once that's thrown out" {
+  with_class(class => {
+    Class { teacher, ann, blue, .. } = class
+
+    // Her other order could cover a second refund.
+    expect order_batch(ann, blue, 200).status() == 201
+    made = class.pour(5, 40, extra: 25)
+    id = shelve(
+      teacher,
+      if each(true, false) { offer(ann, made, 0.5) } else { offer_bucket(ann, made, 25, "to") },
+    )
+
+    why = "Some of that order has been given to the shelf."
+    expect class.why_not(made) == why
+    expect teacher.delete("/shelf/{id}").status() == 204 and class.why_not(made) == why
+  })
+}
+
+test "a canceled order's offers are dropped, and it can make no more" {
+  with_class(class => {
+    Class { teacher, ann, blue, .. } = class
+    row = class.pour(5, 40, extra: 25)
+    dropped = [offer(ann, row, 10, cup: 2), offer_bucket(ann, row, 10, "from")]
+    other = offer(ann, order_batch(ann, blue, 100), 50)
+    expect cancel(teacher, row).status() == 200
+
+    expect teacher.get("/offers").json_at("items") == "[{other.body}]"
+    expect dropped.all(offered => accept(teacher, offered).status() == 404)
+    for refusal in [offer(ann, row, 10, cup: 2), offer_bucket(teacher, row, 10, "to")] {
+      expect refusal.status() == 409 and refusal.text_at("error") == "more_than_made"
+    }
+
+    expect accept(teacher, other).status() == 201 and cobalt_used(ann) == "0.500"
+  })
+}
+
+test "canceling a withdrawn student's order frees their seat, and leaves them on the roster" {
+  with_class(class => {
+    Class { teacher, ann, blue, .. } = class
+    made = order_batch(ann, blue, 100)
+    _ = sign_up("cy")
+    expect teacher.delete("/students/ann").status() == 204
+    expect teacher.put("/students/cy", "").text_at("error") == "no_seat"
+
+    expect cancel(teacher, made).status() == 200
+    expect teacher.put("/students/cy", "").json_at("allowance.cobalt") == whole_share
+    expect teacher.get("/students").body.contains(withdrawn_ann + whole_share)
+    expect ann.get("/allowance").text_at("error") == "not_enrolled"
+  })
+}
+
+const withdrawn_ann: Str = `{"name":"ann","is_enrolled":false,"allowance":{"cobalt":`
+
+test "what was plentiful comes back too, whenever it's rationed" {
+  with_class(class => {
+    Class { teacher, ann, blue, .. } = class
+    rationed = tiles_term.replace(`["frit"]`, "[]").replace(`"copper"`, `"frit": 1000, "copper"`)
+    made = order_batch(ann, blue, 100)
+    rations_first = each(true, false)
+    if rations_first {
+      expect teacher.put("/term", rationed).json_at("left_in_jars.frit") == "901.000"
+      expect ann.get("/allowance").json_at("allowance.frit.used") == "99.000"
+    }
+
+    expect cancel(teacher, made).body == as_canceled(made)
+    if not rations_first { expect teacher.put("/term", rationed).status() == 200 }
+    expect ann.get("/term").json_at("left_in_jars.frit") == "1000.000"
+    expect ann.get("/allowance").json_at("allowance.frit")
+      == `{"share":500.000,"used":0.000,"left":500.000,"fresh":500.000}`
+  })
+}
+
+test "an order can be canceled after its jar is dropped and the scale is changed" {
+  with_class(class => {
+    made = order_batch(class.ann, class.blue, 100)
+    revised = tiles_term.replace("cobalt", "tin").replace("0.1", "7").replace("0.5", "7")
+    expect class.teacher.put("/term", revised).status() == 200
+    expect cancel(class.teacher, made).status() == 200
+    expect class.teacher.put("/term", tiles_term).json_at("left_in_jars") == full_jars
+    expect class.ann.get("/allowance").json_at("allowance.cobalt") == whole_share
+  })
+}
+
+test "a canceled order no longer stands in the way of a revision" {
+  with_class(class => {
+    made = order_batch(class.ann, class.blue, 500)
+    three_seats = tiles_term.replace(`"seats": 2`, `"seats": 3`)
+    refusal = class.teacher.put("/term", three_seats)
+    expect refusal.status() == 409 and refusal.text_at("error") == "supply_too_small"
+    expect cancel(class.teacher, made).status() == 200
+    expect class.teacher.put("/term", three_seats).json_at("shares.cobalt") == "3.333"
+  })
+}
