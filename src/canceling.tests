@@ -11,6 +11,7 @@ fn Class.jars(self) -> Text { @teacher.get("/term").json_at("left_in_jars") }
 
 const full_jars: Str = `{"cobalt":10.000,"copper":20.000}`
 const whole_share: Str = `{"share":5.000,"used":0.000,"left":5.000,"fresh":5.000}`
+const withdrawn_ann: Str = `{"name":"ann","is_enrolled":false,"allowance":{"cobalt":`
 
 fn Class.everything(self) -> List<Text> {
   ["/term", "/students", "/orders", "/offers", "/shelf"].map(path => copy @teacher.get(path).body)
@@ -175,7 +176,15 @@ test "canceling a withdrawn student's order frees their seat, and leaves them on
   })
 }
 
-const withdrawn_ann: Str = `{"name":"ann","is_enrolled":false,"allowance":{"cobalt":`
+test "a student whose only order was canceled stays on the roster when they're withdrawn" {
+  with_class(class => {
+    Class { teacher, ann, blue, .. } = class
+    expect cancel(teacher, order_batch(ann, blue, 100)).status() == 200
+    for name in ["ann", "ann", "bo"] { expect teacher.delete("/students/{name}").status() == 204 }
+    roster = teacher.get("/students")
+    expect roster.int_at("items.size") == 1 and roster.body.contains(withdrawn_ann + whole_share)
+  })
+}
 
 test "what was plentiful comes back too, whenever it's rationed" {
   with_class(class => {

@@ -62,12 +62,13 @@ fn enroll(teacher: Staff<Text>, request: Request, name: Str) -> Response {
 }
 
 // What they've ordered stays on the books, even if it was all credited, since the jars didn't get
-// it back. They may also return, or have a leftover credited.
+// it back. They may also return, or have a leftover credited. Even a canceled order keeps them on
+// the roster.
 fn withdraw(teacher: Staff<Text>, request: Request, name: Str) -> Response {
   database.write(request, teacher, (state, tx) => {
     key = (state.current_term().0, access.account_named(tx, name).id)
     seat = error.found(state.seats.get(key))
-    if seat.used.is_empty() and seat.credited.is_empty() {
+    if state.orders.count_by(it => it.seat, key) == 0 {
       state.seats.remove(key)
     } else {
       state.seats.put(key, Seat { ..seat, is_enrolled: false })
