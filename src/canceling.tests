@@ -1,4 +1,5 @@
 // Canceling an order, as the class sees it.
+import tasks
 import server/scenarios { Reply, TestClient, anonymous, kill, start }
 import ./classroom {
   Class, accept, cancel, cobalt_used, leftover, offer, offer_bucket, order_batch, poured_row,
@@ -224,5 +225,37 @@ test "a canceled order no longer stands in the way of a revision" {
     expect refusal.status() == 409 and refusal.text_at("error") == "supply_too_small"
     expect cancel(class.teacher, made).status() == 200
     expect class.teacher.put("/term", three_seats).json_at("shares.cobalt") == "3.333"
+  })
+}
+
+test "when a cancellation races with another and with a credit, Ann is paid back once" {
+  with_class(class => {
+    Class { teacher, ann, blue, .. } = class
+    expect order_batch(ann, blue, 300).status() == 201
+    made = order_batch(ann, blue, 200)
+    offered = offer(ann, made, 100)
+    statuses = simulate(only: [], () => tasks.map_index(3, at => {
+      if at == 0 { accept(teacher, offered).status() } else { cancel(teacher, made).status() }
+    }))
+
+    is_shelved = statuses[0] == 201
+    expect statuses.sorted() == if is_shelved { [201, 409, 409] } else { [200, 404, 409] }
+    expect cobalt_used(ann) == if is_shelved { "4.000" } else { "3.000" }
+    expect ann.get("/term").json_at("left_in_jars.cobalt")
+      == if is_shelved { "5.000" } else { "7.000" }
+  })
+}
+
+test "whatever fails, a retried cancellation refunds once" {
+  with_class(class => {
+    Class { teacher, ann, blue, .. } = class
+    expect order_batch(ann, blue, 300).status() == 201
+    made = order_batch(ann, blue, 200)
+    retrying = teacher.with_header("idempotency-key", "a")
+    first = simulate(() => cancel(retrying, made))
+
+    if first.end is :status(200) { expect cobalt_used(ann) == "3.000" }
+    expect cancel(retrying, made).body == as_canceled(made)
+    expect cobalt_used(ann) == "3.000" and class.jars() == `{"cobalt":7.000,"copper":20.000}`
   })
 }

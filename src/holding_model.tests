@@ -4,8 +4,8 @@ import json
 import random
 import server/scenarios { Reply, TestClient }
 import ./classroom {
-  batch, inner, leftover, log_in, offer, order_batch, poured_row, raw, recipe, shelve, sign_up,
-  small_term, with_server,
+  batch, cancel, inner, leftover, log_in, offer, order_batch, poured_row, raw, recipe, shelve,
+  sign_up, small_term, with_server,
 }
 import ./scale { Grams }
 
@@ -54,11 +54,15 @@ fn Model.limits_passed(self, student: Student, fresh: Grams, reused: Grams) -> L
 // A leftover on the shelf, with a recipe that's all of it and one that's half fresh.
 data Shelved { plain: Text, mixed: Text, left: Grams }
 
+// `refund` is what canceling it would give back, or none if it can't be canceled.
+data Placed { reply: Reply, who: Int, refund: Grams? }
+
 data Class {
   teacher: TestClient,
   clients: List<TestClient>,
   tinted: Text,
   shelf: List<Shelved> = [],
+  orders: List<Placed> = [],
   model: Model,
 }
 
@@ -98,7 +102,9 @@ fn Class.order(edit self, who: Int, edit rng: random.Rng) {
     @shelf.retain(shelved => shelved.left > 0)
   }
 
-  returned = min(Grams(rng.below(8)), Grams((fresh + reused).units / 1_000 / cups))
+  returned = min(Grams(max(rng.below(10) - 2, 0)), Grams((fresh + reused).units / 1_000 / cups))
+  refund = if reused == 0 and returned == 0 { fresh } else { none }
+  @orders.push(Placed { reply: made, who, refund })
   if returned == 0 { return }
   line = leftover(shelve(@teacher, offer(@clients[who], made, returned * 10)), 1)
   @model.students[who].used -= returned
@@ -107,6 +113,17 @@ fn Class.order(edit self, who: Int, edit rng: random.Rng) {
     mixed: recipe(@teacher, [line, inner(@tinted, 1)]),
     left: returned,
   })
+}
+
+// The teacher tries to cancel one of the latest orders. Then it's as if it was never placed.
+fn Class.call_off(edit self, edit rng: random.Rng) {
+  if @orders.is_empty() { return }
+  edit order = @orders[@orders.size - 1 - rng.below(min(@orders.size, 5))]
+  expect cancel(@teacher, order.reply).status() == if order.refund is none { 409 } else { 200 }
+  refund = order.refund.take() else return
+  @model.drawn -= refund
+  @model.students[order.who].ordered -= refund
+  @model.students[order.who].used -= refund
 }
 
 // The teacher asked for `wanted`, and the server has to agree just when the model allows it.
@@ -118,10 +135,11 @@ fn Class.settle(edit self, reply: Reply, take wanted: Model) {
 fn Class.take_turn(edit self, edit rng: random.Rng) {
   who = rng.below(@clients.size)
   var wanted = copy @model
-  match rng.below(20) {
+  match rng.below(24) {
     0 => {
       expect @teacher.post("/terms", small_term(@model.seats, @model.jar)).status() == 201
       @model = Model { ..wanted, drawn: 0, students: List.filled(@clients.size, Student {}) }
+      for edit order in @orders { order.refund = none }
     }
     1 => {
       _ = @teacher.delete("/students/student{who}")
@@ -131,6 +149,7 @@ fn Class.take_turn(edit self, edit rng: random.Rng) {
       (wanted.seats, wanted.jar) = (2 + rng.below(3), Grams(15 + rng.below(25)))
       @settle(@teacher.put("/term", small_term(wanted.seats, wanted.jar)), wanted)
     }
+    5..=8 => @call_off(edit rng)
     _ if @model.students[who].is_enrolled => @order(who, edit rng)
     else => {
       wanted.students[who].is_enrolled = true
@@ -142,7 +161,9 @@ fn Class.take_turn(edit self, edit rng: random.Rng) {
 fn Class.check_student(self, who: Int) {
   (student, client) = (@model.students[who], @clients[who])
   (share, jar, held) = @model.limits(student)
-  expect json.decode<Grams>(client.get("/allowance").json_at("allowance.cobalt.fresh"))
+  allowance = client.get("/allowance")
+  expect json.decode<Grams>(allowance.json_at("allowance.cobalt.used")) == student.used
+  expect json.decode<Grams>(allowance.json_at("allowance.cobalt.fresh"))
     == min(min(share, jar), held)
 
   // Whatever the others have done, they can still have each whole gram that they haven't ordered.
@@ -165,7 +186,7 @@ test "orders, revisions and allowances follow the model, and nobody loses their 
       teacher,
     }
 
-    for _ in 0..100 {
+    for _ in 0..150 {
       class.take_turn(edit rng)
       for who, student in class.model.students {
         if student.is_enrolled { class.check_student(who) }

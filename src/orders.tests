@@ -112,9 +112,13 @@ test "a row is refused if any tile is too little to weigh, or all of them cost t
 test "a student who has placed all of their orders is promised no more" {
   set_time_limit(2m)
   with_server(() => {
-    ann = enrolled(start_spring(), "ann")
+    teacher = start_spring()
+    ann = enrolled(teacher, "ann")
     (clear, tinted) = (recipe(ann, [raw("frit", 1)]), blue(ann))
-    for _ in 0..1_000 { expect order_batch(ann, clear, 1).status() == 201 }
+    for _ in 0..999 { expect order_batch(ann, clear, 1).status() == 201 }
+
+    // A canceled order still counts.
+    expect classroom.cancel(teacher, order_batch(ann, clear, 1)).status() == 200
 
     // The first two would be approved, the third would be offered a smaller batch, and the last is
     // finer than the scale.

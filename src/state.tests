@@ -676,3 +676,13 @@ test "a canceled order stays canceled, and isn't on offer" {
     _ = state.orders.update("0", order => { order.is_canceled = false })
   }) == "a cup gives up only what was offered"
 }
+
+test "in older data, an order can be canceled unless it has given to the shelf" {
+  var state = older_data()
+  spend(edit state, 3)
+  expect state.cancel("0") fails error.Error { status: 409, .. }
+  expect broken_from(state, "teacher", later => _ = later.cancel("1")) is none
+
+  _ = state.cancel("1")
+  expect fresh_for(state, "ann") == 4 and fresh_for(state, "bo") == 5
+}
