@@ -134,11 +134,35 @@ fn order_most(student: web.Client, row: Row, divided_by: Int) -> json.Doc {
   post(student, "/tile-rows", json.encode(Row { ..row, grams }), 201)
 }
 
+// Cancels a row that draws on every jar, and has an offer waiting for each cup.
+fn cancel_largest(
+  teacher: web.Client,
+  student: web.Client,
+  names: [Text],
+  poured: Bool,
+) -> json.Doc {
+  ends = names[..100].chunks(50).map(chunk => {
+    create(student, "/recipes", recipe(chunk.map(name => Line { of: :ingredient(name) })))
+  })
+
+  row = Row { from: ends[0], to: ends[1], tiles: 25, grams: 3_999, poured }
+  order = create(student, "/tile-rows", json.encode(row))
+  for cup in 1..=25 {
+    _ = create(student, "/offers", json.encode(Offer { order, cup, grams: 1 }))
+  }
+
+  post(teacher, "/orders/{order}/cancel", "", 200)
+}
+
 fn main() {
   var server = start()
   (teacher, ann) = (sign_in("/login", "teacher"), sign_in("/join", "ann"))
   names = start_largest_term(teacher)
   _ = teacher.request("/students/ann", web.Request { method: "PUT" })
+
+  // Each takes nearly all of Ann's share, so the orders after it need the refund.
+  canceled_row = cancel_largest(teacher, ann, names, poured: false)
+  canceled_pour = cancel_largest(teacher, ann, names, poured: true)
   leftovers = fill_shelf(teacher, ann, names)
 
   var deep = List<Text>()
@@ -167,7 +191,7 @@ fn main() {
   // The orders are really on the disk.
   _ = exec.stop(server, :kill, 0s)
   server = start()
-  for order in [placed, poured] {
+  for order in [placed, poured, canceled_row, canceled_pour] {
     saved = json.parse(ann.get("/orders/{order.at("id").text()}").body)
     if saved.root().json() != order.root().json() { panic("the order has changed") }
   }
