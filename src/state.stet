@@ -111,6 +111,14 @@ fn Order.paid_sheets(self) -> List<List<Line>> {
   Plan { grams: @grams, sheets: @sheets, buckets: @buckets }.paid_sheets()
 }
 
+// The total has fallen by just what this order has its student weigh out. Pours don't count.
+spec fn Order.is_taken_off(self, was: Amounts, now: Amounts) -> Bool {
+  mixed = if @buckets is some(buckets) { [buckets.from.sheet, buckets.to.sheet] } else { @sheets }
+  every name: Text {
+    now.of(name).units == was.of(name).units - books.called_for(mixed, :ingredient(name))
+  }
+}
+
 // Returns none if the order can be canceled in this term.
 fn Order.why_it_stands(self, term_id: Str) -> error.Sentence? {
   if @is_canceled { return "That order is already canceled." }
@@ -270,6 +278,36 @@ pub fn State.save_books(edit self, term_id: Str, student: Str, books: Books) {
 
 // Undoes an order that was never mixed, and returns its record.
 pub fn State.cancel(edit self, id: Str) -> Order {
+  claim if fails { identical(self, old self) }
+
+  // The order stays as a record, and no other order changes.
+  claim if succeeds {
+    (old @orders).row(id) is some(placed)
+      and not placed.is_canceled
+      and identical(result, Order { ..placed, kept: result.kept, is_canceled: true })
+      and identical(@orders.row(id), some(result))
+      and @orders.differs_only_at(old @orders, id)
+  }
+
+  // Its student gets back what its sheets call for, and nobody else's charges change.
+  claim if succeeds {
+    key = (result.term, result.student)
+    @seats.differs_only_at(old @seats, key)
+      and (old @seats).row(key) is some(was)
+      and @seats.row(key) is some(now)
+      and identical(now, Seat { ..was, used: now.used })
+      and result.is_taken_off(was.used, now.used)
+  }
+
+  // So does its term's supply.
+  claim if succeeds {
+    @terms.differs_only_at(old @terms, result.term)
+      and (old @terms).row(result.term) is some(was)
+      and @terms.row(result.term) is some(now)
+      and identical(now, Term { ..was, drawn: now.drawn })
+      and result.is_taken_off(was.drawn, now.drawn)
+  }
+
   order = error.found(@orders.get(id))
   (term_id, term) = @current_term()
   if order.why_it_stands(term_id) is some(why) { fail error.conflict(why, code: "cannot_cancel") }
