@@ -64,6 +64,20 @@ in order, as 20, 15 + 5, 10 + 10, 5 + 15 and 20 g:
 }
 ```
 
+The teacher can cancel an order that was never mixed:
+
+```sh
+# Ann types 35 g for 25 g. Canceling it gives her, and the jar, 0.7 g of cobalt back.
+mistake=$(api $ann POST /batches '{"recipe": "'$blue'", "grams": 35}' | field id)
+api $teacher POST /orders/$mistake/cancel
+```
+
+The order stays in the lists as a record, and is shown from then on with `canceled`:
+
+```
+{"id": …, "grams": 35, "sheets": […], "charges": {"cobalt": 0.7}, "canceled": true}
+```
+
 ## Routes
 
 Weights are grams, to three decimal places. "Class" is the teacher and this term's students.
@@ -84,6 +98,7 @@ Weights are grams, to three decimal places. "Class" is the teacher and this term
 | `POST /batches`, `/tile-rows` | student | Charges an order, and returns a sheet for each cup. A row's `grams` is for each tile. One that's `poured` may have `extra` in each bucket |
 | `POST /batches/preview`, `/tile-rows/preview` | student | The same sheets or refusal, with no charge |
 | `GET /orders`, `/orders/:id` | owner, teacher | Past orders and their sheets |
+| `POST /orders/:id/cancel` | teacher | Refunds an order to its student and the supply, and drops its waiting offers. It can't be undone |
 | `POST /offers` | owner, teacher | Offers `grams` of an `order` to the shelf. A row needs its `cup`, counted from 1, or a poured row's `bucket` |
 | `GET /offers`, `DELETE /offers/:id` | owner, teacher | Lists waiting offers, or drops one |
 | `POST /offers/:id/accept` | teacher | Shelves the leftover, and credits its maker |
@@ -103,6 +118,9 @@ with an order, and a retry within a day won't be charged again. An error has an 
 
 The sizes that a poured row is offered keep its `tiles` and `extra`. It gets 422 `too_heavy` if a
 bucket would be over 1,000,000 g.
+
+A cancellation gets 409 `cannot_cancel` if the order is already canceled, is from an earlier term,
+calls for a leftover, or has given any glaze to the shelf. The `message` says which.
 
 ## What's checked
 
@@ -137,12 +155,17 @@ bucket would be over 1,000,000 g.
   pours. An order's `charges` are the rationed part of its charge.
 - Each cup is recorded as weighing what its sheet does, and each bucket as weighing what wasn't poured.
   A cup that's weighed from scratch is recorded as holding its sheet's fresh ingredients.
+- A cancellation takes just what the order's sheets call for off its student's charges, and off what
+  its term has drawn. For a poured row, those are its buckets' sheets. The order is marked as
+  canceled, and its sheets and `charges` stay. No other order, seat or term changes, and nor do the
+  student's credits or enrollment.
+- A refund puts at least as much back in a jar as it adds to what's held for its student.
 
 Those proofs stop short of the routes, which read a request and the stored books, pass them in, and
 save and send the answer. A route also refuses a student who has placed all of their orders.
 
 **Proved of every route,** taking the store's word for its tables, and also checked on every change:
-- Only the teacher sets up a term, enrolls a student or lowers anyone's charges.
+- Only the teacher sets up a term, enrolls a student, cancels an order or lowers anyone's charges.
 - A student changes nobody's charges but their own, and nobody places an order for someone else.
 - A saved recipe is never edited.
 - Nobody places more than their 1,000 orders in a term.
@@ -153,14 +176,17 @@ These are about accounts. The teacher can replace a student's password, and then
 - Nobody is over their share of a jar, no jar is overdrawn, and nothing is drawn or charged that the
   term doesn't list. No order uses a leftover that has any such thing.
 - No more seats are taken than the term has.
-- No order or revision leaves a jar with less than is held in it, or widens such a gap in older data.
+- No order, cancellation or revision leaves a jar with less than is held in it, or widens such a gap in older data.
 - A credit leaves the record of what a seat's orders took as it was.
 - Each gram that leaves the supply is charged to one student or is on the shelf, until the teacher
   throws it out.
 - A student's charges in a term move with what's in the cups that they ordered in it. So a credit goes
   to the student and the term that paid, and comes out of the cup.
 - A cup gives up only the weight that was offered from it, which uses up the offer. Nothing else in an
-  order ever changes.
+  order ever changes, unless it's canceled.
+- A cancellation empties all of an order's cups, isn't recorded as a credit, and is never undone. The
+  order is in the current term, has neither taken from the shelf nor given to it, and is then never on
+  offer.
 - When a leftover goes on the shelf, it reaches the scale's minimum and has only what the term lists.
 - A new order is in the current term, and its sheets add up and can be weighed on that term's scale.
   Its `charges` are what's rationed in its cups, and the jars and leftovers go down by what its sheets
@@ -173,8 +199,10 @@ These look at what a change edits, so they don't audit rows that were saved befo
 **Only tested:**
 - That a route passes on the recipe, the weight, the extra and the books that the request is about,
   and that a preview or a refusal shows what was decided.
-- That all of the spare is offered, and that no revision is refused needlessly. Random orders, credits,
-  withdrawals and revisions are compared with a plain model of one jar.
+- That all of the spare is offered, and that no revision or cancellation is refused needlessly. Random
+  orders, credits, cancellations, withdrawals and revisions are compared with a plain model of one jar.
+- That a canceled order frees a withdrawn student's seat, keeps them on the roster, and still counts
+  toward their 1,000 orders.
 - That an offer from a row names its cup or its bucket, and is refused for a trace there that its
   scoop misses.
 - How a leftover's ingredients are divided among the tiles or buckets that share it, and a bucket's
