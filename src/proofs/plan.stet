@@ -42,6 +42,7 @@ proof fn sizes_are_ordered(cups: Method, steps: Steps, scale: Scale) {
   }
 
   claim every size in steps..=max_steps { is_ordered(cups, steps, size, scale) } by {
+    // The larger sizes follow from the same lemma, the other way around.
     two_are_ordered(cups, steps, size, scale)
   }
 }
