@@ -124,53 +124,65 @@ calls for a leftover, or has given any glaze to the shelf. The `message` says wh
 
 ## What's checked
 
-**Proved,** of the functions that do the arithmetic, whenever they return:
+**Proved of the arithmetic.** Any answer that it gives follows the rules below. NOTES.md explains
+rounding, and what's *held* in a jar for a student or *spare*.
+
+Sheets:
 - A recipe expands to exactly the proportions of its lines, with each material once. Each tile that's
-  weighed from scratch is exactly its step between the two recipes. This relies on one thing that's
-  checked on every call, which is that dividing by the library's `gcd` leaves nothing over.
-- Every sheet that's approved or offered adds up to its cup's or its bucket's weight, in whole steps
-  of the scale, with no line under the scale's minimum.
-- A sheet for mixing has the recipe's materials, rounded as NOTES.md says. Its first line is within
-  half a step of the exact weight, and each later line may be off by half a step more than the last.
-- A poured tile takes from each bucket what NOTES.md says, which is within half a step of its exact
-  part. Each bucket has the sheet of a batch of its weight, and the pours leave exactly the extra in it.
-- A poured row is refused as too heavy just when a bucket would be over 1,000,000 g.
-- Otherwise an order is refused as too little just when some material's or pour's exact weight is
-  under that minimum. The smallest weighable order that's named is the smallest, and isn't too heavy.
-- Any other order is approved just when the student's share, the jars and the shelf cover it, and what
-  it weighs out of each jar is held for them or spare. A leftover covers nothing if it has an
-  ingredient that the term doesn't list.
-- An approved order takes from a jar only the spare, and what then stops being held for its student.
-  `fresh` is exactly the most that those limits let them weigh out. Both take the spare as given, and
-  adding it up from the seats isn't proved.
-- The order that's offered instead would be approved, and no larger one would. There's no offer just
-  when no size would be approved.
+  weighed from scratch is exactly its step between the two recipes. Both rely on the library's `gcd`,
+  whose answer is checked on every call.
+- Every sheet that's approved or suggested adds up to its cup's or its bucket's weight. Each line is a
+  whole number of the scale's steps, and none is under its minimum.
+- A sheet for mixing has the recipe's materials, smallest first. The first line is within half a step
+  of its exact weight, the second within one step, and so on, by half a step more for each line.
+- Each pour is within half a step of its exact part of the tile. A bucket has the sheet of a batch of
+  its weight, and the pours leave exactly the extra in it.
+- A scoop from a cup or a leftover weighs what was asked for, and makes or loses nothing. Each
+  ingredient in it is in proportion, to within half a milligram times the number of ingredients.
+- A larger order never needs less of any material, and a larger scoop never has less of anything.
+
+An order gets the first of these answers that fits:
+- It's too heavy if a poured row's bucket would be over 1,000,000 g.
+- It's too little if a material or a pour, before rounding, is under the scale's minimum. The
+  size that's suggested is the smallest that can be weighed, and isn't too heavy.
+- It's approved if the student's share, the jars and the shelf cover it, and all that it weighs
+  out of a jar is held for that student or spare. It can't use a leftover that has an ingredient that
+  the term doesn't list.
+- Otherwise it's unaffordable, and the size that's suggested is the largest that would be approved.
+  None is suggested only if no size would be.
+
+Shares and charges:
 - A jar covers all of its shares, and they couldn't be a milligram larger.
-- Scooping from a cup or a leftover takes the weight that was asked for, and makes or loses none of
-  any ingredient. Each is in proportion, to within half a milligram times the number of ingredients.
-- A larger cup never calls for less of any material, and a larger scoop never has less of anything.
-- An order's charge is what its sheets call for, counting what's inside their leftovers. That's just
-  what leaves the supply and the shelf, and just what its cups and buckets hold between them, to the
-  milligram of each ingredient. A poured row is charged for its buckets' sheets, and not for its
-  pours. An order's `charges` are the rationed part of its charge.
-- Each cup is recorded as weighing what its sheet does, and each bucket as weighing what wasn't poured.
-  A cup that's weighed from scratch is recorded as holding its sheet's fresh ingredients.
-- A cancellation takes just what the order's sheets call for off its student's charges, and off what
-  its term has drawn. For a poured row, those are its buckets' sheets. The order is marked as
-  canceled, and its sheets and `charges` stay. No other order, seat or term changes, and nor do the
-  student's credits or enrollment.
-- A refund puts at least as much back in a jar as it adds to what's held for its student.
+- An order takes nothing from a jar that's held for a classmate. Canceling one puts back at least as
+  much as is then held again for its student.
+- An allowance's `fresh` is exactly the most that the student could weigh out of that jar.
+- A student is charged what their sheets call for, counting what's inside any leftovers. A poured row
+  is charged for its buckets, and not again for its pours. The order's `charges` show the rationed part.
+- That charge is just what leaves the supply and the shelf, and just what the order's cups and buckets
+  hold between them, to the milligram of each ingredient.
+- Each cup is recorded at its sheet's weight, and each bucket at the weight that wasn't poured. A cup
+  that's weighed from scratch is recorded as holding its sheet's fresh ingredients.
+- Canceling an order gives back just that charge, to its student and to the supply. The order is marked
+  as canceled, and keeps its sheets and `charges`. No other order, student or term changes, and nor do
+  that student's credits or enrollment.
 
-Those proofs stop short of the routes, which read a request and the stored books, pass them in, and
-save and send the answer. A route also refuses a student who has placed all of their orders.
+Those proofs leave out three things, which are only checked or tested, as listed further down:
+- **How much is spare.** Approvals, suggested sizes, `fresh` and a classmate's share are right only if
+  the spare is, and adding it up over the class isn't proved. A jar in older data may already have less
+  than is held in it, so a classmate can still find that one empty.
+- **Credits.** The scoop that goes on the shelf is proved, but crediting it to its maker isn't.
+- **The routes,** which read the request and the saved data, and save and send the answer. Before the
+  arithmetic, they also refuse an order from someone who isn't enrolled or has placed 1,000 already,
+  for an unknown recipe, or for a weight that's finer than the scale.
 
-**Proved of every route,** taking the store's word for its tables, and also checked on every change:
+**Proved of every route,** and also checked on every change:
 - Only the teacher sets up a term, enrolls a student, cancels an order or lowers anyone's charges.
 - A student changes nobody's charges but their own, and nobody places an order for someone else.
 - A saved recipe is never edited.
 - Nobody places more than their 1,000 orders in a term.
 
-These are about accounts. The teacher can replace a student's password, and then log in as them.
+These trust the server library to store the data, and to say whose account sent a request. They're
+about accounts and not people: the teacher can replace a student's password, and then log in as them.
 
 **Checked on every change,** which isn't saved if one fails. A bucket counts as a cup here.
 - Nobody is over their share of a jar, no jar is overdrawn, and nothing is drawn or charged that the
