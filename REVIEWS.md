@@ -38,3 +38,45 @@ cobalt, and Blue at 1% cobalt.
    nothing: the old one still logs in. A second teacher, added by `TEACHER_NAME`, gets 403 for replacing
    it. You settled that nobody changes their own password, but that account can now also cancel any
    order for good.
+
+## 2027-01-08, a second look at the same code (77432b6)
+
+**No bug found.** This looked where the review above didn't, again with the built server:
+- Forty random classes, each carried through three earlier builds (c873d3b, 13699b8, 31144ee) and then
+  this one, with offers waiting at each upgrade. Every list read the same afterward, the jars added
+  up, and each preview matched its order. Going back a build after a cancellation is refused.
+- A full class: 1,000 students, 100 jars and 2,000 credits, then orders, revisions and the roster. Also
+  the deepest recipes, 50 of them in one, and pages of very large orders. None of the timed requests
+  took over 0.1 s.
+- Races for the last seats and for one leftover, an order against a revision, a withdrawal, a new term
+  or a throwing out, and accepting an offer against dropping it. Each ended as if they'd taken turns.
+- Fourteen kills while six students were ordering, in a run that rewrote the journal. With retries by
+  key, each of 1,676 orders was saved and charged once, and a leftover still scooped the same.
+- The data folder replaced, overwritten or deleted while in use (writes get 503), reached through a
+  link (works), out of room (507, and a retry then works), and with one bit flipped (won't start).
+- Sessions after a new password, a logout and a kill. Cursors and keys from another caller or term,
+  and names that need escaping in a path.
+
+### For the owner to decide
+None of these breaks a rule. The class is the same as above.
+
+1. **A sheet can call for a leftover that nobody can look up.** Ann shelves 100 g of Blue, and Bo orders
+   200 g of half that and half frit. His sheet and his recipe give only the leftover's 32-digit id. His
+   order took the last of it, so it's gone from `GET /shelf`, for the teacher too, before he has
+   fetched the tub. Should a sheet give the leftover's title?
+2. **A student pays for a leftover that's thrown out before they mix it.** Bo orders 350 g of a shelved
+   400 g of Blue, and the teacher then finds it spoiled and throws it out. Canceling his order gets 409
+   `cannot_cancel`, as the ticket says. So he has used 3.5 g of his 5 g for nothing, while its maker
+   keeps her credit. Should there be a way to refund him?
+3. **Nobody can see who wrote a recipe.** The teacher saves Blue, and Bo saves another "Blue" with 5%
+   cobalt. No reply shows an author, even to the teacher. If Ann picks his by its name, 100 g takes her
+   whole share. Should recipes show their author?
+4. **Different tiles can get the same sheet, with no warning.** Eleven tiles of 50 g from 1% to 1.5%
+   cobalt, weighed from scratch with a 20 g jar, get 0.5, 0.5, 0.6, 0.6, 0.6, 0.6, 0.7, 0.7, 0.7, 0.7 and
+   0.8 g. The student pays for eleven tests and gets four. That follows the rounding that you settled.
+   Should the reply say so, or suggest pouring?
+5. **One student can stop the class's orders on a small machine.** With `STET_MEMORY=300M`, Ann placed
+   321 rows of 25 tiles and 100 long-named ingredients, well within her quota. Bo's next orders got 507.
+   Orders can't be removed, as you settled, so the lasting cure is more memory.
+6. **`/healthz` says `ok` while nothing can be saved.** With the data folder deleted under the server,
+   a write got 503 and the health check got 200.
