@@ -133,6 +133,14 @@ pub fn start_pair() -> Pair {
   }
 }
 
+// Saves Blue, which is 1% cobalt, and Deep, which is 1.5%.
+pub fn blue_and_deep(author: TestClient) -> (Text, Text) {
+  (
+    recipe(author, [raw("frit", 99), raw("cobalt", 1)], "Blue"),
+    recipe(author, [raw("frit", 98.5), raw("cobalt", 1.5)], "Deep"),
+  )
+}
+
 // Each share is 5 g of cobalt and 10 g of copper.
 pub const tiles_term: Str = `{"name": "Tiles", "scale": {"step": 0.1, "minimum": 0.5}, "supply": {"seats": 2, "jars": {"cobalt": 10, "copper": 20}, "plentiful": ["frit"]}}`
 
