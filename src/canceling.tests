@@ -2,7 +2,7 @@
 import tasks
 import server/scenarios { Reply, TestClient, anonymous, kill, start }
 import ./classroom {
-  Class, accept, cancel, cobalt_used, leftover, offer, offer_bucket, order_batch, poured_row,
+  Class, accept, cancel, cobalt_used, everything, leftover, offer, offer_bucket, order_batch, poured_row,
   recipe, shelve, sign_up, tile_row, tiles_term, with_class,
 }
 
@@ -14,16 +14,12 @@ const full_jars: Str = `{"cobalt":10.000,"copper":20.000}`
 const whole_share: Str = `{"share":5.000,"used":0.000,"left":5.000,"fresh":5.000}`
 const withdrawn_ann: Str = `{"name":"ann","is_enrolled":false,"allowance":{"cobalt":`
 
-fn Class.everything(self) -> List<Text> {
-  ["/term", "/students", "/orders", "/offers", "/shelf"].map(path => copy @teacher.get(path).body)
-}
-
 // The order can't be canceled, and trying changes nothing. Returns the message.
 fn Class.why_not(self, order: Reply) -> Text {
-  earlier = @everything()
+  earlier = everything(@teacher)
   refusal = cancel(@teacher, order)
   expect refusal.status() == 409 and refusal.text_at("error") == "cannot_cancel"
-  expect @everything() == earlier
+  expect everything(@teacher) == earlier
   refusal.text_at("message")
 }
 

@@ -73,6 +73,12 @@ pub fn cobalt_used(student: TestClient) -> Text {
   student.get("/allowance").json_at("allowance.cobalt.used")
 }
 
+// All that the teacher can read.
+pub fn everything(teacher: TestClient) -> List<Text> {
+  paths = ["/term", "/students", "/recipes", "/orders", "/offers", "/shelf"]
+  paths.map(path => copy teacher.get(path).body)
+}
+
 pub fn tile_row(from: Str, to: Str, tiles: Int, grams: Grams) -> Text {
   json.object().put("from", from).put("to", to).put("tiles", tiles).put("grams", grams).finish()
 }

@@ -1,7 +1,10 @@
 // Orders that are sent again with the same Idempotency-Key.
-import server/scenarios { Reply, TestClient, kill, start }
+import json
+import tasks
+import server/scenarios { Call, Reply, TestClient, kill, start }
 import ./classroom {
-  Pair, blue_and_deep, cancel, cobalt_used, order_batch, start_pair, with_server,
+  Pair, batch, blue_and_deep, cancel, cobalt_used, everything, order_batch, poured_row, raw, recipe,
+  small_term, start_pair, tile_row, with_server,
 }
 
 with scenarios
@@ -37,5 +40,96 @@ test "a retry gets its order until that's canceled, and is then refused" {
     again = order_batch(with_key(ann, "second"), blue, 500)
     expect again.status() == 201 and again.text_at("id") != placed.text_at("id")
     expect cobalt_used(ann) == "5.000"
+  })
+}
+
+type Kind = batch | row | poured
+type Step = order(Kind) | cancel(Kind) | restart | withdraw | start_term
+
+// An order that was placed, and all that it takes to send it again.
+data Sent { kind: Kind, call: Call, first_reply: Reply, is_canceled: Bool = false }
+
+fn Kind.request(self, student: TestClient, from: Str, to: Str) -> Call {
+  match self {
+    :batch => student.new_request("POST", "/batches", batch(from, 5))
+    :row => student.new_request("POST", "/tile-rows", tile_row(from, to, 2, 5))
+    :poured => student.new_request("POST", "/tile-rows", poured_row(from, to, 2, 5))
+  }
+}
+
+// Checks every reply that could show this order.
+fn Sent.check(self, teacher: TestClient) {
+  retry = @call.send()
+  var shown = copy @first_reply.body
+  if @is_canceled {
+    expect is_refused_as_canceled(retry)
+    shown = shown.trim_suffix("}") + `,"canceled":true}`
+  } else {
+    expect retry.status() == 201 and retry.body == shown
+  }
+
+  expect teacher.get("/orders/{@first_reply.text_at("id")}").body == shown
+  expect teacher.get("/orders").body.contains(shown)
+}
+
+test "whatever has happened since, an order is shown as it now stands" (steps: [Step; 8]) {
+  with_server(() => {
+    Pair { teacher, ann, tinted, clear, .. } = start_pair()
+    var placed = List<Sent>()
+    for at, step in steps {
+      match step {
+        :order(kind) => {
+          expect teacher.put("/students/ann", "").status() == 200
+          call = kind.request(with_key(ann, "{at}"), tinted, clear)
+          placed.push(Sent { kind, call, first_reply: call.send() })
+        }
+        :cancel(kind) => if edit placed.last_where(sent => sent.kind == kind) is some(latest) {
+          if cancel(teacher, latest.first_reply).status() == 200 { latest.is_canceled = true }
+        }
+        :restart => start([])
+        :withdraw => _ = teacher.delete("/students/ann")
+        :start_term => expect teacher.post("/terms", small_term()).status() == 201
+      }
+
+      earlier = everything(teacher)
+      for sent in placed { sent.check(teacher) }
+      expect everything(teacher) == earlier
+    }
+  })
+}
+
+// The library keeps no reply of over 1 MiB for a retry, or of over 2,000 bytes once memory is half
+// full. Each of these names takes some 470 bytes in JSON.
+test "a retry is refused as canceled, however large the order" {
+  with_server(() => {
+    Pair { teacher, ann, .. } = start_pair()
+    names = List.filled_by(100, at => "\u{1}".repeat(78) + "{at}")
+    revised = small_term().replace(`["frit", "kaolin"]`, json.encode(names))
+    expect teacher.put("/term", revised).status() == 200
+    ends = names.chunks(50).map(chunk => recipe(ann, chunk.map(name => raw(name, 1))))
+
+    (retrying, row) = (with_key(ann, "large"), tile_row(ends[0], ends[1], 25, 1_000))
+    placed = retrying.post("/tile-rows", row)
+    expect placed.body.size > 1 << 20 and cancel(teacher, placed).status() == 200
+    expect is_refused_as_canceled(retrying.post("/tile-rows", row))
+  })
+}
+
+test "retries that race with a cancellation get the order or the refusal, and aren't charged" {
+  with_server(() => {
+    Pair { teacher, ann, tinted, .. } = start_pair()
+    call = with_key(ann, "raced").new_request("POST", "/batches", batch(tinted, 50))
+    (twins, racers) = simulate(only: [], () => {
+      first = tasks.map_index(2, _ => call.send())
+      (
+        first,
+        tasks.map_index(3, at => if at == 0 { cancel(teacher, first[0]) } else { call.send() }),
+      )
+    })
+
+    expect twins.all(twin => twin.status() == 201 and twin.body == twins[0].body)
+    expect racers[0].status() == 200
+    expect racers[1..].all(retry => retry.body == twins[0].body or is_refused_as_canceled(retry))
+    expect is_refused_as_canceled(call.send()) and cobalt_used(ann) == "0.000"
   })
 }
