@@ -28,6 +28,7 @@
     Nothing that I pour is charged or credited twice.
 12. A canceled order costs me nothing, and changes nobody else's charges. Its sheets and `charges` are
     then only a record, and its cups and buckets hold nothing.
+13. No reply shows me a canceled order as if it stood.
 
 ## Other rules
 - A share is each jar divided equally by the term's seats, so a late student shrinks nobody's share.
@@ -78,7 +79,8 @@
   ever given any glaze to the shelf. A cancellation can't be undone.
 - Canceling an order drops its waiting offers. It has nothing left to offer, so a new one gets 409
   `more_than_made`.
-- A retry with an order's `Idempotency-Key` gets the first reply, even if it has since been canceled.
+- A retry with an offer's `Idempotency-Key` gets the first reply, even if a cancellation has since
+  dropped that offer.
 - A cup has one waiting offer at a time, and can't give more in all than it was made with.
 - An offer from a row has to name its cup or its bucket, or it gets 422 `unknown_cup`. One from a
   batch needn't. Naming both gets the same, and so does naming a bucket of an order that has none.

@@ -106,8 +106,10 @@ Weights are grams, to three decimal places. "Class" is the teacher and this term
 | `DELETE /shelf/:id` | teacher | Throws one out |
 
 A list has `items` and `next`, and takes `?limit=` and `?from=NEXT`. Send an `Idempotency-Key` header
-with an order, and a retry within a day won't be charged again. An error has an `error` code and a
-`message`, and these two say more:
+with an order, and a retry within a day won't be charged again. It gets the same order, or 409
+`order_canceled` if that has since been canceled.
+
+An error has an `error` code and a `message`, and these two say more:
 
 - 409 `unaffordable` has the `shortages`, each of a `share`, a `jar`, the `shelf`, or what's `held`
   for the student plus the spare. It also has the `largest_affordable` order with its sheets. That's
@@ -215,6 +217,7 @@ These look at what a change edits, so they don't audit rows that were saved befo
   orders, credits, cancellations, withdrawals and revisions are compared with a plain model of one jar.
 - That a canceled order frees a withdrawn student's seat, keeps them on the roster, and still counts
   toward their 1,000 orders.
+- That no reply, even to a retry, shows a canceled order as if it stood.
 - That an offer from a row names its cup or its bucket, and is refused for a trace there that its
   scoop misses.
 - How a leftover's ingredients are divided among the tiles or buckets that share it, and a bucket's

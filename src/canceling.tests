@@ -2,8 +2,8 @@
 import tasks
 import server/scenarios { Reply, TestClient, anonymous, kill, start }
 import ./classroom {
-  Class, accept, cancel, cobalt_used, everything, leftover, offer, offer_bucket, order_batch, poured_row,
-  recipe, shelve, sign_up, tile_row, tiles_term, with_class,
+  Class, accept, cancel, cobalt_used, everything, leftover, offer, offer_bucket, order_batch,
+  poured_row, recipe, shelve, sign_up, tile_row, tiles_term, with_class,
 }
 
 with scenarios
