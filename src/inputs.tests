@@ -1,7 +1,11 @@
 // Requests that send more than their route reads.
-import server/scenarios
+import json
+import server/scenarios {
+  BodyType, Reply, TestClient, anonymous, fill_in_path, served_routes, stored_rows,
+}
 import ./classroom {
-  Pair, batch, blue_and_deep, cobalt_used, offer, order_batch, shelve, start_pair, with_server,
+  Pair, batch, blue_and_deep, cobalt_used, log_in, offer, order_batch, raw, recipe, shelve,
+  small_term, start_pair, tile_row, with_server,
 }
 
 with scenarios
@@ -32,5 +36,114 @@ test "an offer isn't accepted, or its leftover thrown out, if that names a weigh
     id = shelve(teacher, offered)
     expect teacher.call("DELETE", "/shelf/{id}", `{"grams": 10}`).status() == 400
     expect teacher.get("/shelf").json_at("items.0.grams") == "100.000"
+  })
+}
+
+// A request that the server would carry out. `at` fills in its route's parameter.
+data Write { by: TestClient, route: Text, at: Text = "", body: Text = "" }
+
+fn Write.send(self, query: Str = "", body_type: BodyType = :json) -> Reply {
+  [method, pattern] = @route.words().list() else panic("a route is a method and a path")
+  @by.call(method, fill_in_path(pattern, [@at])[0] + query, @body, body_type)
+}
+
+// One for each route that changes something, in an order that works.
+fn every_write() -> List<Write> {
+  Pair { teacher, ann, tinted, clear, .. } = start_pair()
+  orders = List.filled_by(5, _ => order_batch(ann, clear, 100))
+  new_offer = json.object().put("order", orders[1].text_at("id")).put("grams", 10).finish()
+  (dropped, accepted) = (offer(ann, orders[2], 10), offer(ann, orders[3], 10))
+  shelved = shelve(teacher, offer(ann, orders[4], 10))
+  (new_recipe, password) =
+    (`{"name": "Frit", "lines": [` + raw("frit", 1) + "]}", `{"password": "a new password"}`)
+  [
+    Write { by: ann, route: "POST /recipes", body: new_recipe },
+    Write { by: ann, route: "POST /batches", body: batch(tinted, 10) },
+    Write { by: ann, route: "POST /tile-rows", body: tile_row(tinted, clear, 2, 10) },
+    Write { by: ann, route: "POST /offers", body: new_offer },
+    Write { by: ann, route: "DELETE /offers/:id", at: dropped.text_at("id") },
+    Write { by: ann, route: "DELETE /recipes/:id", at: recipe(ann, [raw("frit", 1)]) },
+    Write { by: teacher, route: "POST /orders/:id/cancel", at: orders[0].text_at("id") },
+    Write { by: teacher, route: "POST /offers/:id/accept", at: accepted.text_at("id") },
+    Write { by: teacher, route: "DELETE /shelf/:id", at: shelved },
+    Write { by: teacher, route: "DELETE /students/:name", at: "bo" },
+    Write { by: teacher, route: "PUT /students/:name", at: "bo" },
+    Write { by: teacher, route: "PUT /students/:name/password", at: "bo", body: password },
+    Write { by: teacher, route: "PUT /term", body: small_term(cobalt: 30) },
+    Write { by: teacher, route: "POST /terms", body: small_term() },
+  ]
+}
+
+const lenient_paths: List<Text> = [
+  "/join", "/login", "/logout", "/batches/preview", "/tile-rows/preview",
+]
+
+test "no route that changes something is left out of these tests" {
+  with_server(() => {
+    writes =
+      served_routes().filter(((method, path)) => method != "GET" and not lenient_paths.has(path))
+    expect writes.map(((method, path)) => "{method} {path}").sorted()
+      == every_write().map(write => copy write.route).sorted()
+  })
+}
+
+test "a write is refused for anything that its route wouldn't read, and nothing is saved" {
+  with_server(() => {
+    (writes, ann) = (every_write(), log_in("ann"))
+    saved = stored_rows()
+    for write in writes {
+      for query in ["?preview=true", "?limit=1", "?grams=", "?dry", "?=1", "?%FF", "?&a=1"] {
+        expect write.send(query).status() == 400
+      }
+
+      bodies: List<Text> = if write.body.is_empty() {
+        [`{"grams": 1}`, `{"grams": null}`, `{}{"grams": 1}`, "[]", "null", "1", "grams=1", `{`]
+      } else {
+        [write.body.trim_suffix("}") + `, "preview": true}`]
+      }
+
+      for body in bodies {
+        for body_type in [BodyType.json, :form, :text] {
+          expect Write { ..write, body }.send("", body_type).status() == 400
+        }
+      }
+
+      wrong = Write { ..write, body: bodies[0] }
+      expect Write { ..wrong, by: anonymous() }.send("?a=1").status() == 401
+      expect Write { ..wrong, by: ann }.send("?a=1").status()
+        == if write.by.name == "teacher" { 403 } else { 400 }
+    }
+
+    expect stored_rows() == saved
+  })
+}
+
+test "an empty query or an empty object is as good as none" {
+  (query, nothing, body_type) =
+    each(("", "", BodyType.json), ("?", `{}`, :json), ("", " \{ }\n", :form))
+  with_server(
+    () => for write in every_write() {
+      reply = if write.body.is_empty() {
+        Write { ..write, body: nothing }.send(query, body_type)
+      } else {
+        write.send(query)
+      }
+
+      expect reply.status() is 200 | 201 | 204
+    }
+  )
+}
+
+test "reads, previews, joining, and logging in and out ignore what they don't read" {
+  with_server(() => {
+    Pair { ann, tinted, .. } = start_pair()
+    expect ann.get("/orders?a=1").status() == 200
+    expect ann.post("/batches/preview?a=1", batch(tinted, 10)).status() == 200
+    expect ann.post("/tile-rows/preview?a=1", tile_row(tinted, tinted, 2, 10)).status() == 200
+    expect ann.post("/logout?a=1", `{"a": 1}`).status() == 204
+
+    login = "name=cy&password=cy+password"
+    expect anonymous().post("/join?a=1", login, :form).status() == 200
+    expect anonymous().post("/login?a=1", login, :form).status() == 200
   })
 }
