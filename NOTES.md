@@ -29,6 +29,7 @@
 12. A canceled order costs me nothing, and changes nobody else's charges. Its sheets and `charges` are
     then only a record, and its cups and buckets hold nothing.
 13. No reply shows me a canceled order as if it stood.
+14. A request that's refused for its query or its body changes nothing.
 
 ## Other rules
 - A share is each jar divided equally by the term's seats, so a late student shrinks nobody's share.
@@ -110,6 +111,8 @@
   was all canceled, and whether that was before or after they withdrew.
 - Only the teacher can replace a student's password, and nobody can change their own. Anyone may join
   under any free name, even one that looks like a classmate's.
+- A bare `?` counts as no query. An empty JSON object counts as no body, with any spacing or content
+  type. The 400 for a query or a body comes before `not_enrolled`, and before a 404 for an unknown id.
 - Orders are kept for good, and in memory. The largest take about 0.65 MB each.
 - Limits: a term has 1,000 seats, 100 jars and 100 plentiful ingredients. A weight, an extra or a
   bucket is at most 1,000,000 g, and a row has 2 to 25 tiles. A recipe has 50 lines of up to 10,000

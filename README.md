@@ -109,6 +109,9 @@ A list has `items` and `next`, and takes `?limit=` and `?from=NEXT`. Send an `Id
 with an order, and a retry within a day won't be charged again. It gets the same order, or 409
 `order_canceled` if that has since been canceled.
 
+A route that changes something answers 400, and changes nothing, if it's sent any query parameter, or
+a body when it takes none. `{}` counts as no body. Joining, and logging in and out, ignore them.
+
 An error has an `error` code and a `message`, and these two say more:
 
 - 409 `unaffordable` has the `shortages`, each of a `share`, a `jar`, the `shelf`, or what's `held`
@@ -218,6 +221,7 @@ These look at what a change edits, so they don't audit rows that were saved befo
 - That a canceled order frees a withdrawn student's seat, keeps them on the roster, and still counts
   toward their 1,000 orders.
 - That no reply, even to a retry, shows a canceled order as if it stood.
+- That a write is refused for a query or a body that it wouldn't read, and saves nothing.
 - That an offer from a row names its cup or its bucket, and is refused for a trace there that its
   scoop misses.
 - How a leftover's ingredients are divided among the tiles or buckets that share it, and a bucket's

@@ -4,6 +4,7 @@ import server/http { Anyone, NoLimit, Request, Response, SignedIn, Staff }
 import server/members
 import server/verbs { Verbs }
 import ./access
+import ./inputs { NoQuery }
 import ./state { database }
 
 pub fn add_routes(edit router: http.Router<Text>) {
@@ -34,7 +35,13 @@ data NewPassword is Json { password: Text }
 
 // Otherwise a forgotten password would strand the rest of a share. The teacher could use this to
 // sign in as a student, but can already see all that they can.
-fn reset_password(teacher: Staff<Text>, request: Request, name: Str, new: NewPassword) -> Response {
+fn reset_password(
+  teacher: Staff<Text>,
+  request: Request,
+  name: Str,
+  new: NewPassword,
+  _: NoQuery,
+) -> Response {
   hash = members.hash_password(new.password, database)
   database.write(request, teacher, (_, tx) => {
     student = access.account_named(tx, name)

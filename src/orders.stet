@@ -5,6 +5,7 @@ import server/http { Created, Reply, Request, Response, SignedIn, Staff }
 import server/verbs { Verbs }
 import ./access
 import ./books { Books, Shortage }
+import ./inputs { NoBody, NoQuery }
 import ./mix { Material, Mix }
 import ./pages { Page, Wanted }
 import ./plan { Method, Plan }
@@ -14,17 +15,23 @@ import ./sheet { Line }
 import ./state { database, Order, Seat, State, Term }
 
 pub fn add_routes(edit router: http.Router<Text>) {
-  router.write("POST /batches", (caller: SignedIn<Text>, request: Request, batch: Batch) => {
-    place(caller, request, batch)
-  })
+  router.write(
+    "POST /batches",
+    (caller: SignedIn<Text>, request: Request, batch: Batch, _: NoQuery) => {
+      place(caller, request, batch)
+    },
+  )
 
   router.read("POST /batches/preview", (caller: SignedIn<Text>, request: Request, batch: Batch) => {
     preview(caller, request, batch)
   })
 
-  router.write("POST /tile-rows", (caller: SignedIn<Text>, request: Request, row: TileRow) => {
-    place(caller, request, row)
-  })
+  router.write(
+    "POST /tile-rows",
+    (caller: SignedIn<Text>, request: Request, row: TileRow, _: NoQuery) => {
+      place(caller, request, row)
+    },
+  )
 
   router.read(
     "POST /tile-rows/preview",
@@ -262,6 +269,6 @@ fn show(caller: SignedIn<Text>, request: Request, id: Str) -> OrderView {
   database.read(request, state => view(id, access.viewer_for(state, caller).order(state, id)))
 }
 
-fn cancel(teacher: Staff<Text>, request: Request, id: Str) -> Response {
+fn cancel(teacher: Staff<Text>, request: Request, id: Str, _: NoQuery, _: NoBody) -> Response {
   database.write(request, teacher, (state, _) => http.json_of(200, view(id, state.cancel(id))))
 }

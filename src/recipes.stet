@@ -4,6 +4,7 @@ import json { Json }
 import server/http { Created, Reply, Request, Response, SignedIn }
 import server/verbs { Verbs }
 import ./access
+import ./inputs { NoBody, NoQuery }
 import ./mix { Material, Mix, Portion }
 import ./pages { Page, Wanted }
 import ./state { database, Recipe, RecipeLine, Source, State }
@@ -120,7 +121,7 @@ fn expand(state: State, lines: [RecipeLine]) -> Mix {
 type Lines = List<RecipeLine> where 1 <= it.size <= max_materials
 data NewRecipe is Json { name: Name, lines: Lines }
 
-fn create(caller: SignedIn<Text>, request: Request, new: NewRecipe) -> Response {
+fn create(caller: SignedIn<Text>, request: Request, new: NewRecipe, _: NoQuery) -> Response {
   database.write(request, caller, (state, tx) => {
     _ = access.writer_for(state, tx)
     id = tx.new_id()
@@ -150,7 +151,7 @@ fn show(caller: SignedIn<Text>, request: Request, id: Str) -> RecipeView {
   })
 }
 
-fn delete(caller: SignedIn<Text>, request: Request, id: Str) -> Response {
+fn delete(caller: SignedIn<Text>, request: Request, id: Str, _: NoQuery, _: NoBody) -> Response {
   database.write(request, caller, (state, tx) => {
     viewer = access.writer_for(state, tx)
     if not viewer.acts_for(error.found(state.recipes.get(id)).author) {

@@ -6,6 +6,7 @@ import server/http { Created, Reply, Request, Response, SignedIn, Staff }
 import server/verbs { Verbs }
 import ./access
 import ./amounts { Amounts }
+import ./inputs { NoBody, NoQuery }
 import ./mix { End }
 import ./pages { Page, Wanted }
 import ./scale { Grams, Scale, Weight }
@@ -82,7 +83,7 @@ fn check_usable(vessel: Vessel, kept: Amounts, supply: Supply) {
   }
 }
 
-fn make_offer(caller: SignedIn<Text>, request: Request, new: NewOffer) -> Response {
+fn make_offer(caller: SignedIn<Text>, request: Request, new: NewOffer, _: NoQuery) -> Response {
   database.write(request, caller, (state, tx) => {
     order = access.writer_for(state, tx).order(state, new.order)
     vessel = new.vessel(order)
@@ -119,7 +120,13 @@ fn list_offers(caller: SignedIn<Text>, request: Request, wanted: Wanted) -> Page
 }
 
 // The student takes the offer back, or the teacher turns it down.
-fn drop_offer(caller: SignedIn<Text>, request: Request, id: Str) -> Response {
+fn drop_offer(
+  caller: SignedIn<Text>,
+  request: Request,
+  id: Str,
+  _: NoQuery,
+  _: NoBody,
+) -> Response {
   database.write(request, caller, (state, tx) => {
     viewer = access.writer_for(state, tx)
     if not viewer.acts_for(error.found(state.offers.get(id)).student) { fail error.not_found() }
@@ -129,7 +136,13 @@ fn drop_offer(caller: SignedIn<Text>, request: Request, id: Str) -> Response {
 }
 
 // The credit goes to the term that paid for the glaze, so an old batch can't add to a new share.
-fn accept_offer(teacher: Staff<Text>, request: Request, id: Str) -> Response {
+fn accept_offer(
+  teacher: Staff<Text>,
+  request: Request,
+  id: Str,
+  _: NoQuery,
+  _: NoBody,
+) -> Response {
   database.write(request, teacher, (state, tx) => {
     offer = error.found(state.offers.get(id))
     var order = state.orders.get(offer.order) else panic("orders are never removed")
@@ -181,7 +194,7 @@ fn list_shelf(caller: SignedIn<Text>, request: Request, wanted: Wanted) -> Page<
 }
 
 // For a leftover that has gone bad. Its maker keeps the credit.
-fn throw_out(teacher: Staff<Text>, request: Request, id: Str) -> Response {
+fn throw_out(teacher: Staff<Text>, request: Request, id: Str, _: NoQuery, _: NoBody) -> Response {
   database.write(request, teacher, (state, _) => {
     if not state.shelf.has(id) { fail error.not_found() }
     state.shelf.remove(id)

@@ -5,6 +5,7 @@ import server/http { Request, Response, SignedIn, Staff }
 import server/verbs { Verbs }
 import ./access
 import ./amounts { Amounts }
+import ./inputs { NoBody, NoQuery }
 import ./pages { Page, Wanted }
 import ./scale { Grams }
 import ./state { database, Seat, Term }
@@ -46,7 +47,7 @@ fn list(_: Staff<Text>, request: Request, wanted: Wanted) -> Page<StudentView> {
   })
 }
 
-fn enroll(teacher: Staff<Text>, request: Request, name: Str) -> Response {
+fn enroll(teacher: Staff<Text>, request: Request, name: Str, _: NoQuery, _: NoBody) -> Response {
   database.write(request, teacher, (state, tx) => {
     (term_id, term) = state.current_term()
     member = access.account_named(tx, name)
@@ -64,7 +65,7 @@ fn enroll(teacher: Staff<Text>, request: Request, name: Str) -> Response {
 // What they've ordered stays on the books, even if it was all credited, since the jars didn't get
 // it back. They may also return, or have a leftover credited. Even a canceled order keeps them on
 // the roster.
-fn withdraw(teacher: Staff<Text>, request: Request, name: Str) -> Response {
+fn withdraw(teacher: Staff<Text>, request: Request, name: Str, _: NoQuery, _: NoBody) -> Response {
   database.write(request, teacher, (state, tx) => {
     key = (state.current_term().0, access.account_named(tx, name).id)
     seat = error.found(state.seats.get(key))

@@ -4,6 +4,7 @@ import json { Json }
 import server/http { Created, Reply, Request, Response, SignedIn, Staff }
 import server/verbs { Verbs }
 import ./access
+import ./inputs { NoQuery }
 import ./scale { Grams, Scale }
 import ./state { database, Term }
 import ./supply { Name, Supply }
@@ -35,7 +36,7 @@ fn view(term: Term) -> TermView {
   }
 }
 
-fn start_term(teacher: Staff<Text>, request: Request, setup: Setup) -> Response {
+fn start_term(teacher: Staff<Text>, request: Request, setup: Setup, _: NoQuery) -> Response {
   database.write(request, teacher, (state, tx) => {
     term = Term { name: setup.name, scale: setup.scale, supply: setup.supply }
     state.terms.insert(tx.new_id(), term)
@@ -50,7 +51,7 @@ fn show_term(caller: SignedIn<Text>, request: Request) -> TermView {
   })
 }
 
-fn revise_term(teacher: Staff<Text>, request: Request, setup: Setup) -> Response {
+fn revise_term(teacher: Staff<Text>, request: Request, setup: Setup, _: NoQuery) -> Response {
   database.write(request, teacher, (state, _) => {
     (id, term) = state.current_term()
     revised = Term { ..term, name: setup.name, scale: setup.scale, supply: setup.supply }
