@@ -1,9 +1,11 @@
 // How a student finds the leftovers that their sheets call for.
+import json
 import server/scenarios { Reply, kill, start }
 import ./classroom {
-  Pair, accept, batch, blue_and_deep, leftover, offer, order_batch, poured_row, raw, recipe,
-  start_pair, with_server,
+  Pair, accept, batch, blue_and_deep, inner, leftover, offer, order_batch, poured_row, raw, recipe,
+  shelve, small_term, start_pair, tile_row, with_server,
 }
+import ./scale { Grams }
 
 with scenarios
 
@@ -31,5 +33,66 @@ test "an order says which leftover it calls for, even once it has taken the last
     expect bo.get("/orders/{placed.text_at("id")}").body == placed.body
     expect teacher.get("/orders").json_at("items") == "[{placed.body},{made.body}]"
     expect not made.contains("leftovers")
+  })
+}
+
+data Tub is json.Json { title: Text, shelved_at: Text }
+data Shelved is json.Json { id: Text, title: Text, shelved_at: Text }
+
+// The sheets at this place in the reply come with just the tubs that they call for.
+fn check_tubs(reply: Reply, place: Str, shelved: [Shelved]) {
+  paid_sheets = reply.json_at(place + if reply.contains("buckets") { "buckets" } else { "sheets" })
+  called_for = shelved.filter(tub => paid_sheets.contains(tub.id))
+  if called_for.is_empty() {
+    expect not reply.contains("leftovers")
+  } else {
+    expect json.decode_strict<Map<Text, Tub>>(reply.json_at("{place}leftovers"))
+      == Map.of(called_for, tub => (tub.id, Tub { title: tub.title, shelved_at: tub.shelved_at }))
+  }
+}
+
+type Kind = batch | row | poured
+
+fn Kind.request(self, from: Str, to: Str, grams: Grams) -> (Text, Text) {
+  match self {
+    :batch => ("/batches", batch(from, grams))
+    :row => ("/tile-rows", tile_row(from, to, 3, grams))
+    :poured => ("/tile-rows", poured_row(from, to, 3, grams))
+  }
+}
+
+// `uses` says which of three leftovers each of two recipes has, inside another recipe.
+test "wherever sheets are shown, so are their leftovers" (kind: Kind, uses: [[Bool; 3]; 2]) {
+  with_server(() => {
+    Pair { teacher, ann, bo, tinted, clear } = start_pair()
+    row = ann.post("/tile-rows", tile_row(tinted, clear, 3, 30))
+    for cup in 1..=3 { _ = shelve(teacher, offer(ann, row, 30, cup)) }
+    shelved = json.decode<List<Shelved>>(bo.get("/shelf").json_at("items"))
+
+    ends = uses.map(is_used => {
+      var lines: List<Text> = [inner(tinted, 1)]
+      for at, tub in shelved {
+        if is_used[at] { lines.push(leftover(tub.id, 1)) }
+      }
+
+      recipe(bo, [inner(recipe(bo, lines), 1)])
+    })
+
+    (path, too_much) = kind.request(ends[0], ends[1], 1_000)
+    refusal = bo.post(path, too_much)
+    check_tubs(refusal, "largest_affordable.", shelved)
+    expect bo.post("{path}/preview", too_much).body == refusal.body
+
+    largest = json.decode<Grams>(refusal.json_at("largest_affordable.grams"))
+    (_, body) = kind.request(ends[0], ends[1], largest)
+    (previewed, placed) = (bo.post("{path}/preview", body), bo.post(path, body))
+    for reply in [previewed, placed] { check_tubs(reply, "", shelved) }
+
+    // The order outlasts its leftovers and its term, and an edit to its own cups.
+    for tub in shelved { _ = teacher.delete("/shelf/{tub.id}") }
+    _ = shelve(teacher, offer(bo, placed, 1))
+    expect teacher.post("/terms", small_term()).status() == 201
+    expect teacher.get("/orders/{placed.text_at("id")}").body == placed.body
+    expect teacher.get("/orders").json_at("items.0") == placed.body
   })
 }
