@@ -64,6 +64,16 @@ in order, as 20, 15 + 5, 10 + 10, 5 + 15 and 20 g:
 }
 ```
 
+A sheet names a leftover by its id. So an order, a preview or a `largest_affordable` whose sheets or
+buckets call for any also has `leftovers`, with what the shelf showed for each:
+
+```
+"leftovers": {"0668a13e…": {"title": "Blue", "shelved_at": "2027-03-01T09:00:00.176Z"}}
+```
+
+An order keeps these for good, even once the leftover has left the shelf. Orders that were saved
+before this field was added go without it.
+
 The teacher can cancel an order that was never mixed:
 
 ```sh
@@ -222,6 +232,7 @@ These look at what a change edits, so they don't audit rows that were saved befo
   toward their 1,000 orders.
 - That no reply, even to a retry, shows a canceled order as if it stood.
 - That a write is refused for a query or a body that it wouldn't read, and saves nothing.
+- That sheets are shown with their `leftovers`.
 - That an offer from a row names its cup or its bucket, and is refused for a trace there that its
   scoop misses.
 - How a leftover's ingredients are divided among the tiles or buckets that share it, and a bucket's

@@ -12,7 +12,7 @@ import ./plan { Method, Plan }
 import ./pour { Buckets, Row, TileCount }
 import ./scale { Grams, Weight, WeightOrZero }
 import ./sheet { Line }
-import ./state { database, Order, Seat, State, Term }
+import ./state { database, Label, Order, Seat, State, Term }
 
 pub fn add_routes(edit router: http.Router<Text>) {
   router.write(
@@ -100,12 +100,19 @@ data Quote is Json {
   grams: Grams,
   sheets: List<List<Line>>,
   buckets: Buckets?,
+  leftovers: Map<Text, Label>?,
   charges: Map<Text, Grams>,
 }
 
-fn quote(plan: Plan, funds: Books) -> Quote {
+fn quote(state: State, plan: Plan, funds: Books) -> Quote {
   Plan { grams, sheets, buckets } = plan
-  Quote { grams, sheets, buckets, charges: funds.price(plan.paid_sheets()) }
+  paid = plan.paid_sheets()
+  leftovers = shown_leftovers(state.labels_for(paid))
+  Quote { grams, sheets, buckets, leftovers, charges: funds.price(paid) }
+}
+
+fn shown_leftovers(take labels: Map<Text, Label>) -> Map<Text, Label>? {
+  if labels.is_empty() { none } else { labels }
 }
 
 data TooLittle {
@@ -144,7 +151,7 @@ fn decide(state: State, student: Str, seat: Seat, cups: Cups) -> Decision {
       :refused(http.json(422, json.encode(refusal)))
     }
     :unaffordable(shortages, largest) => {
-      largest_affordable = largest.map(smaller => quote(smaller, funds))
+      largest_affordable = largest.map(smaller => quote(state, smaller, funds))
       :refused(http.json(409, json.encode(Unaffordable { shortages, largest_affordable })))
     }
   }
@@ -154,7 +161,7 @@ fn preview<T: GlazeRequest>(caller: SignedIn<Text>, request: Request, wanted: T)
   database.read(request, state => {
     seat = access.viewer_for(state, caller).seat(state)
     match decide(state, caller.id, seat, wanted.cups(state)) {
-      :approved(approved, funds) => http.json_of(200, quote(approved, funds))
+      :approved(approved, funds) => http.json_of(200, quote(state, approved, funds))
       :refused(response) => response
     }
   })
@@ -188,7 +195,7 @@ fn save_once<T: GlazeRequest>(caller: SignedIn<Text>, request: Request, wanted: 
       :refused(response) => return response
     }
 
-    Quote { grams, sheets, buckets, charges } = quote(approved, funds)
+    Quote { grams, sheets, buckets, leftovers, charges } = quote(state, approved, funds)
     var charged = copy funds
     kept = approved.carry_out(edit charged)
 
@@ -211,6 +218,7 @@ fn save_once<T: GlazeRequest>(caller: SignedIn<Text>, request: Request, wanted: 
       charges,
       kept,
       buckets,
+      leftovers: leftovers else Map(),
     }
 
     state.save_books(order.term, order.student, charged)
@@ -227,6 +235,7 @@ data OrderView is Json {
   grams: Grams,
   sheets: List<List<Line>>,
   buckets: Buckets?,
+  leftovers: Map<Text, Label>?,
   charges: Map<Text, Grams>,
   canceled: Bool?,  // true, or else left out
 }
@@ -242,6 +251,7 @@ fn view(id: Str, order: Order) -> OrderView {
     grams,
     sheets,
     buckets,
+    leftovers: shown_leftovers(order.leftovers),
     charges,
     canceled,
   }

@@ -80,9 +80,10 @@ pub data Order {
   grams: Grams,
   sheets: List<List<Line>>,
   charges: Map<Text, Grams>,
-  kept: List<Amounts>,        // what's in each cup and then each bucket, less what was shelved
-  buckets: Buckets? = none,   // what a poured row was mixed in
+  kept: List<Amounts>,  // what's in each cup and then each bucket, less what was shelved
+  buckets: Buckets? = none,  // what a poured row was mixed in
   is_canceled: Bool = false,  // If so, it keeps nothing, and the rest is only a record.
+  leftovers: Map<Text, Label> = Map(),  // those it calls for, by id. Older orders have none.
 }
 
 pub type CupNumber = Int where it >= 1
@@ -170,6 +171,9 @@ pub OfferIndexes is store.Indexes<Text, Offer> {
 
 pub data Leftover { title: Text, shelved_at: Moment, contents: Amounts }
 
+// What a student finds a leftover by. An order keeps a copy, since it may take the last of it.
+pub data Label is Json { title: Text, shelved_at: Moment }
+
 const max_recipes_each = 1_000
 const max_orders_per_seat = 1_000
 
@@ -253,6 +257,21 @@ pub fn State.books(self, term_id: Str, term: Term, seat: Seat, mixes: [Mix]) -> 
   }
 
   Books { ..seat.books(term, @spare_for(term_id, term, seat)), shelf }
+}
+
+// The leftovers that these sheets call for, which have to be on the shelf.
+pub fn State.labels_for(self, sheets: [List<Line>]) -> Map<Text, Label> {
+  var labels = Map<Text, Label>()
+  for lines in sheets {
+    for line in lines {
+      if line.material is :leftover(id) and not labels.has(id) {
+        leftover = @shelf.get(id) else panic("a missing leftover is a shortage")
+        labels[id] = Label { title: leftover.title, shelved_at: leftover.shelved_at }
+      }
+    }
+  }
+
+  labels
 }
 
 pub fn State.save_books(edit self, term_id: Str, student: Str, books: Books) {
