@@ -1,9 +1,10 @@
 // Resetting the teacher's password as the server starts.
 import json
 import server/scenarios {
-  Reply, anonymous, as_user, checkpoint, program_is_running, send_sigterm, start, stored_rows,
+  Reply, StoredRow, TestClient, anonymous, as_user, checkpoint, program_is_running, send_sigterm,
+  start, stored_rows,
 }
-import ./classroom { Pair, cancel, log_in, order_batch, start_pair, with_server }
+import ./classroom { Pair, cancel, log_in, offer, order_batch, shelve, start_pair, with_server }
 
 with scenarios
 
@@ -63,5 +64,99 @@ test "a reset that can't be made stops the start, says why, and changes nothing"
     start(["RESET_TEACHER=", "TEACHER_NAME=teacher", "TEACHER_PASSWORD=teacher password"])
     expect [teacher, log_in("teacher"), log_in("ann")].map(who => who.get("/students").status())
       == [200, 200, 403]
+  })
+}
+
+// `aide` is a second teacher.
+type Person = teacher | aide | ann
+
+table Switch | value: Str {
+  on         | "1"
+  off        | "0"
+  empty      | ""
+  other      | "yes"
+}
+
+// Each start has a password of its own.
+data Start { reset: Switch, name: Person }
+
+// A password that was tried, with its session if it ever had one.
+data Credential { name: Text, password: Text, session: TestClient?, is_current: Bool }
+
+fn current(name: Str, password: Str) -> Credential {
+  session = as_user(name).with_login(try_login(name, password))
+  Credential { name, password, session, is_current: true }
+}
+
+fn stored_books() -> List<StoredRow> {
+  ["terms", "seats", "recipes", "orders", "offers", "shelf"].flat_map(name => stored_rows(name))
+}
+
+test "after any starts, an account opens only to its latest password" (starts: [Start; 4]) {
+  with_server(() => {
+    Pair { teacher, ann, tinted, .. } = start_pair()
+    made = order_batch(ann, tinted, 50)
+    _ = shelve(teacher, offer(ann, made, 10))
+    _ = offer(ann, made, 10)
+    start(["TEACHER_NAME=aide", "TEACHER_PASSWORD=aide password"])
+
+    books = stored_books()
+    var known = Person.all.map(who => current(who.name, "{who.name} password"))
+    for at, next in starts {
+      (name, password) = (next.name.name, "password number {at}")
+      start([
+        "RESET_TEACHER={next.reset.value}",
+        "TEACHER_NAME={name}",
+        "TEACHER_PASSWORD={password}",
+      ])
+      if next == Start { reset: :on, name: :ann } {
+        expect not program_is_running()
+        start(["RESET_TEACHER="])
+      }
+
+      if next.reset is :on and next.name is not :ann {
+        for edit earlier in known {
+          if earlier.name == name { earlier.is_current = false }
+        }
+
+        known.push(current(name, password))
+      } else {
+        known.push(Credential { name, password, session: none, is_current: false })
+      }
+
+      for tried in known {
+        status = if tried.is_current { 200 } else { 401 }
+        expect try_login(tried.name, tried.password).status() == status
+        if tried.session is some(session) { expect session.get("/term").status() == status }
+      }
+
+      expect stored_books() == books and ann.get("/students").status() == 403
+    }
+  })
+}
+
+test "whatever fails during a reset, the old session is never served" {
+  with_server(() => {
+    Pair { teacher, .. } = start_pair()
+    send_sigterm()
+    reply = simulate(() => {
+      start(["RESET_TEACHER=1", "TEACHER_PASSWORD=a new password"])
+      teacher.get("/students")
+    })
+
+    expect reply.end is not :status(200)
+    expect teacher.get("/students").status() == 401 and old_and_new() == (401, 200)
+  })
+}
+
+test "nobody can change their own password through a route, or another teacher's" {
+  with_server(() => {
+    Pair { teacher, ann, .. } = start_pair()
+    start(["TEACHER_NAME=aide", "TEACHER_PASSWORD=aide password"])
+    for (who, name) in [(ann, "ann"), (teacher, "teacher"), (log_in("aide"), "teacher")] {
+      expect who.put("/students/{name}/password", `{"password": "a new password"}`).status() == 403
+    }
+
+    expect old_and_new() == (200, 401)
   })
 }
