@@ -30,6 +30,8 @@
     then only a record, and its cups and buckets hold nothing.
 13. No reply shows me a canceled order as if it stood.
 14. A request that's refused for its query or its body changes nothing.
+15. A reset shuts out whoever had the teacher's old password, and changes no other account and nothing
+    in the books.
 
 ## Other rules
 - A share is each jar divided equally by the term's seats, so a late student shrinks nobody's share.
@@ -111,6 +113,9 @@
   was all canceled, and whether that was before or after they withdrew.
 - Only the teacher can replace a student's password, and nobody can change their own. Anyone may join
   under any free name, even one that looks like a classmate's.
+- Only exactly `RESET_TEACHER=1` is a reset, so `true` or `yes` is an ordinary start. Its password needs
+  8 characters to 4,096 bytes, and can't be blank, very common or a hash, or have a control character.
+  A reset that's refused exits with 2.
 - A bare `?` counts as no query. An empty JSON object counts as no body, with any spacing or content
   type. The 400 for a query or a body comes before `not_enrolled`, and before a 404 for an unknown id.
 - Orders are kept for good, and in memory. The largest take about 0.65 MB each.

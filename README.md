@@ -88,6 +88,19 @@ The order stays in the lists as a record, and is shown from then on with `cancel
 {"id": …, "grams": 35, "sheets": […], "charges": {"cobalt": 0.7}, "canceled": true}
 ```
 
+### If the teacher's password leaks
+
+An ordinary start never changes a password. Stop the service, and start it once like this:
+
+    RESET_TEACHER=1 TEACHER_NAME=teacher TEACHER_PASSWORD='a new long password' tmp/main
+
+Before it serves anyone, it gives that teacher the new password, and ends all their sessions. If no
+teacher has that name, or the password is missing or unacceptable, it says why and doesn't start.
+Leave `RESET_TEACHER` out afterward, or each start will log the teacher out again.
+
+No other account changes, and nothing in the books. So if whoever had the old password may have
+replaced a student's, replace that one too.
+
 ## Routes
 
 Weights are grams, to three decimal places. "Class" is the teacher and this term's students.
@@ -239,6 +252,7 @@ These look at what a change edits, so they don't audit rows that were saved befo
   among its pours.
 - Which materials and shortages a refusal lists, and the percentages that a recipe shows.
 - That a student is enrolled whenever a seat is free, whatever name they joined under.
+- That a reset shuts out the teacher's old password and sessions, and changes nothing else.
 - Who may see what, including that no reply tells a student about a classmate's orders or offers. The
   whole class does see what's left in the jars and what's on the shelf, and may learn what's spare.
 - The JSON, and crashes, retries and requests that arrive at once.

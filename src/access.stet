@@ -47,3 +47,8 @@ pub fn Viewer.order(self, state: State, id: Str) -> Order {
 // The account that the teacher means. `by_name` skips an email address that isn't confirmed, and
 // this service confirms no names: the teacher knows who joined under which.
 pub fn account_named(tx: Tx, name: Str) -> Member { error.found(tx.members.any_by_name(name)) }
+
+pub fn teacher_named(tx: Tx, name: Str) -> Member? {
+  member = try tx.members.any_by_name(name)
+  if member.role >= teacher_role { member } else { none }
+}

@@ -15,6 +15,7 @@ import ./recipes
 import ./shelf
 import ./state { database, teacher_role }
 import ./students
+import ./teacher_reset
 import ./terms
 
 fn add_routes(edit router: http.Router<Text>) {
@@ -46,7 +47,13 @@ pub fn main() {
   // Check the settings first, since opening the data may upgrade it, and that can't be undone.
   http_config.validate(host)
   with saved_state.Store = database.open() {
-    members.add_admin_from_env("TEACHER_NAME", "TEACHER_PASSWORD", database, teacher_role)
+    // A reset adds nobody, or a mistyped name would leave the leaked password working.
+    if teacher_reset.is_wanted() {
+      teacher_reset.run()
+    } else {
+      members.add_admin_from_env("TEACHER_NAME", "TEACHER_PASSWORD", database, teacher_role)
+    }
+
     cores.each(config.core_count(port), _ => {
       http.serve(
         host,
