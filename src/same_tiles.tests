@@ -1,8 +1,13 @@
 // The warning that rounding has made some of a row's tiles the same glaze.
-import server/scenarios { Reply }
+import json
+import server/scenarios { Reply, TestClient }
 import ./classroom {
-  Pair, batch, blue_and_deep, cobalt_used, poured_row, start_pair, tile_row, with_server,
+  Pair, batch, blue_and_deep, cancel, cobalt_used, poured_row, raw, recipe, small_term, start_pair,
+  tile_row, with_server,
 }
+import ./pour { TileCount }
+import ./scale { Grams }
+import ./sheet { Line }
 
 with scenarios
 
@@ -40,5 +45,64 @@ test "a smaller row that's offered has the warning, and other orders don't" {
     for reply in [distinct, poured, bo.post("/batches/preview", batch(blue, 50))] {
       expect reply.status() == 200 and not reply.contains("same_tiles")
     }
+  })
+}
+
+// Each tile is in a group with just those that have its lines, in any order.
+fn check_groups(reply: Reply, place: Str = "") {
+  sheets = json.decode<List<List<Line>>>(reply.json_at("{place}sheets"))
+  var expected = List<List<Int>>()
+  for lines in sheets {
+    var group = List<Int>()
+    for at, other in sheets {
+      if other.size == lines.size and other.all(line => lines.has(line)) { group.push(at + 1) }
+    }
+
+    if group.size > 1 { expected.push_unique(group) }
+  }
+
+  if expected.is_empty() {
+    expect not reply.contains("same_tiles")
+  } else {
+    expect reply.json_at("{place}same_tiles") == json.encode(expected)
+  }
+}
+
+// Parts this close give tiles that round alike, with their lines in different orders.
+type Part = Int where 20 <= it <= 24
+type Tenths = Int where 20 <= it <= 60
+
+fn three_parts(author: TestClient, parts: [Part; 3]) -> Text {
+  [cobalt, frit, kaolin] = parts
+  recipe(author, [
+    raw("cobalt", Grams(cobalt)),
+    raw("frit", Grams(frit)),
+    raw("kaolin", Grams(kaolin)),
+  ])
+}
+
+test "wherever a row's sheets are shown, so are its same tiles" (
+  from: [Part; 3],
+  to: [Part; 3],
+  tiles: TileCount,
+  size: Tenths,
+) {
+  with_server(() => {
+    Pair { teacher, ann, .. } = start_pair()
+    expect teacher.put("/term", small_term(cobalt: 120)).status() == 200
+    (first, last) = (three_parts(ann, from), three_parts(ann, to))
+    for path in ["/tile-rows/preview", "/tile-rows"] {
+      check_groups(ann.post(path, tile_row(first, last, tiles, 1_000)), "largest_affordable.")
+    }
+
+    row = tile_row(first, last, tiles, Grams.units(100 * size))
+    check_groups(ann.post("/tile-rows/preview", row))
+    retrying = ann.with_header("idempotency-key", "row")
+    placed = retrying.post("/tile-rows", row)
+    check_groups(placed)
+    check_groups(retrying.post("/tile-rows", row))
+    check_groups(ann.get("/orders/{placed.text_at("id")}"))
+    check_groups(cancel(teacher, placed))
+    for who in [ann, teacher] { check_groups(who.get("/orders"), "items.0.") }
   })
 }
