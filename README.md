@@ -64,6 +64,17 @@ in order, as 20, 15 + 5, 10 + 10, 5 + 15 and 20 g:
 }
 ```
 
+Rounding can give different tiles the same glaze. So a row that isn't poured has `same_tiles` wherever
+it has `sheets`, if any of its tiles have the same weight of every material. They count from 1. Eleven
+tiles of 50 g from 1% to 1.5% cobalt come to only four glazes:
+
+```
+"same_tiles": [[1, 2], [3, 4, 5, 6], [7, 8, 9, 10]]
+```
+
+Such a row is still approved and charged. If a preview shows this, try the row with `"poured": true`,
+which can make much finer steps between two recipes.
+
 A sheet names a leftover by its id. So an order, a preview or a `largest_affordable` whose sheets or
 buckets call for any also has `leftovers`, with what the shelf showed for each:
 
@@ -245,7 +256,7 @@ These look at what a change edits, so they don't audit rows that were saved befo
   toward their 1,000 orders.
 - That no reply, even to a retry, shows a canceled order as if it stood.
 - That a write is refused for a query or a body that it wouldn't read, and saves nothing.
-- That sheets are shown with their `leftovers`.
+- That sheets are shown with their `leftovers` and `same_tiles`.
 - That an offer from a row names its cup or its bucket, and is refused for a trace there that its
   scoop misses.
 - How a leftover's ingredients are divided among the tiles or buckets that share it, and a bucket's

@@ -101,6 +101,7 @@ data Quote is Json {
   sheets: List<List<Line>>,
   buckets: Buckets?,
   leftovers: Map<Text, Label>?,
+  same_tiles: List<List<Int>>?,
   charges: Map<Text, Grams>,
 }
 
@@ -108,11 +109,19 @@ fn quote(state: State, plan: Plan, funds: Books) -> Quote {
   Plan { grams, sheets, buckets } = plan
   paid = plan.paid_sheets()
   leftovers = shown_leftovers(state.labels_for(paid))
-  Quote { grams, sheets, buckets, leftovers, charges: funds.price(paid) }
+  same_tiles = shown_same_tiles(sheets, buckets)
+  Quote { grams, sheets, buckets, leftovers, same_tiles, charges: funds.price(paid) }
 }
 
 fn shown_leftovers(take labels: Map<Text, Label>) -> Map<Text, Label>? {
   if labels.is_empty() { none } else { labels }
+}
+
+// This isn't saved, so older rows have it too.
+fn shown_same_tiles(sheets: [List<Line>], buckets: Buckets?) -> List<List<Int>>? {
+  if buckets is not none { return none }
+  groups = sheet.alike(sheets)
+  if groups.is_empty() { none } else { groups }
 }
 
 data TooLittle {
@@ -195,7 +204,7 @@ fn save_once<T: GlazeRequest>(caller: SignedIn<Text>, request: Request, wanted: 
       :refused(response) => return response
     }
 
-    Quote { grams, sheets, buckets, leftovers, charges } = quote(state, approved, funds)
+    Quote { grams, sheets, buckets, leftovers, charges, .. } = quote(state, approved, funds)
     var charged = copy funds
     kept = approved.carry_out(edit charged)
 
@@ -236,6 +245,7 @@ data OrderView is Json {
   sheets: List<List<Line>>,
   buckets: Buckets?,
   leftovers: Map<Text, Label>?,
+  same_tiles: List<List<Int>>?,
   charges: Map<Text, Grams>,
   canceled: Bool?,  // true, or else left out
 }
@@ -252,6 +262,7 @@ fn view(id: Str, order: Order) -> OrderView {
     sheets,
     buckets,
     leftovers: shown_leftovers(order.leftovers),
+    same_tiles: shown_same_tiles(sheets, buckets),
     charges,
     canceled,
   }

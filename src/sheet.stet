@@ -95,6 +95,15 @@ pub fn too_little(mix: Mix, steps: Steps, scale: Scale) -> List<Material> {
   found
 }
 
+// Each group of two or more sheets that have the same lines in any order, counting from 1. The
+// groups go by their first sheet.
+pub fn alike(sheets: [List<Line>]) -> List<List<Int>> {
+  glazes = sheets.map(lines => Set.of(lines))
+  numbers = List.filled_by(sheets.size, at => at + 1)
+  groups = numbers.group_by(number => glazes.find(glazes[number - 1]))
+  groups.values().filter(group => group.size > 1)
+}
+
 // The sheet adds up to this much, and has only weights that the scale can show and can weigh.
 pub spec fn can_follow(lines: [Line], milligrams: Int, scale: Scale) -> Bool {
   weight(lines) == milligrams and every line in lines {

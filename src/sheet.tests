@@ -21,3 +21,12 @@ test "an ingredient isn't rounded up to the minimum" {
   expect too_little(blue, 499, tenths) == [:ingredient("cobalt")]
   expect too_little(blue, 5, tenths) == [:ingredient("cobalt"), :ingredient("frit")]
 }
+
+test "sheets are alike in any order, and needn't be neighbors" {
+  (frit, kaolin) = (Material.ingredient("frit"), Material.ingredient("kaolin"))
+  first: List<Line> = [Line { material: frit, grams: 1 }, Line { material: kaolin, grams: 2 }]
+  swapped: List<Line> = [Line { material: kaolin, grams: 1 }, Line { material: frit, grams: 2 }]
+  longer = first + [Line { material: :leftover("frit"), grams: 1 }]
+  expect alike([first, swapped, longer, swapped, first.reversed()]) == [[1, 5], [2, 4]]
+  expect alike([first, swapped, longer]).is_empty() and alike([]).is_empty()
+}
