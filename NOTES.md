@@ -1,10 +1,5 @@
 # Notes
 
-## Open questions about the spec
-- Should an order that has given to the shelf be cancelable, say once that leftover is thrown out? The
-  ticket doesn't list it among the refusals. It's refused for now, since a refund on top of the credit
-  would break rule 5, and would put glaze that's on the shelf back in the jar, against rule 3.
-
 ## Rules that must always hold
 1. The weights on my sheet add up to the batch that I asked for, and the scale can show each one.
    They follow my recipe, but for rounding.
@@ -79,7 +74,8 @@
 - A cancellation isn't a credit. Allowances, jars, what's held, taken seats and revisions are worked
   out as if the order had never been placed. It still counts toward the student's 1,000 orders.
 - An order can't be canceled if it already is, is from an earlier term, calls for a leftover, or has
-  ever given any glaze to the shelf. A cancellation can't be undone.
+  ever given any glaze to the shelf, even once that leftover is thrown out. A cancellation can't be
+  undone.
 - Canceling an order drops its waiting offers. It has nothing left to offer, so a new one gets 409
   `more_than_made`.
 - A retry with an offer's `Idempotency-Key` gets the first reply, even if a cancellation has since
@@ -99,7 +95,7 @@
 - There's none of an ingredient that the term doesn't list, so a recipe or a leftover that has it
   can't be used. A refusal shows 0 g of that leftover as available. Ingredient names have to match
   exactly, including their case.
-- A recipe can't be edited. Save a new one.
+- A recipe can't be edited. Save a new one. No reply shows its author.
 - A term can't be revised to have fewer seats than are taken, or a smaller jar or share than was used.
   Nor can it leave a jar with less than is held, unless the jar already had a gap at least as wide.
 - A jar that the term doesn't have has no gap. So once an old jar with a gap is dropped or renamed,

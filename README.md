@@ -161,6 +161,10 @@ bucket would be over 1,000,000 g.
 A cancellation gets 409 `cannot_cancel` if the order is already canceled, is from an earlier term,
 calls for a leftover, or has given any glaze to the shelf. The `message` says which.
 
+Orders are kept in memory for good, so new ones get 507 once memory runs short, which is at three
+quarters of `STET_MEMORY` or of the machine's. `GET /healthz` only says that the service is up. It
+doesn't check that anything can be saved.
+
 ## What's checked
 
 **Proved of the arithmetic.** Any answer that it gives follows the rules below. NOTES.md explains

@@ -1,5 +1,7 @@
 # Reviews
 
+The owner has settled every question below. README.md and NOTES.md say what holds today.
+
 ## 2027-01-08, after cancellations were added (d3de98c)
 
 **No bug found.** All of this was tried against the built server:
