@@ -4,23 +4,26 @@ import error
 import exec
 import json { Json }
 import settings
+import system
 import unix
 import web
 
 data Login is Json { name: Text, password: Text }
 data Session is Json { token: Text }
 
-const password = "a long password"
+const first_password = "a long password"
 
-// Starts the server, and waits until it says that it's ready.
-fn start() -> exec.Child {
+// Starts the server, and waits until it says that it's ready. A `new_password` resets the
+// teacher's.
+fn start(new_password: system.Setting? = none) -> exec.Child {
   program = settings.program("PROGRAM") else panic("PROGRAM isn't set")
   options = exec.Start {
     output: :pipe,
     error: :inherit,
     settings: [
       exec.EnvVar { name: "TEACHER_NAME", value: "teacher" },
-      exec.EnvVar { name: "TEACHER_PASSWORD", value: "a long password" },
+      exec.EnvVar { name: "TEACHER_PASSWORD", value: new_password else first_password },
+      exec.EnvVar { name: "RESET_TEACHER", value: if new_password is none { "" } else { "1" } },
     ],
     overrides: exec.any_environment(),
   }
@@ -31,7 +34,7 @@ fn start() -> exec.Child {
 }
 
 // `path` is /join or /login.
-fn sign_in(path: Url, name: Str) -> web.Client {
+fn sign_in(path: Url, name: Str, password: Str = first_password) -> web.Client {
   url = settings.url("URL") else panic("URL isn't set")
   var api = web.Client { site: web.site(url) }
   token = api.post_json<Session>(path, json.encode(Login { name, password })).token
@@ -172,9 +175,18 @@ fn main() {
 
   _ = post(ann, "/recipes", recipe(deep.map(id => Line { of: :recipe(id) })), 422)
 
+  even_row = json.encode(Row { from: deep[0], to: deep[0], tiles: 25, grams: 1 })
+  if post(ann, "/tile-rows/preview", even_row, 200).at("same_tiles").item(0).items().count() != 25 {
+    panic("tiles of one recipe aren't the same")
+  }
+
   row = Row { from: deep[0], to: deep[1], tiles: 25, grams: 1_000_000 }
   poured = order_most(ann, Row { ..row, grams: 79_999, poured: true, extra: 12 }, divided_by: 2)
   placed = order_most(ann, row, divided_by: 1)
+  if not [placed, poured].all(order => order.at("leftovers").entries().count() == 100) {
+    panic("an order doesn't name all of its leftovers")
+  }
+
   for offer in [
     Offer { order: placed.at("id").text(), cup: 25, grams: 1 },
     Offer { order: poured.at("id").text(), cup: 13, grams: 1 },
@@ -188,9 +200,11 @@ fn main() {
     _ = teacher.get("/{list}?limit=200")
   }
 
-  // The orders are really on the disk.
+  // The orders are really on the disk, and a reset leaves them and Ann's session alone.
   _ = exec.stop(server, :kill, 0s)
-  server = start()
+  server = start(new_password: "a new password")
+  _ = post(teacher, "/orders/unknown/cancel", "", 401)
+  _ = post(sign_in("/login", "teacher", "a new password"), "/orders/unknown/cancel", "", 404)
   for order in [placed, poured, canceled_row, canceled_pour] {
     saved = json.parse(ann.get("/orders/{order.at("id").text()}").body)
     if saved.root().json() != order.root().json() { panic("the order has changed") }
