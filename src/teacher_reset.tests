@@ -104,13 +104,15 @@ test "after any starts, an account opens only to its latest password" (starts: [
     var known = Person.all.map(who => current(who.name, "{who.name} password"))
     for at, next in starts {
       (name, password) = (next.name.name, "password number {at}")
+      send_sigterm()
+      since = checkpoint()
       start([
         "RESET_TEACHER={next.reset.value}",
         "TEACHER_NAME={name}",
         "TEACHER_PASSWORD={password}",
       ])
       if next == Start { reset: :on, name: :ann } {
-        expect not program_is_running()
+        expect since.exit_codes() == [2] and not program_is_running()
         start(["RESET_TEACHER="])
       }
 
@@ -136,6 +138,7 @@ test "after any starts, an account opens only to its latest password" (starts: [
 }
 
 test "whatever fails during a reset, the old session is never served" {
+  set_time_limit(2m)
   with_server(() => {
     Pair { teacher, .. } = start_pair()
     send_sigterm()
