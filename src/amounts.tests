@@ -1,4 +1,4 @@
-import ./mixes { amounts_of }
+import ./fixtures { amounts_of }
 
 test "a scoop has each ingredient in proportion" {
   var cup = amounts_of([("cobalt", 2), ("frit", 98)])

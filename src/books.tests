@@ -1,4 +1,4 @@
-import ./mixes { amounts_of, new_books }
+import ./fixtures { amounts_of, new_books }
 
 // Each of these is one cup, of one material.
 fn fresh(name: Str, grams: Grams) -> List<List<Line>> {

@@ -1,4 +1,4 @@
-import ./mixes { mix_of }
+import ./fixtures { mix_of }
 
 test "a mix is in lowest terms, with its smallest part first and each material once" {
   found = mix_of([("silica", 30), ("cobalt", 2), ("silica", 20)])

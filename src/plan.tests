@@ -1,6 +1,4 @@
-import ./mixes { amounts_of, blue_to_green, mix_of, new_books }
-
-const tenths = Scale { step: 0.1, minimum: 0.5 }
+import ./fixtures { amounts_of, blue_to_green, mix_of, new_books, tenths }
 
 fn blue() -> Mix { mix_of([("cobalt", 2), ("frit", 98)]) }
 

@@ -1,6 +1,4 @@
-import ./mixes { amounts_of, blue_to_green }
-
-const tenths = Scale { step: 0.1, minimum: 0.5 }
+import ./fixtures { amounts_of, blue_to_green, tenths }
 
 fn weights(tiles: TileCount, steps: Steps) -> List<List<Grams>> {
   blue_to_green(tiles).pours(steps, tenths).map(lines => lines.map(line => line.grams))

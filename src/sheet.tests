@@ -1,6 +1,4 @@
-import ./mixes { mix_of }
-
-const tenths = Scale { step: 0.1, minimum: 0.5 }
+import ./fixtures { mix_of, tenths }
 
 test "thirds add up to the batch" {
   thirds = mix_of([("frit", 1), ("kaolin", 1), ("silica", 1)])

@@ -1,13 +1,13 @@
 // These tests break each rule in `State.rules` on purpose. The routes never do, so nothing else
 // would notice if a rule were weakened or removed.
-import ./mixes { amounts_of }
+import ./fixtures { amounts_of, tenths }
 import ./scale { Grams }
 
 // A term in which two seats share 10 g of cobalt.
 fn spring() -> Term {
   Term {
     name: "Spring",
-    scale: Scale { step: 0.1, minimum: 0.5 },
+    scale: tenths,
     supply: Supply { seats: 2, jars: Map.of_pairs([("cobalt", 10)]), plentiful: ["silica"] },
   }
 }

@@ -1,10 +1,12 @@
-// Helpers for tests that need a mix, a mixture or a student's books.
+// Sample values that other tests share: a scale, mixes, amounts and a student's books.
 import ./amounts { Amounts }
 import ./books { Books }
 import ./mix { Mix, Portion }
 import ./pour { Row, TileCount }
-import ./scale { Grams, Steps }
+import ./scale { Grams, Scale, Steps }
 import ./supply { Supply }
+
+pub const tenths = Scale { step: 0.1, minimum: 0.5 }
 
 // A name that starts with # is a leftover's id.
 pub fn mix_of(lines: [(Str, Int)]) -> Mix {
