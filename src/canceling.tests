@@ -3,12 +3,15 @@ import tasks
 import server/scenarios { Reply, TestClient, anonymous, kill, start }
 import ./classroom {
   Class, accept, cancel, cobalt_used, everything, leftover, offer, offer_bucket, order_batch,
-  poured_row, recipe, shelve, sign_up, tile_row, tiles_term, with_class,
+  post_term, poured_row, put_term, recipe, shelve, sign_up, spring, tile_row, with_class,
 }
 
 with scenarios
 
 fn Class.jars(self) -> Text { @teacher.get("/term").json_at("left_in_jars") }
+
+// 500 g of Blue takes a whole share.
+const scarce = spring.with_jar("cobalt", 10)
 
 const full_jars: Str = `{"cobalt":10.000,"copper":20.000}`
 const whole_share: Str = `{"share":5.000,"used":0.000,"left":5.000,"fresh":5.000}`
@@ -33,12 +36,12 @@ fn Class.old_blue(self) -> Text {
 }
 
 fn Class.start_next_term(self) {
-  expect @teacher.post("/terms", tiles_term).status() == 201
+  expect post_term(@teacher, scarce).status() == 201
   for name in ["ann", "bo"] { expect @teacher.put("/students/{name}", "").status() == 200 }
 }
 
 test "a canceled batch costs nothing, and stays as a record after a restart" {
-  with_class(class => {
+  with_class(scarce, class => {
     Class { teacher, ann, blue, .. } = class
     mistake = order_batch(ann, blue, 500)
     expect order_batch(ann, blue, 100).text_at("error") == "unaffordable"
@@ -61,7 +64,7 @@ test "a canceled batch costs nothing, and stays as a record after a restart" {
 }
 
 test "canceling a row leaves the other orders and their charges alone" {
-  with_class(class => {
+  with_class(scarce, class => {
     Class { teacher, ann, bo, blue, green } = class
     is_poured = each(true, false)
     row = if is_poured {
@@ -84,7 +87,7 @@ test "canceling a row leaves the other orders and their charges alone" {
 }
 
 test "only the teacher cancels an order, and only once" {
-  with_class(class => {
+  with_class(scarce, class => {
     Class { teacher, ann, bo, blue, .. } = class
     first = order_batch(ann, blue, 100)
     expect order_batch(ann, blue, 100).status() == 201
@@ -97,7 +100,7 @@ test "only the teacher cancels an order, and only once" {
 }
 
 test "an order from an earlier term can't be canceled" {
-  with_class(class => {
+  with_class(scarce, class => {
     made = order_batch(class.ann, class.blue, 100)
     class.start_next_term()
     expect class.why_not(made) == "That order is from an earlier term."
@@ -107,7 +110,7 @@ test "an order from an earlier term can't be canceled" {
 }
 
 test "an order can't be canceled if a sheet or a bucket calls for a leftover" {
-  with_class(class => {
+  with_class(scarce, class => {
     Class { ann, green, .. } = class
     reused = class.old_blue()
     made = match each(0..4) {
@@ -123,7 +126,7 @@ test "an order can't be canceled if a sheet or a bucket calls for a leftover" {
 }
 
 test "an order that has given to the shelf can't be canceled, even once that's thrown out" {
-  with_class(class => {
+  with_class(scarce, class => {
     Class { teacher, ann, blue, .. } = class
 
     // Her other order could cover a second refund.
@@ -141,7 +144,7 @@ test "an order that has given to the shelf can't be canceled, even once that's t
 }
 
 test "a canceled order's offers are dropped, and it can make no more" {
-  with_class(class => {
+  with_class(scarce, class => {
     Class { teacher, ann, blue, .. } = class
     row = class.pour(5, 40, extra: 25)
     dropped = [offer(ann, row, 10, cup: 2), offer_bucket(ann, row, 10, "from")]
@@ -159,7 +162,7 @@ test "a canceled order's offers are dropped, and it can make no more" {
 }
 
 test "canceling a withdrawn student's order frees their seat, and leaves them on the roster" {
-  with_class(class => {
+  with_class(scarce, class => {
     Class { teacher, ann, blue, .. } = class
     made = order_batch(ann, blue, 100)
     _ = sign_up("cy")
@@ -174,7 +177,7 @@ test "canceling a withdrawn student's order frees their seat, and leaves them on
 }
 
 test "a student whose only order was canceled stays on the roster when they're withdrawn" {
-  with_class(class => {
+  with_class(scarce, class => {
     Class { teacher, ann, blue, .. } = class
     expect cancel(teacher, order_batch(ann, blue, 100)).status() == 200
     for name in ["ann", "ann", "bo"] { expect teacher.delete("/students/{name}").status() == 204 }
@@ -184,18 +187,18 @@ test "a student whose only order was canceled stays on the roster when they're w
 }
 
 test "what was plentiful comes back too, whenever it's rationed" {
-  with_class(class => {
+  with_class(scarce, class => {
     Class { teacher, ann, blue, .. } = class
-    rationed = tiles_term.replace(`["frit"]`, "[]").replace(`"copper"`, `"frit": 1000, "copper"`)
+    rationed = scarce.with_jar("frit", 1_000)
     made = order_batch(ann, blue, 100)
     rations_first = each(true, false)
     if rations_first {
-      expect teacher.put("/term", rationed).json_at("left_in_jars.frit") == "901.000"
+      expect put_term(teacher, rationed).json_at("left_in_jars.frit") == "901.000"
       expect ann.get("/allowance").json_at("allowance.frit.used") == "99.000"
     }
 
     expect cancel(teacher, made).body == as_canceled(made)
-    if not rations_first { expect teacher.put("/term", rationed).status() == 200 }
+    if not rations_first { expect put_term(teacher, rationed).status() == 200 }
     expect ann.get("/term").json_at("left_in_jars.frit") == "1000.000"
     expect ann.get("/allowance").json_at("allowance.frit")
       == `{"share":500.000,"used":0.000,"left":500.000,"fresh":500.000}`
@@ -203,29 +206,29 @@ test "what was plentiful comes back too, whenever it's rationed" {
 }
 
 test "an order can be canceled after its jar is dropped and the scale is changed" {
-  with_class(class => {
+  with_class(scarce, class => {
     made = order_batch(class.ann, class.blue, 100)
-    revised = tiles_term.replace("cobalt", "tin").replace("0.1", "7").replace("0.5", "7")
-    expect class.teacher.put("/term", revised).status() == 200
+    revised = scarce.without("cobalt").with_jar("tin", 10).with_scale(step: 7, minimum: 7)
+    expect put_term(class.teacher, revised).status() == 200
     expect cancel(class.teacher, made).status() == 200
-    expect class.teacher.put("/term", tiles_term).json_at("left_in_jars") == full_jars
+    expect put_term(class.teacher, scarce).json_at("left_in_jars") == full_jars
     expect class.ann.get("/allowance").json_at("allowance.cobalt") == whole_share
   })
 }
 
 test "a canceled order no longer stands in the way of a revision" {
-  with_class(class => {
+  with_class(scarce, class => {
     made = order_batch(class.ann, class.blue, 500)
-    three_seats = tiles_term.replace(`"seats": 2`, `"seats": 3`)
-    refusal = class.teacher.put("/term", three_seats)
+    three_seats = scarce.with_seats(3)
+    refusal = put_term(class.teacher, three_seats)
     expect refusal.status() == 409 and refusal.text_at("error") == "supply_too_small"
     expect cancel(class.teacher, made).status() == 200
-    expect class.teacher.put("/term", three_seats).json_at("shares.cobalt") == "3.333"
+    expect put_term(class.teacher, three_seats).json_at("shares.cobalt") == "3.333"
   })
 }
 
 test "when a cancellation races with another and with a credit, Ann is paid back once" {
-  with_class(class => {
+  with_class(scarce, class => {
     Class { teacher, ann, blue, .. } = class
     expect order_batch(ann, blue, 300).status() == 201
     made = order_batch(ann, blue, 200)
@@ -243,7 +246,7 @@ test "when a cancellation races with another and with a credit, Ann is paid back
 }
 
 test "whatever fails, a retried cancellation refunds once" {
-  with_class(class => {
+  with_class(scarce, class => {
     Class { teacher, ann, blue, .. } = class
     expect order_batch(ann, blue, 300).status() == 201
     made = order_batch(ann, blue, 200)

@@ -21,13 +21,65 @@ pub fn log_in(name: Str) -> TestClient {
     .with_login(anonymous().post("/login", "name={name}&password={name}+password", :form))
 }
 
+// What the teacher sends to start or revise a term. It has no bounds, so it can be a bad one.
+pub data TermSetup { name: Text, scale: ScaleSetup, supply: SupplySetup }
+pub data ScaleSetup { step: Grams, minimum: Grams }
+pub data SupplySetup { seats: Int, jars: Map<Text, Grams>, plentiful: List<Text> }
+pub TermSetup is json.Json
+
+// Every test's term is this one, or says how it differs. Each share is 10 g of each jar.
+pub const spring = TermSetup {
+  name: "Spring",
+  scale: ScaleSetup { step: 0.1, minimum: 0.5 },
+  supply: SupplySetup {
+    seats: 2,
+    jars: Map.of_pairs([("cobalt", 20), ("copper", 20)]),
+    plentiful: ["frit", "kaolin", "silica"],
+  },
+}
+
 // Each share is 10 g of cobalt and 25 g of copper.
-pub const spring: Str = `{"name": "Spring", "scale": {"step": 0.1, "minimum": 0.5}, "supply": {"seats": 4, "jars": {"cobalt": 40, "copper": 100}, "plentiful": ["frit", "kaolin", "silica"]}}`
+pub const four_seats = spring.with_seats(4).with_jar("cobalt", 40).with_jar("copper", 100)
+
+pub fn TermSetup.with_scale(self, step: Grams, minimum: Grams) -> TermSetup {
+  TermSetup { ..self, scale: ScaleSetup { step, minimum } }
+}
+
+pub fn TermSetup.with_seats(take self, seats: Int) -> TermSetup {
+  @supply.seats = seats
+  self
+}
+
+// If the ingredient was plentiful, it no longer is.
+pub fn TermSetup.with_jar(take self, ingredient: Str, grams: Grams) -> TermSetup {
+  @supply.plentiful.retain(name => name != ingredient)
+  @supply.jars[ingredient] = grams
+  self
+}
+
+pub fn TermSetup.with_only_plentiful(take self, take ingredients: List<Text>) -> TermSetup {
+  @supply.plentiful = ingredients
+  self
+}
+
+pub fn TermSetup.without(take self, ingredient: Str) -> TermSetup {
+  @supply.jars.retain((name, _) => name != ingredient)
+  @supply.plentiful.retain(name => name != ingredient)
+  self
+}
+
+pub fn post_term(teacher: TestClient, term: TermSetup) -> Reply {
+  teacher.post("/terms", json.encode(term))
+}
+
+pub fn put_term(teacher: TestClient, term: TermSetup) -> Reply {
+  teacher.put("/term", json.encode(term))
+}
 
 // Returns the teacher.
 pub fn start_spring() -> TestClient {
   teacher = log_in("teacher")
-  expect teacher.post("/terms", spring).status() == 201
+  expect post_term(teacher, four_seats).status() == 201
   teacher
 }
 
@@ -116,20 +168,13 @@ pub fn shelve(teacher: TestClient, offered: Reply) -> Text {
   accept(teacher, offered).text_at("id")
 }
 
-// A term with one jar, whose shares are easy to use up.
-pub fn small_term(seats: Int = 2, cobalt: Grams = 20) -> Text {
-  `{"name": "Small", "scale": {"step": 0.1, "minimum": 0.5}, "supply": {"seats": SEATS, "jars": {"cobalt": GRAMS}, "plentiful": ["frit", "kaolin"]}}`
-    .replace("SEATS", "{seats}")
-    .replace("GRAMS", "{cobalt}")
-}
-
 // `tinted` is a recipe that's 10% cobalt, and `clear` is one that's 20% kaolin.
 pub data Pair { teacher: TestClient, ann: TestClient, bo: TestClient, tinted: Text, clear: Text }
 
-// Ann and Bo have the small term's two seats, and 10 g of cobalt each.
+// Ann and Bo have the term's two seats, and 10 g of cobalt each.
 pub fn start_pair() -> Pair {
   teacher = log_in("teacher")
-  expect teacher.post("/terms", small_term()).status() == 201
+  expect post_term(teacher, spring).status() == 201
   Pair {
     teacher,
     ann: enrolled(teacher, "ann"),
@@ -147,15 +192,12 @@ pub fn blue_and_deep(author: TestClient) -> (Text, Text) {
   )
 }
 
-// Each share is 5 g of cobalt and 10 g of copper.
-pub const tiles_term: Str = `{"name": "Tiles", "scale": {"step": 0.1, "minimum": 0.5}, "supply": {"seats": 2, "jars": {"cobalt": 10, "copper": 20}, "plentiful": ["frit"]}}`
-
 pub data Class { teacher: TestClient, ann: TestClient, bo: TestClient, blue: Text, green: Text }
 
-pub fn with_class(scene: fn(Class)) {
+pub fn with_class(term: TermSetup = spring, scene: fn(Class)) {
   with_server(() => {
     teacher = log_in("teacher")
-    expect teacher.post("/terms", tiles_term).status() == 201
+    expect post_term(teacher, term).status() == 201
     scene(Class {
       teacher,
       ann: enrolled(teacher, "ann"),

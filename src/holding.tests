@@ -2,8 +2,8 @@
 import tasks
 import server/scenarios { Reply, TestClient, kill, start }
 import ./classroom {
-  Pair, log_in, raw, batch, cobalt_used, enrolled, leftover, offer, order_batch, recipe, shelve,
-  small_term, start_pair, tile_row, with_server,
+  Pair, batch, cobalt_used, enrolled, leftover, log_in, offer, order_batch, post_term, put_term,
+  raw, recipe, shelve, spring, start_pair, tile_row, with_server,
 }
 import ./scale { Grams }
 
@@ -38,10 +38,10 @@ test "a credit buys fresh colorant only once a classmate has left some spare" {
     expect shortages(bo.post("/batches/preview", batch(tinted, 150)))
       == ["share 15.000 > 10.000", "jar 15.000 > 10.000"]
 
-    too_small = teacher.put("/term", small_term(seats: 3, cobalt: 24))
+    too_small = put_term(teacher, spring.with_seats(3).with_jar("cobalt", 24))
     expect too_small.status() == 409 and too_small.text_at("error") == "supply_too_small"
-    expect teacher.put("/term", small_term(seats: 3, cobalt: 30)).status() == 200
-    expect teacher.put("/term", small_term()).status() == 200
+    expect put_term(teacher, spring.with_seats(3).with_jar("cobalt", 30)).status() == 200
+    expect put_term(teacher, spring).status() == 200
 
     expect order_batch(bo, reused, 40).json_at("charges") == `{"cobalt":4.000}`
     if each(false, true) {
@@ -70,7 +70,7 @@ test "a credit buys fresh colorant only once a classmate has left some spare" {
 test "a free seat has a whole share held" {
   with_server(() => {
     Pair { teacher, ann, tinted, .. } = start_pair()
-    expect teacher.post("/terms", small_term()).status() == 201
+    expect post_term(teacher, spring).status() == 201
     expect teacher.put("/students/ann", "").status() == 200
     _ = shelve(teacher, offer(ann, order_batch(ann, tinted, 100), 100))
     expect ann.get("/allowance").json_at("allowance.cobalt.left") == "10.000"
@@ -109,7 +109,7 @@ test "a row and its preview count all of their tiles against what's held" {
 test "when two students reach for the spare, the second doesn't get a classmate's share" {
   with_server(() => {
     Pair { teacher, ann, bo, tinted, .. } = start_pair()
-    expect teacher.put("/term", small_term(seats: 3, cobalt: 30)).status() == 200
+    expect put_term(teacher, spring.with_seats(3).with_jar("cobalt", 30)).status() == 200
     cy = enrolled(teacher, "cy")
     shelved = [ann, bo].map(who => shelve(teacher, offer(who, order_batch(who, tinted, 100), 100)))
     expect order_batch(cy, recipe(cy, [leftover(shelved[0], 1)]), 40).status() == 201
@@ -128,10 +128,7 @@ test "a new jar has to hold the shares that weren't ordered while it was plentif
 
     // Ann is charged nothing, but her 20 g of kaolin is gone from the jar.
     statuses = [Grams(30), Grams(40)].map(grams => {
-      teacher.put(
-        "/term",
-        small_term(cobalt: grams).replace(`, "kaolin"`, "").replace("cobalt", "kaolin"),
-      ).status()
+      put_term(teacher, spring.without("cobalt").with_jar("kaolin", grams)).status()
     })
 
     expect statuses == [409, 200]
@@ -141,7 +138,7 @@ test "a new jar has to hold the shares that weren't ordered while it was plentif
 test "the last of 24 students still has their share, though the others spent all they could" {
   with_server(() => {
     teacher = log_in("teacher")
-    expect teacher.post("/terms", small_term(seats: 24, cobalt: 113)).status() == 201
+    expect post_term(teacher, spring.with_seats(24).with_jar("cobalt", 113)).status() == 201
     tinted = recipe(teacher, [raw("frit", 90), raw("cobalt", 10)])
     for number in 0..24 {
       student = enrolled(teacher, "student{number}")

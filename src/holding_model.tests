@@ -4,8 +4,8 @@ import json
 import random
 import server/scenarios { Reply, TestClient }
 import ./classroom {
-  batch, cancel, inner, leftover, log_in, offer, order_batch, poured_row, raw, recipe, shelve,
-  sign_up, small_term, with_server,
+  TermSetup, batch, cancel, inner, leftover, log_in, offer, order_batch, post_term, poured_row,
+  put_term, raw, recipe, shelve, sign_up, spring, with_server,
 }
 import ./scale { Grams }
 
@@ -17,6 +17,7 @@ data Model { seats: Int = 3, jar: Grams = 30, drawn: Grams = 0, students: List<S
 
 fn Student.has_seat(self) -> Bool { @is_enrolled or @ordered > 0 }
 
+fn Model.term(self) -> TermSetup { spring.with_seats(@seats).with_jar("cobalt", @jar) }
 fn Model.share(self) -> Grams { @jar.div(@seats, :down) }
 fn Model.in_jar(self) -> Grams { @jar - @drawn }
 fn Model.free_seats(self) -> Int { @seats - @students.count(student => student.has_seat()) }
@@ -57,7 +58,8 @@ data Shelved { plain: Text, mixed: Text, left: Grams }
 // `refund` is what canceling it would give back, or none if it can't be canceled.
 data Placed { reply: Reply, who: Int, refund: Grams? }
 
-data Class {
+// The server's clients, what they've done so far, and the model that has followed along.
+data Trial {
   teacher: TestClient,
   clients: List<TestClient>,
   tinted: Text,
@@ -73,7 +75,7 @@ fn limits_listed(reply: Reply) -> List<Text> {
 
 // The student orders fresh glaze, a leftover or half of each, and may shelve some of it. That's a
 // batch, or a poured row with half of it in each bucket.
-fn Class.order(edit self, who: Int, edit rng: random.Rng) {
+fn Trial.order(edit self, who: Int, edit rng: random.Rng) {
   var id = copy @tinted, fresh = Grams(1 + rng.below(7)), reused: Grams = 0
   if @shelf.last() is some(shelved) and rng.below(2) == 0 {
     reused = min(fresh, shelved.left)
@@ -116,7 +118,7 @@ fn Class.order(edit self, who: Int, edit rng: random.Rng) {
 }
 
 // The teacher tries to cancel one of the latest orders. Then it's as if it was never placed.
-fn Class.call_off(edit self, edit rng: random.Rng) {
+fn Trial.call_off(edit self, edit rng: random.Rng) {
   if @orders.is_empty() { return }
   edit order = @orders[@orders.size - 1 - rng.below(min(@orders.size, 5))]
   expect cancel(@teacher, order.reply).status() == if order.refund is none { 409 } else { 200 }
@@ -127,17 +129,17 @@ fn Class.call_off(edit self, edit rng: random.Rng) {
 }
 
 // The teacher asked for `wanted`, and the server has to agree just when the model allows it.
-fn Class.settle(edit self, reply: Reply, take wanted: Model) {
+fn Trial.settle(edit self, reply: Reply, take wanted: Model) {
   expect reply.status() == if wanted.is_allowed() { 200 } else { 409 }
   if wanted.is_allowed() { @model = wanted }
 }
 
-fn Class.take_turn(edit self, edit rng: random.Rng) {
+fn Trial.take_turn(edit self, edit rng: random.Rng) {
   who = rng.below(@clients.size)
   var wanted = copy @model
   match rng.below(24) {
     0 => {
-      expect @teacher.post("/terms", small_term(@model.seats, @model.jar)).status() == 201
+      expect post_term(@teacher, @model.term()).status() == 201
       @model = Model { ..wanted, drawn: 0, students: List.filled(@clients.size, Student {}) }
       for edit order in @orders { order.refund = none }
     }
@@ -147,7 +149,7 @@ fn Class.take_turn(edit self, edit rng: random.Rng) {
     }
     2..=4 => {
       (wanted.seats, wanted.jar) = (2 + rng.below(3), Grams(15 + rng.below(25)))
-      @settle(@teacher.put("/term", small_term(wanted.seats, wanted.jar)), wanted)
+      @settle(put_term(@teacher, wanted.term()), wanted)
     }
     5..=8 => @call_off(edit rng)
     _ if @model.students[who].is_enrolled => @order(who, edit rng)
@@ -158,7 +160,7 @@ fn Class.take_turn(edit self, edit rng: random.Rng) {
   }
 }
 
-fn Class.check_student(self, who: Int) {
+fn Trial.check_student(self, who: Int) {
   (student, client) = (@model.students[who], @clients[who])
   (share, jar, held) = @model.limits(student)
   allowance = client.get("/allowance")
@@ -177,9 +179,9 @@ test "orders, revisions and allowances follow the model, and nobody loses their 
   set_time_limit(2m)
   with_server(() => {
     teacher = log_in("teacher")
-    expect teacher.post("/terms", small_term(seats: 3, cobalt: 30)).status() == 201
+    expect post_term(teacher, spring.with_seats(3).with_jar("cobalt", 30)).status() == 201
     var rng = random.new(seed)
-    var class = Class {
+    var class = Trial {
       clients: List.filled_by(4, who => sign_up("student{who}")),
       tinted: recipe(teacher, [raw("frit", 90), raw("cobalt", 10)]),
       model: Model { students: List.filled(4, Student {}) },

@@ -4,8 +4,8 @@ import server/scenarios {
   BodyType, Reply, TestClient, anonymous, fill_in_path, served_routes, stored_rows,
 }
 import ./classroom {
-  Pair, batch, blue_and_deep, cobalt_used, log_in, offer, order_batch, raw, recipe, shelve,
-  small_term, start_pair, tile_row, with_server,
+  Pair, batch, blue_and_deep, cobalt_used, log_in, offer, order_batch, raw, recipe, shelve, spring,
+  start_pair, tile_row, with_server,
 }
 
 with scenarios
@@ -69,8 +69,8 @@ fn every_write() -> List<Write> {
     Write { by: teacher, route: "DELETE /students/:name", at: "bo" },
     Write { by: teacher, route: "PUT /students/:name", at: "bo" },
     Write { by: teacher, route: "PUT /students/:name/password", at: "bo", body: password },
-    Write { by: teacher, route: "PUT /term", body: small_term(cobalt: 30) },
-    Write { by: teacher, route: "POST /terms", body: small_term() },
+    Write { by: teacher, route: "PUT /term", body: json.encode(spring.with_jar("cobalt", 30)) },
+    Write { by: teacher, route: "POST /terms", body: json.encode(spring) },
   ]
 }
 

@@ -2,8 +2,8 @@
 import json
 import server/scenarios { Reply, kill, start }
 import ./classroom {
-  Pair, accept, batch, blue_and_deep, inner, leftover, offer, order_batch, poured_row, raw, recipe,
-  shelve, small_term, start_pair, tile_row, with_server,
+  Pair, accept, batch, blue_and_deep, inner, leftover, offer, order_batch, post_term, poured_row,
+  raw, recipe, shelve, spring, start_pair, tile_row, with_server,
 }
 import ./scale { Grams }
 
@@ -91,7 +91,7 @@ test "wherever sheets are shown, so are their leftovers" (kind: Kind, uses: [[Bo
     // The order outlasts its leftovers and its term, and an edit to its own cups.
     for tub in shelved { _ = teacher.delete("/shelf/{tub.id}") }
     _ = shelve(teacher, offer(bo, placed, 1))
-    expect teacher.post("/terms", small_term()).status() == 201
+    expect post_term(teacher, spring).status() == 201
     expect teacher.get("/orders/{placed.text_at("id")}").body == placed.body
     expect teacher.get("/orders").json_at("items.0") == placed.body
   })

@@ -1,8 +1,8 @@
 import tasks
 import server/scenarios
 import ./classroom {
-  batch, blue, cobalt_used, enrolled, order_batch, poured_row, raw, recipe, sign_up, spring,
-  start_spring, tile_row, with_server,
+  batch, blue, cobalt_used, enrolled, order_batch, post_term, poured_row, put_term, raw, recipe,
+  sign_up, spring, start_spring, tile_row, with_server,
 }
 
 with scenarios
@@ -58,15 +58,15 @@ test "what's spent stays spent until the next term" {
     teacher = start_spring()
     ann = enrolled(teacher, "ann")
     expect order_batch(ann, blue(ann), 500).status() == 201
-    expect teacher.put("/term", spring.replace(`"seats": 4`, `"seats": 5`)).status() == 409
+    expect put_term(teacher, spring.with_seats(3)).status() == 409
 
-    expect teacher.put("/term", spring.replace(`"seats": 4`, `"seats": 1`)).status() == 200
+    expect put_term(teacher, spring.with_seats(1)).status() == 200
     expect teacher.delete("/students/ann").status() == 204 and ann.get("/allowance").status() == 403
     _ = sign_up("bo")
     expect teacher.put("/students/bo", "").text_at("error") == "no_seat"
     expect teacher.put("/students/ann", "").status() == 200 and cobalt_used(ann) == "10.000"
 
-    expect teacher.post("/terms", spring).status() == 201
+    expect post_term(teacher, spring).status() == 201
     expect teacher.put("/students/ann", "").status() == 200 and cobalt_used(ann) == "0.000"
   })
 }

@@ -4,7 +4,7 @@ import tasks
 import server/scenarios { Reply, kill, start }
 import ./classroom {
   Class, accept, cobalt_used, leftover, offer, offer_bucket, offer_without_cup, order_batch,
-  poured_row, raw, recipe, shelve, sign_up, tile_row, tiles_term, with_class,
+  post_term, poured_row, raw, recipe, shelve, sign_up, spring, tile_row, with_class,
 }
 import ./scale { Grams }
 import ./sheet { Line }
@@ -24,7 +24,7 @@ fn bucket_weights(reply: Reply, path: Str = "buckets") -> List<Grams> {
 }
 
 test "a poured row is charged for its two buckets, and outlasts a restart" {
-  with_class(class => {
+  with_class(spring.with_jar("cobalt", 10), class => {
     row = class.pour(5, 40)
     expect row.status() == 201 and pours(row) == [[40], [30, 10], [20, 20], [10, 30], [40]]
     expect row.json_at("sheets.3")
@@ -105,7 +105,7 @@ test "a row that's too little to weigh from scratch is told the smallest that co
 }
 
 test "the largest affordable poured row has the same tiles and extra" {
-  with_class(class => {
+  with_class(spring.with_jar("cobalt", 10), class => {
     refused = class.pour(11, 100, extra: 20)
     expect refused.status() == 409
       and refused.json_at("shortages")
@@ -163,7 +163,7 @@ test "extra is 0 to 1,000,000 g, and only a poured row has it" {
 }
 
 test "both buckets count against a share together, even in rows that are sent at once" {
-  with_class(class => {
+  with_class(spring.with_jar("cobalt", 10), class => {
     body = poured_row(class.blue, class.blue, 2, 100)
     statuses =
       simulate(only: [], () => tasks.map_index(3, _ => class.ann.post("/tile-rows", body).status()))
@@ -172,7 +172,7 @@ test "both buckets count against a share together, even in rows that are sent at
 }
 
 test "a cup and a bucket are credited for what they hold, and their next user pays for it" {
-  with_class(class => {
+  with_class(spring.with_jar("cobalt", 10), class => {
     Class { teacher, ann, bo, .. } = class
     row = class.pour(5, 40, extra: 25)
     expect row.json_at("charges") == `{"cobalt":1.300,"copper":3.800}`
@@ -239,7 +239,7 @@ test "a bucket's offer has to be weighable and usable, and its credit goes to th
     expect offer_bucket(ann, row, 1.05, "to").text_at("error") == "finer_than_scale"
 
     green = offer_bucket(ann, row, 10, "to")
-    expect teacher.post("/terms", tiles_term.replace("copper", "tin")).status() == 201
+    expect post_term(teacher, spring.without("copper").with_jar("tin", 20)).status() == 201
     expect teacher.put("/students/ann", "").status() == 200
     expect accept(teacher, green).text_at("error") == "unknown_ingredient"
     expect ann.delete("/offers/{green.text_at("id")}").status() == 204

@@ -1,5 +1,7 @@
 import server/scenarios
-import ./classroom { enrolled, inner, post_recipe, raw, recipe, spring, start_spring, with_server }
+import ./classroom {
+  enrolled, inner, post_recipe, put_term, raw, recipe, spring, start_spring, with_server,
+}
 
 with scenarios
 
@@ -49,9 +51,7 @@ test "a recipe comes to at most 50 materials" {
   with_server(() => {
     teacher = start_spring()
     names = List.filled_by(50, at => "clay {at}")
-    expect teacher.put("/term", spring.replace(`["frit", "kaolin", "silica"]`, json.encode(names)))
-        .status()
-      == 200
+    expect put_term(teacher, spring.with_only_plentiful(names)).status() == 200
     full = recipe(teacher, names.map(name => raw(name, 1)))
     expect post_recipe(teacher, [inner(full, 1), raw("cobalt", 1)]).text_at("error")
       == "too_complex"

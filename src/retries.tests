@@ -1,10 +1,9 @@
 // Orders that are sent again with the same Idempotency-Key.
-import json
 import tasks
 import server/scenarios { Call, Reply, TestClient, kill, start }
 import ./classroom {
-  Pair, batch, blue_and_deep, cancel, cobalt_used, everything, order_batch, poured_row, raw, recipe,
-  small_term, start_pair, tile_row, with_server,
+  Pair, batch, blue_and_deep, cancel, cobalt_used, everything, order_batch, post_term, poured_row,
+  put_term, raw, recipe, spring, start_pair, tile_row, with_server,
 }
 
 with scenarios
@@ -88,7 +87,7 @@ test "whatever has happened since, an order is shown as it now stands" (steps: [
         }
         :restart => start([])
         :withdraw => _ = teacher.delete("/students/ann")
-        :start_term => expect teacher.post("/terms", small_term()).status() == 201
+        :start_term => expect post_term(teacher, spring).status() == 201
       }
 
       earlier = everything(teacher)
@@ -104,8 +103,8 @@ test "a retry is refused as canceled, however large the order" {
   with_server(() => {
     Pair { teacher, ann, .. } = start_pair()
     names = List.filled_by(100, at => "\u{1}".repeat(78) + "{at}")
-    revised = small_term().replace(`["frit", "kaolin"]`, json.encode(names))
-    expect teacher.put("/term", revised).status() == 200
+    revised = spring.with_only_plentiful(names)
+    expect put_term(teacher, revised).status() == 200
     ends = names.chunks(50).map(chunk => recipe(ann, chunk.map(name => raw(name, 1))))
 
     (retrying, row) = (with_key(ann, "large"), tile_row(ends[0], ends[1], 25, 1_000))

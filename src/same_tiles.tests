@@ -2,8 +2,8 @@
 import json
 import server/scenarios { Reply, TestClient }
 import ./classroom {
-  Pair, batch, blue_and_deep, cancel, cobalt_used, poured_row, raw, recipe, small_term, start_pair,
-  tile_row, with_server,
+  Pair, batch, blue_and_deep, cancel, cobalt_used, poured_row, put_term, raw, recipe, spring,
+  start_pair, tile_row, with_server,
 }
 import ./pour { TileCount }
 import ./scale { Grams }
@@ -89,7 +89,7 @@ test "wherever a row's sheets are shown, so are its same tiles" (
 ) {
   with_server(() => {
     Pair { teacher, ann, .. } = start_pair()
-    expect teacher.put("/term", small_term(cobalt: 120)).status() == 200
+    expect put_term(teacher, spring.with_jar("cobalt", 120)).status() == 200
     (first, last) = (three_parts(ann, from), three_parts(ann, to))
     for path in ["/tile-rows/preview", "/tile-rows"] {
       check_groups(ann.post(path, tile_row(first, last, tiles, 1_000)), "largest_affordable.")

@@ -1,12 +1,14 @@
 import tasks
 import server/scenarios
 import ./classroom {
-  Pair, accept, small_term, start_pair, offer_without_cup, blue, cobalt_used, enrolled, inner,
-  leftover, offer, order_batch, post_recipe, raw, recipe, shelve, spring, start_spring, tile_row,
-  with_server,
+  Pair, accept, blue, cobalt_used, enrolled, four_seats, inner, leftover, offer, offer_without_cup,
+  order_batch, post_recipe, post_term, put_term, raw, recipe, shelve, spring, start_pair,
+  start_spring, tile_row, with_server,
 }
 
 with scenarios
+
+const no_cobalt = spring.without("cobalt").with_jar("tin", 20)
 
 test "a leftover is credited once the teacher accepts it, and only once" {
   with_server(() => {
@@ -88,7 +90,8 @@ test "a credit doesn't refill the jar" {
     }
 
     expect order_batch(ann, id, 100).text_at("shortages.0.limit") == "jar"
-    expect teacher.put("/term", spring.replace("40", "39")).text_at("error") == "supply_too_small"
+    expect put_term(teacher, four_seats.with_jar("cobalt", 39)).text_at("error")
+      == "supply_too_small"
   })
 }
 
@@ -97,7 +100,7 @@ test "last term's leftover doesn't add to this term's share" {
     teacher = start_spring()
     ann = enrolled(teacher, "ann")
     last_terms = order_batch(ann, blue(ann), 500)
-    expect teacher.post("/terms", spring).status() == 201
+    expect post_term(teacher, spring).status() == 201
     expect teacher.put("/students/ann", "").status() == 200
     expect order_batch(ann, blue(ann), 100).status() == 201
 
@@ -148,7 +151,7 @@ test "an ingredient that's dropped from the term can't be ordered, fresh or in a
     ann = enrolled(teacher, "ann")
     id = blue(ann)
     shelved = shelve(teacher, offer(ann, order_batch(ann, id, 100), 50))
-    expect teacher.put("/term", spring.replace("cobalt", "tin")).status() == 200
+    expect put_term(teacher, no_cobalt).status() == 200
 
     reused = recipe(ann, [leftover(shelved, 1)])
     (fresh, from_shelf) = (order_batch(ann, id, 50), order_batch(ann, reused, 50))
@@ -158,7 +161,7 @@ test "an ingredient that's dropped from the term can't be ordered, fresh or in a
       and from_shelf.json_at("shortages.0.available") == "0.000"
       and from_shelf.text_at("shortages.1.material.ingredient") == "cobalt"
 
-    expect teacher.put("/term", spring).status() == 200 and cobalt_used(ann) == "1.000"
+    expect put_term(teacher, spring).status() == 200 and cobalt_used(ann) == "1.000"
   })
 }
 
@@ -170,7 +173,7 @@ test "a cup with an ingredient that the term has dropped earns nothing until it'
     expect cobalt_used(ann) == "2.500"
 
     waiting = offer(ann, row, 10, cup: 3)
-    expect teacher.put("/term", small_term().replace(`, "kaolin"`, "")).status() == 200
+    expect put_term(teacher, spring.without("kaolin")).status() == 200
     for refusal in [accept(teacher, waiting), offer(ann, row, 10, cup: 2)] {
       expect refusal.status() == 422 and refusal.text_at("error") == "unknown_ingredient"
     }
@@ -186,7 +189,7 @@ test "a cup with an ingredient that the term has dropped earns nothing until it'
     expect offer(ann, row, 0.4, cup: 2).text_at("error") == "too_little_to_weigh"
     expect accept(teacher, offer(ann, row, 10, cup: 1)).status() == 201
 
-    expect teacher.put("/term", small_term()).status() == 200
+    expect put_term(teacher, spring).status() == 200
     expect accept(teacher, waiting).status() == 201
   })
 }
@@ -200,12 +203,11 @@ test "last term's cup earns nothing if it has even a trace of what this term doe
 
     // Each offer of 0.9 g has under half a milligram of cobalt.
     waiting = offer(ann, first, 0.9)
-    no_cobalt = spring.replace("cobalt", "tin")
-    expect teacher.post("/terms", no_cobalt).status() == 201
+    expect post_term(teacher, no_cobalt).status() == 201
     expect accept(teacher, waiting).text_at("error") == "unknown_ingredient"
     expect offer(teacher, second, 0.9).text_at("error") == "unknown_ingredient"
 
-    expect teacher.put("/term", no_cobalt.replace(`"minimum": 0.5`, `"minimum": 1`)).status() == 200
+    expect put_term(teacher, no_cobalt.with_scale(step: 0.1, minimum: 1)).status() == 200
     expect accept(teacher, waiting).text_at("error") == "too_little_to_weigh"
   })
 }
@@ -217,11 +219,11 @@ test "an offer isn't credited if the scale can no longer weigh it" {
     small = offer(ann, order_batch(ann, blue(ann), 100), 4.9)
     enough = offer(ann, order_batch(ann, blue(ann), 100), 5)
 
-    coarse = spring.replace(`"minimum": 0.5`, `"minimum": 5`)
+    coarse = spring.with_scale(step: 0.1, minimum: 5)
     if each(true, false) {
-      expect teacher.put("/term", coarse).status() == 200
+      expect put_term(teacher, coarse).status() == 200
     } else {
-      expect teacher.post("/terms", coarse).status() == 201
+      expect post_term(teacher, coarse).status() == 201
     }
 
     refusal = teacher.post("/offers/{small.text_at("id")}/accept", "")
@@ -237,7 +239,7 @@ test "a leftover with just a trace of a dropped ingredient can't be used either"
     ann = enrolled(teacher, "ann")
     pale = order_batch(ann, recipe(ann, [raw("frit", 99.95), raw("cobalt", 0.05)]), 1_000)
     id = recipe(ann, [leftover(shelve(teacher, offer(ann, pale, 1_000)), 1), raw("frit", 99)])
-    expect teacher.put("/term", spring.replace("cobalt", "tin")).status() == 200
+    expect put_term(teacher, no_cobalt).status() == 200
 
     // This takes 0.9 g of the leftover, which has under half a milligram of cobalt.
     expect order_batch(ann, id, 90).status() == 409

@@ -1,8 +1,8 @@
 import random
 import server/scenarios { TestClient, anonymous }
 import ./classroom {
-  Pair, small_term, start_pair, blue, enrolled, log_in, offer, order_batch, raw, recipe, shelve,
-  sign_up, spring, start_spring, with_server,
+  Pair, TermSetup, blue, enrolled, four_seats, log_in, offer, order_batch, post_term, put_term, raw,
+  recipe, shelve, sign_up, spring, start_pair, start_spring, with_server,
 }
 
 with scenarios
@@ -31,9 +31,9 @@ test "a term has no more students than seats" {
     _ = sign_up("ed")
     expect teacher.put("/students/ann", "").status() == 200
     expect teacher.put("/students/ed", "").text_at("error") == "no_seat"
-    expect teacher.put("/term", spring.replace(`"seats": 4`, `"seats": 3`)).status() == 409
+    expect put_term(teacher, four_seats.with_seats(3)).status() == 409
 
-    expect teacher.put("/term", spring.replace(`"seats": 4`, `"seats": 5`)).status() == 200
+    expect put_term(teacher, four_seats.with_seats(5)).status() == 200
     expect teacher.put("/students/ed", "").json_at("allowance.cobalt.share") == "8.000"
   })
 }
@@ -42,7 +42,7 @@ test "a new term starts with nobody enrolled" {
   with_server(() => {
     teacher = start_spring()
     ann = enrolled(teacher, "ann")
-    expect teacher.post("/terms", spring.replace("Spring", "Fall")).status() == 201
+    expect post_term(teacher, TermSetup { ..spring, name: "Fall" }).status() == 201
     expect teacher.get("/term").text_at("name") == "Fall"
     expect teacher.get("/students").int_at("items.size") == 0
     expect ann.get("/allowance").status() == 403
@@ -75,12 +75,10 @@ test "the teacher can manage a student who joined under an email address" {
   })
 }
 
-fn with_seats(seats: Int) -> Text { spring.replace(`"seats": 4`, "\"seats\": {seats}") }
-
 // Ann has the term's only seat, and Bo is waiting for it. Returns the teacher and Ann.
 fn one_seat() -> (TestClient, TestClient) {
   teacher = log_in("teacher")
-  expect teacher.post("/terms", with_seats(1)).status() == 201
+  expect post_term(teacher, spring.with_seats(1)).status() == 201
   _ = sign_up("bo")
   (teacher, enrolled(teacher, "ann"))
 }
@@ -96,9 +94,9 @@ test "a withdrawn student who used only what's plentiful gives up their seat" {
     _ = shelve(teacher, offered)
 
     // Frit can be dropped, but to ration it, Ann needs a share again.
-    no_frit = with_seats(1).replace(`"frit", `, "")
-    expect teacher.put("/term", no_frit).status() == 200
-    expect teacher.put("/term", no_frit.replace("copper", "frit")).status() == 409
+    no_frit = spring.with_seats(1).without("frit")
+    expect put_term(teacher, no_frit).status() == 200
+    expect put_term(teacher, no_frit.with_jar("frit", 100)).status() == 409
   })
 }
 
@@ -127,10 +125,10 @@ test "a plentiful ingredient that was all credited takes a seat only once it's r
     expect teacher.delete("/students/ann").status() == 204
     expect teacher.put("/students/cy", "").status() == 200
 
-    rationed = small_term(cobalt: 200).replace(`, "kaolin"`, "").replace("cobalt", "kaolin")
-    expect teacher.put("/term", rationed).text_at("error") == "supply_too_small"
+    rationed = spring.without("cobalt").with_jar("kaolin", 200)
+    expect put_term(teacher, rationed).text_at("error") == "supply_too_small"
     expect teacher.delete("/students/cy").status() == 204
-    expect teacher.put("/term", rationed).status() == 200
+    expect put_term(teacher, rationed).status() == 200
     expect teacher.put("/students/cy", "").text_at("error") == "no_seat"
   })
 }
@@ -168,9 +166,10 @@ fn seat_holders(teacher: TestClient, took_cobalt: Set<Text>) -> List<Text> {
 test "a seat is refused just when all are held by students who are enrolled or took cobalt" (
   seed: u64,
 ) {
+  ample = spring.with_jar("cobalt", 40)
   with_server(() => {
     teacher = log_in("teacher")
-    expect teacher.post("/terms", with_seats(1)).status() == 201
+    expect post_term(teacher, ample.with_seats(1)).status() == 201
     students = Who.all.map(who => sign_up(who.name))
     (clear, tinted) = (recipe(teacher, [raw("frit", 1)]), blue(teacher))
     var rng = random.new(seed), took_cobalt = Set<Text>()
@@ -198,7 +197,7 @@ test "a seat is refused just when all are held by students who are enrolled or t
           }
         }
         :revise(count) => {
-          expect teacher.put("/term", with_seats(count)).status()
+          expect put_term(teacher, ample.with_seats(count)).status()
             == if holders.size <= count { 200 } else { 409 }
         }
       }

@@ -1,12 +1,12 @@
 import server/scenarios
-import ./classroom { log_in, sign_up, spring, with_server }
+import ./classroom { four_seats, log_in, post_term, sign_up, spring, with_server }
 
 with scenarios
 
 test "the teacher starts a term, whose jars are divided among its seats" {
   with_server(() => {
-    expect sign_up("ann").post("/terms", spring).status() == 403
-    started = log_in("teacher").post("/terms", spring.replace(`"seats": 4`, `"seats": 6`))
+    expect post_term(sign_up("ann"), spring).status() == 403
+    started = post_term(log_in("teacher"), four_seats.with_seats(6))
     expect started.json_at("shares") == `{"cobalt":6.666,"copper":16.666}`
   })
 }
@@ -14,16 +14,19 @@ test "the teacher starts a term, whose jars are divided among its seats" {
 test "a term that makes no sense is refused" {
   with_server(() => {
     teacher = log_in("teacher")
-    for (good, bad) in [
-      (`"seats": 4`, `"seats": 0`),
-      (`"step": 0.1`, `"step": 0`),
-      (`"minimum": 0.5`, `"minimum": 0.55`),
-      (`"cobalt": 40`, `"cobalt": -40`),
-      (`"cobalt": 40`, `"cobalt": 40.0001`),
-      (`"cobalt": 40`, `" ": 40`),
-      (`"frit"`, `"cobalt"`),
+    for bad in [
+      spring.with_seats(0),
+      spring.with_scale(step: 0, minimum: 0.5),
+      spring.with_scale(step: 0.1, minimum: 0.55),
+      spring.with_jar("cobalt", -40),
+      spring.with_jar(" ", 40),
+      spring.with_only_plentiful(["cobalt"]),
     ] {
-      expect teacher.post("/terms", spring.replace(good, bad)).status() == 400
+      expect post_term(teacher, bad).status() == 400
     }
+
+    // Grams can't hold a part of a milligram, so this one is written into the JSON.
+    too_fine = json.encode(spring).replace(`"cobalt":20.000`, `"cobalt":20.0001`)
+    expect teacher.post("/terms", too_fine).status() == 400
   })
 }
