@@ -65,7 +65,7 @@ test "a canceled batch costs nothing, and stays as a record after a restart" {
 
 test "canceling a row leaves the other orders and their charges alone" {
   with_class(scarce, class => {
-    Class { teacher, ann, bo, blue, green } = class
+    Class { teacher, ann, bo, blue, green, .. } = class
     is_poured = each(true, false)
     row = if is_poured {
       class.pour(5, 40, extra: 25)

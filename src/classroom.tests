@@ -4,6 +4,7 @@ import server/scenarios { Reply, TestClient, anonymous, as_user }
 import ./main
 import ./scale { Grams }
 
+// The server has only the teacher's account. Most scenes begin with `with_class` instead.
 pub fn with_server(scene: fn()) {
   scenarios.run(
     main.main,
@@ -76,13 +77,6 @@ pub fn put_term(teacher: TestClient, term: TermSetup) -> Reply {
   teacher.put("/term", json.encode(term))
 }
 
-// Returns the teacher.
-pub fn start_spring() -> TestClient {
-  teacher = log_in("teacher")
-  expect post_term(teacher, four_seats).status() == 201
-  teacher
-}
-
 pub fn enrolled(teacher: TestClient, name: Str) -> TestClient {
   student = sign_up(name)
   expect teacher.put("/students/{name}", "").status() == 200
@@ -106,8 +100,10 @@ pub fn recipe(author: TestClient, lines: [Text], name: Str = "Glaze") -> Text {
   post_recipe(author, lines, name).text_at("id")
 }
 
-// A recipe that's 2% cobalt.
-pub fn blue(author: TestClient) -> Text { recipe(author, [raw("frit", 98), raw("cobalt", 2)]) }
+// Saves a recipe that's frit, but for this percentage of one ingredient. Returns its id.
+pub fn glaze(author: TestClient, name: Str, ingredient: Str, percent: Grams) -> Text {
+  recipe(author, [raw("frit", 100 - percent), raw(ingredient, percent)], name)
+}
 
 pub fn batch(recipe_id: Str, grams: Grams) -> Text {
   json.object().put("recipe", recipe_id).put("grams", grams).finish()
@@ -168,42 +164,35 @@ pub fn shelve(teacher: TestClient, offered: Reply) -> Text {
   accept(teacher, offered).text_at("id")
 }
 
-// `tinted` is a recipe that's 10% cobalt, and `clear` is one that's 20% kaolin.
-pub data Pair { teacher: TestClient, ann: TestClient, bo: TestClient, tinted: Text, clear: Text }
-
-// Ann and Bo have the term's two seats, and 10 g of cobalt each.
-pub fn start_pair() -> Pair {
-  teacher = log_in("teacher")
-  expect post_term(teacher, spring).status() == 201
-  Pair {
-    teacher,
-    ann: enrolled(teacher, "ann"),
-    bo: enrolled(teacher, "bo"),
-    tinted: recipe(teacher, [raw("frit", 90), raw("cobalt", 10)]),
-    clear: recipe(teacher, [raw("frit", 80), raw("kaolin", 20)]),
-  }
+// Who is in the classroom, and the ids of the teacher's recipes.
+pub data Class {
+  teacher: TestClient,
+  ann: TestClient,
+  bo: TestClient,
+  blue: Text,
+  navy: Text,
+  tinted: Text,
+  green: Text,
+  clear: Text,
 }
 
-// Saves Blue, which is 1% cobalt, and Deep, which is 1.5%.
-pub fn blue_and_deep(author: TestClient) -> (Text, Text) {
-  (
-    recipe(author, [raw("frit", 99), raw("cobalt", 1)], "Blue"),
-    recipe(author, [raw("frit", 98.5), raw("cobalt", 1.5)], "Deep"),
-  )
-}
-
-pub data Class { teacher: TestClient, ann: TestClient, bo: TestClient, blue: Text, green: Text }
-
-pub fn with_class(term: TermSetup = spring, scene: fn(Class)) {
+// Runs a scene in a term that has just started. Ann and Bo have accounts, even if they aren't on
+// the roster.
+pub fn with_class(term: TermSetup = spring, roster: [Str] = ["ann", "bo"], scene: fn(Class)) {
   with_server(() => {
-    teacher = log_in("teacher")
+    (teacher, ann, bo) = (log_in("teacher"), sign_up("ann"), sign_up("bo"))
     expect post_term(teacher, term).status() == 201
+    for name in roster { expect teacher.put("/students/{name}", "").status() == 200 }
+
     scene(Class {
       teacher,
-      ann: enrolled(teacher, "ann"),
-      bo: enrolled(teacher, "bo"),
-      blue: recipe(teacher, [raw("frit", 99), raw("cobalt", 1)], "Blue"),
-      green: recipe(teacher, [raw("frit", 97), raw("copper", 3)], "Green"),
+      ann,
+      bo,
+      blue: glaze(teacher, "Blue", "cobalt", 1),
+      navy: glaze(teacher, "Navy", "cobalt", 2),
+      tinted: glaze(teacher, "Tinted", "cobalt", 10),
+      green: glaze(teacher, "Green", "copper", 3),
+      clear: glaze(teacher, "Clear", "kaolin", 20),
     })
   })
 }

@@ -2,8 +2,8 @@
 import tasks
 import server/scenarios { Reply, TestClient, kill, start }
 import ./classroom {
-  Pair, batch, cobalt_used, enrolled, leftover, log_in, offer, order_batch, post_term, put_term,
-  raw, recipe, shelve, spring, start_pair, tile_row, with_server,
+  Class, batch, cobalt_used, enrolled, leftover, offer, order_batch, post_term, put_term, recipe,
+  shelve, spring, tile_row, with_class,
 }
 import ./scale { Grams }
 
@@ -24,8 +24,8 @@ fn fresh(student: TestClient) -> Text {
 }
 
 test "a credit buys fresh colorant only once a classmate has left some spare" {
-  with_server(() => {
-    Pair { teacher, ann, bo, tinted, .. } = start_pair()
+  with_class(class => {
+    Class { teacher, ann, bo, tinted, .. } = class
     reused =
       recipe(ann, [leftover(shelve(teacher, offer(ann, order_batch(ann, tinted, 100), 60)), 1)])
     expect ann.get("/allowance").json_at("allowance.cobalt")
@@ -68,8 +68,8 @@ test "a credit buys fresh colorant only once a classmate has left some spare" {
 }
 
 test "a free seat has a whole share held" {
-  with_server(() => {
-    Pair { teacher, ann, tinted, .. } = start_pair()
+  with_class(class => {
+    Class { teacher, ann, tinted, .. } = class
     expect post_term(teacher, spring).status() == 201
     expect teacher.put("/students/ann", "").status() == 200
     _ = shelve(teacher, offer(ann, order_batch(ann, tinted, 100), 100))
@@ -81,8 +81,8 @@ test "a free seat has a whole share held" {
 }
 
 test "a withdrawn student's share stays in the jar until they're back" {
-  with_server(() => {
-    Pair { teacher, ann, bo, tinted, .. } = start_pair()
+  with_class(class => {
+    Class { teacher, ann, bo, tinted, .. } = class
     expect order_batch(bo, tinted, 10).status() == 201
       and teacher.delete("/students/bo").status() == 204
     _ = shelve(teacher, offer(ann, order_batch(ann, tinted, 100), 50))
@@ -93,8 +93,8 @@ test "a withdrawn student's share stays in the jar until they're back" {
 }
 
 test "a row and its preview count all of their tiles against what's held" {
-  with_server(() => {
-    Pair { teacher, ann, tinted, clear, .. } = start_pair()
+  with_class(class => {
+    Class { teacher, ann, tinted, clear, .. } = class
     _ = shelve(teacher, offer(ann, order_batch(ann, tinted, 70), 70))
     for path in ["/tile-rows/preview", "/tile-rows"] {
       refusal = ann.post(path, tile_row(tinted, clear, 3, 24))
@@ -107,8 +107,8 @@ test "a row and its preview count all of their tiles against what's held" {
 }
 
 test "when two students reach for the spare, the second doesn't get a classmate's share" {
-  with_server(() => {
-    Pair { teacher, ann, bo, tinted, .. } = start_pair()
+  with_class(class => {
+    Class { teacher, ann, bo, tinted, .. } = class
     expect put_term(teacher, spring.with_seats(3).with_jar("cobalt", 30)).status() == 200
     cy = enrolled(teacher, "cy")
     shelved = [ann, bo].map(who => shelve(teacher, offer(who, order_batch(who, tinted, 100), 100)))
@@ -122,8 +122,8 @@ test "when two students reach for the spare, the second doesn't get a classmate'
 }
 
 test "a new jar has to hold the shares that weren't ordered while it was plentiful" {
-  with_server(() => {
-    Pair { teacher, ann, clear, .. } = start_pair()
+  with_class(class => {
+    Class { teacher, ann, clear, .. } = class
     _ = shelve(teacher, offer(ann, order_batch(ann, clear, 100), 100))
 
     // Ann is charged nothing, but her 20 g of kaolin is gone from the jar.
@@ -136,10 +136,8 @@ test "a new jar has to hold the shares that weren't ordered while it was plentif
 }
 
 test "the last of 24 students still has their share, though the others spent all they could" {
-  with_server(() => {
-    teacher = log_in("teacher")
-    expect post_term(teacher, spring.with_seats(24).with_jar("cobalt", 113)).status() == 201
-    tinted = recipe(teacher, [raw("frit", 90), raw("cobalt", 10)])
+  with_class(spring.with_seats(24).with_jar("cobalt", 113), roster: [], class => {
+    Class { teacher, tinted, .. } = class
     for number in 0..24 {
       student = enrolled(teacher, "student{number}")
       expect fresh(student) == "4.708"

@@ -4,8 +4,8 @@ import json
 import random
 import server/scenarios { Reply, TestClient }
 import ./classroom {
-  TermSetup, batch, cancel, inner, leftover, log_in, offer, order_batch, post_term, poured_row,
-  put_term, raw, recipe, shelve, sign_up, spring, with_server,
+  TermSetup, batch, cancel, inner, leftover, offer, order_batch, post_term, poured_row, put_term,
+  recipe, shelve, sign_up, spring, with_class,
 }
 import ./scale { Grams }
 
@@ -177,21 +177,15 @@ fn Trial.check_student(self, who: Int) {
 
 test "orders, revisions and allowances follow the model, and nobody loses their share" (seed: u64) {
   set_time_limit(2m)
-  with_server(() => {
-    teacher = log_in("teacher")
-    expect post_term(teacher, spring.with_seats(3).with_jar("cobalt", 30)).status() == 201
+  model = Model { students: List.filled(4, Student {}) }
+  with_class(model.term(), roster: [], class => {
+    clients = List.filled_by(4, who => sign_up("student{who}"))
     var rng = random.new(seed)
-    var class = Trial {
-      clients: List.filled_by(4, who => sign_up("student{who}")),
-      tinted: recipe(teacher, [raw("frit", 90), raw("cobalt", 10)]),
-      model: Model { students: List.filled(4, Student {}) },
-      teacher,
-    }
-
+    var trial = Trial { teacher: class.teacher, clients, tinted: class.tinted, model }
     for _ in 0..150 {
-      class.take_turn(edit rng)
-      for who, student in class.model.students {
-        if student.is_enrolled { class.check_student(who) }
+      trial.take_turn(edit rng)
+      for who, student in trial.model.students {
+        if student.is_enrolled { trial.check_student(who) }
       }
     }
   })

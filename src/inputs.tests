@@ -4,16 +4,14 @@ import server/scenarios {
   BodyType, Reply, TestClient, anonymous, fill_in_path, served_routes, stored_rows,
 }
 import ./classroom {
-  Pair, batch, blue_and_deep, cobalt_used, log_in, offer, order_batch, raw, recipe, shelve, spring,
-  start_pair, tile_row, with_server,
+  Class, batch, cobalt_used, offer, order_batch, raw, recipe, shelve, spring, tile_row, with_class,
 }
 
 with scenarios
 
 test "an order with a query isn't placed, and a cancellation with a body isn't made" {
-  with_server(() => {
-    Pair { teacher, ann, .. } = start_pair()
-    (blue, _) = blue_and_deep(teacher)
+  with_class(class => {
+    Class { teacher, ann, blue, .. } = class
     expect ann.post("/batches?preview=true", batch(blue, 500)).status() == 400
     expect ann.get("/orders").int_at("items.size") == 0
 
@@ -25,9 +23,9 @@ test "an order with a query isn't placed, and a cancellation with a body isn't m
 }
 
 test "an offer isn't accepted, or its leftover thrown out, if that names a weight" {
-  with_server(() => {
-    Pair { teacher, ann, .. } = start_pair()
-    offered = offer(ann, order_batch(ann, blue_and_deep(teacher).0, 100), 100)
+  with_class(class => {
+    Class { teacher, ann, blue, .. } = class
+    offered = offer(ann, order_batch(ann, blue, 100), 100)
     path = "/offers/{offered.text_at("id")}/accept"
     expect teacher.post(path, `{"grams": 60}`).status() == 400
     expect teacher.post("{path}?grams=60", "").status() == 400
@@ -48,8 +46,8 @@ fn Write.send(self, query: Str = "", body_type: BodyType = :json) -> Reply {
 }
 
 // One for each route that changes something, in an order that works.
-fn every_write() -> List<Write> {
-  Pair { teacher, ann, tinted, clear, .. } = start_pair()
+fn every_write(class: Class) -> List<Write> {
+  Class { teacher, ann, tinted, clear, .. } = class
   orders = List.filled_by(5, _ => order_batch(ann, clear, 100))
   new_offer = json.object().put("order", orders[1].text_at("id")).put("grams", 10).finish()
   (dropped, accepted) = (offer(ann, orders[2], 10), offer(ann, orders[3], 10))
@@ -79,17 +77,17 @@ const lenient_paths: List<Text> = [
 ]
 
 test "no route that changes something is left out of these tests" {
-  with_server(() => {
+  with_class(class => {
     writes =
       served_routes().filter(((method, path)) => method != "GET" and not lenient_paths.has(path))
     expect writes.map(((method, path)) => "{method} {path}").sorted()
-      == every_write().map(write => copy write.route).sorted()
+      == every_write(class).map(write => copy write.route).sorted()
   })
 }
 
 test "a write is refused for anything that its route wouldn't read, and nothing is saved" {
-  with_server(() => {
-    (writes, ann) = (every_write(), log_in("ann"))
+  with_class(class => {
+    (writes, ann) = (every_write(class), class.ann)
     saved = stored_rows()
     for write in writes {
       for query in ["?preview=true", "?limit=1", "?grams=", "?dry", "?=1", "?%FF", "?&a=1"] {
@@ -121,8 +119,8 @@ test "a write is refused for anything that its route wouldn't read, and nothing 
 test "an empty query or an empty object is as good as none" {
   (query, nothing, body_type) =
     each(("", "", BodyType.json), ("?", `{}`, :json), ("", " \{ }\n", :form))
-  with_server(
-    () => for write in every_write() {
+  with_class(
+    class => for write in every_write(class) {
       reply = if write.body.is_empty() {
         Write { ..write, body: nothing }.send(query, body_type)
       } else {
@@ -135,8 +133,8 @@ test "an empty query or an empty object is as good as none" {
 }
 
 test "reads, previews, joining, and logging in and out ignore what they don't read" {
-  with_server(() => {
-    Pair { ann, tinted, .. } = start_pair()
+  with_class(class => {
+    Class { ann, tinted, .. } = class
     expect ann.get("/orders?a=1").status() == 200
     expect ann.post("/batches/preview?a=1", batch(tinted, 10)).status() == 200
     expect ann.post("/tile-rows/preview?a=1", tile_row(tinted, tinted, 2, 10)).status() == 200

@@ -2,17 +2,16 @@
 import json
 import server/scenarios { Reply, kill, start }
 import ./classroom {
-  Pair, accept, batch, blue_and_deep, inner, leftover, offer, order_batch, post_term, poured_row,
-  raw, recipe, shelve, spring, start_pair, tile_row, with_server,
+  Class, accept, batch, inner, leftover, offer, order_batch, post_term, poured_row, raw, recipe,
+  shelve, spring, tile_row, with_class,
 }
 import ./scale { Grams }
 
 with scenarios
 
 test "an order says which leftover it calls for, even once it has taken the last of that" {
-  with_server(() => {
-    Pair { teacher, ann, bo, .. } = start_pair()
-    (blue, _) = blue_and_deep(teacher)
+  with_class(class => {
+    Class { teacher, ann, bo, blue, .. } = class
     made = order_batch(ann, blue, 100)
     id = accept(teacher, offer(ann, made, 100)).text_at("id")
     expected = `{"ID":{"title":"Blue","shelved_at":WHEN}}`
@@ -63,8 +62,8 @@ fn Kind.request(self, from: Str, to: Str, grams: Grams) -> (Text, Text) {
 
 // `uses` says which of three leftovers each of two recipes has, inside another recipe.
 test "wherever sheets are shown, so are their leftovers" (kind: Kind, uses: [[Bool; 3]; 2]) {
-  with_server(() => {
-    Pair { teacher, ann, bo, tinted, clear } = start_pair()
+  with_class(class => {
+    Class { teacher, ann, bo, tinted, clear, .. } = class
     row = ann.post("/tile-rows", tile_row(tinted, clear, 3, 30))
     for cup in 1..=3 { _ = shelve(teacher, offer(ann, row, 30, cup)) }
     shelved = json.decode<List<Shelved>>(bo.get("/shelf").json_at("items"))

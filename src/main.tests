@@ -5,16 +5,18 @@ import server/request_search
 import server/scenarios { Reply, TestClient, anonymous }
 import server/two_worlds
 import ./classroom {
-  batch, blue, cancel, cobalt_used, enrolled, inner, leftover, log_in, offer, offer_bucket,
-  order_batch, poured_row, raw, recipe, shelve, start_spring, tile_row, with_server,
+  Class, batch, cancel, cobalt_used, enrolled, four_seats, glaze, inner, leftover, log_in, offer,
+  offer_bucket, order_batch, post_term, poured_row, raw, recipe, shelve, tile_row, with_class,
+  with_server,
 }
 import ./scale { Grams }
 
 with scenarios
 
+// The searches bring their own students and recipes, so they start with a term alone.
 fn with_term(scene: fn()) {
   with_server(() => {
-    _ = start_spring()
+    expect post_term(log_in("teacher"), four_seats).status() == 201
     scene()
   })
 }
@@ -81,7 +83,8 @@ test "a classmate can't tell what Ann ordered, or who used the cobalt" {
   two_worlds.run(with_term, worlds => {
     teacher = log_in("teacher")
     (ann, bo, cy) = (enrolled(teacher, "ann"), enrolled(teacher, "bo"), enrolled(teacher, "cy"))
-    (pale, dark) = (blue(ann), recipe(ann, [raw("silica", 96), raw("cobalt", 4)]))
+    (pale, dark) =
+      (glaze(ann, "Navy", "cobalt", 2), recipe(ann, [raw("silica", 96), raw("cobalt", 4)]))
     _ = offer(bo, order_batch(bo, pale, 100), 20)
     _ = worlds.secretly_either(
       owner: ann,
@@ -100,7 +103,7 @@ test "a classmate can't tell who left some cobalt spare" {
   two_worlds.run(with_term, worlds => {
     teacher = log_in("teacher")
     (ann, bo, cy) = (enrolled(teacher, "ann"), enrolled(teacher, "bo"), enrolled(teacher, "cy"))
-    id = blue(bo)
+    id = glaze(bo, "Navy", "cobalt", 2)
     made = order_batch(bo, id, 200)
     reused = recipe(bo, [leftover(shelve(teacher, offer(bo, made, 100)), 1)])
     _ = offer(bo, made, 20)
@@ -121,7 +124,7 @@ test "a classmate can't tell that Ann has made an offer" {
   two_worlds.run(with_term, worlds => {
     teacher = log_in("teacher")
     (ann, bo) = (enrolled(teacher, "ann"), enrolled(teacher, "bo"))
-    id = blue(ann)
+    id = glaze(ann, "Navy", "cobalt", 2)
     made = order_batch(ann, id, 100)
     _ = offer(bo, order_batch(bo, id, 100), 20)
     _ = worlds.secretly(owner: ann, outsiders: [bo, anonymous()], () => offer(ann, made, 20))
@@ -135,18 +138,17 @@ test "no sequence of requests breaks a rule" (seed: request_search.Seed) {
 }
 
 test "whatever fails, a retried order is charged once and a retried credit is given once" {
-  with_server(() => {
-    teacher = start_spring()
-    ann = enrolled(teacher, "ann")
-    id = blue(ann)
-    accept = "/offers/{offer(ann, order_batch(ann, id, 100), 50).text_at("id")}/accept"
+  with_class(class => {
+    Class { teacher, ann, navy, .. } = class
+    accept = "/offers/{offer(ann, order_batch(ann, navy, 100), 50).text_at("id")}/accept"
     (orders, accepts) =
       (ann.with_header("idempotency-key", "a"), teacher.with_header("idempotency-key", "b"))
-    (ordered, accepted) = simulate(() => (order_batch(orders, id, 200), accepts.post(accept, "")))
+    (ordered, accepted) = simulate(() => (order_batch(orders, navy, 200), accepts.post(accept, "")))
 
     if ordered.end is :status(201) { expect ann.get("/orders").contains(ordered.text_at("id")) }
     if accepted.end is :status(201) { expect ann.get("/shelf").contains(accepted.text_at("id")) }
-    expect order_batch(orders, id, 200).status() == 201 and accepts.post(accept, "").status() == 201
+    expect order_batch(orders, navy, 200).status() == 201
+      and accepts.post(accept, "").status() == 201
     expect cobalt_used(ann) == "5.000" and ann.get("/shelf").int_at("items.size") == 1
   })
 }
@@ -165,9 +167,8 @@ fn sum_at(reply: Reply, list: Str, field: Str) -> Grams {
 }
 
 test "as glaze goes around the class, all of the cobalt is accounted for" (turns: [Turn; 6]) {
-  with_server(() => {
-    teacher = start_spring()
-    (ann, bo) = (enrolled(teacher, "ann"), enrolled(teacher, "bo"))
+  with_class(four_seats, class => {
+    Class { teacher, ann, bo, .. } = class
     for turn in turns {
       student = if turn.by_ann { ann } else { bo }
       var lines: List<Text> = [raw("frit", 97), raw("cobalt", Grams(turn.cobalt))]

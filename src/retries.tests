@@ -2,8 +2,8 @@
 import tasks
 import server/scenarios { Call, Reply, TestClient, kill, start }
 import ./classroom {
-  Pair, batch, blue_and_deep, cancel, cobalt_used, everything, order_batch, post_term, poured_row,
-  put_term, raw, recipe, spring, start_pair, tile_row, with_server,
+  Class, batch, cancel, cobalt_used, everything, order_batch, post_term, poured_row, put_term, raw,
+  recipe, spring, tile_row, with_class,
 }
 
 with scenarios
@@ -19,9 +19,8 @@ fn is_refused_as_canceled(retry: Reply) -> Bool {
 }
 
 test "a retry gets its order until that's canceled, and is then refused" {
-  with_server(() => {
-    Pair { teacher, ann, .. } = start_pair()
-    (blue, _) = blue_and_deep(teacher)
+  with_class(class => {
+    Class { teacher, ann, blue, .. } = class
     retrying = with_key(ann, "first")
     placed = order_batch(retrying, blue, 500)
     retry = order_batch(retrying, blue, 500)
@@ -72,8 +71,8 @@ fn Sent.check(self, teacher: TestClient) {
 }
 
 test "whatever has happened since, an order is shown as it now stands" (steps: [Step; 8]) {
-  with_server(() => {
-    Pair { teacher, ann, tinted, clear, .. } = start_pair()
+  with_class(class => {
+    Class { teacher, ann, tinted, clear, .. } = class
     var placed = List<Sent>()
     for at, step in steps {
       match step {
@@ -100,8 +99,8 @@ test "whatever has happened since, an order is shown as it now stands" (steps: [
 // The library keeps no reply of over 1 MiB for a retry, or of over 2,000 bytes once memory is half
 // full. Each of these names takes some 470 bytes in JSON.
 test "a retry is refused as canceled, however large the order" {
-  with_server(() => {
-    Pair { teacher, ann, .. } = start_pair()
+  with_class(class => {
+    Class { teacher, ann, .. } = class
     names = List.filled_by(100, at => "\u{1}".repeat(78) + "{at}")
     revised = spring.with_only_plentiful(names)
     expect put_term(teacher, revised).status() == 200
@@ -115,8 +114,8 @@ test "a retry is refused as canceled, however large the order" {
 }
 
 test "retries that race with a cancellation get the order or the refusal, and aren't charged" {
-  with_server(() => {
-    Pair { teacher, ann, tinted, .. } = start_pair()
+  with_class(class => {
+    Class { teacher, ann, tinted, .. } = class
     call = with_key(ann, "raced").new_request("POST", "/batches", batch(tinted, 50))
     (twins, racers) = simulate(only: [], () => {
       first = tasks.map_index(2, _ => call.send())

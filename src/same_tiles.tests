@@ -2,8 +2,7 @@
 import json
 import server/scenarios { Reply, TestClient }
 import ./classroom {
-  Pair, batch, blue_and_deep, cancel, cobalt_used, poured_row, put_term, raw, recipe, spring,
-  start_pair, tile_row, with_server,
+  Class, batch, cancel, cobalt_used, glaze, poured_row, raw, recipe, spring, tile_row, with_class,
 }
 import ./pour { TileCount }
 import ./scale { Grams }
@@ -16,9 +15,9 @@ fn cobalt_in_tiles(row: Reply) -> Text {
 }
 
 test "a row says which of its tiles are the same, and is still approved and charged" {
-  with_server(() => {
-    Pair { teacher, ann, .. } = start_pair()
-    (blue, deep) = blue_and_deep(teacher)
+  with_class(class => {
+    Class { teacher, ann, blue, .. } = class
+    deep = glaze(teacher, "Deep", "cobalt", 1.5)
     row = tile_row(blue, deep, 11, 50)
     (previewed, placed) = (ann.post("/tile-rows/preview", row), ann.post("/tile-rows", row))
     for reply in [previewed, placed, ann.get("/orders/{placed.text_at("id")}")] {
@@ -32,9 +31,9 @@ test "a row says which of its tiles are the same, and is still approved and char
 }
 
 test "a smaller row that's offered has the warning, and other orders don't" {
-  with_server(() => {
-    Pair { teacher, bo, .. } = start_pair()
-    (blue, deep) = blue_and_deep(teacher)
+  with_class(class => {
+    Class { teacher, bo, blue, .. } = class
+    deep = glaze(teacher, "Deep", "cobalt", 1.5)
     refusal = bo.post("/tile-rows/preview", tile_row(blue, deep, 11, 100))
     expect refusal.status() == 409 and refusal.json_at("largest_affordable.grams") == "73.000"
     expect refusal.json_at("largest_affordable.same_tiles") == "[[2,3,4],[5,6,7],[8,9],[10,11]]"
@@ -87,9 +86,8 @@ test "wherever a row's sheets are shown, so are its same tiles" (
   tiles: TileCount,
   size: Tenths,
 ) {
-  with_server(() => {
-    Pair { teacher, ann, .. } = start_pair()
-    expect put_term(teacher, spring.with_jar("cobalt", 120)).status() == 200
+  with_class(spring.with_jar("cobalt", 120), class => {
+    Class { teacher, ann, .. } = class
     (first, last) = (three_parts(ann, from), three_parts(ann, to))
     for path in ["/tile-rows/preview", "/tile-rows"] {
       check_groups(ann.post(path, tile_row(first, last, tiles, 1_000)), "largest_affordable.")

@@ -1,9 +1,8 @@
 import tasks
 import server/scenarios
 import ./classroom {
-  Pair, accept, blue, cobalt_used, enrolled, four_seats, inner, leftover, offer, offer_without_cup,
-  order_batch, post_recipe, post_term, put_term, raw, recipe, shelve, spring, start_pair,
-  start_spring, tile_row, with_server,
+  Class, accept, cobalt_used, enrolled, four_seats, inner, leftover, offer, offer_without_cup,
+  order_batch, post_recipe, post_term, put_term, raw, recipe, shelve, spring, tile_row, with_class,
 }
 
 with scenarios
@@ -11,10 +10,9 @@ with scenarios
 const no_cobalt = spring.without("cobalt").with_jar("tin", 20)
 
 test "a leftover is credited once the teacher accepts it, and only once" {
-  with_server(() => {
-    teacher = start_spring()
-    ann = enrolled(teacher, "ann")
-    id = offer(ann, order_batch(ann, blue(ann), 300), 100).text_at("id")
+  with_class(class => {
+    Class { teacher, ann, navy, .. } = class
+    id = offer(ann, order_batch(ann, navy, 300), 100).text_at("id")
     expect ann.post("/offers/{id}/accept", "").status() == 403 and cobalt_used(ann) == "6.000"
     expect teacher.get("/offers").text_at("items.0.student") == "ann"
 
@@ -32,11 +30,10 @@ test "a leftover is credited once the teacher accepts it, and only once" {
 }
 
 test "nobody gives back more than they made, or less than can be weighed" {
-  with_server(() => {
-    teacher = start_spring()
-    ann = enrolled(teacher, "ann")
-    made = order_batch(ann, blue(ann), 100)
-    expect offer(enrolled(teacher, "bo"), made, 50).status() == 404
+  with_class(class => {
+    Class { teacher, ann, bo, navy, .. } = class
+    made = order_batch(ann, navy, 100)
+    expect offer(bo, made, 50).status() == 404
     expect offer(ann, made, 0.4).text_at("error") == "too_little_to_weigh"
     expect offer(ann, made, 50.01).text_at("error") == "finer_than_scale"
     expect offer(ann, made, 50, cup: 2).text_at("error") == "unknown_cup"
@@ -53,19 +50,18 @@ test "nobody gives back more than they made, or less than can be weighed" {
 }
 
 test "a tile's leftover is credited for its own blend" {
-  with_server(() => {
-    teacher = start_spring()
-    ann = enrolled(teacher, "ann")
-    row = ann.post("/tile-rows", tile_row(blue(ann), recipe(ann, [raw("frit", 1)]), 3, 100))
+  with_class(class => {
+    Class { teacher, ann, navy, .. } = class
+    row = ann.post("/tile-rows", tile_row(navy, recipe(ann, [raw("frit", 1)]), 3, 100))
     _ = shelve(teacher, offer(ann, row, 50, cup: 2))
     expect cobalt_used(ann) == "2.500"
-    expect ann.get("/shelf").text_at("items.0.title") == "Glaze to Glaze, tile 2 of 3"
+    expect ann.get("/shelf").text_at("items.0.title") == "Navy to Glaze, tile 2 of 3"
   })
 }
 
 test "an offer from a row has to name its cup, and one from a batch needn't" {
-  with_server(() => {
-    Pair { teacher, ann, tinted, clear, .. } = start_pair()
+  with_class(class => {
+    Class { teacher, ann, tinted, clear, .. } = class
     row = ann.post("/tile-rows", tile_row(tinted, clear, each(2, 3), 20))
     refusal = offer_without_cup(ann, row, 10)
     expect refusal.status() == 422 and refusal.text_at("error") == "unknown_cup"
@@ -76,33 +72,30 @@ test "an offer from a row has to name its cup, and one from a batch needn't" {
 }
 
 test "a credit doesn't refill the jar" {
-  with_server(() => {
-    teacher = start_spring()
-    ann = enrolled(teacher, "ann")
-    id = blue(ann)
-    _ = shelve(teacher, offer(ann, order_batch(ann, id, 500), 500))
-    expect order_batch(ann, id, 100).text_at("shortages.0.limit") == "held"
+  with_class(four_seats, roster: ["ann"], class => {
+    Class { teacher, ann, bo, navy, .. } = class
+    _ = shelve(teacher, offer(ann, order_batch(ann, navy, 500), 500))
+    expect order_batch(ann, navy, 100).text_at("shortages.0.limit") == "held"
     expect ann.get("/term").json_at("left_in_jars.cobalt") == "30.000"
 
-    for name in ["bo", "cy", "di"] {
-      student = enrolled(teacher, name)
-      _ = shelve(teacher, offer(student, order_batch(student, id, 500), 500))
+    expect teacher.put("/students/bo", "").status() == 200
+    for student in [bo, enrolled(teacher, "cy"), enrolled(teacher, "di")] {
+      _ = shelve(teacher, offer(student, order_batch(student, navy, 500), 500))
     }
 
-    expect order_batch(ann, id, 100).text_at("shortages.0.limit") == "jar"
+    expect order_batch(ann, navy, 100).text_at("shortages.0.limit") == "jar"
     expect put_term(teacher, four_seats.with_jar("cobalt", 39)).text_at("error")
       == "supply_too_small"
   })
 }
 
 test "last term's leftover doesn't add to this term's share" {
-  with_server(() => {
-    teacher = start_spring()
-    ann = enrolled(teacher, "ann")
-    last_terms = order_batch(ann, blue(ann), 500)
+  with_class(class => {
+    Class { teacher, ann, navy, .. } = class
+    last_terms = order_batch(ann, navy, 500)
     expect post_term(teacher, spring).status() == 201
     expect teacher.put("/students/ann", "").status() == 200
-    expect order_batch(ann, blue(ann), 100).status() == 201
+    expect order_batch(ann, navy, 100).status() == 201
 
     _ = shelve(teacher, offer(ann, last_terms, 500))
     expect cobalt_used(ann) == "2.000"
@@ -110,10 +103,10 @@ test "last term's leftover doesn't add to this term's share" {
 }
 
 test "a shared leftover is paid for once, however often it's passed on" {
-  with_server(() => {
-    teacher = start_spring()
-    (ann, bo, cy) = (enrolled(teacher, "ann"), enrolled(teacher, "bo"), enrolled(teacher, "cy"))
-    anns = shelve(teacher, offer(ann, order_batch(ann, blue(ann), 300), 200))
+  with_class(four_seats, class => {
+    Class { teacher, ann, bo, navy, .. } = class
+    cy = enrolled(teacher, "cy")
+    anns = shelve(teacher, offer(ann, order_batch(ann, navy, 300), 200))
 
     pale = recipe(bo, [inner(recipe(bo, [leftover(anns, 1)]), 1), raw("silica", 1)])
     made = order_batch(bo, pale, 400)
@@ -132,12 +125,9 @@ test "a shared leftover is paid for once, however often it's passed on" {
 }
 
 test "when two students reach for one leftover, the second is offered the rest" {
-  with_server(() => {
-    teacher = start_spring()
-    (ann, bo) = (enrolled(teacher, "ann"), enrolled(teacher, "bo"))
-    id = recipe(ann, [
-      leftover(shelve(teacher, offer(ann, order_batch(ann, blue(ann), 100), 100)), 1),
-    ])
+  with_class(class => {
+    Class { teacher, ann, bo, navy, .. } = class
+    id = recipe(ann, [leftover(shelve(teacher, offer(ann, order_batch(ann, navy, 100), 100)), 1)])
     replies = simulate(only: [], () => tasks.map([ann, bo], who => order_batch(who, id, 70)))
     expect replies.sorted_by(reply => reply.status()) is [first, second]
       and first.status() == 201
@@ -146,15 +136,13 @@ test "when two students reach for one leftover, the second is offered the rest" 
 }
 
 test "an ingredient that's dropped from the term can't be ordered, fresh or in a leftover" {
-  with_server(() => {
-    teacher = start_spring()
-    ann = enrolled(teacher, "ann")
-    id = blue(ann)
-    shelved = shelve(teacher, offer(ann, order_batch(ann, id, 100), 50))
+  with_class(class => {
+    Class { teacher, ann, navy, .. } = class
+    shelved = shelve(teacher, offer(ann, order_batch(ann, navy, 100), 50))
     expect put_term(teacher, no_cobalt).status() == 200
 
     reused = recipe(ann, [leftover(shelved, 1)])
-    (fresh, from_shelf) = (order_batch(ann, id, 50), order_batch(ann, reused, 50))
+    (fresh, from_shelf) = (order_batch(ann, navy, 50), order_batch(ann, reused, 50))
     expect fresh.status() == 409 and fresh.text_at("shortages.0.material.ingredient") == "cobalt"
     expect from_shelf.status() == 409
       and from_shelf.text_at("shortages.0.limit") == "shelf"
@@ -166,8 +154,8 @@ test "an ingredient that's dropped from the term can't be ordered, fresh or in a
 }
 
 test "a cup with an ingredient that the term has dropped earns nothing until it's put back" {
-  with_server(() => {
-    Pair { teacher, ann, tinted, clear, .. } = start_pair()
+  with_class(class => {
+    Class { teacher, ann, tinted, clear, .. } = class
     row = ann.post("/tile-rows", tile_row(tinted, clear, 3, 20))
     _ = shelve(teacher, offer(ann, row, 10, cup: 2))
     expect cobalt_used(ann) == "2.500"
@@ -195,9 +183,8 @@ test "a cup with an ingredient that the term has dropped earns nothing until it'
 }
 
 test "last term's cup earns nothing if it has even a trace of what this term doesn't list" {
-  with_server(() => {
-    teacher = start_spring()
-    ann = enrolled(teacher, "ann")
+  with_class(class => {
+    Class { teacher, ann, .. } = class
     pale = recipe(ann, [raw("frit", 99.95), raw("cobalt", 0.05)])
     (first, second) = (order_batch(ann, pale, 1_000), order_batch(ann, pale, 1_000))
 
@@ -213,11 +200,10 @@ test "last term's cup earns nothing if it has even a trace of what this term doe
 }
 
 test "an offer isn't credited if the scale can no longer weigh it" {
-  with_server(() => {
-    teacher = start_spring()
-    ann = enrolled(teacher, "ann")
-    small = offer(ann, order_batch(ann, blue(ann), 100), 4.9)
-    enough = offer(ann, order_batch(ann, blue(ann), 100), 5)
+  with_class(class => {
+    Class { teacher, ann, navy, .. } = class
+    small = offer(ann, order_batch(ann, navy, 100), 4.9)
+    enough = offer(ann, order_batch(ann, navy, 100), 5)
 
     coarse = spring.with_scale(step: 0.1, minimum: 5)
     if each(true, false) {
@@ -234,9 +220,8 @@ test "an offer isn't credited if the scale can no longer weigh it" {
 }
 
 test "a leftover with just a trace of a dropped ingredient can't be used either" {
-  with_server(() => {
-    teacher = start_spring()
-    ann = enrolled(teacher, "ann")
+  with_class(class => {
+    Class { teacher, ann, .. } = class
     pale = order_batch(ann, recipe(ann, [raw("frit", 99.95), raw("cobalt", 0.05)]), 1_000)
     id = recipe(ann, [leftover(shelve(teacher, offer(ann, pale, 1_000)), 1), raw("frit", 99)])
     expect put_term(teacher, no_cobalt).status() == 200
@@ -248,10 +233,9 @@ test "a leftover with just a trace of a dropped ingredient can't be used either"
 }
 
 test "a refusal counts the colorant in a leftover that has run short" {
-  with_server(() => {
-    teacher = start_spring()
-    (ann, bo) = (enrolled(teacher, "ann"), enrolled(teacher, "bo"))
-    anns = shelve(teacher, offer(ann, order_batch(ann, blue(ann), 300), 300))
+  with_class(class => {
+    Class { teacher, ann, bo, navy, .. } = class
+    anns = shelve(teacher, offer(ann, order_batch(ann, navy, 300), 300))
 
     // This takes 8 g of fresh cobalt, and more than all of the leftover, which has 6 g.
     refusal = order_batch(bo, recipe(bo, [leftover(anns, 98), raw("cobalt", 2)]), 400)

@@ -1,15 +1,15 @@
 import random
 import server/scenarios { TestClient, anonymous }
 import ./classroom {
-  Pair, TermSetup, blue, enrolled, four_seats, log_in, offer, order_batch, post_term, put_term, raw,
-  recipe, shelve, sign_up, spring, start_pair, start_spring, with_server,
+  Class, TermSetup, enrolled, four_seats, offer, order_batch, post_term, put_term, raw, recipe,
+  shelve, sign_up, spring, with_class,
 }
 
 with scenarios
 
 test "a student has an allowance only while they're enrolled" {
-  with_server(() => {
-    (teacher, ann) = (start_spring(), sign_up("ann"))
+  with_class(roster: [], class => {
+    Class { teacher, ann, .. } = class
     expect ann.get("/allowance").text_at("error") == "not_enrolled"
     expect ann.put("/students/ann", "").status() == 403
     expect teacher.put("/students/nobody", "").status() == 404
@@ -25,9 +25,9 @@ test "a student has an allowance only while they're enrolled" {
 }
 
 test "a term has no more students than seats" {
-  with_server(() => {
-    teacher = start_spring()
-    for name in ["ann", "bo", "cy", "di"] { _ = enrolled(teacher, name) }
+  with_class(four_seats, class => {
+    teacher = class.teacher
+    for name in ["cy", "di"] { _ = enrolled(teacher, name) }
     _ = sign_up("ed")
     expect teacher.put("/students/ann", "").status() == 200
     expect teacher.put("/students/ed", "").text_at("error") == "no_seat"
@@ -39,9 +39,8 @@ test "a term has no more students than seats" {
 }
 
 test "a new term starts with nobody enrolled" {
-  with_server(() => {
-    teacher = start_spring()
-    ann = enrolled(teacher, "ann")
+  with_class(class => {
+    Class { teacher, ann, .. } = class
     expect post_term(teacher, TermSetup { ..spring, name: "Fall" }).status() == 201
     expect teacher.get("/term").text_at("name") == "Fall"
     expect teacher.get("/students").int_at("items.size") == 0
@@ -50,11 +49,10 @@ test "a new term starts with nobody enrolled" {
 }
 
 test "the teacher replaces a forgotten password" {
-  with_server(() => {
-    teacher = start_spring()
-    ann = enrolled(teacher, "ann")
+  with_class(class => {
+    Class { teacher, ann, bo, .. } = class
     body = `{"password": "a new password"}`
-    expect enrolled(teacher, "bo").put("/students/ann/password", body).status() == 403
+    expect bo.put("/students/ann/password", body).status() == 403
     expect teacher.put("/students/ann/password", body).status() == 204
     expect ann.get("/allowance").status() == 401
     expect anonymous().post("/login", "name=ann&password=a+new+password", :form).status() == 200
@@ -62,8 +60,8 @@ test "the teacher replaces a forgotten password" {
 }
 
 test "the teacher can manage a student who joined under an email address" {
-  with_server(() => {
-    (teacher, ann) = (start_spring(), sign_up("ann@school.example"))
+  with_class(roster: [], class => {
+    (teacher, ann) = (class.teacher, sign_up("ann@school.example"))
     path = "/students/ann@school.example"
     expect teacher.put(path, "").status() == 200 and ann.get("/allowance").status() == 200
     expect teacher.delete(path).status() == 204 and ann.get("/allowance").status() == 403
@@ -75,17 +73,9 @@ test "the teacher can manage a student who joined under an email address" {
   })
 }
 
-// Ann has the term's only seat, and Bo is waiting for it. Returns the teacher and Ann.
-fn one_seat() -> (TestClient, TestClient) {
-  teacher = log_in("teacher")
-  expect post_term(teacher, spring.with_seats(1)).status() == 201
-  _ = sign_up("bo")
-  (teacher, enrolled(teacher, "ann"))
-}
-
 test "a withdrawn student who used only what's plentiful gives up their seat" {
-  with_server(() => {
-    (teacher, ann) = one_seat()
+  with_class(spring.with_seats(1), roster: ["ann"], class => {
+    Class { teacher, ann, .. } = class
     made = order_batch(ann, recipe(ann, [raw("frit", 1)]), 100)
     offered = offer(ann, made, 50)
     expect made.json_at("charges") == `{}` and teacher.delete("/students/ann").status() == 204
@@ -101,8 +91,8 @@ test "a withdrawn student who used only what's plentiful gives up their seat" {
 }
 
 test "a withdrawn student keeps their seat even if all of their colorant is credited" {
-  with_server(() => {
-    Pair { teacher, ann, tinted, .. } = start_pair()
+  with_class(class => {
+    Class { teacher, ann, tinted, .. } = class
     _ = sign_up("cy")
     offered = offer(ann, order_batch(ann, tinted, 100), 100)
     shelves_first = each(true, false)
@@ -118,8 +108,8 @@ test "a withdrawn student keeps their seat even if all of their colorant is cred
 }
 
 test "a plentiful ingredient that was all credited takes a seat only once it's rationed" {
-  with_server(() => {
-    Pair { teacher, ann, clear, .. } = start_pair()
+  with_class(class => {
+    Class { teacher, ann, clear, .. } = class
     _ = sign_up("cy")
     _ = shelve(teacher, offer(ann, order_batch(ann, clear, 100), 100))
     expect teacher.delete("/students/ann").status() == 204
@@ -136,7 +126,7 @@ test "a plentiful ingredient that was all credited takes a seat only once it's r
 type Who = ann | bo | cy
 
 // What a student does once they're enrolled. They offer all of a batch as soon as it's made.
-type Work = nothing | clear_batch | blue_batch
+type Work = nothing | plain_batch | navy_batch
 type Event = enroll(Who, Work) | withdraw(Who) | accept_offers | revise(seats: Int)
 
 // The tests' own generator starts with the simplest events, and a scene gets only a few runs.
@@ -167,11 +157,9 @@ test "a seat is refused just when all are held by students who are enrolled or t
   seed: u64,
 ) {
   ample = spring.with_jar("cobalt", 40)
-  with_server(() => {
-    teacher = log_in("teacher")
-    expect post_term(teacher, ample.with_seats(1)).status() == 201
-    students = Who.all.map(who => sign_up(who.name))
-    (clear, tinted) = (recipe(teacher, [raw("frit", 1)]), blue(teacher))
+  with_class(ample.with_seats(1), roster: [], class => {
+    Class { teacher, ann, bo, navy, .. } = class
+    (students, plain) = ([ann, bo, sign_up("cy")], recipe(teacher, [raw("frit", 1)]))
     var rng = random.new(seed), took_cobalt = Set<Text>()
     for _ in 0..100 {
       (holders, seats) =
@@ -183,9 +171,9 @@ test "a seat is refused just when all are held by students who are enrolled or t
             == if has_seat { 200 } else { 409 }
           if has_seat and work is not :nothing {
             student = students[Int(who)]
-            made = order_batch(student, if work is :blue_batch { tinted } else { clear }, 25)
+            made = order_batch(student, if work is :navy_batch { navy } else { plain }, 25)
             expect offer(student, made, 25).status() == 201
-            if work is :blue_batch { took_cobalt.add(who.name) }
+            if work is :navy_batch { took_cobalt.add(who.name) }
           }
         }
         :withdraw(who) => _ = teacher.delete("/students/{who.name}")

@@ -4,7 +4,7 @@ import server/scenarios {
   Reply, StoredRow, TestClient, anonymous, as_user, checkpoint, program_is_running, send_sigterm,
   start, stored_rows,
 }
-import ./classroom { Pair, cancel, log_in, offer, order_batch, shelve, start_pair, with_server }
+import ./classroom { Class, cancel, log_in, offer, order_batch, shelve, with_class }
 
 with scenarios
 
@@ -21,8 +21,8 @@ fn old_and_new() -> (Int, Int) {
 }
 
 test "only a reset replaces the teacher's password, and it ends their sessions" {
-  with_server(() => {
-    Pair { teacher, ann, tinted, .. } = start_pair()
+  with_class(class => {
+    Class { teacher, ann, tinted, .. } = class
     made = order_batch(ann, tinted, 50)
     allowance = ann.get("/allowance")
     start(["TEACHER_PASSWORD=a new password"])
@@ -53,8 +53,8 @@ test "a reset that can't be made stops the start, says why, and changes nothing"
     ("teacher", "a new password\n", "TEACHER_PASSWORD: "),
   )
 
-  with_server(() => {
-    Pair { teacher, .. } = start_pair()
+  with_class(class => {
+    Class { teacher, .. } = class
     send_sigterm()
     (saved, since) = (stored_rows(), checkpoint())
     start(["RESET_TEACHER=1", "TEACHER_NAME={name}", "TEACHER_PASSWORD={password}"])
@@ -93,8 +93,8 @@ fn stored_books() -> List<StoredRow> {
 }
 
 test "after any starts, an account opens only to its latest password" (starts: [Start; 4]) {
-  with_server(() => {
-    Pair { teacher, ann, tinted, .. } = start_pair()
+  with_class(class => {
+    Class { teacher, ann, tinted, .. } = class
     made = order_batch(ann, tinted, 50)
     _ = shelve(teacher, offer(ann, made, 10))
     _ = offer(ann, made, 10)
@@ -139,8 +139,8 @@ test "after any starts, an account opens only to its latest password" (starts: [
 
 test "whatever fails during a reset, the old session is never served" {
   set_time_limit(2m)
-  with_server(() => {
-    Pair { teacher, .. } = start_pair()
+  with_class(class => {
+    Class { teacher, .. } = class
     send_sigterm()
     reply = simulate(() => {
       start(["RESET_TEACHER=1", "TEACHER_PASSWORD=a new password"])
@@ -153,8 +153,8 @@ test "whatever fails during a reset, the old session is never served" {
 }
 
 test "nobody can change their own password through a route, or another teacher's" {
-  with_server(() => {
-    Pair { teacher, ann, .. } = start_pair()
+  with_class(class => {
+    Class { teacher, ann, .. } = class
     start(["TEACHER_NAME=aide", "TEACHER_PASSWORD=aide password"])
     for (who, name) in [(ann, "ann"), (teacher, "teacher"), (log_in("aide"), "teacher")] {
       expect who.put("/students/{name}/password", `{"password": "a new password"}`).status() == 403
