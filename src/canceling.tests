@@ -2,8 +2,9 @@
 import tasks
 import server/scenarios { Reply, TestClient, anonymous, kill, start }
 import ./classroom {
-  Class, accept, cancel, cobalt_used, everything, leftover, offer, offer_bucket, order_batch,
-  post_term, poured_row, put_term, recipe, shelve, sign_up, spring, tile_row, with_class,
+  Class, accept, as_canceled, cancel, cobalt_used, everything, leftover, offer, offer_bucket,
+  order_batch, post_term, poured_row, put_term, recipe, shelve, sign_up, spring, tile_row,
+  with_class, with_key,
 }
 
 with scenarios
@@ -25,8 +26,6 @@ fn Class.why_not(self, order: Reply) -> Text {
   expect everything(@teacher) == earlier
   refusal.text_at("message")
 }
-
-fn as_canceled(order: Reply) -> Text { order.body.trim_suffix("}") + `,"canceled":true}` }
 
 // The shelf gets 100 g of Blue from an earlier term. Returns a recipe that's all that leftover.
 fn Class.old_blue(self) -> Text {
@@ -250,7 +249,7 @@ test "whatever fails, a retried cancellation refunds once" {
     Class { teacher, ann, blue, .. } = class
     expect order_batch(ann, blue, 300).status() == 201
     made = order_batch(ann, blue, 200)
-    retrying = teacher.with_header("idempotency-key", "a")
+    retrying = with_key(teacher, "a")
     first = simulate(() => cancel(retrying, made))
 
     if first.end is :status(200) { expect cobalt_used(ann) == "3.000" }

@@ -83,6 +83,10 @@ pub fn enrolled(teacher: TestClient, name: Str) -> TestClient {
   student
 }
 
+pub fn with_key(client: TestClient, key: Str) -> TestClient {
+  client.with_header("idempotency-key", key)
+}
+
 fn line(kind: Str, name: Str, parts: Grams) -> Text {
   json.object().object("of", json.object().put(kind, name)).put("parts", parts).finish()
 }
@@ -117,6 +121,9 @@ pub fn cancel(teacher: TestClient, order: Reply) -> Reply {
   teacher.post("/orders/{order.text_at("id")}/cancel", "")
 }
 
+// How this order is shown once it's canceled.
+pub fn as_canceled(order: Reply) -> Text { order.body.trim_suffix("}") + `,"canceled":true}` }
+
 pub fn cobalt_used(student: TestClient) -> Text {
   student.get("/allowance").json_at("allowance.cobalt.used")
 }
@@ -134,6 +141,17 @@ pub fn tile_row(from: Str, to: Str, tiles: Int, grams: Grams) -> Text {
 pub fn poured_row(from: Str, to: Str, tiles: Int, grams: Grams, extra: Grams? = none) -> Text {
   fields = if extra is some(more) { `,"poured":true,"extra":` + "{more}" } else { `,"poured":true` }
   tile_row(from, to, tiles, grams).trim_suffix("}") + fields + "}"
+}
+
+pub type OrderKind = batch | row | poured
+
+// The path and the body for an order of this kind. A batch is one cup of `from`.
+pub fn OrderKind.request(self, from: Str, to: Str, tiles: Int, grams: Grams) -> (Text, Text) {
+  match self {
+    :batch => ("/batches", batch(from, grams))
+    :row => ("/tile-rows", tile_row(from, to, tiles, grams))
+    :poured => ("/tile-rows", poured_row(from, to, tiles, grams))
+  }
 }
 
 pub fn offer(student: TestClient, order: Reply, grams: Grams, cup: Int = 1) -> Reply {

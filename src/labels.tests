@@ -2,8 +2,8 @@
 import json
 import server/scenarios { Reply, kill, start }
 import ./classroom {
-  Class, accept, batch, inner, leftover, offer, order_batch, post_term, poured_row, raw, recipe,
-  shelve, spring, tile_row, with_class,
+  Class, OrderKind, accept, batch, inner, leftover, offer, order_batch, post_term, poured_row, raw,
+  recipe, shelve, spring, tile_row, with_class,
 }
 import ./scale { Grams }
 
@@ -50,18 +50,8 @@ fn check_tubs(reply: Reply, place: Str, shelved: [Shelved]) {
   }
 }
 
-type Kind = batch | row | poured
-
-fn Kind.request(self, from: Str, to: Str, grams: Grams) -> (Text, Text) {
-  match self {
-    :batch => ("/batches", batch(from, grams))
-    :row => ("/tile-rows", tile_row(from, to, 3, grams))
-    :poured => ("/tile-rows", poured_row(from, to, 3, grams))
-  }
-}
-
 // `uses` says which of three leftovers each of two recipes has, inside another recipe.
-test "wherever sheets are shown, so are their leftovers" (kind: Kind, uses: [[Bool; 3]; 2]) {
+test "wherever sheets are shown, so are their leftovers" (kind: OrderKind, uses: [[Bool; 3]; 2]) {
   with_class(class => {
     Class { teacher, ann, bo, tinted, clear, .. } = class
     row = ann.post("/tile-rows", tile_row(tinted, clear, 3, 30))
@@ -77,13 +67,13 @@ test "wherever sheets are shown, so are their leftovers" (kind: Kind, uses: [[Bo
       recipe(bo, [inner(recipe(bo, lines), 1)])
     })
 
-    (path, too_much) = kind.request(ends[0], ends[1], 1_000)
+    (path, too_much) = kind.request(ends[0], ends[1], 3, 1_000)
     refusal = bo.post(path, too_much)
     check_tubs(refusal, "largest_affordable.", shelved)
     expect bo.post("{path}/preview", too_much).body == refusal.body
 
     largest = json.decode<Grams>(refusal.json_at("largest_affordable.grams"))
-    (_, body) = kind.request(ends[0], ends[1], largest)
+    (_, body) = kind.request(ends[0], ends[1], 3, largest)
     (previewed, placed) = (bo.post("{path}/preview", body), bo.post(path, body))
     for reply in [previewed, placed] { check_tubs(reply, "", shelved) }
 

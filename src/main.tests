@@ -7,7 +7,7 @@ import server/two_worlds
 import ./classroom {
   Class, batch, cancel, cobalt_used, enrolled, four_seats, glaze, inner, leftover, log_in, offer,
   offer_bucket, order_batch, post_term, poured_row, raw, recipe, shelve, tile_row, with_class,
-  with_server,
+  with_key, with_server,
 }
 import ./scale { Grams }
 
@@ -141,8 +141,7 @@ test "whatever fails, a retried order is charged once and a retried credit is gi
   with_class(class => {
     Class { teacher, ann, navy, .. } = class
     accept = "/offers/{offer(ann, order_batch(ann, navy, 100), 50).text_at("id")}/accept"
-    (orders, accepts) =
-      (ann.with_header("idempotency-key", "a"), teacher.with_header("idempotency-key", "b"))
+    (orders, accepts) = (with_key(ann, "a"), with_key(teacher, "b"))
     (ordered, accepted) = simulate(() => (order_batch(orders, navy, 200), accepts.post(accept, "")))
 
     if ordered.end is :status(201) { expect ann.get("/orders").contains(ordered.text_at("id")) }

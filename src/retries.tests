@@ -2,15 +2,11 @@
 import tasks
 import server/scenarios { Call, Reply, TestClient, kill, start }
 import ./classroom {
-  Class, batch, cancel, cobalt_used, everything, order_batch, post_term, poured_row, put_term, raw,
-  recipe, spring, tile_row, with_class,
+  Class, OrderKind, as_canceled, batch, cancel, cobalt_used, everything, order_batch, post_term,
+  put_term, raw, recipe, spring, tile_row, with_class, with_key,
 }
 
 with scenarios
-
-fn with_key(student: TestClient, key: Str) -> TestClient {
-  student.with_header("idempotency-key", key)
-}
 
 fn is_refused_as_canceled(retry: Reply) -> Bool {
   retry.status() == 409
@@ -41,27 +37,17 @@ test "a retry gets its order until that's canceled, and is then refused" {
   })
 }
 
-type Kind = batch | row | poured
-type Step = order(Kind) | cancel(Kind) | restart | withdraw | start_term
+type Step = order(OrderKind) | cancel(OrderKind) | restart | withdraw | start_term
 
 // An order that was placed, and all that it takes to send it again.
-data Sent { kind: Kind, call: Call, first_reply: Reply, is_canceled: Bool = false }
-
-fn Kind.request(self, student: TestClient, from: Str, to: Str) -> Call {
-  match self {
-    :batch => student.new_request("POST", "/batches", batch(from, 5))
-    :row => student.new_request("POST", "/tile-rows", tile_row(from, to, 2, 5))
-    :poured => student.new_request("POST", "/tile-rows", poured_row(from, to, 2, 5))
-  }
-}
+data Sent { kind: OrderKind, call: Call, first_reply: Reply, is_canceled: Bool = false }
 
 // Checks every reply that could show this order.
 fn Sent.check(self, teacher: TestClient) {
   retry = @call.send()
-  var shown = copy @first_reply.body
+  shown = if @is_canceled { as_canceled(@first_reply) } else { copy @first_reply.body }
   if @is_canceled {
     expect is_refused_as_canceled(retry)
-    shown = shown.trim_suffix("}") + `,"canceled":true}`
   } else {
     expect retry.status() == 201 and retry.body == shown
   }
@@ -78,7 +64,8 @@ test "whatever has happened since, an order is shown as it now stands" (steps: [
       match step {
         :order(kind) => {
           expect teacher.put("/students/ann", "").status() == 200
-          call = kind.request(with_key(ann, "{at}"), tinted, clear)
+          (path, body) = kind.request(tinted, clear, 2, 5)
+          call = with_key(ann, "{at}").new_request("POST", path, body)
           placed.push(Sent { kind, call, first_reply: call.send() })
         }
         :cancel(kind) => if edit placed.last_where(sent => sent.kind == kind) is some(latest) {

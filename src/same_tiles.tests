@@ -3,6 +3,7 @@ import json
 import server/scenarios { Reply, TestClient }
 import ./classroom {
   Class, batch, cancel, cobalt_used, glaze, poured_row, raw, recipe, spring, tile_row, with_class,
+  with_key,
 }
 import ./pour { TileCount }
 import ./scale { Grams }
@@ -95,7 +96,7 @@ test "wherever a row's sheets are shown, so are its same tiles" (
 
     row = tile_row(first, last, tiles, Grams.units(100 * size))
     check_groups(ann.post("/tile-rows/preview", row))
-    retrying = ann.with_header("idempotency-key", "row")
+    retrying = with_key(ann, "row")
     placed = retrying.post("/tile-rows", row)
     check_groups(placed)
     check_groups(retrying.post("/tile-rows", row))
