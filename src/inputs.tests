@@ -4,7 +4,8 @@ import server/scenarios {
   BodyType, Reply, TestClient, anonymous, fill_in_path, served_routes, stored_rows,
 }
 import ./classroom {
-  Class, batch, cobalt_used, offer, order_batch, raw, recipe, shelve, spring, tile_row, with_class,
+  Class, batch, cobalt_used, offer, order_batch, poured_row, raw, recipe, shelve, sign_up, spring,
+  tile_row, with_class,
 }
 
 with scenarios
@@ -143,5 +144,37 @@ test "reads, previews, joining, and logging in and out ignore what they don't re
     login = "name=cy&password=cy+password"
     expect anonymous().post("/join?a=1", login, :form).status() == 200
     expect anonymous().post("/login?a=1", login, :form).status() == 200
+  })
+}
+
+fn with_null(body: Str, field: Str) -> Text { body.trim_suffix("}") + ",\"{field}\":null}" }
+
+test "a field that may be left out can't be null" {
+  with_class(class => {
+    Class { ann, blue, .. } = class
+    made = order_batch(ann, blue, 100)
+    new_offer = json.object().put("order", made.text_at("id")).put("grams", 50).finish()
+    (row, poured) = (tile_row(blue, blue, 2, 50), poured_row(blue, blue, 2, 50))
+    expect ann.post("/tile-rows", with_null(row, "poured")).status() == 400
+    expect ann.post("/tile-rows", with_null(poured, "extra")).status() == 400
+    expect ann.post("/offers", with_null(new_offer, "cup")).status() == 400
+    expect ann.post("/offers", with_null(new_offer, "bucket")).status() == 400
+
+    // The null was all that was wrong with them.
+    expect [row, poured].all(body => ann.post("/tile-rows", body).status() == 201)
+    expect ann.post("/offers", new_offer).status() == 201
+  })
+}
+
+test "a query is refused before someone who isn't enrolled, and before an unknown id" {
+  with_class(class => {
+    Class { teacher, blue, .. } = class
+    cy = sign_up("cy")
+    refusal = order_batch(cy, blue, 100)
+    expect refusal.status() == 403 and refusal.text_at("error") == "not_enrolled"
+    expect cy.post("/batches?x=1", batch(blue, 100)).status() == 400
+
+    expect teacher.post("/orders/unknown/cancel", "").status() == 404
+    expect teacher.post("/orders/unknown/cancel?x=1", "").status() == 400
   })
 }

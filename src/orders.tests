@@ -128,3 +128,28 @@ test "a student who has placed all of their orders is promised no more" {
     }
   })
 }
+
+fn weights_on(page: scenarios.Reply) -> List<Text> {
+  List.filled_by(page.int_at("items.size"), at => page.json_at("items.{at}.grams"))
+}
+
+test "orders are listed newest first, a page at a time" {
+  with_class(class => {
+    Class { teacher, ann, bo, blue, .. } = class
+    for (student, grams) in [(ann, 50), (ann, 60), (bo, 70), (ann, 80)] {
+      expect order_batch(student, blue, Grams(grams)).status() == 201
+    }
+
+    (anns, everyones) = (ann.get("/orders?limit=2"), teacher.get("/orders?limit=3"))
+    expect weights_on(anns) == ["80.000", "60.000"]
+    expect weights_on(everyones) == ["80.000", "70.000", "60.000"]
+    for last in [
+      ann.get("/orders?limit=2&from={anns.text_at("next")}"),
+      teacher.get("/orders?limit=3&from={everyones.text_at("next")}"),
+    ] {
+      expect weights_on(last) == ["50.000"] and last.json_at("next") == "null"
+    }
+
+    expect [0, 200, 201].map(limit => ann.get("/orders?limit={limit}").status()) == [400, 200, 400]
+  })
+}

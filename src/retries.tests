@@ -1,9 +1,9 @@
-// Orders that are sent again with the same Idempotency-Key.
+// Orders and offers that are sent again with the same Idempotency-Key.
 import tasks
 import server/scenarios { Call, Reply, TestClient, kill, start }
 import ./classroom {
-  Class, OrderKind, as_canceled, batch, cancel, cobalt_used, everything, order_batch, post_term,
-  put_term, raw, recipe, spring, tile_row, with_class, with_key,
+  Class, OrderKind, accept, as_canceled, batch, cancel, cobalt_used, everything, glaze, offer,
+  order_batch, post_term, put_term, raw, recipe, spring, tile_row, with_class, with_key,
 }
 
 with scenarios
@@ -116,5 +116,60 @@ test "retries that race with a cancellation get the order or the refusal, and ar
     expect racers[0].status() == 200
     expect racers[1..].all(retry => retry.body == twins[0].body or is_refused_as_canceled(retry))
     expect is_refused_as_canceled(call.send()) and cobalt_used(ann) == "0.000"
+  })
+}
+
+test "a key stands for one request from one student" {
+  with_class(class => {
+    Class { ann, bo, blue, .. } = class
+    anns = order_batch(with_key(ann, "same"), blue, 100)
+    other = order_batch(with_key(ann, "same"), blue, 200)
+    expect other.status() == 409 and other.text_at("error") == "key_reused"
+
+    bos = order_batch(with_key(bo, "same"), blue, 100)
+    expect bos.status() == 201 and bos.text_at("id") != anns.text_at("id")
+    expect cobalt_used(ann) == "1.000" and cobalt_used(bo) == "1.000"
+  })
+}
+
+test "a refused order is decided afresh when it's sent again" {
+  with_class(class => {
+    Class { teacher, ann, blue, .. } = class
+    (large, retrying) = (order_batch(ann, blue, 600), with_key(ann, "refused"))
+    refusal = order_batch(retrying, blue, 500)
+    expect refusal.status() == 409 and refusal.text_at("error") == "unaffordable"
+    expect refusal.json_at("largest_affordable.grams") == "404.900"
+
+    expect cancel(teacher, large).status() == 200
+    expect order_batch(retrying, blue, 500).status() == 201 and cobalt_used(ann) == "5.000"
+  })
+}
+
+test "an offer's retry gets its first reply, even once a cancellation has dropped it" {
+  with_class(class => {
+    Class { teacher, ann, blue, .. } = class
+    (made, retrying) = (order_batch(ann, blue, 100), with_key(ann, "offer"))
+    offered = offer(retrying, made, 50)
+    expect cancel(teacher, made).status() == 200
+
+    retry = offer(retrying, made, 50)
+    expect retry.status() == 201 and retry.body == offered.body
+    expect teacher.get("/offers").int_at("items.size") == 0
+    expect accept(teacher, retry).status() == 404 and cobalt_used(ann) == "0.000"
+  })
+}
+
+test "an order can be retried and credited after its recipe is deleted" {
+  with_class(class => {
+    Class { teacher, ann, .. } = class
+    (mine, retrying) = (glaze(ann, "Mine", "cobalt", 2), with_key(ann, "mine"))
+    placed = order_batch(retrying, mine, 100)
+    expect ann.delete("/recipes/{mine}").status() == 204
+
+    (retry, another) = (order_batch(retrying, mine, 100), order_batch(ann, mine, 100))
+    expect retry.status() == 201 and retry.body == placed.body
+    expect another.status() == 422 and another.text_at("error") == "unknown_recipe"
+    expect accept(teacher, offer(ann, placed, 50)).text_at("title") == "Mine"
+    expect cobalt_used(ann) == "1.000"
   })
 }

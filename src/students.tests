@@ -1,8 +1,8 @@
 import random
 import server/scenarios { TestClient, anonymous }
 import ./classroom {
-  Class, TermSetup, enrolled, four_seats, offer, order_batch, post_term, put_term, raw, recipe,
-  shelve, sign_up, spring, with_class,
+  Class, TermSetup, cobalt_used, enrolled, four_seats, offer, order_batch, post_term, put_term, raw,
+  recipe, shelve, sign_up, spring, with_class,
 }
 
 with scenarios
@@ -35,6 +35,20 @@ test "a term has no more students than seats" {
 
     expect put_term(teacher, four_seats.with_seats(5)).status() == 200
     expect teacher.put("/students/ed", "").json_at("allowance.cobalt.share") == "8.000"
+  })
+}
+
+test "the teacher orders only from a seat of their own" {
+  with_class(roster: ["ann"], class => {
+    Class { teacher, ann, blue, .. } = class
+    refusal = order_batch(teacher, blue, 100)
+    expect refusal.status() == 403 and refusal.text_at("error") == "not_enrolled"
+
+    expect teacher.put("/students/teacher", "").status() == 200
+    expect order_batch(teacher, blue, 100).status() == 201
+    expect cobalt_used(teacher) == "1.000" and cobalt_used(ann) == "0.000"
+    full = teacher.put("/students/bo", "")
+    expect full.status() == 409 and full.text_at("error") == "no_seat"
   })
 }
 

@@ -1,4 +1,4 @@
-import server/scenarios
+import server/scenarios { anonymous }
 import ./classroom { four_seats, log_in, post_term, sign_up, spring, with_server }
 
 with scenarios
@@ -28,5 +28,17 @@ test "a term that makes no sense is refused" {
     // Grams can't hold a part of a milligram, so this one is written into the JSON.
     too_fine = json.encode(spring).replace(`"cobalt":20.000`, `"cobalt":20.0001`)
     expect teacher.post("/terms", too_fine).status() == 400
+  })
+}
+
+test "before any term, the service is up, and what needs a term is refused" {
+  with_server(() => {
+    (teacher, ann) = (log_in("teacher"), sign_up("ann"))
+    expect anonymous().get("/healthz").status() == 200
+    for refusal in [teacher.get("/term"), teacher.put("/students/ann", ""), ann.get("/allowance")] {
+      expect refusal.status() == 409 and refusal.text_at("error") == "no_term"
+    }
+
+    expect teacher.get("/orders").body == `{"items":[],"next":null}`
   })
 }
