@@ -14,7 +14,7 @@ pub fn add_routes(edit router: http.Router<Text>) {
   router.with(members.slow, group => {
     group.write("POST /join", join)
     group.write("POST /login", log_in)
-    group.write("PUT /students/:name/password", reset_password)
+    group.write("PUT /students/:name/password", replace_password)
   })
 }
 
@@ -35,7 +35,7 @@ data NewPassword is Json { password: Text }
 
 // Otherwise a forgotten password would strand the rest of a share. The teacher could use this to
 // sign in as a student, but can already see all that they can.
-fn reset_password(
+fn replace_password(
   teacher: Staff<Text>,
   request: Request,
   name: Str,

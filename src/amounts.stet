@@ -75,7 +75,7 @@ pub fn Amounts.portion(self, weight: Grams) -> Amounts {
 
   var portion = Amounts(), left = weight, pool = @total()
   spec var done = 0
-  for ingredient, held in @grams {
+  for ingredient, present in @grams {
     invariant 0 <= left <= pool and portion.milligrams() + left.units == weight.units
     invariant pool.units == _rest.entry_list().sum(entry => entry.value.units)
     invariant done == @grams.size - _rest.size()
@@ -89,12 +89,12 @@ pub fn Amounts.portion(self, weight: Grams) -> Amounts {
       portion.of(name).units == if _rest.has(name) { 0 } else { @in_portion(weight.units, name) }
     }
 
-    share = Grams.units(nearest_share(left.units, held.units, pool.units))
+    share = Grams.units(nearest_share(left.units, present.units, pool.units))
     prove @place_of(ingredient) == some(done)
     prove share.units == share_at(weight.units, @weights(), done)
     portion.add(ingredient, share)
     left -= share
-    pool -= held
+    pool -= present
     spec done += 1
   }
 

@@ -13,10 +13,10 @@ fn mixture(milligrams: [u8]) -> Amounts {
 }
 
 test "each scoop weighs what was asked, and together they're what the cup held" (
-  held: List<u8>,
+  contents: List<u8>,
   scoops: List<u8>,
 ) {
-  var cup = mixture(held), taken = Amounts()
+  var cup = mixture(contents), taken = Amounts()
   for milligrams in scoops {
     weight = min(Grams.units(milligrams), cup.total())
     scooped = cup.scoop(weight)
@@ -25,11 +25,11 @@ test "each scoop weighs what was asked, and together they're what the cup held" 
   }
 
   taken.add_all(cup.scoop(cup.total()))
-  expect cup.is_empty() and taken == mixture(held)
+  expect cup.is_empty() and taken == mixture(contents)
 }
 
-test "a larger portion never has less of anything" (held: List<u8>, milligrams: u16) {
-  cup = mixture(held + [1])
+test "a larger portion never has less of anything" (contents: List<u8>, milligrams: u16) {
+  cup = mixture(contents + [1])
   smaller = Grams.units(Int(milligrams) % cup.total().units)
   larger = cup.portion(smaller + 0.001)
   expect cup.portion(smaller).grams.all((name, weight) => weight <= larger.of(name))

@@ -204,12 +204,12 @@ pub fn cups_give_only_offers(before: State, after: State) -> Bool {
     }
 
     for at, cup in order.kept {
-      held = placed.kept[at]
-      if cup == held { continue }
+      earlier = placed.kept[at]
+      if cup == earlier { continue }
       (offer_id, offer) =
         before.offers.find(it => it.vessel, (id, order.vessels()[at].key())) else return false
-      if after.offers.has(offer_id) or held.total() - cup.total() != offer.grams { return false }
-      if cup.grams.any((name, grams) => grams > held.of(name)) { return false }
+      if after.offers.has(offer_id) or earlier.total() - cup.total() != offer.grams { return false }
+      if cup.grams.any((name, grams) => grams > earlier.of(name)) { return false }
     }
 
     true

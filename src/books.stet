@@ -93,7 +93,10 @@ fn Books.charge(edit self, sheets: [List<Line>]) -> Map<Text, Amounts> {
     called_for(sheets, :ingredient(name)) + shelved(result, name) == cost(sheets, old @shelf, name)
   }
 
-  claim every id: Text { held(result, id) == called_for(sheets, :leftover(id)) }
+  claim every id: Text {
+    leftover_weight(result, id) == called_for(sheets, :leftover(id))
+  }
+
   claim every id: Text {
     gave(old @shelf, @shelf, id, called_for(sheets, :leftover(id)))
   }
@@ -126,7 +129,7 @@ fn Books.charge(edit self, sheets: [List<Line>]) -> Map<Text, Amounts> {
     }
 
     invariant every other: Text {
-      held(scooped, other)
+      leftover_weight(scooped, other)
         == if scooped.has(other) { called_for(sheets, :leftover(other)) } else { 0 }
     }
 
@@ -211,7 +214,8 @@ pub fn Books.fill(edit self, sheets: [List<Line>]) -> List<Amounts> {
   for done, lines in sheets {
     invariant cups.size == done and every i, cup in cups { is_made_from(cup, sheets[i]) }
     invariant every id: Text {
-      held(scooped, id) == held(charged, id) - called_for(sheets[..done], :leftover(id))
+      leftover_weight(scooped, id)
+        == leftover_weight(charged, id) - called_for(sheets[..done], :leftover(id))
     }
 
     invariant every name: Text {
@@ -222,7 +226,7 @@ pub fn Books.fill(edit self, sheets: [List<Line>]) -> List<Amounts> {
     cups.push(fill_cup(lines, edit scooped))
   }
 
-  prove every id: Text { held(scooped, id) == 0 }
+  prove every id: Text { leftover_weight(scooped, id) == 0 }
   prove every name: Text { shelved(scooped, name) == 0 } by {
     an_empty_shelf_has_nothing(scooped, name)
   }
@@ -234,7 +238,8 @@ pub fn Books.fill(edit self, sheets: [List<Line>]) -> List<Amounts> {
 fn fill_cup(lines: [Line], edit scooped: Map<Text, Amounts>) -> Amounts {
   claim is_made_from(result, lines)
   claim every id: Text {
-    held(scooped, id) == held(old scooped, id) - sheet.weight_of(lines, :leftover(id))
+    leftover_weight(scooped, id)
+      == leftover_weight(old scooped, id) - sheet.weight_of(lines, :leftover(id))
   }
 
   claim every name: Text {
@@ -246,7 +251,8 @@ fn fill_cup(lines: [Line], edit scooped: Map<Text, Amounts>) -> Amounts {
   for at, line in lines {
     invariant is_made_from(cup, lines[..at])
     invariant every id: Text {
-      held(scooped, id) == held(old scooped, id) - sheet.weight_of(lines[..at], :leftover(id))
+      leftover_weight(scooped, id)
+        == leftover_weight(old scooped, id) - sheet.weight_of(lines[..at], :leftover(id))
     }
 
     invariant every name: Text {
@@ -326,7 +332,7 @@ spec fn shelved(shelf: Map<Text, Amounts>, ingredient: Str) -> Int {
 }
 
 // The milligrams in a leftover. One that was used up or thrown out holds nothing.
-spec fn held(shelf: Map<Text, Amounts>, id: Text) -> Int {
+spec fn leftover_weight(shelf: Map<Text, Amounts>, id: Text) -> Int {
   if shelf.get(id) is some(leftover) { leftover.milligrams() } else { 0 }
 }
 

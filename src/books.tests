@@ -109,21 +109,21 @@ test "each cup of a row holds its own leftovers, in their proportions" {
 }
 
 test "the cups that share a leftover each hold their proportion of it" (
-  held: [u16; 3],
+  contents: [u16; 3],
   wanted: [u8; 4],
 ) {
-  leftover_held = amounts_of([
-    ("cobalt", Grams.units(held[0])),
-    ("copper", Grams.units(held[1])),
-    ("frit", Grams.units(held[2]) + 2),
+  tub = amounts_of([
+    ("cobalt", Grams.units(contents[0])),
+    ("copper", Grams.units(contents[1])),
+    ("frit", Grams.units(contents[2]) + 2),
   ])
-  var books = Books { ..new_books(), shelf: Map.of_pairs([("#blue", leftover_held)]) }
-  total = leftover_held.total().units
+  var books = Books { ..new_books(), shelf: Map.of_pairs([("#blue", tub)]) }
+  total = tub.total().units
   for at, cup in books.fill(
     wanted.flat_map(milligrams => leftover("#blue", Grams.units(milligrams)))
   ) {
     // The order's scoop and each cup's so far may be off by half a milligram for each ingredient.
-    for name, weight in leftover_held.grams {
+    for name, weight in tub.grams {
       expect 2 * (cup.of(name).units * total - wanted[at] * weight.units).abs()
         <= 3 * (at + 2) * total
     }

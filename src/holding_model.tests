@@ -1,5 +1,6 @@
-// Compares the server with a plain model of one jar, written from the ticket's words. All of the
-// glaze is 10% cobalt, and comes in fives of grams, so nothing is rounded.
+// Compares the server with a plain model of what one jar holds and has spare, as README.md explains
+// those. The model shares no code with the server. All of the glaze is 10% cobalt, and comes in
+// fives of grams, so nothing is rounded.
 import json
 import random
 import server/scenarios { Reply, TestClient }

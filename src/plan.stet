@@ -60,14 +60,14 @@ pub type Verdict =
   | too_little(materials: List<Material>, smallest_weighable: Grams?)
   | unaffordable(shortages: List<Shortage>, largest_affordable: Plan?)
 
-pub fn decide(cups: Method, steps: Steps, scale: Scale, funds: Books) -> Verdict {
-  claim (result is :too_heavy) == not fits(cups, steps, scale)
+pub fn decide(method: Method, steps: Steps, scale: Scale, funds: Books) -> Verdict {
+  claim (result is :too_heavy) == not fits(method, steps, scale)
   claim (result is :too_little(_, _))
-    == (fits(cups, steps, scale) and not are_weighable(cups, steps, scale))
-  claim if result is :too_little(_, smallest) { is_smallest(smallest, cups, scale) }
-  claim (result is :approved(_)) == can_order(cups, steps, scale, funds)
+    == (fits(method, steps, scale) and not are_weighable(method, steps, scale))
+  claim if result is :too_little(_, smallest) { is_smallest(smallest, method, scale) }
+  claim (result is :approved(_)) == can_order(method, steps, scale, funds)
   claim if result is :approved(plan) {
-    is_plan_for(plan, cups, steps, scale)
+    is_plan_for(plan, method, steps, scale)
       and can_follow(plan, scale)
       and funds.can_pay(plan.paid_sheets())
   }
@@ -76,52 +76,54 @@ pub fn decide(cups: Method, steps: Steps, scale: Scale, funds: Books) -> Verdict
   claim if result is :unaffordable(_, some(plan)) {
     can_follow(plan, scale) and funds.can_pay(plan.paid_sheets()) and any largest: Steps {
       largest < steps
-        and is_plan_for(plan, cups, largest, scale)
-        and is_largest(largest, cups, scale, funds)
+        and is_plan_for(plan, method, largest, scale)
+        and is_largest(largest, method, scale, funds)
     }
   }
 
   claim if result is :unaffordable(_, none) {
-    every size: Steps { not can_order(cups, size, scale, funds) }
+    every size: Steps { not can_order(method, size, scale, funds) }
   }
 
   claim if result is :unaffordable(shortages, _) { not shortages.is_empty() }
 
-  if is_too_heavy(cups, steps, scale) { return :too_heavy }
+  if is_too_heavy(method, steps, scale) { return :too_heavy }
 
-  unweighable = too_little(cups, steps, scale)
+  unweighable = too_little(method, steps, scale)
   if not unweighable.is_empty() {
-    return :too_little(unweighable, smallest_weighable(cups, scale))
+    return :too_little(unweighable, smallest_weighable(method, scale))
   }
 
-  wanted = weigh(cups, steps, scale)
+  wanted = weigh(method, steps, scale)
   shortages = wanted.shortages(funds)
   if shortages.is_empty() { return :approved(wanted) }
 
-  largest = largest_affordable(cups, steps, scale, funds) else return :unaffordable(shortages, none)
-  proof sizes_are_ordered(cups, largest, scale)
-  if not too_little(cups, largest, scale).is_empty() { return :unaffordable(shortages, none) }
+  largest =
+    largest_affordable(method, steps, scale, funds) else return :unaffordable(shortages, none)
+  proof sizes_are_ordered(method, largest, scale)
+  if not too_little(method, largest, scale).is_empty() { return :unaffordable(shortages, none) }
 
-  :unaffordable(shortages, weigh(cups, largest, scale))
+  :unaffordable(shortages, weigh(method, largest, scale))
 }
 
-spec fn can_order(cups: Method, steps: Steps, scale: Scale, funds: Books) -> Bool {
-  are_weighable(cups, steps, scale) and is_affordable(cups, steps, scale, funds)
+spec fn can_order(method: Method, steps: Steps, scale: Scale, funds: Books) -> Bool {
+  are_weighable(method, steps, scale) and is_affordable(method, steps, scale, funds)
 }
 
-spec fn is_affordable(cups: Method, steps: Steps, scale: Scale, funds: Books) -> Bool {
-  fits(cups, steps, scale) and funds.can_pay(sheets_for(cups, steps, scale))
+spec fn is_affordable(method: Method, steps: Steps, scale: Scale, funds: Books) -> Bool {
+  fits(method, steps, scale) and funds.can_pay(sheets_for(method, steps, scale))
 }
 
-spec fn is_largest(steps: Steps, cups: Method, scale: Scale, funds: Books) -> Bool {
-  can_order(cups, steps, scale, funds)
-    and every size: Steps { size <= steps or not is_affordable(cups, size, scale, funds) }
+spec fn is_largest(steps: Steps, method: Method, scale: Scale, funds: Books) -> Bool {
+  can_order(method, steps, scale, funds) and every size: Steps {
+    size <= steps or not is_affordable(method, size, scale, funds)
+  }
 }
 
-spec fn is_plan_for(plan: Plan, cups: Method, steps: Steps, scale: Scale) -> Bool {
+spec fn is_plan_for(plan: Plan, method: Method, steps: Steps, scale: Scale) -> Bool {
   plan.grams.units == steps * scale.step.units
-    and identical(plan.paid_sheets(), sheets_for(cups, steps, scale))
-    and match cups {
+    and identical(plan.paid_sheets(), sheets_for(method, steps, scale))
+    and match method {
       :weighed(_) => plan.buckets is none
       :poured(row) => row.has_pours(plan.sheets, steps, scale)
         and plan.buckets is some(buckets)
@@ -130,8 +132,8 @@ spec fn is_plan_for(plan: Plan, cups: Method, steps: Steps, scale: Scale) -> Boo
 }
 
 // The sheets that are paid for.
-spec fn sheets_for(cups: Method, steps: Steps, scale: Scale) -> [List<Line>] {
-  match cups {
+spec fn sheets_for(method: Method, steps: Steps, scale: Scale) -> [List<Line>] {
+  match method {
     :weighed(mixes) => mixes.map(cup => sheet.sheet_for(cup, steps, scale))
     :poured(row) => row.sheets_for(steps, scale)
   }
@@ -139,33 +141,35 @@ spec fn sheets_for(cups: Method, steps: Steps, scale: Scale) -> [List<Line>] {
 
 // A larger cup never needs less of anything, so the affordable sizes are all those up to a limit.
 // There are none if the student can't even pay for the extra in the buckets.
-fn largest_affordable(cups: Method, too_large: Steps, scale: Scale, funds: Books) -> Steps? {
-  proved require not is_affordable(cups, too_large, scale, funds)
+fn largest_affordable(method: Method, too_large: Steps, scale: Scale, funds: Books) -> Steps? {
+  proved require not is_affordable(method, too_large, scale, funds)
   claim every size: Steps {
-    is_affordable(cups, size, scale, funds) == (result is some(most) and size <= most)
+    is_affordable(method, size, scale, funds) == (result is some(most) and size <= most)
   }
 
-  if not can_afford(cups, 0, scale, funds) { return none }
+  if not can_afford(method, 0, scale, funds) { return none }
 
-  largest = last_where(too_large, size => can_afford(cups, size, scale, funds))
-  prove is_affordable(cups, largest, scale, funds)
-    and not is_affordable(cups, largest + 1, scale, funds)
-  prove every size: Steps { is_affordable(cups, size, scale, funds) == (size <= largest) } by {
+  largest = last_where(too_large, size => can_afford(method, size, scale, funds))
+  prove is_affordable(method, largest, scale, funds)
+    and not is_affordable(method, largest + 1, scale, funds)
+  prove every size: Steps {
+    is_affordable(method, size, scale, funds) == (size <= largest)
+  } by {
     // A smaller size costs no more than `largest`, and a larger one no less than the next size up.
     if size <= largest {
-      smaller_is_affordable(cups, size, largest, scale, funds)
+      smaller_is_affordable(method, size, largest, scale, funds)
     } else {
-      smaller_is_affordable(cups, largest + 1, size, scale, funds)
+      smaller_is_affordable(method, largest + 1, size, scale, funds)
     }
   }
 
   largest
 }
 
-fn can_afford(cups: Method, steps: Steps, scale: Scale, funds: Books) -> Bool {
-  claim result == is_affordable(cups, steps, scale, funds)
+fn can_afford(method: Method, steps: Steps, scale: Scale, funds: Books) -> Bool {
+  claim result == is_affordable(method, steps, scale, funds)
 
-  not is_too_heavy(cups, steps, scale) and weigh(cups, steps, scale).shortages(funds).is_empty()
+  not is_too_heavy(method, steps, scale) and weigh(method, steps, scale).shortages(funds).is_empty()
 }
 
 // Each cup's sheet can be followed, and so can each bucket's.
@@ -174,30 +178,30 @@ spec fn can_follow(plan: Plan, scale: Scale) -> Bool {
     and if plan.buckets is some(buckets) { buckets.can_be_mixed(scale) } else { true }
 }
 
-spec fn are_weighable(cups: Method, steps: Int, scale: Scale) -> Bool {
-  match cups {
+spec fn are_weighable(method: Method, steps: Int, scale: Scale) -> Bool {
+  match method {
     :weighed(mixes) => every cup in mixes { sheet.is_weighable(cup, steps, scale) }
     :poured(row) => row.is_weighable(steps, scale)
   }
 }
 
-spec fn fits(cups: Method, steps: Int, scale: Scale) -> Bool {
-  if cups is :poured(row) { row.fits(steps, scale) } else { true }
+spec fn fits(method: Method, steps: Int, scale: Scale) -> Bool {
+  if method is :poured(row) { row.fits(steps, scale) } else { true }
 }
 
-fn is_too_heavy(cups: Method, steps: Steps, scale: Scale) -> Bool {
-  claim result == not fits(cups, steps, scale)
+fn is_too_heavy(method: Method, steps: Steps, scale: Scale) -> Bool {
+  claim result == not fits(method, steps, scale)
 
-  cups is :poured(row) and row.is_too_heavy(steps, scale)
+  method is :poured(row) and row.is_too_heavy(steps, scale)
 }
 
-fn weigh(cups: Method, steps: Steps, scale: Scale) -> Plan {
-  proved require fits(cups, steps, scale)
-  claim is_plan_for(result, cups, steps, scale)
-  claim if are_weighable(cups, steps, scale) { can_follow(result, scale) }
+fn weigh(method: Method, steps: Steps, scale: Scale) -> Plan {
+  proved require fits(method, steps, scale)
+  claim is_plan_for(result, method, steps, scale)
+  claim if are_weighable(method, steps, scale) { can_follow(result, scale) }
 
   grams = scale.step * steps
-  match cups {
+  match method {
     :weighed(mixes) => Plan { grams, sheets: mixes.map(cup => sheet.weigh(cup, steps, scale)) }
     :poured(row) => Plan {
       grams,
@@ -207,11 +211,11 @@ fn weigh(cups: Method, steps: Steps, scale: Scale) -> Plan {
   }
 }
 
-fn too_little(cups: Method, steps: Steps, scale: Scale) -> List<Material> {
-  proved require fits(cups, steps, scale)
-  claim result.is_empty() == are_weighable(cups, steps, scale)
+fn too_little(method: Method, steps: Steps, scale: Scale) -> List<Material> {
+  proved require fits(method, steps, scale)
+  claim result.is_empty() == are_weighable(method, steps, scale)
 
-  mixes = match cups {
+  mixes = match method {
     :weighed(each_cup) => each_cup
     :poured(row) => return row.too_little(steps, scale)
   }
@@ -228,43 +232,43 @@ fn too_little(cups: Method, steps: Steps, scale: Scale) -> List<Material> {
 }
 
 // Returns none if nobody could order that much.
-pub fn smallest_weighable(cups: Method, scale: Scale) -> Grams? {
-  proved require not are_weighable(cups, 0, scale)
-  claim is_smallest(result, cups, scale)
+pub fn smallest_weighable(method: Method, scale: Scale) -> Grams? {
+  proved require not are_weighable(method, 0, scale)
+  claim is_smallest(result, method, scale)
 
   most = max_steps / scale.step.units
-  proof sizes_are_ordered(cups, most, scale)
-  if is_too_small(cups, most, scale) { return none }
+  proof sizes_are_ordered(method, most, scale)
+  if is_too_small(method, most, scale) { return none }
 
-  least = last_where(most, size => is_too_small(cups, size, scale)) + 1
+  least = last_where(most, size => is_too_small(method, size, scale)) + 1
   prove least <= most
-    and not are_weighable(cups, least - 1, scale)
-    and (are_weighable(cups, least, scale) or not fits(cups, least, scale))
-  proof sizes_are_ordered(cups, least - 1, scale)
-  proof sizes_are_ordered(cups, least, scale)
+    and not are_weighable(method, least - 1, scale)
+    and (are_weighable(method, least, scale) or not fits(method, least, scale))
+  proof sizes_are_ordered(method, least - 1, scale)
+  proof sizes_are_ordered(method, least, scale)
 
-  if is_too_heavy(cups, least, scale) { none } else { scale.step * least }
+  if is_too_heavy(method, least, scale) { none } else { scale.step * least }
 }
 
-fn is_too_small(cups: Method, steps: Steps, scale: Scale) -> Bool {
-  claim result == (fits(cups, steps, scale) and not are_weighable(cups, steps, scale))
+fn is_too_small(method: Method, steps: Steps, scale: Scale) -> Bool {
+  claim result == (fits(method, steps, scale) and not are_weighable(method, steps, scale))
 
-  not is_too_heavy(cups, steps, scale) and not too_little(cups, steps, scale).is_empty()
+  not is_too_heavy(method, steps, scale) and not too_little(method, steps, scale).is_empty()
 }
 
 // Of the sizes that someone may ask for, those from `smallest` up are weighable, and no others.
 // It's none if every one that's weighable is too heavy.
-spec fn is_smallest(smallest: Grams?, cups: Method, scale: Scale) -> Bool {
+spec fn is_smallest(smallest: Grams?, method: Method, scale: Scale) -> Bool {
   most = max_steps / scale.step.units
   grams = smallest else return every size in 0..=most {
-    not (fits(cups, size, scale) and are_weighable(cups, size, scale))
+    not (fits(method, size, scale) and are_weighable(method, size, scale))
   }
 
   least = grams.units / scale.step.units
   grams.units % scale.step.units == 0
     and least <= most
-    and fits(cups, least, scale)
-    and every size in 0..=most { are_weighable(cups, size, scale) == (size >= least) }
+    and fits(method, least, scale)
+    and every size in 0..=most { are_weighable(method, size, scale) == (size >= least) }
 }
 
 // Finds the last size that passes a test, which 0 passes and `limit` doesn't.

@@ -92,7 +92,7 @@ test "the offer is the largest that trying every size finds" (
   extra: Part,
 ) {
   scale = Scale { step: 1, minimum: 1 }
-  cups: Method = each(
+  method: Method = each(
     :weighed([first.mix()]),
     :weighed(mix.line_blend(first.mix(), last.mix(), 3)),
     :poured(Row { from: first.mix(), to: last.mix(), tiles: 3, extra: extra * extra }),
@@ -106,11 +106,11 @@ test "the offer is the largest that trying every size finds" (
 
   var best: Plan? = none
   for size in 1..=steps {
-    plan = weigh(cups, size, scale)
-    if too_little(cups, size, scale).is_empty() and can_pay(plan, copy funds) { best = plan }
+    plan = weigh(method, size, scale)
+    if too_little(method, size, scale).is_empty() and can_pay(plan, copy funds) { best = plan }
   }
 
-  match decide(cups, steps, scale, funds) {
+  match decide(method, steps, scale, funds) {
     :approved(plan) => expect best == plan and plan.grams == Grams(steps)
     :unaffordable(_, largest) => expect best == largest and largest?.grams != Grams(steps)
     :too_little(_, _) => expect best is none

@@ -31,9 +31,9 @@ test "a middle tile's odd step can make a bucket too heavy" {
 
 test "each pour is a scoop of what the earlier ones left" {
   from = amounts_of([("cobalt", 0.002), ("frit", 2.998)])
-  held = into_cups(blue_to_green(4).pours(15, tenths), from, amounts_of([("silica", 3)]))
-  expect held.map(cup => cup.of("cobalt")) == [0.001, 0.001, 0, 0, 0, 0]
-  expect held[2] == amounts_of([("frit", 0.5), ("silica", 1)])
+  filled = into_cups(blue_to_green(4).pours(15, tenths), from, amounts_of([("silica", 3)]))
+  expect filled.map(cup => cup.of("cobalt")) == [0.001, 0.001, 0, 0, 0, 0]
+  expect filled[2] == amounts_of([("frit", 0.5), ("silica", 1)])
 }
 
 test "the pours fill each cup, and leave the extra in each bucket" (
@@ -43,11 +43,11 @@ test "the pours fill each cup, and leave the extra in each bucket" (
 ) {
   row = blue_to_green(tiles, extra)
   buckets = row.buckets(steps, tenths)
-  held = into_cups(
+  filled = into_cups(
     row.pours(steps, tenths),
     amounts_of([("blue", buckets.from.grams)]),
     amounts_of([("green", buckets.to.grams)]),
   )
-  expect held.map(each => each.total())
+  expect filled.map(each => each.total())
     == List.filled(tiles, tenths.step * steps) + List.filled(2, tenths.step * extra)
 }

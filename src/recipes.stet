@@ -118,7 +118,10 @@ fn expand(state: State, lines: [RecipeLine]) -> Mix {
   expanded
 }
 
-type Lines = List<RecipeLine> where 1 <= it.size <= max_materials
+// This limits a recipe as it's written, and `max_materials` limits what it expands to.
+const max_lines = 50
+
+type Lines = List<RecipeLine> where 1 <= it.size <= max_lines
 data NewRecipe is Json { name: Name, lines: Lines }
 
 fn create(caller: SignedIn<Text>, request: Request, new: NewRecipe, _: NoQuery) -> Response {

@@ -45,10 +45,12 @@ proof fn all_scooped(
 }
 
 proof fn an_empty_shelf_has_nothing(shelf: Map<Text, Amounts>, name: Text) {
-  require every id: Text { held(shelf, id) == 0 }
+  require every id: Text { leftover_weight(shelf, id) == 0 }
   claim shelved(shelf, name) == 0
 
-  prove every id, leftover in shelf { leftover.of(name) == 0 } by { prove held(shelf, id) == 0 }
+  prove every id, leftover in shelf { leftover.of(name) == 0 } by {
+    prove leftover_weight(shelf, id) == 0
+  }
 }
 
 proof fn gave_nothing(before: Map<Text, Amounts>, after: Map<Text, Amounts>, id: Text) {

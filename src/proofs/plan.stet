@@ -2,22 +2,22 @@
 part of plan
 
 proof fn smaller_is_affordable(
-  cups: Method,
+  method: Method,
   small: Steps,
   large: Steps,
   scale: Scale,
   funds: Books,
 ) {
   require small <= large
-  claim if is_affordable(cups, large, scale, funds) { is_affordable(cups, small, scale, funds) }
+  claim if is_affordable(method, large, scale, funds) { is_affordable(method, small, scale, funds) }
 
-  if fits(cups, large, scale) {
+  if fits(method, large, scale) {
     prove every material: Material {
       0
-        <= books.called_for(sheets_for(cups, small, scale), material)
-        <= books.called_for(sheets_for(cups, large, scale), material)
+        <= books.called_for(sheets_for(method, small, scale), material)
+        <= books.called_for(sheets_for(method, large, scale), material)
     } by {
-      match cups {
+      match method {
         :weighed(mixes) => {
           prove every cup in mixes {
             0
@@ -31,31 +31,35 @@ proof fn smaller_is_affordable(
       }
     }
 
-    books.less_is_affordable(funds, sheets_for(cups, small, scale), sheets_for(cups, large, scale))
+    books.less_is_affordable(
+      funds,
+      sheets_for(method, small, scale),
+      sheets_for(method, large, scale),
+    )
   }
 }
 
 // Of this size and any other, the larger is no harder to weigh and the smaller is no heavier.
-proof fn sizes_are_ordered(cups: Method, steps: Steps, scale: Scale) {
-  claim every size in 0..=steps { is_ordered(cups, size, steps, scale) } by {
-    two_are_ordered(cups, size, steps, scale)
+proof fn sizes_are_ordered(method: Method, steps: Steps, scale: Scale) {
+  claim every size in 0..=steps { is_ordered(method, size, steps, scale) } by {
+    two_are_ordered(method, size, steps, scale)
   }
 
-  claim every size in steps..=max_steps { is_ordered(cups, steps, size, scale) } by {
+  claim every size in steps..=max_steps { is_ordered(method, steps, size, scale) } by {
     // The larger sizes follow from the same lemma, the other way around.
-    two_are_ordered(cups, steps, size, scale)
+    two_are_ordered(method, steps, size, scale)
   }
 }
 
-proof fn two_are_ordered(cups: Method, small: Int, large: Int, scale: Scale) {
+proof fn two_are_ordered(method: Method, small: Int, large: Int, scale: Scale) {
   require 0 <= small <= large
-  claim is_ordered(cups, small, large, scale)
+  claim is_ordered(method, small, large, scale)
 
   // A poured row is weighed by the bucket, and neither one shrinks as the cups grow.
-  if cups is :poured(row) { pour.buckets_grow(row, small, large) }
+  if method is :poured(row) { pour.buckets_grow(row, small, large) }
 }
 
-spec fn is_ordered(cups: Method, small: Int, large: Int, scale: Scale) -> Bool {
-  (are_weighable(cups, large, scale) or not are_weighable(cups, small, scale))
-    and (fits(cups, small, scale) or not fits(cups, large, scale))
+spec fn is_ordered(method: Method, small: Int, large: Int, scale: Scale) -> Bool {
+  (are_weighable(method, large, scale) or not are_weighable(method, small, scale))
+    and (fits(method, small, scale) or not fits(method, large, scale))
 }
