@@ -1,4 +1,6 @@
 // The stored data, and the rules that every change to it follows.
+part state/holding, state/ledger
+
 import error
 import json { Json }
 import server/saved_state { Tx }
@@ -34,25 +36,6 @@ pub data Seat {
   is_enrolled: Bool = true,
   used: Amounts = Amounts(),
   credited: Amounts = Amounts(),
-}
-
-fn Seat.ordered(self, ingredient: Str) -> Grams { @used.of(ingredient) + @credited.of(ingredient) }
-
-// A share that was ordered from can't go to someone else, even once its student has withdrawn.
-fn Seat.is_taken(self, supply: Supply) -> Bool {
-  @is_enrolled or supply.rations_any(@used) or supply.rations_any(@credited)
-}
-
-// The seat's books, with nothing on the shelf.
-pub fn Seat.books(self, term: Term, spare: Amounts) -> Books {
-  Books {
-    supply: term.supply,
-    used: @used,
-    credited: @credited,
-    drawn: term.drawn,
-    spare,
-    shelf: Map(),
-  }
 }
 
 pub type Parts = Decimal(3)
@@ -110,30 +93,6 @@ pub fn Order.title_of(self, vessel: Vessel) -> Text {
 
 fn Order.paid_sheets(self) -> List<List<Line>> {
   Plan { grams: @grams, sheets: @sheets, buckets: @buckets }.paid_sheets()
-}
-
-// The total has fallen by just what this order has its student weigh out. Pours don't count.
-spec fn Order.is_taken_off(self, was: Amounts, now: Amounts) -> Bool {
-  mixed = if @buckets is some(buckets) { [buckets.from.sheet, buckets.to.sheet] } else { @sheets }
-  every name: Text {
-    now.of(name).units == was.of(name).units - books.called_for(mixed, :ingredient(name))
-  }
-}
-
-// Returns none if the order can be canceled in this term.
-fn Order.why_it_stands(self, term_id: Str) -> error.Sentence? {
-  if @is_canceled { return "That order is already canceled." }
-  if @term != term_id { return "That order is from an earlier term." }
-
-  lines = @paid_sheets().flat_map(sheet => sheet)
-  if lines.any(line => line.material is :leftover(_)) { return "That order calls for a leftover." }
-
-  // Its maker has had the credit, and a classmate may have paid for that glaze since.
-  if @kept.sum(vessel => vessel.total().units) < lines.sum(line => line.grams.units) {
-    return "Some of that order has been given to the shelf."
-  }
-
-  none
 }
 
 pub data OrderIndexes { student: store.Index<Text>, seat: store.Index<(Text, Text)> }
@@ -205,60 +164,6 @@ pub fn State.is_under_quota(self, term_id: Str, student: Str) -> Bool {
   @orders.count_by(it => it.seat, (term_id, student)) < max_orders_per_seat
 }
 
-// What each jar that's wanted has beyond all that's held in it. Older data may have less, which is
-// called a gap.
-fn State.surpluses(self, term_id: Str, term: Term, is_wanted: fn(Str) -> Bool) -> Map<Text, Grams> {
-  names = term.supply.jars.keys().filter(name => is_wanted(name))
-  if names.is_empty() { return Map() }
-
-  // Each seat starts with a whole share held, and a free one has ordered nothing from the jars.
-  shares = names.map(name => term.supply.share(name))
-  var held = shares.map(share => share * term.supply.seats)
-  for row in @seats.all().under(term_id) {
-    row.read(seat => for at, name in names { held[at] -= min(seat.ordered(name), shares[at]) })
-  }
-
-  var surpluses = Map<Text, Grams>()
-  for at, name in names {
-    surpluses[name] = term.supply.jar(name) - term.drawn.of(name) - held[at]
-  }
-
-  surpluses
-}
-
-pub fn State.spare_in(self, term_id: Str, term: Term, is_wanted: fn(Str) -> Bool) -> Amounts {
-  var spare = Amounts()
-  for name, surplus in @surpluses(term_id, term, is_wanted) { spare.add(name, max(surplus, 0)) }
-  spare
-}
-
-// Counting the spare reads every seat, so this counts only what can matter to this one. Without a
-// credit, all that's left of a share is held.
-pub fn State.spare_for(self, term_id: Str, term: Term, seat: Seat) -> Amounts {
-  @spare_in(term_id, term, name => seat.credited.of(name) > 0)
-}
-
-// The books for an order of these mixes.
-pub fn State.books(self, term_id: Str, term: Term, seat: Seat, mixes: [Mix]) -> Books {
-  claim identical(result, Books {
-    supply: term.supply,
-    used: seat.used,
-    credited: seat.credited,
-    drawn: term.drawn,
-    spare: result.spare,
-    shelf: result.shelf,
-  })
-
-  var shelf = Map<Text, Amounts>()
-  for material in Set.of(mixes.flat_map(cup => cup.materials)) {
-    if material is :leftover(id) and @shelf.get(id) is some(leftover) {
-      shelf[id] = leftover.contents
-    }
-  }
-
-  Books { ..seat.books(term, @spare_for(term_id, term, seat)), shelf }
-}
-
 // The leftovers that these sheets call for, which have to be on the shelf.
 pub fn State.labels_for(self, sheets: [List<Line>]) -> Map<Text, Label> {
   var labels = Map<Text, Label>()
@@ -272,97 +177,6 @@ pub fn State.labels_for(self, sheets: [List<Line>]) -> Map<Text, Label> {
   }
 
   labels
-}
-
-pub fn State.save_books(edit self, term_id: Str, student: Str, books: Books) {
-  claim @seats.differs_only_at(old @seats, (term_id, student))
-  claim (old @seats).row((term_id, student)) is some(seat)
-    and identical(@seats.row((term_id, student)), some(Seat { ..seat, used: books.used }))
-  claim @terms.differs_only_at(old @terms, term_id)
-  claim (old @terms).row(term_id) is some(term)
-    and identical(@terms.row(term_id), some(Term { ..term, drawn: books.drawn }))
-
-  has_term = @terms.update(term_id, term => { term.drawn = books.drawn })
-  has_seat = @seats.update((term_id, student), seat => { seat.used = books.used })
-  if not (has_term and has_seat) { panic("the books were read from this term and seat") }
-
-  for id, contents in books.shelf {
-    if contents.is_empty() {
-      @shelf.remove(id)
-    } else if not @shelf.update(id, leftover => { leftover.contents = contents }) {
-      panic("the books were read from this shelf")
-    }
-  }
-}
-
-// Undoes an order that was never mixed, and returns its record.
-pub fn State.cancel(edit self, id: Str) -> Order {
-  claim if fails { identical(self, old self) }
-
-  // The order stays as a record, and no other order changes.
-  claim if succeeds {
-    (old @orders).row(id) is some(placed)
-      and not placed.is_canceled
-      and identical(result, Order { ..placed, kept: result.kept, is_canceled: true })
-      and identical(@orders.row(id), some(result))
-      and @orders.differs_only_at(old @orders, id)
-  }
-
-  // Its student gets back what its sheets call for, and nobody else's charges change.
-  claim if succeeds {
-    key = (result.term, result.student)
-    @seats.differs_only_at(old @seats, key)
-      and (old @seats).row(key) is some(was)
-      and @seats.row(key) is some(now)
-      and identical(now, Seat { ..was, used: now.used })
-      and result.is_taken_off(was.used, now.used)
-  }
-
-  // So does its term's supply.
-  claim if succeeds {
-    @terms.differs_only_at(old @terms, result.term)
-      and (old @terms).row(result.term) is some(was)
-      and @terms.row(result.term) is some(now)
-      and identical(now, Term { ..was, drawn: now.drawn })
-      and result.is_taken_off(was.drawn, now.drawn)
-  }
-
-  order = error.found(@orders.get(id))
-  (term_id, term) = @current_term()
-  if order.why_it_stands(term_id) is some(why) { fail error.conflict(why, code: "cannot_cancel") }
-
-  seat = @seats.get((term_id, order.student))
-    else panic("a seat stays for as long as it's charged for anything")
-  var refunded = seat.books(term, Amounts())
-  refunded.refund(order.paid_sheets())
-  @save_books(term_id, order.student, refunded)
-
-  for offer_id in @offers.all_by(it => it.vessel).under(id).keys() { @offers.remove(offer_id) }
-
-  canceled = Order { ..order, kept: order.kept.map(_ => Amounts()), is_canceled: true }
-  @orders.put(id, canceled)
-  canceled
-}
-
-pub fn State.has_enough_seats(self, term_id: Str, supply: Supply) -> Bool {
-  are_taken = @seats.all().under(term_id).map(row => row.read(seat => seat.is_taken(supply)))
-  are_taken.count(is_taken => is_taken) <= supply.seats
-}
-
-// Whether the term's supply covers all of its students, and what they've used.
-pub fn State.is_covered(self, term_id: Str) -> Bool {
-  term = @terms.get(term_id) else return false
-  @has_enough_seats(term_id, term.supply)
-    and @seats.all()
-      .under(term_id)
-      .all(row => row.read(seat => term.supply.is_within_share(seat.used)))
-}
-
-// Whether a revision leaves each jar all that's held in it, or else no wider a gap than it had.
-pub fn State.keeps_what_is_held(self, term_id: Str, term: Term, revised: Term) -> Bool {
-  now = @surpluses(term_id, revised, _ => true)
-  earlier = @surpluses(term_id, term, name => (now.get(name) else 0) < 0)
-  now.all((name, surplus) => surplus >= min(earlier.get(name) else 0, 0))
 }
 
 pub State is saved_state.Stored {
