@@ -1,11 +1,83 @@
-// The checks on the books that `State.rules` makes of every change. They work from the stored rows
-// alone, and not through `books`, so that a slip there isn't repeated here.
+// Every check on the books that `State.rules` makes of a change. They work from the stored rows
+// alone, and not through the code that the routes use, so that a slip there isn't repeated here.
 import ./amounts { Amounts }
 import ./mix { Material }
 import ./scale { Grams, Scale }
 import ./sheet { Line }
 import ./state { Order, Seat, State, Term }
-import ./supply { Name }
+import ./supply { Name, Supply }
+
+// A term has a seat for each student who takes one, and none of them is over their share.
+pub fn covers_every_seat(before: State, after: State) -> Bool {
+  terms_cover = after.terms.all_changes(before.terms, (id, was, now) => {
+    if was?.supply == now?.supply { return true }
+    term = now else return false
+    seats_taken(after, id, term.supply) <= term.supply.seats
+      and after.seats.all()
+        .under(id)
+        .all(row => row.read(seat => term.supply.is_within_share(seat.used)))
+  })
+
+  terms_cover and after.seats.all_changes(before.seats, ((term_id, _), was, now) => {
+    seat = now else return true
+    term = after.terms.get(term_id) else return false
+    was_taken = was is some(earlier) and is_taken(earlier, term.supply)
+    term.supply.is_within_share(seat.used)
+      and (was_taken or seats_taken(after, term_id, term.supply) <= term.supply.seats)
+  })
+}
+
+fn seats_taken(state: State, term_id: Str, supply: Supply) -> Int {
+  var taken = 0
+  for row in state.seats.all().under(term_id) {
+    if row.read(seat => is_taken(seat, supply)) { taken += 1 }
+  }
+
+  taken
+}
+
+// Its student is enrolled, or their orders took something that's now in a jar.
+fn is_taken(seat: Seat, supply: Supply) -> Bool {
+  seat.is_enrolled or supply.rations_any(seat.used) or supply.rations_any(seat.credited)
+}
+
+pub fn no_jar_is_overdrawn(before: State, after: State) -> Bool {
+  after.terms.all_changes(
+    before.terms,
+    (_, _, now) => now is some(term) and term.supply.is_within_jars(term.drawn),
+  )
+}
+
+// The teacher may drop an ingredient that was used, so this looks only at what has grown.
+pub fn takes_only_stocked(before: State, after: State) -> Bool {
+  draws_stocked = after.terms.all_changes(before.terms, (_, was, now) => {
+    term = now else return true
+    term.supply.stocks_all_added(was?.drawn else Amounts(), term.drawn)
+  })
+
+  charges_stocked = after.seats.all_changes(before.seats, ((term_id, _), was, now) => {
+    seat = now else return true
+    term = after.terms.get(term_id) else return false
+    term.supply.stocks_all_added(was?.used else Amounts(), seat.used)
+  })
+
+  draws_stocked and charges_stocked and uses_stocked_leftovers(before, after)
+}
+
+// A new order's leftovers have only what its term lists. Its charges can't show that, since a trace
+// in a small scoop rounds to nothing.
+fn uses_stocked_leftovers(before: State, after: State) -> Bool {
+  after.orders.all_changes(before.orders, (_, was, now) => {
+    if was is not none { return true }
+    order = now else return true
+    term = after.terms.get(order.term) else return false
+    materials_of(order).all(material => {
+      :leftover(id) = material else return true
+      leftover = before.shelf.get(id) else return true
+      leftover.contents.grams.all((name, _) => term.supply.stocks(name))
+    })
+  })
+}
 
 // Each gram that leaves the supply is either charged to one student or on the shelf. Only the
 // teacher's throwing a leftover out, which charges and credits nobody, takes one off the books.
@@ -235,21 +307,6 @@ pub fn new_leftovers_are_stocked(before: State, after: State) -> Bool {
     leftover = now else return true
     (_, term) = after.current_term() catch _ { return false }
     leftover.contents.grams.all((name, _) => term.supply.stocks(name))
-  })
-}
-
-// A new order's leftovers have only what its term lists. Its charges can't show that, since a trace
-// in a small scoop rounds to nothing.
-pub fn uses_stocked_leftovers(before: State, after: State) -> Bool {
-  after.orders.all_changes(before.orders, (_, was, now) => {
-    if was is not none { return true }
-    order = now else return true
-    term = after.terms.get(order.term) else return false
-    materials_of(order).all(material => {
-      :leftover(id) = material else return true
-      leftover = before.shelf.get(id) else return true
-      leftover.contents.grams.all((name, _) => term.supply.stocks(name))
-    })
   })
 }
 

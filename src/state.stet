@@ -208,19 +208,7 @@ pub State is saved_state.Stored {
     kept_own_share = tx.keeps_rule("a student spends only their own share", own_share)
     proved require kept_own_share
 
-    terms_cover = terms.all_changes(
-      before.terms,
-      (id, was, now) => was?.supply == now?.supply or after.is_covered(id),
-    )
-    seats_fit = seats.all_changes(before.seats, ((term_id, _), was, now) => {
-      seat = now else return true
-      term = terms.get(term_id) else return false
-      was_taken = was is some(earlier) and earlier.is_taken(term.supply)
-      term.supply.is_within_share(seat.used)
-        and (was_taken or after.has_enough_seats(term_id, term.supply))
-    })
-
-    tx.guard_rule("the supply covers every seat", terms_cover and seats_fit)
+    tx.guard_rule("the supply covers every seat", audit.covers_every_seat(before, after))
 
     recipes_are_fixed =
       recipes.all_changes(before.recipes, (_, was, now) => was is none or now is none)
@@ -234,11 +222,7 @@ pub State is saved_state.Stored {
       message: "You have too many recipes.",
     )
 
-    within_jars = terms.all_changes(
-      before.terms,
-      (_, _, now) => now is some(term) and term.supply.is_within_jars(term.drawn),
-    )
-    tx.guard_rule("no jar is overdrawn", within_jars)
+    tx.guard_rule("no jar is overdrawn", audit.no_jar_is_overdrawn(before, after))
 
     few_orders = orders.all_new_values(
       before.orders,
@@ -267,23 +251,7 @@ pub State is saved_state.Stored {
 
     tx.guard_rule("no gram is charged twice", audit.is_balanced(before, after, is_teacher))
 
-    // The teacher may drop an ingredient that was used, so this looks only at what has grown.
-    draws_stocked = terms.all_changes(before.terms, (_, was, now) => {
-      term = now else return true
-      term.supply.stocks_all_added(was?.drawn else Amounts(), term.drawn)
-    })
-
-    charges_stocked = seats.all_changes(before.seats, ((term_id, _), was, now) => {
-      seat = now else return true
-      term = terms.get(term_id) else return false
-      term.supply.stocks_all_added(was?.used else Amounts(), seat.used)
-    })
-
-    tx.guard_rule(
-      "only what the term lists is taken",
-      draws_stocked and charges_stocked and audit.uses_stocked_leftovers(before, after),
-    )
-
+    tx.guard_rule("only what the term lists is taken", audit.takes_only_stocked(before, after))
     tx.guard_rule("a seat is charged for just its own cups", audit.seats_match_cups(before, after))
     tx.guard_rule(
       "a cup gives up only what was offered",
