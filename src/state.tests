@@ -645,7 +645,7 @@ test "a cancellation undoes a whole order" {
   }) == rule
 
   expect broken_by("teacher", state => {
-    state.orders.insert("0", order_of(3))
+    state.orders.insert("0", Order { ..order_of(3), student: "teacher" })
     empty_and_cancel(edit state, "0")
   }) == rule
 
