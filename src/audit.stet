@@ -97,10 +97,9 @@ pub fn is_balanced(before: State, after: State, is_teacher: Bool) -> Bool {
   })
 }
 
-// A student's charges in a term rise and fall with what's in the cups that they ordered in it. So
-// a credit can only go to the seat that paid, and has to come out of a cup. Here a poured
-// row's buckets count as cups.
-pub fn seats_match_cups(before: State, after: State) -> Bool {
+// A student's charges in a term rise and fall with what's in the vessels that they ordered in it.
+// So a credit can only go to the seat that paid, and has to come out of a vessel.
+pub fn seats_match_vessels(before: State, after: State) -> Bool {
   // By seat and ingredient. `totals_match` would go through the orders again for each ingredient.
   var gaps = Map<(Text, Text), Map<Text, Grams>>()
   _ = after.seats.all_changes(before.seats, (key, was, now) => {
@@ -145,7 +144,7 @@ pub fn credits_are_recorded(before: State, after: State) -> Bool {
   })
 }
 
-// What was in the cups of this seat's orders that the change cancels.
+// What was in the vessels of this seat's orders that the change cancels.
 fn refunded(before: State, after: State, seat: (Text, Text)) -> Amounts {
   var total = Amounts()
   _ = after.orders.all_changes(before.orders, (_, was, now) => {
@@ -164,7 +163,7 @@ fn is_cancellation(was: Order?, now: Order?) -> Bool {
   now?.is_canceled == true and was?.is_canceled != true
 }
 
-// A cancellation empties an order's cups, and changes nothing else in it. The order is from the
+// A cancellation empties an order's vessels, and changes nothing else in it. The order is from the
 // latest term, and has neither taken from the shelf nor given to it.
 pub fn cancels_whole_orders(before: State, after: State) -> Bool {
   after.orders.all_changes(before.orders, (_, was, now) => {
@@ -266,7 +265,7 @@ fn note(edit names: Set<Text>, versions: [Amounts?]) -> Bool {
 
 // Apart from its cancellation, a placed order stays as it is, except that a cup or a bucket gives
 // up what was offered from it. That uses up the offer.
-pub fn cups_give_only_offers(before: State, after: State) -> Bool {
+pub fn vessels_give_only_offers(before: State, after: State) -> Bool {
   after.orders.all_changes(before.orders, (id, was, now) => {
     if is_cancellation(was, now) { return true }  // `cancels_whole_orders` checks that.
     placed = was else return true

@@ -169,7 +169,8 @@ fn Books.charge(edit self, sheets: [List<Line>]) -> Map<Text, Amounts> {
   scooped
 }
 
-// Charges for these sheets, and returns the raw ingredients that end up in each one's cup.
+// Charges for these sheets, and returns the raw ingredients that end up in each one's vessel,
+// which is a cup or a bucket.
 pub fn Books.fill(edit self, sheets: [List<Line>]) -> List<Amounts> {
   claim every name: Text {
     @used.of(name).units == (old @used).of(name).units + cost(sheets, old @shelf, name)
@@ -183,14 +184,15 @@ pub fn Books.fill(edit self, sheets: [List<Line>]) -> List<Amounts> {
     gave(old @shelf, @shelf, id, called_for(sheets, :leftover(id)))
   }
 
-  // The student pays for just what leaves the supply and the shelf, and all of it is in the cups.
+  // The student pays for just what leaves the supply and the shelf, and all of it is in the
+  // vessels.
   claim every name: Text {
     @used.of(name).units - (old @used).of(name).units
       == called_for(sheets, :ingredient(name)) + shelved(old @shelf, name) - shelved(@shelf, name)
   }
 
   claim every name: Text {
-    in_cups(result, name) == @used.of(name).units - (old @used).of(name).units
+    in_vessels(result, name) == @used.of(name).units - (old @used).of(name).units
   }
 
   // An order is never a credit, and one that can be paid for overdraws no share and no jar.
@@ -207,23 +209,25 @@ pub fn Books.fill(edit self, sheets: [List<Line>]) -> List<Amounts> {
     }
   }
 
-  claim result.size == sheets.size and every at, cup in result { is_made_from(cup, sheets[at]) }
+  claim result.size == sheets.size
+    and every at, vessel in result { is_made_from(vessel, sheets[at]) }
 
-  var scooped = @charge(sheets), cups = List<Amounts>()
+  var scooped = @charge(sheets), vessels = List<Amounts>()
   spec charged = scooped
   for done, lines in sheets {
-    invariant cups.size == done and every i, cup in cups { is_made_from(cup, sheets[i]) }
+    invariant vessels.size == done
+      and every i, vessel in vessels { is_made_from(vessel, sheets[i]) }
     invariant every id: Text {
       leftover_weight(scooped, id)
         == leftover_weight(charged, id) - called_for(sheets[..done], :leftover(id))
     }
 
     invariant every name: Text {
-      in_cups(cups, name) + shelved(scooped, name)
+      in_vessels(vessels, name) + shelved(scooped, name)
         == called_for(sheets[..done], :ingredient(name)) + shelved(charged, name)
     }
 
-    cups.push(fill_cup(lines, edit scooped))
+    vessels.push(fill_vessel(lines, edit scooped))
   }
 
   prove every id: Text { leftover_weight(scooped, id) == 0 }
@@ -231,11 +235,11 @@ pub fn Books.fill(edit self, sheets: [List<Line>]) -> List<Amounts> {
     an_empty_shelf_has_nothing(scooped, name)
   }
 
-  cups
+  vessels
 }
 
 // Takes this sheet's part of what was `scooped` for the whole order.
-fn fill_cup(lines: [Line], edit scooped: Map<Text, Amounts>) -> Amounts {
+fn fill_vessel(lines: [Line], edit scooped: Map<Text, Amounts>) -> Amounts {
   claim is_made_from(result, lines)
   claim every id: Text {
     leftover_weight(scooped, id)
@@ -247,38 +251,40 @@ fn fill_cup(lines: [Line], edit scooped: Map<Text, Amounts>) -> Amounts {
       == sheet.weight_of(lines, :ingredient(name)) + shelved(old scooped, name)
   }
 
-  var cup = Amounts()
+  var vessel = Amounts()
   for at, line in lines {
-    invariant is_made_from(cup, lines[..at])
+    invariant is_made_from(vessel, lines[..at])
     invariant every id: Text {
       leftover_weight(scooped, id)
         == leftover_weight(old scooped, id) - sheet.weight_of(lines[..at], :leftover(id))
     }
 
     invariant every name: Text {
-      cup.of(name).units + shelved(scooped, name)
+      vessel.of(name).units + shelved(scooped, name)
         == sheet.weight_of(lines[..at], :ingredient(name)) + shelved(old scooped, name)
     }
 
     match line.material {
-      :ingredient(name) => cup.add(name, line.grams)
+      :ingredient(name) => vessel.add(name, line.grams)
       // allow(slow-guard): the scoop itself visits each ingredient anyway.
-      :leftover(id) => cup.add_all(scooped[id].scoop(line.grams))
+      :leftover(id) => vessel.add_all(scooped[id].scoop(line.grams))
       :bucket(_) => panic("a pour is paid for by its bucket's sheet")
     }
   }
 
-  cup
+  vessel
 }
 
-// The cup weighs what its sheet does, and has all of that sheet's fresh ingredients.
-spec fn is_made_from(cup: Amounts, lines: [Line]) -> Bool {
-  cup.milligrams() == sheet.weight(lines) and every name: Text {
-    cup.of(name).units >= sheet.weight_of(lines, :ingredient(name))
+// The vessel weighs what its sheet does, and has all of that sheet's fresh ingredients.
+spec fn is_made_from(vessel: Amounts, lines: [Line]) -> Bool {
+  vessel.milligrams() == sheet.weight(lines) and every name: Text {
+    vessel.of(name).units >= sheet.weight_of(lines, :ingredient(name))
   }
 }
 
-pub spec fn in_cups(cups: [Amounts], name: Text) -> Int { cups.sum(cup => cup.of(name).units) }
+pub spec fn in_vessels(vessels: [Amounts], name: Text) -> Int {
+  vessels.sum(vessel => vessel.of(name).units)
+}
 
 // Takes back the charge for sheets that were never mixed. They can't call for a leftover.
 pub fn Books.refund(edit self, sheets: [List<Line>]) {

@@ -36,8 +36,8 @@ fn Plan.shortages(self, funds: Books) -> List<Shortage> {
 pub fn Plan.carry_out(self, edit funds: Books) -> List<Amounts> {
   // The student pays once, and between them the cups and buckets hold just what was paid for.
   claim every name: Text {
-    books.in_cups(result, name) == funds.used.of(name).units - (old funds).used.of(name).units
-      and books.in_cups(result, name) == books.cost(@paid_sheets(), (old funds).shelf, name)
+    books.in_vessels(result, name) == funds.used.of(name).units - (old funds).used.of(name).units
+      and books.in_vessels(result, name) == books.cost(@paid_sheets(), (old funds).shelf, name)
   }
 
   claim result.size == @sheets.size + if @buckets is none { 0 } else { 2 }
@@ -51,7 +51,7 @@ pub fn Plan.carry_out(self, edit funds: Books) -> List<Amounts> {
   }
 
   mixed = funds.fill(@paid_sheets())
-  if @buckets is none { mixed } else { pour.into_cups(@sheets, mixed[0], mixed[1]) }
+  if @buckets is none { mixed } else { pour.into_vessels(@sheets, mixed[0], mixed[1]) }
 }
 
 pub type Verdict =

@@ -179,7 +179,7 @@ pub fn Row.too_little(self, steps: Steps, scale: Scale) -> List<Material> {
 
 // Pours the tiles in order, from buckets that hold `from` and `to`. Returns what's in each cup, and
 // then what stays in each bucket.
-pub fn into_cups(pours: [List<Line>], take from: Amounts, take to: Amounts) -> List<Amounts> {
+pub fn into_vessels(pours: [List<Line>], take from: Amounts, take to: Amounts) -> List<Amounts> {
   claim result.size == pours.size + 2
   claim every at, lines in pours { result[at].milligrams() == sheet.weight(lines) }
   claim result[pours.size].milligrams()
@@ -189,7 +189,7 @@ pub fn into_cups(pours: [List<Line>], take from: Amounts, take to: Amounts) -> L
 
   // Pouring makes or loses none of any ingredient.
   claim every name: Text {
-    books.in_cups(result, name) == (old from).of(name).units + (old to).of(name).units
+    books.in_vessels(result, name) == (old from).of(name).units + (old to).of(name).units
   }
 
   var cups = List<Amounts>()
@@ -201,7 +201,7 @@ pub fn into_cups(pours: [List<Line>], take from: Amounts, take to: Amounts) -> L
     invariant to.milligrams()
       == (old to).milligrams() - books.called_for(pours[..done], :bucket(:to))
     invariant every name: Text {
-      books.in_cups(cups, name) + from.of(name).units + to.of(name).units
+      books.in_vessels(cups, name) + from.of(name).units + to.of(name).units
         == (old from).of(name).units + (old to).of(name).units
     }
 

@@ -31,7 +31,7 @@ test "a middle tile's odd step can make a bucket too heavy" {
 
 test "each pour is a scoop of what the earlier ones left" {
   from = amounts_of([("cobalt", 0.002), ("frit", 2.998)])
-  filled = into_cups(blue_to_green(4).pours(15, tenths), from, amounts_of([("silica", 3)]))
+  filled = into_vessels(blue_to_green(4).pours(15, tenths), from, amounts_of([("silica", 3)]))
   expect filled.map(cup => cup.of("cobalt")) == [0.001, 0.001, 0, 0, 0, 0]
   expect filled[2] == amounts_of([("frit", 0.5), ("silica", 1)])
 }
@@ -43,7 +43,7 @@ test "the pours fill each cup, and leave the extra in each bucket" (
 ) {
   row = blue_to_green(tiles, extra)
   buckets = row.buckets(steps, tenths)
-  filled = into_cups(
+  filled = into_vessels(
     row.pours(steps, tenths),
     amounts_of([("blue", buckets.from.grams)]),
     amounts_of([("green", buckets.to.grams)]),

@@ -1,4 +1,4 @@
-// Weighing sheets: how much of each material goes into one cup.
+// Weighing sheets: how much of each material goes into one cup or bucket.
 part proofs/sheet
 
 import big { Nat }
@@ -10,7 +10,7 @@ import ./scale { Grams, Scale, Steps, max_steps }
 
 pub data Line is Json { material: Material, grams: Grams }
 
-// The sheet for a cup that weighs `steps`. It can only be followed if nothing is `too_little`.
+// The sheet for a vessel that weighs `steps`. It can only be followed if nothing is `too_little`.
 pub fn weigh(mix: Mix, steps: Steps, scale: Scale) -> List<Line> {
   claim result.size == mix.materials.size
   claim every at, line in result { line.material == mix.materials[at] }

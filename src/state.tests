@@ -267,8 +267,8 @@ test "only the teacher takes a leftover off the books, and only all of it" {
 }
 
 // The class's totals balance in each of these.
-test "a seat is charged for just its own cups" {
-  rule = "a seat is charged for just its own cups"
+test "a seat is charged for just its own vessels" {
+  rule = "a seat is charged for just its own vessels"
   var busy = after_an_order()
   spend(edit busy, 2)
   busy.terms.insert("autumn", spring())
@@ -295,8 +295,8 @@ test "a seat is charged for just its own cups" {
   }) == rule
 }
 
-test "a cup gives up only what was offered" {
-  rule = "a cup gives up only what was offered"
+test "a vessel gives up only what was offered" {
+  rule = "a vessel gives up only what was offered"
   offered = after_an_order()
   expect broken_from(offered, "teacher", state => give_back(edit state, 2.001, 2.001)) == rule
   expect broken_from(offered, "teacher", state => give_back(edit state, 1.999, 1.999)) == rule
@@ -435,7 +435,7 @@ test "a bucket's offer comes out of that bucket alone" {
     put_on_shelf(edit state, 0.5)
   })
 
-  expect if at == 2 { broken is none } else { broken == "a cup gives up only what was offered" }
+  expect if at == 2 { broken is none } else { broken == "a vessel gives up only what was offered" }
 }
 
 test "a new poured row adds up, and its buckets come from the stock" {
@@ -606,7 +606,7 @@ test "only the teacher cancels an order" {
 }
 
 test "a cancellation refunds just what the order cost, to its student, and not as a credit" {
-  rule = "a seat is charged for just its own cups"
+  rule = "a seat is charged for just its own vessels"
   var busy = after_an_order()
   spend(edit busy, 2)
   busy.seats.insert(("spring", "bo"), Seat { name: "bo", used: cobalt(4) })
@@ -674,7 +674,7 @@ test "a canceled order stays canceled, and isn't on offer" {
   expect broken_from(canceled, "ann", state => state.offers.insert("offer", offer_of_two)) == rule
   expect broken_from(canceled, "teacher", state => {
     _ = state.orders.update("0", order => { order.is_canceled = false })
-  }) == "a cup gives up only what was offered"
+  }) == "a vessel gives up only what was offered"
 }
 
 test "in older data, an order can be canceled unless it has given to the shelf" {

@@ -24,7 +24,7 @@ proof fn smaller_is_affordable(
               <= sheet.weight_of(sheet.sheet_for(cup, small, scale), material)
               <= sheet.weight_of(sheet.sheet_for(cup, large, scale), material)
           } by {
-            sheet.a_larger_cup_never_needs_less(cup, small, large, scale, material)
+            sheet.a_larger_vessel_never_needs_less(cup, small, large, scale, material)
           }
         }
         :poured(row) => pour.a_larger_row_never_needs_less(row, small, large, scale, material)

@@ -34,14 +34,14 @@ pub proof fn a_larger_row_never_needs_less(
     <= books.called_for(row.sheets_for(small, scale), material)
     <= books.called_for(row.sheets_for(large, scale), material)
 
-  sheet.a_larger_cup_never_needs_less(
+  sheet.a_larger_vessel_never_needs_less(
     row.from,
     row.in_bucket(:from, small),
     row.in_bucket(:from, large),
     scale,
     material,
   )
-  sheet.a_larger_cup_never_needs_less(
+  sheet.a_larger_vessel_never_needs_less(
     row.to,
     row.in_bucket(:to, small),
     row.in_bucket(:to, large),

@@ -1,7 +1,7 @@
 // What the search for the largest affordable order needs to know of a sheet.
 part of sheet
 
-pub proof fn a_larger_cup_never_needs_less(
+pub proof fn a_larger_vessel_never_needs_less(
   mix: Mix,
   small: Steps,
   large: Steps,

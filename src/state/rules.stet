@@ -104,10 +104,16 @@ fn rules_on_the_books(before: State, after: State, edit tx: Tx) {
 
   // Charges
   tx.guard_rule("no gram is charged twice", audit.is_balanced(before, after, is_teacher))
-  tx.guard_rule("a seat is charged for just its own cups", audit.seats_match_cups(before, after))
+  tx.guard_rule(
+    "a seat is charged for just its own vessels",
+    audit.seats_match_vessels(before, after),
+  )
 
   // Changes to an order
-  tx.guard_rule("a cup gives up only what was offered", audit.cups_give_only_offers(before, after))
+  tx.guard_rule(
+    "a vessel gives up only what was offered",
+    audit.vessels_give_only_offers(before, after),
+  )
   tx.guard_rule("a cancellation undoes a whole order", audit.cancels_whole_orders(before, after))
   tx.guard_rule("a canceled order isn't on offer", audit.offers_nothing_canceled(before, after))
 
