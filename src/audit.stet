@@ -6,6 +6,7 @@ import ./scale { Grams, Scale }
 import ./sheet { Line }
 import ./state { Order, Seat, State, Term }
 import ./supply { Name, Supply }
+import ./vessels { Vessel }
 
 // A term has a seat for each student who takes one, and none of them is over their share.
 pub fn covers_every_seat(before: State, after: State) -> Bool {
@@ -103,18 +104,20 @@ pub fn seats_match_vessels(before: State, after: State) -> Bool {
   // By seat and ingredient. `totals_match` would go through the orders again for each ingredient.
   var gaps = Map<(Text, Text), Map<Text, Grams>>()
   _ = after.seats.all_changes(before.seats, (key, was, now) => {
-    if was is some(seat) { tally(edit gaps.get_or_insert(key, Map()), [seat.used], -1) }
-    if now is some(seat) { tally(edit gaps.get_or_insert(key, Map()), [seat.used], 1) }
+    if was is some(seat) { tally(edit gaps.get_or_insert(key, Map()), seat.used, -1) }
+    if now is some(seat) { tally(edit gaps.get_or_insert(key, Map()), seat.used, 1) }
     true
   })
 
   _ = after.orders.all_changes(before.orders, (_, was, now) => {
     if was is some(order) {
-      tally(edit gaps.get_or_insert((order.term, order.student), Map()), order.kept, 1)
+      edit gap = gaps.get_or_insert((order.term, order.student), Map())
+      for_each_vessel(order, kept => tally(edit gap, kept, 1))
     }
 
     if now is some(order) {
-      tally(edit gaps.get_or_insert((order.term, order.student), Map()), order.kept, -1)
+      edit gap = gaps.get_or_insert((order.term, order.student), Map())
+      for_each_vessel(order, kept => tally(edit gap, kept, -1))
     }
 
     true
@@ -123,10 +126,8 @@ pub fn seats_match_vessels(before: State, after: State) -> Bool {
   gaps.all((_, gap) => gap.all((_, grams) => grams == 0))
 }
 
-fn tally(edit totals: Map<Text, Grams>, mixtures: [Amounts], sign: Int) {
-  for mixture in mixtures {
-    for name, grams in mixture.grams { totals.get_or_insert(name, 0) += grams * sign }
-  }
+fn tally(edit totals: Map<Text, Grams>, mixture: Amounts, sign: Int) {
+  for name, grams in mixture.grams { totals.get_or_insert(name, 0) += grams * sign }
 }
 
 // A seat's `credited` rises by just what its charges fall by, apart from a cancellation. So nothing
@@ -150,7 +151,7 @@ fn refunded(before: State, after: State, seat: (Text, Text)) -> Amounts {
   _ = after.orders.all_changes(before.orders, (_, was, now) => {
     placed = was else return true
     if is_cancellation(was, now) and (placed.term, placed.student) == seat {
-      for cup in placed.kept { total.add_all(cup) }
+      for_each_vessel(placed, kept => total.add_all(kept))
     }
 
     true
@@ -170,11 +171,13 @@ pub fn cancels_whole_orders(before: State, after: State) -> Bool {
     if not is_cancellation(was, now) { return true }
     placed = was else return false
     fresh = materials_of(placed).keys().filter(material => material is :ingredient(_))
-    now == Order { ..placed, kept: placed.kept.map(_ => Amounts()), is_canceled: true }
+    now is some(order)
+      and order == Order { ..placed, kept: order.kept, is_canceled: true }
+      and has_same_vessels(order, placed)
+      and milligrams_kept(order) == 0
       and after.terms.all().after(placed.term).count() == 0
       and materials_of(placed).all(material => material is not :leftover(_))
-      and placed.kept.sum(cup => cup.total().units)
-        == fresh.sum(material => weighed(placed, material))
+      and milligrams_kept(placed) == fresh.sum(material => weighed(placed, material))
   })
 }
 
@@ -270,21 +273,37 @@ pub fn vessels_give_only_offers(before: State, after: State) -> Bool {
     if is_cancellation(was, now) { return true }  // `cancels_whole_orders` checks that.
     placed = was else return true
     order = now else return false
-    if order != Order { ..placed, kept: order.kept } or order.kept.size != placed.kept.size {
+    if order != Order { ..placed, kept: order.kept } or not has_same_vessels(order, placed) {
       return false
     }
 
-    for at, cup in order.kept {
-      earlier = placed.kept[at]
-      if cup == earlier { continue }
-      (offer_id, offer) =
-        before.offers.find(it => it.vessel, (id, order.vessels()[at].key())) else return false
-      if after.offers.has(offer_id) or earlier.total() - cup.total() != offer.grams { return false }
-      if cup.grams.any((name, grams) => grams > earlier.of(name)) { return false }
+    for at, cup in order.kept.cups {
+      if not gives_only_its_offer(before, after, id, :cup(at + 1), placed.kept.cups[at], cup) {
+        return false
+      }
     }
 
-    true
+    earlier = placed.kept.buckets else return true
+    order.kept.buckets is some(later)
+      and gives_only_its_offer(before, after, id, :bucket(:from), earlier.from, later.from)
+      and gives_only_its_offer(before, after, id, :bucket(:to), earlier.to, later.to)
   })
+}
+
+fn gives_only_its_offer(
+  before: State,
+  after: State,
+  order_id: Text,
+  vessel: Vessel,
+  was: Amounts,
+  now: Amounts,
+) -> Bool {
+  if now == was { return true }
+  (offer_id, offer) =
+    before.offers.find(it => it.vessel, (order_id, vessel.key())) else return false
+  not after.offers.has(offer_id)
+    and was.total() - now.total() == offer.grams
+    and now.grams.all((name, grams) => grams <= was.of(name))
 }
 
 // What's left of a leftover may be less, but it was enough for the latest scale when it was
@@ -316,7 +335,7 @@ pub fn new_orders_add_up(before: State, after: State) -> Bool {
     order = now else return true
     term = after.terms.get(order.term) else return false
     after.terms.all().after(order.term).count() == 0
-      and order.sheets.all(lines => can_be_weighed(lines, order.grams, term.scale))
+      and order.plan.sheets.all(lines => can_be_weighed(lines, order.plan.grams, term.scale))
       and shows_its_cost(order, term)
       and pours_match_buckets(order, term.scale)
   })
@@ -331,11 +350,13 @@ fn can_be_weighed(lines: [Line], grams: Grams, scale: Scale) -> Bool {
 // keeps all that wasn't poured from it, which is the same for both.
 fn pours_match_buckets(order: Order, scale: Scale) -> Bool {
   (from, to) = (weighed(order, :bucket(:from)), weighed(order, :bucket(:to)))
-  buckets = order.buckets else return from + to == 0
+  buckets = order.plan.buckets else return from + to == 0
   extra = buckets.from.grams.units - from
-  from + to == order.sheets.size * order.grams.units
+  from + to == order.plan.sheets.size * order.plan.grams.units
     and buckets.to.grams.units - to == extra
-    and order.kept.last_items(2).all(left => left.total().units == extra)
+    and order.kept.buckets is some(left)
+    and left.from.total().units == extra
+    and left.to.total().units == extra
     and can_be_weighed(buckets.from.sheet, buckets.from.grams, scale)
     and can_be_weighed(buckets.to.sheet, buckets.to.grams, scale)
 }
@@ -344,14 +365,15 @@ fn pours_match_buckets(order: Order, scale: Scale) -> Bool {
 // any buckets.
 fn shows_its_cost(order: Order, term: Term) -> Bool {
   var rationed = Map<Text, Grams>()
-  for cup in order.kept {
-    for name, grams in cup.grams {
+  for_each_vessel(order, kept => {
+    for name, grams in kept.grams {
       if term.supply.jars.has(name) { rationed.get_or_insert(name, 0) += grams }
     }
-  }
+  })
 
-  order.kept.size == order.sheets.size + (if order.buckets is none { 0 } else { 2 })
-    and order.kept[..order.sheets.size].all(cup => cup.total() == order.grams)
+  order.kept.cups.size == order.plan.sheets.size
+    and (order.kept.buckets is none) == (order.plan.buckets is none)
+    and order.kept.cups.all(cup => cup.total() == order.plan.grams)
     and order.charges == rationed
 }
 
@@ -390,10 +412,28 @@ pub fn sheets_match_stock(before: State, after: State) -> Bool {
     })
 }
 
+fn for_each_vessel(order: Order, visit: fn(Amounts)) {
+  for cup in order.kept.cups { visit(cup) }
+  if order.kept.buckets is some(buckets) {
+    visit(buckets.from)
+    visit(buckets.to)
+  }
+}
+
+fn milligrams_kept(order: Order) -> Int {
+  var total = 0
+  for_each_vessel(order, kept => total += kept.total().units)
+  total
+}
+
+fn has_same_vessels(a: Order, b: Order) -> Bool {
+  a.kept.cups.size == b.kept.cups.size and (a.kept.buckets is none) == (b.kept.buckets is none)
+}
+
 // What's on any of the order's sheets, including its buckets'.
 fn materials_of(order: Order) -> Set<Material> {
-  var found = Set.of(order.sheets.flat_map(lines => lines.map(line => line.material)))
-  if order.buckets is some(buckets) {
+  var found = Set.of(order.plan.sheets.flat_map(lines => lines.map(line => line.material)))
+  if order.plan.buckets is some(buckets) {
     found.extend((buckets.from.sheet + buckets.to.sheet).map(line => line.material))
   }
 
@@ -405,8 +445,8 @@ fn taken_by(order: Order, material: Material) -> Int {
 }
 
 fn weighed(order: Order, material: Material) -> Int {
-  in_cups = order.sheets.sum(lines => on_sheet(lines, material))
-  buckets = order.buckets else return in_cups
+  in_cups = order.plan.sheets.sum(lines => on_sheet(lines, material))
+  buckets = order.plan.buckets else return in_cups
   in_cups + on_sheet(buckets.from.sheet, material) + on_sheet(buckets.to.sheet, material)
 }
 

@@ -222,11 +222,9 @@ fn save_once<T: GlazeRequest>(caller: SignedIn<Text>, request: Request, wanted: 
       student_name: seat.name,
       title: cups.title,
       placed_at: tx.now,
-      grams,
-      sheets,
+      plan: Plan { grams, sheets, buckets },
       charges,
       kept,
-      buckets,
       leftovers: leftovers else Map(),
     }
 
@@ -251,7 +249,8 @@ data OrderView is Json {
 }
 
 fn view(id: Str, order: Order) -> OrderView {
-  Order { student_name, title, placed_at, grams, sheets, buckets, charges, .. } = order
+  Order { student_name, title, placed_at, charges, .. } = order
+  Plan { grams, sheets, buckets } = order.plan
   canceled = if order.is_canceled { true } else { none }
   OrderView {
     id,

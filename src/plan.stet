@@ -1,12 +1,12 @@
 // Decides an order. A batch is one cup, and a row of tiles is a cup for each tile.
 part proofs/plan
 
-import ./amounts { Amounts }
 import ./books { Books, Shortage }
 import ./mix { Material, Mix }
 import ./pour { Buckets, Row }
 import ./scale { Grams, Scale, Steps, max_steps }
 import ./sheet { Line }
+import ./vessels { Contents }
 
 // How an order's cups are made: each weighed from scratch, or all poured from two buckets.
 pub type Method = weighed(List<Mix>) | poured(Row)
@@ -19,7 +19,7 @@ pub fn Method.mixes(self) -> List<Mix> {
   }
 }
 
-// A sheet for each cup. Every cup weighs `grams`.
+// A sheet for each cup. Every cup weighs `grams`. An order is saved with its plan.
 pub data Plan { grams: Grams, sheets: List<List<Line>>, buckets: Buckets? = none }
 
 // The sheets that the student pays for. A pour only moves what its bucket's sheet has paid for.
@@ -32,26 +32,31 @@ fn Plan.shortages(self, funds: Books) -> List<Shortage> {
   if @buckets is none { funds.shortages(@sheets) } else { funds.shortages(@paid_sheets()) }
 }
 
-// Charges the student. Returns what's then in each cup, followed by what's in any buckets.
-pub fn Plan.carry_out(self, edit funds: Books) -> List<Amounts> {
+// Charges the student. Returns what's then in each vessel.
+pub fn Plan.carry_out(self, edit funds: Books) -> Contents {
   // The student pays once, and between them the cups and buckets hold just what was paid for.
   claim every name: Text {
-    books.in_vessels(result, name) == funds.used.of(name).units - (old funds).used.of(name).units
-      and books.in_vessels(result, name) == books.cost(@paid_sheets(), (old funds).shelf, name)
+    result.milligrams_of(name) == funds.used.of(name).units - (old funds).used.of(name).units
+      and result.milligrams_of(name) == books.cost(@paid_sheets(), (old funds).shelf, name)
   }
 
-  claim result.size == @sheets.size + if @buckets is none { 0 } else { 2 }
-  claim every at, lines in @sheets { result[at].milligrams() == sheet.weight(lines) }
+  claim result.cups.size == @sheets.size and (result.buckets is none) == (@buckets is none)
+  claim every at, lines in @sheets { result.cups[at].milligrams() == sheet.weight(lines) }
   claim every name: Text { funds.used.of(name) >= (old funds).used.of(name) }
   claim if @buckets is some(buckets) {
-    result[@sheets.size].milligrams()
+    result.buckets is some(left)
+      and left.from.milligrams()
         == sheet.weight(buckets.from.sheet) - books.called_for(@sheets, :bucket(:from))
-      and result[@sheets.size + 1].milligrams()
+      and left.to.milligrams()
         == sheet.weight(buckets.to.sheet) - books.called_for(@sheets, :bucket(:to))
   }
 
   mixed = funds.fill(@paid_sheets())
-  if @buckets is none { mixed } else { pour.into_vessels(@sheets, mixed[0], mixed[1]) }
+  if @buckets is none {
+    Contents { cups: mixed }
+  } else {
+    pour.into_vessels(@sheets, mixed[0], mixed[1])
+  }
 }
 
 pub type Verdict =

@@ -9,6 +9,7 @@ import ./mix { End, Material, Mix }
 import ./rounding { nearest }
 import ./scale { Grams, Scale, Steps, max_steps }
 import ./sheet { Line }
+import ./vessels { Contents, InBuckets }
 
 pub type TileCount = Int where 2 <= it <= 25
 
@@ -177,19 +178,18 @@ pub fn Row.too_little(self, steps: Steps, scale: Scale) -> List<Material> {
   found.keys()
 }
 
-// Pours the tiles in order, from buckets that hold `from` and `to`. Returns what's in each cup, and
-// then what stays in each bucket.
-pub fn into_vessels(pours: [List<Line>], take from: Amounts, take to: Amounts) -> List<Amounts> {
-  claim result.size == pours.size + 2
-  claim every at, lines in pours { result[at].milligrams() == sheet.weight(lines) }
-  claim result[pours.size].milligrams()
-    == (old from).milligrams() - books.called_for(pours, :bucket(:from))
-  claim result[pours.size + 1].milligrams()
-    == (old to).milligrams() - books.called_for(pours, :bucket(:to))
+// Pours the tiles in order, from buckets that hold `from` and `to`.
+pub fn into_vessels(pours: [List<Line>], take from: Amounts, take to: Amounts) -> Contents {
+  claim result.cups.size == pours.size
+  claim every at, lines in pours { result.cups[at].milligrams() == sheet.weight(lines) }
+  claim result.buckets is some(left)
+    and left.from.milligrams() == (old from).milligrams() - books.called_for(pours, :bucket(:from))
+  claim result.buckets is some(left)
+    and left.to.milligrams() == (old to).milligrams() - books.called_for(pours, :bucket(:to))
 
   // Pouring makes or loses none of any ingredient.
   claim every name: Text {
-    books.in_vessels(result, name) == (old from).of(name).units + (old to).of(name).units
+    result.milligrams_of(name) == (old from).of(name).units + (old to).of(name).units
   }
 
   var cups = List<Amounts>()
@@ -208,7 +208,7 @@ pub fn into_vessels(pours: [List<Line>], take from: Amounts, take to: Amounts) -
     cups.push(pour_cup(lines, edit from, edit to))
   }
 
-  cups + [from, to]
+  Contents { cups, buckets: InBuckets { from, to } }
 }
 
 fn pour_cup(lines: [Line], edit from: Amounts, edit to: Amounts) -> Amounts {

@@ -32,8 +32,9 @@ test "a middle tile's odd step can make a bucket too heavy" {
 test "each pour is a scoop of what the earlier ones left" {
   from = amounts_of([("cobalt", 0.002), ("frit", 2.998)])
   filled = into_vessels(blue_to_green(4).pours(15, tenths), from, amounts_of([("silica", 3)]))
-  expect filled.map(cup => cup.of("cobalt")) == [0.001, 0.001, 0, 0, 0, 0]
-  expect filled[2] == amounts_of([("frit", 0.5), ("silica", 1)])
+  expect filled.cups.map(cup => cup.of("cobalt")) == [0.001, 0.001, 0, 0]
+  expect filled.buckets == InBuckets { from: Amounts(), to: Amounts() }
+  expect filled.cups[2] == amounts_of([("frit", 0.5), ("silica", 1)])
 }
 
 test "the pours fill each cup, and leave the extra in each bucket" (
@@ -48,6 +49,6 @@ test "the pours fill each cup, and leave the extra in each bucket" (
     amounts_of([("blue", buckets.from.grams)]),
     amounts_of([("green", buckets.to.grams)]),
   )
-  expect filled.map(each => each.total())
-    == List.filled(tiles, tenths.step * steps) + List.filled(2, tenths.step * extra)
+  expect filled.cups.map(cup => cup.total()) == List.filled(tiles, tenths.step * steps)
+  expect End.all.all(end => filled.of(:bucket(end))?.total() == tenths.step * extra)
 }

@@ -10,8 +10,9 @@ import ./inputs { NoBody, NoQuery }
 import ./mix { End }
 import ./pages { Page, Wanted }
 import ./scale { Grams, Scale, Weight }
-import ./state { database, CupNumber, Leftover, Offer, Order, State, Vessel }
+import ./state { database, Leftover, Offer, Order, State }
 import ./supply { Supply }
+import ./vessels { CupNumber, Vessel }
 
 pub fn add_routes(edit router: http.Router<Text>) {
   router.write("POST /offers", make_offer)
@@ -30,7 +31,7 @@ fn NewOffer.vessel(self, order: Order) -> Vessel {
   match (@cup, @bucket) {
     (some(cup), none) => :cup(cup)
     (none, some(end)) => :bucket(end)
-    (none, none) if order.sheets.size == 1 => :cup(1)
+    (none, none) if order.plan.sheets.size == 1 => :cup(1)
     (none, none) =>
       fail error.new(422, "Say which cup of the row this is from.", code: "unknown_cup")
     (some(_), some(_)) =>
@@ -87,9 +88,8 @@ fn make_offer(caller: SignedIn<Text>, request: Request, new: NewOffer, _: NoQuer
   database.write(request, caller, (state, tx) => {
     order = access.writer_for(state, tx).order(state, new.order)
     vessel = new.vessel(order)
-    at = order.vessels().find(vessel)
+    kept = order.kept.of(vessel)
       else fail error.new(422, "That order has no such {noun(vessel)}.", code: "unknown_cup")
-    kept = order.kept[at]
     if new.grams > kept.total() {
       fail error.conflict("That {noun(vessel)} can't have that much left.", code: "more_than_made")
     }
@@ -146,15 +146,15 @@ fn accept_offer(
   database.write(request, teacher, (state, tx) => {
     offer = error.found(state.offers.get(id))
     var order = state.orders.get(offer.order) else panic("orders are never removed")
-    at = order.vessels().find(offer.vessel) else panic("the order had it when it was offered")
+    edit kept = order.kept.of(offer.vessel) else panic("the order had it when it was offered")
 
     // The scale or the supply may have changed while the offer waited.
     term = state.current_term().1
     check_enough_to_weigh(offer.grams, term.scale)
-    check_usable(offer.vessel, order.kept[at], term.supply)
+    check_usable(offer.vessel, kept, term.supply)
 
     // allow(slow-guard): the scoop itself visits each ingredient anyway.
-    contents = order.kept[at].scoop(offer.grams)
+    contents = kept.scoop(offer.grams)
     has_seat = state.seats.update((order.term, order.student), seat => {
       seat.used.subtract(contents)
       seat.credited.add_all(contents)

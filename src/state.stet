@@ -1,5 +1,5 @@
 // The saved rows and their tables. Each part of this module says what it does with them.
-part state/holding, state/ledger, state/rules
+part state/holding, state/ledger, state/rules, state/upgrades
 
 import error
 import json { Json }
@@ -8,12 +8,13 @@ import server/store
 import ./amounts { Amounts }
 import ./audit
 import ./books { Books }
-import ./mix { End, Mix }
+import ./mix { Mix }
 import ./plan { Plan }
 import ./pour { Buckets }
 import ./scale { Grams, Scale, Steps, Weight, WeightOrZero }
 import ./sheet { Line }
 import ./supply { Name, Supply }
+import ./vessels { Contents, CupNumber, InBuckets, Vessel }
 
 pub const teacher_role = 1
 
@@ -53,46 +54,26 @@ pub RecipeIndexes is store.Indexes<Text, Recipe> {
   fn add_keys(edit self, _id: Text, recipe: Recipe) { @author.add(recipe.author) }
 }
 
-// A batch or a row of tiles, with a sheet for each of its cups.
+// A batch or a row of tiles.
 pub data Order {
   term: Text,
   student: Text,
   student_name: Text,
   title: Text,
   placed_at: Moment,
-  grams: Grams,
-  sheets: List<List<Line>>,
+  plan: Plan,
   charges: Map<Text, Grams>,
-  kept: List<Amounts>,  // what's in each cup and then each bucket, less what was shelved
-  buckets: Buckets? = none,  // what a poured row was mixed in
-  is_canceled: Bool = false,  // If so, it keeps nothing, and the rest is only a record.
   leftovers: Map<Text, Label> = Map(),  // those it calls for, by id. Older orders have none.
-}
-
-pub type CupNumber = Int where it >= 1
-
-// What a leftover can be offered from.
-pub type Vessel = cup(CupNumber) | bucket(End)
-
-// An index can't hold a variant.
-pub fn Vessel.key(self) -> Text { "{self}" }
-
-// These are in the order of `kept`.
-pub fn Order.vessels(self) -> List<Vessel> {
-  var vessels = List.filled_by(@sheets.size, at => Vessel.cup(at + 1))
-  if @buckets is not none { vessels.extend([:bucket(:from), :bucket(:to)]) }
-  vessels
+  kept: Contents,                       // what's in each vessel, less what was shelved
+  is_canceled: Bool = false,            // If so, it keeps nothing, and the rest is only a record.
 }
 
 pub fn Order.title_of(self, vessel: Vessel) -> Text {
+  tiles = @plan.sheets.size
   match vessel {
-    :cup(cup) => if @sheets.size == 1 { @title } else { "{@title}, tile {cup} of {@sheets.size}" }
+    :cup(cup) => if tiles == 1 { @title } else { "{@title}, tile {cup} of {tiles}" }
     :bucket(end) => "{@title}, {end.name} bucket"
   }
-}
-
-fn Order.paid_sheets(self) -> List<List<Line>> {
-  Plan { grams: @grams, sheets: @sheets, buckets: @buckets }.paid_sheets()
 }
 
 pub data OrderIndexes { student: store.Index<Text>, seat: store.Index<(Text, Text)> }
@@ -106,18 +87,6 @@ pub OrderIndexes is store.Indexes<Text, Order> {
 
 // A leftover that's waiting for the teacher.
 pub data Offer { student: Text, order: Text, vessel: Vessel, grams: Weight }
-
-pub Offer is store.Row {
-  version = 2
-
-  fn upgrade(take old: OfferV1) -> Offer {
-    Offer { student: old.student, order: old.order, vessel: :cup(old.cup), grams: old.grams }
-  }
-}
-
-// An offer as it was saved before there were buckets.
-data OfferV1 { student: Text, order: Text, cup: CupNumber, grams: Weight }
-pub OfferV1 is store.Row
 
 pub data OfferIndexes { vessel: store.Index<(Text, Text)> }
 

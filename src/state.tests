@@ -47,6 +47,10 @@ fn draw(edit state: State, grams: Grams) {
   _ = state.terms.update("spring", term => term.drawn.add("cobalt", grams))
 }
 
+fn one_cup(material: mix.Material, grams: Grams) -> Plan {
+  Plan { grams, sheets: sheet_of([(material, grams)]) }
+}
+
 // Ann's order for a cup of pure cobalt.
 fn order_of(grams: Grams) -> Order {
   Order {
@@ -55,10 +59,9 @@ fn order_of(grams: Grams) -> Order {
     student_name: "ann",
     title: "Glaze",
     placed_at: Moment.epoch(),
-    grams,
-    sheets: [[Line { material: :ingredient("cobalt"), grams }]],
+    plan: one_cup(:ingredient("cobalt"), grams),
     charges: Map.of_pairs([("cobalt", grams)]),
-    kept: [cobalt(grams)],
+    kept: Contents { cups: [cobalt(grams)] },
   }
 }
 
@@ -141,10 +144,9 @@ fn add_orders(edit state: State, count: Int) {
       student_name: "ann",
       title: "Glaze",
       placed_at: Moment.epoch(),
-      grams: 1,
-      sheets: [],
+      plan: Plan { grams: 1, sheets: [] },
       charges: Map(),
-      kept: [],
+      kept: Contents { cups: [] },
     })
   }
 }
@@ -172,7 +174,7 @@ fn credit(edit state: State, key: (Text, Text), grams: Grams) {
 }
 
 fn pour_out(edit state: State, grams: Grams) {
-  _ = state.orders.update("0", order => order.kept[0].subtract(cobalt(grams)))
+  _ = state.orders.update("0", order => order.kept.cups[0].subtract(cobalt(grams)))
 }
 
 // The teacher accepts Ann's offer.
@@ -243,10 +245,7 @@ test "only what the term lists is taken" {
     give_back(edit tainted, 2, 2)
     _ = tainted.shelf.update("blue", leftover => leftover.contents.add(other, 0.001))
     broken = broken_from(tainted, "ann", state => {
-      state.orders.insert("1", Order {
-        ..order_of(0.5),
-        sheets: sheet_of([(:leftover("blue"), 0.5)]),
-      })
+      state.orders.insert("1", Order { ..order_of(0.5), plan: one_cup(:leftover("blue"), 0.5) })
 
       charge(edit state, 0.5)
       _ = state.shelf.update("blue", leftover => leftover.contents.subtract(cobalt(0.5)))
@@ -295,6 +294,10 @@ test "a seat is charged for just its own vessels" {
   }) == rule
 }
 
+fn add_empty_buckets(edit order: Order) {
+  order.kept.buckets = InBuckets { from: Amounts(), to: Amounts() }
+}
+
 test "a vessel gives up only what was offered" {
   rule = "a vessel gives up only what was offered"
   offered = after_an_order()
@@ -314,13 +317,17 @@ test "a vessel gives up only what was offered" {
   // The cup loses the right weight, but gains an ingredient.
   expect broken_from(offered, "teacher", state => {
     give_back(edit state, 3, 3)
-    _ = state.orders.update("0", order => order.kept[0].add("silica", 1))
+    _ = state.orders.update("0", order => order.kept.cups[0].add("silica", 1))
     _ = state.seats.update(("spring", "ann"), ann => ann.used.add("silica", 1))
     _ = state.terms.update("spring", term => term.drawn.add("silica", 1))
   }) == rule
 
   expect broken_from(offered, "teacher", state => {
-    _ = state.orders.update("0", order => { order.grams = 9 })
+    _ = state.orders.update("0", order => { order.plan.grams = 9 })
+  }) == rule
+
+  expect broken_from(offered, "teacher", state => {
+    _ = state.orders.update("0", order => add_empty_buckets(edit order))
   }) == rule
 
   expect broken_from(offered, "teacher", state => {
@@ -347,22 +354,23 @@ const fresh_cobalt = mix.Material.ingredient("cobalt")
 test "a new order adds up" {
   rule = "a new order adds up"
   expect broken_by_order(classroom(), order => {
-    order.sheets = sheet_of([(fresh_cobalt, 2.5), (fresh_cobalt, 0.5)])
+    order.plan.sheets = sheet_of([(fresh_cobalt, 2.5), (fresh_cobalt, 0.5)])
   }) is none
 
   // The sheet is too light, has a line under the minimum, and has lines between steps.
   weights: (Grams, Grams) = each((2.4, 0.5), (2.6, 0.4), (2.45, 0.55))
   expect broken_by_order(classroom(), order => {
-    order.sheets = sheet_of([(fresh_cobalt, weights.0), (fresh_cobalt, weights.1)])
+    order.plan.sheets = sheet_of([(fresh_cobalt, weights.0), (fresh_cobalt, weights.1)])
   }) == rule
 
   expect broken_by_order(classroom(), order => { order.charges["cobalt"] = 2 }) == rule
   expect broken_by_order(classroom(), order => { order.charges["silica"] = 1 }) == rule
-  expect broken_by_order(classroom(), order => { order.sheets = [] }) == rule
+  expect broken_by_order(classroom(), order => { order.plan.sheets = [] }) == rule
+  expect broken_by_order(classroom(), order => add_empty_buckets(edit order)) == rule
   expect broken_by_order(classroom(), order => {
-    order.grams = 1.5
-    order.sheets = order_of(1.5).sheets + order_of(1.5).sheets
-    order.kept = [cobalt(1), cobalt(2)]
+    order.plan.grams = 1.5
+    order.plan.sheets = order_of(1.5).plan.sheets + order_of(1.5).plan.sheets
+    order.kept.cups = [cobalt(1), cobalt(2)]
   }) == rule
 
   var later = classroom()
@@ -377,14 +385,16 @@ test "the stock gives what the sheets say" {
 
   // Ann is sent to one place, and the books have her take it from another.
   expect broken_by_order(shelved, order => {
-    order.sheets = sheet_of([(:ingredient("silica"), 3)])
+    order.plan.sheets = sheet_of([(:ingredient("silica"), 3)])
   }) == rule
 
-  expect broken_by_order(shelved, order => { order.sheets = sheet_of([(:leftover("blue"), 3)]) })
-    == rule
+  expect broken_by_order(shelved, order => {
+    order.plan.sheets = sheet_of([(:leftover("blue"), 3)])
+  }) == rule
+
   for id in ["blue", "gone"] {
     broken = broken_from(shelved, "ann", state => {
-      state.orders.insert("1", Order { ..order_of(2), sheets: sheet_of([(:leftover(id), 2)]) })
+      state.orders.insert("1", Order { ..order_of(2), plan: one_cup(:leftover(id), 2) })
       charge(edit state, 2)
       state.shelf.remove("blue")
     })
@@ -407,19 +417,24 @@ fn bucket_of(material: mix.Material, grams: Grams) -> pour.Bucket {
 fn poured_order() -> Order {
   Order {
     ..order_of(3),
-    grams: 1,
-    sheets: sheet_of([(:bucket(:from), 1)]) + sheet_of([(:bucket(:to), 1)]),
-    kept: [cobalt(1), cobalt(1), cobalt(0.5), cobalt(0.5)],
-    buckets: Buckets { from: bucket_of(fresh_cobalt, 1.5), to: bucket_of(fresh_cobalt, 1.5) },
+    plan: Plan {
+      grams: 1,
+      sheets: sheet_of([(:bucket(:from), 1)]) + sheet_of([(:bucket(:to), 1)]),
+      buckets: Buckets { from: bucket_of(fresh_cobalt, 1.5), to: bucket_of(fresh_cobalt, 1.5) },
+    },
+    kept: Contents {
+      cups: [cobalt(1), cobalt(1)],
+      buckets: InBuckets { from: cobalt(0.5), to: cobalt(0.5) },
+    },
   }
 }
 
 fn broken_by_poured_row(change: fn(edit Order, edit Buckets)) -> Text? {
   broken_by_order(classroom(), order => {
     order = poured_order()
-    var buckets = order.buckets else panic("it's poured")
+    var buckets = order.plan.buckets else panic("it's poured")
     change(edit order, edit buckets)
-    order.buckets = buckets
+    order.plan.buckets = buckets
   })
 }
 
@@ -427,32 +442,41 @@ test "a bucket's offer comes out of that bucket alone" {
   var offered = after_an_order()
   offered.orders.put("0", poured_order())
   offered.offers.put("offer", Offer { ..offer_of_two, vessel: :bucket(:from), grams: 0.5 })
-  at = each(0..4)
+  vessel: Vessel = each(:cup(1), :cup(2), :bucket(:from), :bucket(:to))
   broken = broken_from(offered, "teacher", state => {
     state.offers.remove("offer")
-    _ = state.orders.update("0", order => order.kept[at].subtract(cobalt(0.5)))
+    _ = state.orders.update("0", order => {
+      edit kept = order.kept.of(vessel) else panic("it's poured")
+      kept.subtract(cobalt(0.5))
+    })
+
     credit(edit state, ("spring", "ann"), 0.5)
     put_on_shelf(edit state, 0.5)
   })
 
-  expect if at == 2 { broken is none } else { broken == "a vessel gives up only what was offered" }
+  expect if vessel is :bucket(:from) {
+    broken is none
+  } else {
+    broken == "a vessel gives up only what was offered"
+  }
 }
 
 test "a new poured row adds up, and its buckets come from the stock" {
   rule = "a new order adds up"
   expect broken_by_poured_row((_, _) => {}) is none
-  expect broken_by_order(classroom(), order => { order.sheets = sheet_of([(:bucket(:from), 3)]) })
-    == rule
+  expect broken_by_order(classroom(), order => {
+    order.plan.sheets = sheet_of([(:bucket(:from), 3)])
+  }) == rule
 
   // A bucket is poured from twice, and then has the other's extra.
-  expect broken_by_poured_row((order, _) => { order.sheets[1] = order.sheets[0] }) == rule
+  expect broken_by_poured_row((order, _) => { order.plan.sheets[1] = order.plan.sheets[0] }) == rule
   expect broken_by_poured_row((order, _) => {
-    order.kept = [cobalt(1), cobalt(1), cobalt(1), cobalt(0)]
+    order.kept.buckets = InBuckets { from: cobalt(1), to: cobalt(0) }
   }) == rule
 
   // The cups are weighed from scratch, beside their buckets.
   expect broken_by_poured_row((order, buckets) => {
-    order.sheets = order_of(1).sheets + order_of(1).sheets
+    order.plan.sheets = order_of(1).plan.sheets + order_of(1).plan.sheets
     buckets = Buckets { from: bucket_of(fresh_cobalt, 0.5), to: bucket_of(fresh_cobalt, 0.5) }
   }) == rule
 
@@ -580,7 +604,7 @@ test "in older data, a revision is refused only if it widens a gap" {
 
 fn empty_and_cancel(edit state: State, id: Str) {
   _ = state.orders.update(id, order => {
-    order.kept = order.kept.map(_ => Amounts())
+    order.kept = order.kept.emptied()
     order.is_canceled = true
   })
 }
@@ -636,7 +660,7 @@ test "a cancellation undoes a whole order" {
   rule = "a cancellation undoes a whole order"
   expect broken_from(after_an_order(), "teacher", state => {
     call_off(edit state, 2)
-    _ = state.orders.update("0", order => { order.kept = [cobalt(1)] })
+    _ = state.orders.update("0", order => { order.kept.cups = [cobalt(1)] })
   }) == rule
 
   expect broken_from(after_an_order(), "teacher", state => {
@@ -658,7 +682,7 @@ test "a cancellation undoes a whole order" {
   expect broken_from(shelved, "teacher", state => call_off(edit state, 1)) == rule
 
   var reused = after_an_order()
-  reused.orders.put("0", Order { ..order_of(3), sheets: sheet_of([(:leftover("blue"), 3)]) })
+  reused.orders.put("0", Order { ..order_of(3), plan: one_cup(:leftover("blue"), 3) })
   expect broken_from(reused, "teacher", state => call_off(edit state)) == rule
 }
 
@@ -685,4 +709,42 @@ test "in older data, an order can be canceled unless it has given to the shelf" 
 
   _ = state.cancel("1")
   expect fresh_for(state, "ann") == 4 and fresh_for(state, "bo") == 5
+}
+
+fn as_saved_before(order: Order, take kept: List<Amounts>) -> OrderV1 {
+  Order { term, student, student_name, title, placed_at, charges, leftovers, is_canceled, .. } =
+    order
+  Plan { grams, sheets, buckets } = order.plan
+  OrderV1 {
+    term,
+    student,
+    student_name,
+    title,
+    placed_at,
+    grams,
+    sheets,
+    charges,
+    kept,
+    buckets,
+    is_canceled,
+    leftovers,
+  }
+}
+
+test "an older order's last two vessels are its buckets, but only if it was poured" {
+  kept: List<Amounts> = [cobalt(1), cobalt(2), cobalt(3), cobalt(4)]
+  leftovers: Map<Text, Label> =
+    Map.of_pairs([("blue", Label { title: "Blue", shelved_at: Moment.epoch() })])
+  for order in [
+    Order { ..order_of(3), kept: Contents { cups: kept }, leftovers, is_canceled: true },
+    Order {
+      ..poured_order(),
+      kept: Contents {
+        cups: [cobalt(1), cobalt(2)],
+        buckets: InBuckets { from: cobalt(3), to: cobalt(4) },
+      },
+    },
+  ] {
+    expect as_saved_before(order, kept).upgraded() == order
+  }
 }

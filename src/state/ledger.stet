@@ -94,12 +94,12 @@ pub fn State.cancel(edit self, id: Str) -> Order {
   seat = @seats.get((term_id, order.student))
     else panic("a seat stays for as long as it's charged for anything")
   var refunded = seat.books(term, Amounts())
-  refunded.refund(order.paid_sheets())
+  refunded.refund(order.plan.paid_sheets())
   @save_books(term_id, order.student, refunded)
 
   for offer_id in @offers.all_by(it => it.vessel).under(id).keys() { @offers.remove(offer_id) }
 
-  canceled = Order { ..order, kept: order.kept.map(_ => Amounts()), is_canceled: true }
+  canceled = Order { ..order, kept: order.kept.emptied(), is_canceled: true }
   @orders.put(id, canceled)
   canceled
 }
@@ -109,11 +109,11 @@ fn Order.why_it_stands(self, term_id: Str) -> error.Sentence? {
   if @is_canceled { return "That order is already canceled." }
   if @term != term_id { return "That order is from an earlier term." }
 
-  lines = @paid_sheets().flat_map(sheet => sheet)
+  lines = @plan.paid_sheets().flat_map(sheet => sheet)
   if lines.any(line => line.material is :leftover(_)) { return "That order calls for a leftover." }
 
   // Its maker has had the credit, and a classmate may have paid for that glaze since.
-  if @kept.sum(vessel => vessel.total().units) < lines.sum(line => line.grams.units) {
+  if @kept.total().units < lines.sum(line => line.grams.units) {
     return "Some of that order has been given to the shelf."
   }
 
@@ -122,7 +122,12 @@ fn Order.why_it_stands(self, term_id: Str) -> error.Sentence? {
 
 // The total has fallen by just what this order has its student weigh out. Pours don't count.
 spec fn Order.is_taken_off(self, was: Amounts, now: Amounts) -> Bool {
-  mixed = if @buckets is some(buckets) { [buckets.from.sheet, buckets.to.sheet] } else { @sheets }
+  mixed = if @plan.buckets is some(buckets) {
+    [buckets.from.sheet, buckets.to.sheet]
+  } else {
+    @plan.sheets
+  }
+
   every name: Text {
     now.of(name).units == was.of(name).units - books.called_for(mixed, :ingredient(name))
   }
