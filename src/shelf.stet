@@ -10,9 +10,9 @@ import ./inputs { NoBody, NoQuery }
 import ./mix { End }
 import ./pages { Page, Wanted }
 import ./scale { Grams, Scale, Weight }
-import ./state { database, Leftover, Offer, Order, State }
+import ./state { database, Leftover, Offer, Order, State, check_enough_to_weigh, check_usable }
 import ./supply { Supply }
-import ./vessels { CupNumber, Vessel }
+import ./vessels { CupNumber, Vessel, noun }
 
 pub fn add_routes(edit router: http.Router<Text>) {
   router.write("POST /offers", make_offer)
@@ -59,28 +59,6 @@ fn offer_view(state: State, id: Str, offer: Offer) -> OfferView {
     cup: if offer.vessel is :cup(cup) { cup } else { none },
     bucket: if offer.vessel is :bucket(end) { end } else { none },
     grams: offer.grams,
-  }
-}
-
-table noun(vessel: Vessel) -> Literal {
-  :cup(_)    => "cup"
-  :bucket(_) => "bucket"
-}
-
-fn check_enough_to_weigh(grams: Grams, scale: Scale) {
-  if grams < scale.minimum {
-    fail error.new(422, "That's too little for anyone to weigh.", code: "too_little_to_weigh")
-  }
-}
-
-// This goes by all that it holds, since a trace may round to nothing in the part that's offered.
-fn check_usable(vessel: Vessel, kept: Amounts, supply: Supply) {
-  if not supply.stocks_all(kept) {
-    fail error.new(
-      422,
-      "That {noun(vessel)} has an ingredient that this term doesn't list.",
-      code: "unknown_ingredient",
-    )
   }
 }
 
@@ -135,7 +113,6 @@ fn drop_offer(
   })
 }
 
-// The credit goes to the term that paid for the glaze, so an old batch can't add to a new share.
 fn accept_offer(
   teacher: Staff<Text>,
   request: Request,
@@ -144,31 +121,8 @@ fn accept_offer(
   _: NoBody,
 ) -> Response {
   database.write(request, teacher, (state, tx) => {
-    offer = error.found(state.offers.get(id))
-    var order = state.orders.get(offer.order) else panic("orders are never removed")
-    edit kept = order.kept.of(offer.vessel) else panic("the order had it when it was offered")
-
-    // The scale or the supply may have changed while the offer waited.
-    term = state.current_term().1
-    check_enough_to_weigh(offer.grams, term.scale)
-    check_usable(offer.vessel, kept, term.supply)
-
-    // allow(slow-guard): the scoop itself visits each ingredient anyway.
-    contents = kept.scoop(offer.grams)
-    has_seat = state.seats.update((order.term, order.student), seat => {
-      seat.used.subtract(contents)
-      seat.credited.add_all(contents)
-    })
-
-    if not has_seat {
-      panic("a seat stays for as long as it's charged for anything")
-    }
-
     leftover_id = tx.new_id()
-    leftover = Leftover { title: order.title_of(offer.vessel), shelved_at: tx.now, contents }
-    state.offers.remove(id)
-    state.orders.put(offer.order, order)
-    state.shelf.insert(leftover_id, leftover)
+    leftover = state.credit(id, leftover_id, tx.now)
     Created(leftover_view(leftover_id, leftover)).respond()
   })
 }

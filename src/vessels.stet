@@ -12,6 +12,11 @@ pub type Vessel = cup(CupNumber) | bucket(End)
 // An index can't hold a variant.
 pub fn Vessel.key(self) -> Text { "{self}" }
 
+pub table noun(vessel: Vessel) -> Literal {
+  :cup(_)    => "cup"
+  :bucket(_) => "bucket"
+}
+
 // What's in each of an order's vessels.
 pub data Contents { cups: List<Amounts>, buckets: InBuckets? = none }
 pub data InBuckets { from: Amounts, to: Amounts }

@@ -55,6 +55,54 @@ pub fn State.save_books(edit self, term_id: Str, student: Str, books: Books) {
   }
 }
 
+// Accepts an offer. Its glaze moves from its vessel to the shelf, as the leftover that's returned,
+// and its maker is credited for all that's in it. The jars get nothing back. The credit goes to the
+// term that paid for the glaze, so an old batch can't add to a new share.
+pub fn State.credit(edit self, offer_id: Str, leftover_id: Str, now: Moment) -> Leftover {
+  offer = error.found(@offers.get(offer_id))
+  var order = @orders.get(offer.order) else panic("orders are never removed")
+  edit kept = order.kept.of(offer.vessel) else panic("the order had it when it was offered")
+
+  // The scale or the supply may have changed while the offer waited.
+  term = @current_term().1
+  check_enough_to_weigh(offer.grams, term.scale)
+  check_usable(offer.vessel, kept, term.supply)
+
+  // allow(slow-guard): the scoop itself visits each ingredient anyway.
+  contents = kept.scoop(offer.grams)
+  has_seat = @seats.update((order.term, order.student), seat => {
+    seat.used.subtract(contents)
+    seat.credited.add_all(contents)
+  })
+
+  if not has_seat {
+    panic("a seat stays for as long as it's charged for anything")
+  }
+
+  leftover = Leftover { title: order.title_of(offer.vessel), shelved_at: now, contents }
+  @offers.remove(offer_id)
+  @orders.put(offer.order, order)
+  @shelf.insert(leftover_id, leftover)
+  leftover
+}
+
+pub fn check_enough_to_weigh(grams: Grams, scale: Scale) {
+  if grams < scale.minimum {
+    fail error.new(422, "That's too little for anyone to weigh.", code: "too_little_to_weigh")
+  }
+}
+
+// This goes by all that it holds, since a trace may round to nothing in the part that's offered.
+pub fn check_usable(vessel: Vessel, kept: Amounts, supply: Supply) {
+  if not supply.stocks_all(kept) {
+    fail error.new(
+      422,
+      "That {vessels.noun(vessel)} has an ingredient that this term doesn't list.",
+      code: "unknown_ingredient",
+    )
+  }
+}
+
 // Undoes an order that was never mixed, and returns its record.
 pub fn State.cancel(edit self, id: Str) -> Order {
   claim if fails { identical(self, old self) }
