@@ -1,5 +1,6 @@
 // The routes for ordering glaze. A preview answers as its order would, and charges nothing.
 import error
+import format { Flat }
 import json { Json }
 import server/http { Created, Reply, Request, Response, SignedIn, Staff }
 import server/verbs { Verbs }
@@ -96,6 +97,7 @@ TileRow is GlazeRequest {
   }
 }
 
+// What a preview, a smaller order that's offered, and a placed order all show.
 data Quote is Json {
   grams: Grams,
   sheets: List<List<Line>>,
@@ -105,22 +107,31 @@ data Quote is Json {
   charges: Map<Text, Grams>,
 }
 
-fn quote(state: State, plan: Plan, funds: Books) -> Quote {
-  Plan { grams, sheets, buckets } = plan
-  paid = plan.paid_sheets()
-  leftovers = shown_leftovers(state.labels_for(paid))
-  same_tiles = shown_same_tiles(sheets, buckets)
-  Quote { grams, sheets, buckets, leftovers, same_tiles, charges: funds.price(paid) }
+fn Quote.new(
+  plan: Plan,
+  take leftovers: Map<Text, Label>,
+  take charges: Map<Text, Grams>,
+) -> Quote {
+  Quote {
+    grams: plan.grams,
+    sheets: plan.sheets,
+    buckets: plan.buckets,
+    leftovers: if leftovers.is_empty() { none } else { leftovers },
+    same_tiles: same_tiles(plan),
+    charges,
+  }
 }
 
-fn shown_leftovers(take labels: Map<Text, Label>) -> Map<Text, Label>? {
-  if labels.is_empty() { none } else { labels }
+// For a plan that hasn't been placed.
+fn quote(state: State, plan: Plan, funds: Books) -> Quote {
+  paid = plan.paid_sheets()
+  Quote(plan, state.labels_for(paid), funds.price(paid))
 }
 
 // This isn't saved, so older rows have it too.
-fn shown_same_tiles(sheets: [List<Line>], buckets: Buckets?) -> List<List<Int>>? {
-  if buckets is not none { return none }
-  groups = sheet.alike(sheets)
+fn same_tiles(plan: Plan) -> List<List<Int>>? {
+  if plan.buckets is not none { return none }
+  groups = sheet.alike(plan.sheets)
   if groups.is_empty() { none } else { groups }
 }
 
@@ -204,32 +215,7 @@ fn save_once<T: GlazeRequest>(caller: SignedIn<Text>, request: Request, wanted: 
       :refused(response) => return response
     }
 
-    Quote { grams, sheets, buckets, leftovers, charges, .. } = quote(state, approved, funds)
-    var charged = copy funds
-    kept = approved.carry_out(edit charged)
-
-    // The books are this student's, and only add to their charges, so an order is never a credit.
-    prove identical(funds.used, seat.used)
-    prove identical(state.seats.row((state.current_term().0, tx.user_id)), some(seat))
-    prove every name, weight in seat.used.grams { weight <= charged.used.of(name) } by {
-      prove seat.used.of(name) == weight
-    }
-
-    id = tx.new_id()
-    order = Order {
-      term: state.current_term().0,
-      student: tx.user_id,
-      student_name: seat.name,
-      title: cups.title,
-      placed_at: tx.now,
-      plan: Plan { grams, sheets, buckets },
-      charges,
-      kept,
-      leftovers: leftovers else Map(),
-    }
-
-    state.save_books(order.term, order.student, charged)
-    state.orders.insert(id, order)
+    id = state.place(edit tx, seat, cups.title, approved, funds)
     Created(Receipt { id }).respond()
   })
 }
@@ -239,31 +225,18 @@ data OrderView is Json {
   student: Text,
   title: Text,
   placed_at: Moment,
-  grams: Grams,
-  sheets: List<List<Line>>,
-  buckets: Buckets?,
-  leftovers: Map<Text, Label>?,
-  same_tiles: List<List<Int>>?,
-  charges: Map<Text, Grams>,
+  quote: Flat<Quote>,
   canceled: Bool?,  // true, or else left out
 }
 
 fn view(id: Str, order: Order) -> OrderView {
-  Order { student_name, title, placed_at, charges, .. } = order
-  Plan { grams, sheets, buckets } = order.plan
-  canceled = if order.is_canceled { true } else { none }
   OrderView {
     id,
-    student: student_name,
-    title,
-    placed_at,
-    grams,
-    sheets,
-    buckets,
-    leftovers: shown_leftovers(order.leftovers),
-    same_tiles: shown_same_tiles(sheets, buckets),
-    charges,
-    canceled,
+    student: order.student_name,
+    title: order.title,
+    placed_at: order.placed_at,
+    quote: Flat(Quote(order.plan, order.leftovers, order.charges)),
+    canceled: if order.is_canceled { true } else { none },
   }
 }
 

@@ -1,4 +1,4 @@
-// Reads a student's books from the saved rows, and saves what changes them.
+// The three things that change what a student is charged: `place`, `credit` and `cancel`.
 part of state
 
 // The seat's books, with nothing on the shelf.
@@ -34,7 +34,7 @@ pub fn State.books(self, term_id: Str, term: Term, seat: Seat, mixes: [Mix]) -> 
   Books { ..seat.books(term, @spare_for(term_id, term, seat)), shelf }
 }
 
-pub fn State.save_books(edit self, term_id: Str, student: Str, books: Books) {
+fn State.save_books(edit self, term_id: Str, student: Str, books: Books) {
   claim @seats.differs_only_at(old @seats, (term_id, student))
   claim (old @seats).row((term_id, student)) is some(seat)
     and identical(@seats.row((term_id, student)), some(Seat { ..seat, used: books.used }))
@@ -53,6 +53,44 @@ pub fn State.save_books(edit self, term_id: Str, student: Str, books: Books) {
       panic("the books were read from this shelf")
     }
   }
+}
+
+// Charges the caller for an approved plan, and saves it as their order. `seat` and `funds` are
+// theirs in the current term. Returns the order's id.
+pub fn State.place(
+  edit self,
+  edit tx: Tx,
+  seat: Seat,
+  take title: Text,
+  take approved: Plan,
+  funds: Books,
+) -> Text {
+  paid = approved.paid_sheets()
+  (charges, leftovers) = (funds.price(paid), @labels_for(paid))
+  var charged = copy funds
+  kept = approved.carry_out(edit charged)
+
+  // This only adds to the student's charges, so an order is never a credit.
+  prove every name, weight in funds.used.grams { weight <= charged.used.of(name) } by {
+    prove funds.used.of(name) == weight
+  }
+
+  id = tx.new_id()
+  order = Order {
+    term: @current_term().0,
+    student: tx.user_id,
+    student_name: seat.name,
+    title,
+    placed_at: tx.now,
+    plan: approved,
+    charges,
+    leftovers,
+    kept,
+  }
+
+  @save_books(order.term, order.student, charged)
+  @orders.insert(id, order)
+  id
 }
 
 // Accepts an offer. Its glaze moves from its vessel to the shelf, as the leftover that's returned,
