@@ -11,7 +11,7 @@ import ./mix { Material, Mix }
 import ./pages { Page, Wanted }
 import ./plan { Method, Plan }
 import ./pour { Buckets, Row, TileCount }
-import ./scale { Grams, Weight, WeightOrZero }
+import ./scale { Grams, Steps, Weight, WeightOrZero }
 import ./sheet { Line }
 import ./state { database, Label, Order, Seat, State, Term }
 
@@ -44,34 +44,25 @@ pub fn add_routes(edit router: http.Router<Text>) {
   router.write("POST /orders/:id/cancel", cancel)
 }
 
-type Kind = batch(Mix) | row(Row) | poured(Row, extra: WeightOrZero)
+// What it takes to decide a batch or a row.
+trait GlazeRequest {
+  cup_weight(self) -> Weight
 
-// The cups that a request asks for. Each weighs `grams`.
-data Cups { title: Text, kind: Kind, grams: Weight }
+  // Each of these fails for an unknown recipe.
+  title(self, state: State) -> Text fails error.Error
+  method(self, state: State, term: Term) -> Method fails error.Error
 
-fn Cups.method(self, term: Term) -> Method {
-  match @kind {
-    :batch(glaze) => :weighed([glaze])
-    :row(row) => :weighed(mix.line_blend(row.from, row.to, row.tiles))
-    :poured(row, extra) => :poured(Row { ..row, extra: term.steps_in(extra) })
-  }
+  // The same row with no extra, if it could be poured and isn't.
+  poured_instead(self, state: State) -> Row? fails error.Error
 }
-
-// Only a row that isn't poured has this. It's then null if no poured size could be weighed.
-fn Cups.smallest_poured(self, term: Term) -> Grams?? {
-  :row(row) = @kind else return none
-  some(plan.smallest_weighable(:poured(row), term.scale))
-}
-
-trait GlazeRequest { cups(self, state: State) -> Cups fails error.Error }
 
 data Batch is Json { recipe: Text, grams: Weight }
 
 Batch is GlazeRequest {
-  fn cups(self, state: State) -> Cups {
-    recipe = state.recipe(@recipe)
-    Cups { title: recipe.name, kind: :batch(recipe.mix), grams: @grams }
-  }
+  fn cup_weight(self) -> Weight { @grams }
+  fn title(self, state: State) -> Text { state.recipe(@recipe).name }
+  fn method(self, state: State, _term: Term) -> Method { :weighed([state.recipe(@recipe).mix]) }
+  fn poured_instead(self, _state: State) -> Row? { none }
 }
 
 data TileRow {
@@ -85,15 +76,22 @@ data TileRow {
 
 TileRow is Json { null_is_none = false }
 
+fn TileRow.row(self, state: State, extra: Steps = 0) -> Row {
+  Row { from: state.recipe(@from).mix, to: state.recipe(@to).mix, tiles: @tiles, extra }
+}
+
 TileRow is GlazeRequest {
-  fn cups(self, state: State) -> Cups {
-    (first, last) = (state.recipe(@from), state.recipe(@to))
-    row = Row { from: first.mix, to: last.mix, tiles: @tiles }
-    Cups {
-      title: "{first.name} to {last.name}",
-      kind: if @poured { :poured(row, @extra else 0) } else { :row(row) },
-      grams: @grams,
-    }
+  fn cup_weight(self) -> Weight { @grams }
+
+  fn title(self, state: State) -> Text { "{state.recipe(@from).name} to {state.recipe(@to).name}" }
+
+  fn method(self, state: State, term: Term) -> Method {
+    row = @row(state, term.steps_in(@extra else 0))
+    if @poured { :poured(row) } else { :weighed(mix.line_blend(row.from, row.to, row.tiles)) }
+  }
+
+  fn poured_instead(self, state: State) -> Row? {
+    if @poured { none } else { @row(state) }
   }
 }
 
@@ -140,7 +138,7 @@ data TooLittle {
   message: Text = "Some of this would be too little for the scale to weigh.",
   materials: List<Material>,
   smallest_weighable: Grams?,
-  smallest_poured: Grams??,
+  smallest_poured: Grams??,  // only for a row that isn't poured, and null if no size would do
 }
 
 data Unaffordable {
@@ -153,20 +151,22 @@ data Unaffordable {
 TooLittle is Json { writes_null = true }
 Unaffordable is Json { writes_null = true }
 
-type Decision = approved(Plan, Books) | refused(Response)
+type Decision = approved(title: Text, Plan, Books) | refused(Response)
 
 // Every reason to refuse an order goes here, so that its preview has them all.
-fn decide(state: State, student: Str, seat: Seat, cups: Cups) -> Decision {
+fn decide<T: GlazeRequest>(state: State, student: Str, seat: Seat, wanted: T) -> Decision {
+  title = wanted.title(state)  // This is first, so an unknown recipe is refused before the quota.
   (term_id, term) = state.current_term()
   if not state.is_under_quota(term_id, student) { fail error.conflict("You have too many orders.") }
 
-  method = cups.method(term)
+  method = wanted.method(state, term)
   funds = state.books(term_id, term, seat, method.mixes())
-  match plan.decide(method, term.steps_in(cups.grams), term.scale, funds) {
-    :approved(approved) => :approved(approved, funds)
+  match plan.decide(method, term.steps_in(wanted.cup_weight()), term.scale, funds) {
+    :approved(approved) => :approved(title, approved, funds)
     :too_heavy => fail error.new(422, "A bucket would be over 1,000,000 g.", code: "too_heavy")
     :too_little(materials, smallest_weighable) => {
-      smallest_poured = cups.smallest_poured(term)
+      smallest_poured =
+        wanted.poured_instead(state).map(row => plan.smallest_weighable(:poured(row), term.scale))
       refusal = TooLittle { materials, smallest_weighable, smallest_poured }
       :refused(http.json(422, json.encode(refusal)))
     }
@@ -180,8 +180,8 @@ fn decide(state: State, student: Str, seat: Seat, cups: Cups) -> Decision {
 fn preview<T: GlazeRequest>(caller: SignedIn<Text>, request: Request, wanted: T) -> Response {
   database.read(request, state => {
     seat = access.viewer_for(state, caller).seat(state)
-    match decide(state, caller.id, seat, wanted.cups(state)) {
-      :approved(approved, funds) => http.json_of(200, quote(state, approved, funds))
+    match decide(state, caller.id, seat, wanted) {
+      :approved(_, approved, funds) => http.json_of(200, quote(state, approved, funds))
       :refused(response) => response
     }
   })
@@ -209,14 +209,12 @@ fn place<T: GlazeRequest>(caller: SignedIn<Text>, request: Request, wanted: T) -
 fn save_once<T: GlazeRequest>(caller: SignedIn<Text>, request: Request, wanted: T) -> Response {
   database.write(request, caller, (state, tx) => {
     seat = access.writer_for(state, tx).seat(state)
-    cups = wanted.cups(state)
-    (approved, funds) = match decide(state, tx.user_id, seat, cups) {
-      :approved(found, paid_from) => (found, paid_from)
-      :refused(response) => return response
+    match decide(state, tx.user_id, seat, wanted) {
+      :approved(title, approved, funds) => {
+        Created(Receipt { id: state.place(edit tx, seat, title, approved, funds) }).respond()
+      }
+      :refused(response) => response
     }
-
-    id = state.place(edit tx, seat, cups.title, approved, funds)
-    Created(Receipt { id }).respond()
   })
 }
 

@@ -1,8 +1,8 @@
 import tasks
 import server/scenarios
 import ./classroom {
-  Class, batch, cobalt_used, four_seats, glaze, order_batch, post_term, poured_row, put_term, raw,
-  recipe, spring, tile_row, with_class,
+  Class, OrderKind, batch, cobalt_used, four_seats, glaze, order_batch, post_term, poured_row,
+  put_term, raw, recipe, spring, tile_row, with_class,
 }
 
 with scenarios
@@ -125,6 +125,11 @@ test "a student who has placed all of their orders is promised no more" {
       for reply in [ann.post("{path}/preview", body), ann.post(path, body)] {
         expect reply.status() == 409 and reply.text_at("message") == "You have too many orders."
       }
+    }
+
+    for kind in OrderKind.all {
+      (path, body) = kind.request("nothing", navy, 2, 100)
+      expect ann.post(path, body).text_at("error") == "unknown_recipe"
     }
   })
 }
