@@ -1,52 +1,100 @@
 # Classroom Glaze Rations
 
-An HTTP service for one ceramics classroom. It expands a student's glaze recipe into raw weights,
-charges the costly ones to their share of the term's jars, and returns a weighing sheet, or else the
-largest batch that they can afford. Leftovers that go on the class shelf are credited to their maker,
-and charged to whoever uses them next. A credit never costs a classmate their share, since each jar
-holds the part of every share that hasn't been ordered yet.
+This is an HTTP service for one ceramics classroom, where clay is plentiful and colorants come in small
+jars. A student orders a batch of glaze from a recipe. The service works out the weight of each raw
+ingredient, charges the costly ones to the student's share of the term's jars, and returns a weighing
+sheet. If the student can't afford the batch, it offers the largest one that they can.
 
-## Running it
+## Ordering a batch
+
+Build the service and start it. The first start creates the teacher's account.
 
     stet build
     TEACHER_NAME=teacher TEACHER_PASSWORD='a long password' tmp/main
 
-It listens on `HOST` and `PORT` (127.0.0.1:8080), and keeps its data in `DATA` (data/). If it's
-reached by a name, list that in `HOSTS`. In another shell:
+Run the rest in another shell, with curl 7.82 or later and Python 3. First the teacher logs in, and a
+student named Ann makes an account.
 
 ```sh
-api() { curl -s -X "$2" "127.0.0.1:8080$3" -H "Authorization: Bearer $1" ${4:+--json "$4"}; echo; }
+api() { curl -s -X "$2" "127.0.0.1:8080$3" -H "Authorization: Bearer $1" --json "${4-}"; echo; }
 field() { python3 -c "import json, sys; print(json.load(sys.stdin)['$1'])"; }
 
 teacher=$(curl -s 127.0.0.1:8080/login --json '{"name": "teacher", "password": "a long password"}' | field token)
 ann=$(curl -s 127.0.0.1:8080/join --json '{"name": "ann", "password": "another long one"}' | field token)
+```
 
+The teacher starts a term and enrolls Ann. All weights are in grams. This scale shows steps of 0.1 g,
+and can't weigh less than 0.5 g. Each jar is divided equally among the term's seats, so Ann's **share**
+is 10 g of cobalt. What's `plentiful` isn't rationed.
+
+```sh
 api $teacher POST /terms '{"name": "Spring", "scale": {"step": 0.1, "minimum": 0.5},
   "supply": {"seats": 20, "jars": {"cobalt": 200}, "plentiful": ["frit", "kaolin"]}}'
 api $teacher PUT /students/ann
+```
 
+Ann saves a recipe, and orders 250 g of it.
+
+```sh
+blue=$(api $ann POST /recipes '{"name": "Blue", "lines": [
+  {"of": {"ingredient": "frit"}, "parts": 83},
+  {"of": {"ingredient": "kaolin"}, "parts": 15},
+  {"of": {"ingredient": "cobalt"}, "parts": 2}]}' | field id)
+batch=$(api $ann POST /batches '{"recipe": "'$blue'", "grams": 250}')
+echo "$batch"
+```
+
+She gets her weighing sheet, and is charged 5 g of cobalt. The replies here are spaced out for reading.
+
+```json
+{"id": "…", "student": "ann", "title": "Blue", "placed_at": "…", "grams": 250.000,
+ "sheets": [[{"material": {"ingredient": "cobalt"}, "grams": 5.000},
+             {"material": {"ingredient": "kaolin"}, "grams": 37.500},
+             {"material": {"ingredient": "frit"}, "grams": 207.500}]],
+ "charges": {"cobalt": 5.000}}
+```
+
+Then she asks for 500 g more.
+
+```sh
+api $ann POST /batches '{"recipe": "'$blue'", "grams": 500}'
+```
+
+That needs 10 g of cobalt, and she has 5 g left. She pays nothing, and is offered 252.4 g instead. She
+could take it by ordering that weight.
+
+```json
+{"error": "unaffordable", "message": "There isn't enough left for this much.",
+ "shortages": [{"material": {"ingredient": "cobalt"}, "limit": "share", "needed": 10.000, "available": 5.000}],
+ "largest_affordable": {
+   "grams": 252.400,
+   "sheets": [[{"material": {"ingredient": "cobalt"}, "grams": 5.000},
+               {"material": {"ingredient": "kaolin"}, "grams": 37.900},
+               {"material": {"ingredient": "frit"}, "grams": 209.500}]],
+   "charges": {"cobalt": 5.000}}}
+```
+
+The examples below go on from here, in the same shell.
+
+## Rows of test tiles
+
+A row blends one recipe into another in equal steps. Each tile has its own cup, with its own sheet.
+These three tiles of 100 g cost Ann 3 g of cobalt.
+
+```sh
 clear=$(api $ann POST /recipes '{"name": "Clear", "lines": [
   {"of": {"ingredient": "frit"}, "parts": 85}, {"of": {"ingredient": "kaolin"}, "parts": 15}]}' | field id)
-blue=$(api $ann POST /recipes '{"name": "Blue", "lines": [
-  {"of": {"recipe": "'$clear'"}, "parts": 98}, {"of": {"ingredient": "cobalt"}, "parts": 2}]}' | field id)
-
-# Ann's share is 10 g of cobalt. The batch takes 5 g and the tiles 3 g, so she's then offered 102.4 g.
-order=$(api $ann POST /batches '{"recipe": "'$blue'", "grams": 250}' | field id)
 api $ann POST /tile-rows '{"from": "'$clear'", "to": "'$blue'", "tiles": 3, "grams": 100}'
-api $ann POST /batches '{"recipe": "'$blue'", "grams": 500}'
+```
 
-# She gives 100 g of her batch to the shelf, and gets 2 g back. That leaves her 4 g, of which 2 g
-# can be fresh. The rest can be spent on leftovers, or on what a classmate leaves spare by using one.
-offer=$(api $ann POST /offers '{"order": "'$order'", "grams": 100}' | field id)
-api $teacher POST /offers/$offer/accept
-api $ann GET /allowance
+Each of those cups is weighed from scratch, so it has to be large enough for the scale to weigh its
+cobalt. A **poured** row can be much smaller. Ann mixes each of the two recipes once, in a bucket, and
+pours the tiles from those. Five tiles from scratch would need 100 g each, and 5 g of cobalt. Poured,
+they can be 20 g each and cost 1.2 g, even with 10 g extra in each bucket.
 
-# Five tiles from scratch would need 100 g each, and 5 g of cobalt. Poured from two buckets they can
-# be 20 g each, for 1.2 g, even with 10 g extra in each bucket. She offers the blue that's left.
-row=$(api $ann POST /tile-rows '{"from": "'$clear'", "to": "'$blue'", "tiles": 5, "grams": 20,
-  "poured": true, "extra": 10}' | field id)
-api $ann GET /orders/$row
-api $ann POST /offers '{"order": "'$row'", "bucket": "to", "grams": 10}'
+```sh
+api $ann POST /tile-rows '{"from": "'$clear'", "to": "'$blue'", "tiles": 5, "grams": 20,
+  "poured": true, "extra": 10}'
 ```
 
 A poured row has `buckets` wherever it has `sheets`. Ann mixes each bucket, and then pours the tiles
@@ -75,6 +123,49 @@ tiles of 50 g from 1% to 1.5% cobalt come to only four glazes:
 Such a row is still approved and charged. If a preview shows this, try the row with `"poured": true`,
 which can make much finer steps between two recipes.
 
+## Leftovers
+
+A student can offer what's left in a cup or a bucket to the class shelf. Once the teacher accepts it,
+its maker is credited for what's in it, and whoever uses it next is charged for what they take.
+
+A credit renews the student's share, but it puts nothing back in the jar. Three words explain how
+the service keeps that from costing a classmate their share:
+
+- Colorant is **fresh** if it's weighed out of its jar, and doesn't come in a leftover.
+- The part of a share that hasn't been ordered yet is **held** in the jar for that seat. It's the share
+  less all that the student's orders took this term, fresh or in leftovers, and it's never below zero.
+  A credit doesn't add to it. A free seat has a whole share held.
+- Whatever a jar has beyond all that's held in it is **spare**. Some becomes spare when a student
+  spends what was held for them on a leftover.
+
+An order may take no more fresh colorant than is held for its student, plus the spare.
+
+Ann has ordered 9.2 g of cobalt so far. She gives 100 g of her batch to the shelf, and gets 2 g back.
+
+```sh
+order=$(echo "$batch" | field id)
+offer=$(api $ann POST /offers '{"order": "'$order'", "grams": 100}' | field id)
+leftover=$(api $teacher POST /offers/$offer/accept | field id)
+api $ann GET /allowance
+```
+
+She has 2.8 g left. Only 0.8 g is held for her and nothing is spare, so for now she can spend the rest
+only on leftovers.
+
+```json
+{"name": "ann", "is_enrolled": true,
+ "allowance": {"cobalt": {"share": 10.000, "used": 7.200, "left": 2.800, "fresh": 0.800}}}
+```
+
+To use a leftover, put it in a recipe. A recipe can include other recipes too. A preview shows what an
+order would get, and charges nothing.
+
+```sh
+pale=$(api $ann POST /recipes '{"name": "Pale", "lines": [
+  {"of": {"leftover": "'$leftover'"}, "parts": 1}, {"of": {"recipe": "'$clear'"}, "parts": 1}]}' | field id)
+api $ann POST /batches/preview '{"recipe": "'$pale'", "grams": 100}'
+```
+
 A sheet names a leftover by its id. So an order, a preview or a `largest_affordable` whose sheets or
 buckets call for any also has `leftovers`, with what the shelf showed for each:
 
@@ -85,10 +176,12 @@ buckets call for any also has `leftovers`, with what the shelf showed for each:
 An order keeps these for good, even once the leftover has left the shelf. Orders that were saved
 before this field was added go without it.
 
-The teacher can cancel an order that was never mixed:
+## Canceling an order
+
+The teacher can cancel an order that was never mixed. Here Ann types 35 g for 25 g. Canceling it gives
+her, and the jar, 0.7 g of cobalt back.
 
 ```sh
-# Ann types 35 g for 25 g. Canceling it gives her, and the jar, 0.7 g of cobalt back.
 mistake=$(api $ann POST /batches '{"recipe": "'$blue'", "grams": 35}' | field id)
 api $teacher POST /orders/$mistake/cancel
 ```
@@ -98,6 +191,19 @@ The order stays in the lists as a record, and is shown from then on with `cancel
 ```
 {"id": …, "grams": 35, "sheets": […], "charges": {"cobalt": 0.7}, "canceled": true}
 ```
+
+A cancellation gets 409 `cannot_cancel` if the order is already canceled, is from an earlier term,
+calls for a leftover, or has ever given glaze to the shelf, even if that was thrown out since. The
+`message` says which.
+
+## Running the service
+
+The service listens on `HOST` and `PORT` (127.0.0.1:8080), and keeps its data in `DATA` (data/). If it's
+reached by a name, list that in `HOSTS`.
+
+Orders are kept in memory for good, so new ones get 507 once memory runs short, which is at three
+quarters of `STET_MEMORY` or of the machine's. `GET /healthz` only says that the service is up. It
+doesn't check that anything can be saved.
 
 ### If the teacher's password leaks
 
@@ -158,17 +264,12 @@ An error has an `error` code and a `message`, and these two say more:
 The sizes that a poured row is offered keep its `tiles` and `extra`. It gets 422 `too_heavy` if a
 bucket would be over 1,000,000 g.
 
-A cancellation gets 409 `cannot_cancel` if the order is already canceled, is from an earlier term,
-calls for a leftover, or has given any glaze to the shelf. The `message` says which.
+## What's proved, and what's only tested
 
-Orders are kept in memory for good, so new ones get 507 once memory runs short, which is at three
-quarters of `STET_MEMORY` or of the machine's. `GET /healthz` only says that the service is up. It
-doesn't check that anything can be saved.
-
-## What's checked
+`stet prove --thorough` checks the proofs, and `stet test --thorough --scripts` runs the tests.
 
 **Proved of the arithmetic.** Any answer that it gives follows the rules below. NOTES.md explains
-rounding, and what's *held* in a jar for a student or *spare*.
+the rounding.
 
 Sheets:
 - A recipe expands to exactly the proportions of its lines, with each material once. Each tile that's
@@ -270,4 +371,5 @@ These look at what a change edits, so they don't audit rows that were saved befo
 - That a reset shuts out the teacher's old password and sessions, and changes nothing else.
 - Who may see what, including that no reply tells a student about a classmate's orders or offers. The
   whole class does see what's left in the jars and what's on the shelf, and may learn what's spare.
+- That an order which an earlier release saved is read with the same cups and buckets.
 - The JSON, and crashes, retries and requests that arrive at once.
