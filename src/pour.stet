@@ -198,8 +198,12 @@ pub fn into_vessels(pours: [List<Line>], take from: Amounts, take to: Amounts) -
       and every at, cup in cups { cup.milligrams() == sheet.weight(pours[at]) }
     invariant from.milligrams()
       == (old from).milligrams() - books.called_for(pours[..done], :bucket(:from))
+
+    // Like the first bucket, the second has lost just what was poured from it.
     invariant to.milligrams()
       == (old to).milligrams() - books.called_for(pours[..done], :bucket(:to))
+
+    // All that has left the buckets is in the cups.
     invariant every name: Text {
       books.in_vessels(cups, name) + from.of(name).units + to.of(name).units
         == (old from).of(name).units + (old to).of(name).units
